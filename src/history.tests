@@ -1,0 +1,68 @@
+const now = Moment.epoch()
+
+fn settings(text: Str) -> Settings { Settings { name: "hub.toml", contents: copy text.bytes } }
+
+// Version 1 is trusted, and version 2 has begun the first of its two trials.
+fn on_trial() -> History {
+  var history = History.new()
+  expect history.submit(settings("one"), 2, now) == 1 and history.count_trial(1, now)
+  history.record(1, :passed)
+  expect history.submit(settings("two"), 2, now) == 2 and history.count_trial(2, now)
+  history
+}
+
+fn History.standings(self) -> List<Standing> { @entries.map(entry => entry.standing()) }
+
+test "a version that passes becomes the trusted one" {
+  var history = on_trial()
+  history.record(2, :passed)
+  expect history.standings() == [:trusted, :trusted] and history.candidate is none
+  expect history.trusted == Version { number: 2, settings: settings("two") }
+}
+
+test "a version can't pass without a trial" {
+  var history = History.new()
+  history.record(history.submit(settings("one"), 1, now), :passed)
+  expect history.standings() == [:unproven] and history.trusted is none
+}
+
+test "a trial that has failed can't pass" {
+  var history = on_trial()
+  history.record(2, :failed(:went_silent))
+  history.record(2, :passed)
+  expect history.standings() == [:trusted, :unproven]
+}
+
+test "a rejection is final" {
+  var history = on_trial()
+  history.record(2, :failed(:exited(1)))
+  history.record(2, :rejected(:exited(1)))
+  history.record(2, each(Outcome.passed, :unfinished, :failed(:never_ready)))
+  expect history.standings() == [:trusted, :rejected] and not history.count_trial(2, now)
+  expect history.trusted == Version { number: 1, settings: settings("one") }
+}
+
+test "trials with no verdict run out, and leave the version unproven" {
+  var history = on_trial()
+  history.record(
+    2,
+    each(Outcome.unfinished, :failed(:killed(9)), :postponed(:exited(1), :exited(1))),
+  )
+  expect history.count_trial(2, now) and not history.count_trial(2, now)
+  expect history.standings() == [:trusted, :unproven]
+}
+
+test "a version that has been replaced is neither tried nor promoted" {
+  var history = on_trial()
+  _ = history.submit(settings("three"), 2, now)
+  history.record(2, :passed)
+  expect not history.count_trial(2, now) and history.trusted?.number == 1
+  expect history.standings() == [:trusted, :unproven, :unproven]
+}
+
+test "only the newest version's settings count as a repeat" {
+  var history = on_trial()
+  expect history.newest_with(settings("two")) == 2 and history.newest_with(settings("one")) is none
+  history.record(2, :passed)
+  expect history.newest_with(settings("two")) == 2
+}
