@@ -4,6 +4,7 @@ import cli
 import io
 import system
 import ./history { Settings }
+import ./report
 import ./store { Store }
 
 // Starts a service with new settings on probation, and falls back to trusted ones if they fail.
@@ -14,6 +15,7 @@ data Probation {
 
 type Subcommand =
   | submit(file: cli.File, Submit)  // add a settings file as the newest version
+  | history                         // explain which versions are trusted, rejected or unproven
 
 data Submit {
   trials: history.AllowedTrials = 3,  // how many trials the version may have
@@ -40,6 +42,7 @@ fn execute(probation: Probation) {
   store = Store.new(probation.folder.path())
   match probation.command {
     :submit(file, options) => submit(store, file, options)
+    :history => for line in report.lines(store.load()) { Console.print(line) }
   }
 }
 

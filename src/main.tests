@@ -1,5 +1,7 @@
 // These tests run the real main on a simulated machine.
-import server/scenarios { CommandResult, read_file, run_command, write_file }
+import server/scenarios {
+  CommandResult, check_all_or_nothing, check_concurrent, read_file, run_command, write_file,
+}
 
 with scenarios
 
@@ -37,5 +39,31 @@ test "a damaged history is reported, and isn't replaced" {
     result = run_command("hub submit b.toml")
     expect result.exit_code == 1 and result.stderr.contains("history.json is damaged")
     expect read_file("hub/history.json") == damaged
+  })
+}
+
+test "the history lists what has been submitted" {
+  with_files(() => {
+    expect run_command("hub history") == CommandResult { stdout: "no version has been submitted\n" }
+    _ = run_command("hub submit new/a.toml --trials 2")
+    expect run_command("hub history").stdout == """
+      version 1 (a.toml): unproven, with 2 trials left
+        2027-03-01T09:00:00Z  submitted
+
+      """
+  })
+}
+
+test "whatever fails, a submission is all there or not at all" {
+  with_files(() => {
+    _ = run_command("hub submit new/a.toml")
+    check_all_or_nothing("hub submit b.toml", reads: ["hub history"])
+  })
+}
+
+test "two commands at once act as if one ran after the other" {
+  other = each("hub submit b.toml", "hub submit new/a.toml", "hub history")
+  with_files(() => {
+    check_concurrent("hub submit new/a.toml", other, reads: ["hub history"], busy: ["busy"])
   })
 }
