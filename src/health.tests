@@ -1,0 +1,69 @@
+const limits = Limits { startup: 5s, watchdog: 4s, probation: 10s }
+
+// Plays one character each second: R is ready, + a heartbeat, ! a complaint and . silence. During
+// a z, the wrapper is held up and observes nothing.
+fn play(timeline: Str) -> Monitor {
+  launched = Clock.monotonic()
+  var monitor = Monitor.new(limits, launched)
+  for second, event in timeline.bytes {
+    if event == 'z' { continue }
+    notice = Notice { is_ready: event == 'R', is_alive: event == '+', is_unhealthy: event == '!' }
+    monitor.observe(notice, launched + 1s * second)
+  }
+
+  monitor
+}
+
+fn verdict(timeline: Str) -> Text {
+  monitor = play(timeline)
+  if monitor.failure is some(failure) { return "{failure}" }
+  if monitor.is_proven() { "proven" } else { "waiting" }
+}
+
+test "the probation runs from readiness to a heartbeat at its end" {
+  expect verdict("....R..+..+..+") == "waiting"
+  expect verdict("....R..+..+..++") == "proven"
+  expect verdict("R..+..+..+...") == "waiting"
+}
+
+test "a service has to be ready in time, and heartbeats don't stand in for that" {
+  expect verdict(".....") == "waiting"
+  expect verdict(each("......", ".....R", "++++++")) == "never_ready"
+}
+
+test "one late heartbeat fails the launch for good" {
+  expect verdict("R...+++++++++++++") == "went_silent"
+  expect verdict("RRRRR") == "went_silent"
+}
+
+test "a proven service can still fail" { expect verdict("R++++++++++....") == "went_silent" }
+
+test "a complaint fails the launch, with the latest status" {
+  var monitor = play("R+")
+  monitor.observe(Notice { status: "no radio" }, monitor.observed)
+  monitor.observe(Notice { is_alive: true, is_unhealthy: true }, monitor.observed)
+  expect monitor.failure == :unhealthy("no radio")
+}
+
+test "a wrapper that was held up neither blames nor credits the service" {
+  expect verdict("R+++zzzzzzzzzz++++++++++") == "waiting"
+  expect verdict("R+++zzzzzzzzzz+++++++++++") == "proven"
+}
+
+test "a dead service is excused only once" { expect verdict("R+zzzzz.zzzzz.") == "went_silent" }
+
+table Event | letter: Str {
+  quiet     | "."
+  ready     | "R"
+  beat      | "+"
+  beats     | "+..+..+"
+  complaint | "!"
+}
+
+test "matches a plain reading of the rules" (events: List<Event>) {
+  timeline = "R" + events.map(event => event.letter).join("")
+  gaps = timeline[1..].replace("R", ".")
+  is_broken = gaps.contains("!") or gaps.contains("....") or gaps.contains("...+")
+  expect (play(timeline).failure is not none) == is_broken
+  expect play(timeline).is_proven() == (not is_broken and (timeline.find_last('+') else 0) >= 10)
+}
