@@ -4,3 +4,8 @@ stet 55 sha384:26ddffcae810c9e652173bd82c143449b901fbec22662ef3d37be99e9c436ea6b
 limits src/main.stet
   may read args
   may edit $1
+  // Health messages arrive on an abstract Unix socket with a random name, which no list can hold.
+  may listen on anything:0
+  may run $2 *
+  only src/inbox may use network except network.io
+  only src/service may use programs, exec.any_program

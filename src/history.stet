@@ -14,7 +14,7 @@ pub data Version { number: Number, settings: Settings }
 
 // Why a launch of the service ended.
 pub type Failure =
-  | not_started(reason: Text)
+  | cannot_run(reason: Text)  // The wrapper had trouble of its own, such as a missing program.
   | exited(code: Int)
   | killed(signal: Int)
   | never_ready

@@ -7,7 +7,7 @@ import ./history { Entry, Failure, History, Number, Trial }
 // Says what the service did, as in "exited with code 1".
 pub fn failure_text(failure: Failure) -> Text {
   match failure {
-    :not_started(reason) => "couldn't be started ({reason})"
+    :cannot_run(reason) => "couldn't be run ({reason})"
     :exited(code) => "exited with code {code}"
     :killed(number) => if unix.SignalKind.of_number(number) is some(signal) {
       "was killed by SIG{signal.name.upper_ascii()}"

@@ -11,7 +11,7 @@ fn add(edit saved: History, name: Str, outcomes: [history.Outcome]) {
 
 test "each version's standing is explained by its trials" {
   var saved = History.new()
-  add(edit saved, "a", [:failed(:not_started("no memory")), :passed])
+  add(edit saved, "a", [:failed(:cannot_run("no memory")), :passed])
   add(edit saved, "b", [:unfinished, :passed])
   add(edit saved, "c", [:postponed(:killed(11), :never_ready), :rejected(:unhealthy("no radio"))])
   add(edit saved, "d", [])
@@ -19,7 +19,7 @@ test "each version's standing is explained by its trials" {
   expect lines(saved).join("\n") == """
     version 1 (a): trusted, and since replaced
       1970-01-01T00:00:00Z  submitted
-      1970-01-01T00:00:00Z  trial 1: couldn't be started (no memory); not judged
+      1970-01-01T00:00:00Z  trial 1: couldn't be run (no memory); not judged
       1970-01-01T00:00:00Z  trial 2: passed its probation
     version 2 (b): trusted, and the one to fall back on
       1970-01-01T00:00:00Z  submitted

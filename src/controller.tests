@@ -1,0 +1,44 @@
+// A lighting controller for tests to supervise. Its settings file says how it behaves, and it exits
+// with code 3 whenever there's a file named outage.
+import io
+import net
+import sockets
+import tasks
+
+fn send(message: Str) {
+  address = Env.get("NOTIFY_SOCKET") else panic("there's no NOTIFY_SOCKET")
+  :ok(socket) = Datagrams.open(:local) else return
+  _ = Datagrams.send_path(socket, net.any_named_socket(address), message)
+}
+
+fn behave(settings: Str) -> u8 {
+  if settings == "crash" { return 1 }
+  var seconds = 0
+  while not io.exists("outage") or settings == "cure" {
+    match (settings, seconds) {
+      ("never ready", _) | ("hang", 5..) => {}
+      (_, 0) => send("READY=1")
+      ("late crash", 9) => return 1
+      ("complain", 5) => send("STATUS=no radio\nWATCHDOG=trigger")
+      ("chatter", _) => send("STATUS=busy")
+      else => send("WATCHDOG=1")
+    }
+
+    if tasks.sleep(1s) is not :woke { return 0 }
+    seconds += 1
+  }
+
+  3
+}
+
+pub fn run() -> u8 {
+  file = Env.get("PROBATION_SETTINGS") else panic("there's no PROBATION_SETTINGS")
+  {
+    settings = io.read_text("{file}")
+    Console.print("{Env.get("PROBATION_VERSION") else "?"}: {settings}")
+    _ = Stdout.flush()
+    behave(settings)
+  } catch _ {
+    4
+  }
+}

@@ -1,0 +1,43 @@
+// The socket that one launch of the service sends its health messages to.
+import codec
+import net
+import sockets
+import unix
+import ./notice { Notice }
+
+const max_datagram_bytes = 65_536
+
+pub type Inbox {
+  pub readonly address: Text,  // For NOTIFY_SOCKET.
+  socket: net.Socket,
+}
+
+// The socket is abstract, so it works on a full or read-only disk. Each one has a new address, so
+// nothing that an earlier launch sent can vouch for a later one.
+pub fn Inbox.open() -> Inbox {
+  socket = match Datagrams.open(:local) {
+    :ok(opened) => opened
+    :failed(e) => fail e
+  }
+
+  address = "@probation/{codec.hex(Random.bytes(16))}"
+  if Datagrams.set_option(socket, :pass_credentials, :on) is :failed(e) { fail e }
+  if Datagrams.bind(socket, net.any_named_socket(address), 0) is :failed(e) { fail e }
+  Inbox { address, socket }
+}
+
+// Waits for a message. Returns an empty Notice if the wait is interrupted, or the sender is a
+// stranger, since any user on the machine can reach an abstract socket.
+pub fn Inbox.receive(self) -> Notice {
+  var message = List<u8>()
+  match Datagrams.receive_local(@socket, edit message, max_datagram_bytes) {
+    :ok(received) if is_ours(received.credentials) => notice.parse(message)
+    :ok(_) | :timed_out | :canceled => Notice {}
+    :failed(e) => fail e
+    :malformed => fail sockets.SocketError.other
+  }
+}
+
+fn is_ours(sender: sockets.Credentials?) -> Bool {
+  sender is some(known) and (known.user == Process.user() or known.user == 0)
+}

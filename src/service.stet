@@ -1,0 +1,115 @@
+// One launch of the service: its processes, and what's known of its health.
+import cli
+import exec
+import tasks
+import ./health { Monitor }
+import ./history { Failure, Number }
+import ./inbox { Inbox }
+import ./notice { Notice }
+
+pub data Program {
+  name: cli.Setting,
+  arguments: List<Text>,
+  limits: health.Limits,
+  grace: Duration,  // Between SIGTERM and SIGKILL.
+}
+
+// Dropping a Service kills it.
+pub type Service {
+  child: exec.Child,
+  inbox: Inbox,
+  monitor: Monitor,
+  ending: Failure? = none,  // A failure that its messages don't show.
+}
+
+pub data CannotRun { reason: Text }
+
+fn Program.command(self, settings_file: Str) -> Command {
+  exec.any_program(
+    @name.setting(),
+    @arguments.map(word => word.replace("\{settings}", settings_file)),
+  )
+}
+
+// Catches a mistyped name before it can use up any trials.
+pub fn Program.check_exists(self) {
+  exec.check_exists(@command("")) catch e { fail CannotRun { reason: "{e}" } }
+}
+
+pub fn Service.start(program: Program, number: Number, settings_file: Str) -> Service {
+  inbox = Inbox.open() catch e { fail CannotRun { reason: "no socket for its health: {e}" } }
+  options = exec.Start {
+    output: :inherit,
+    error: :inherit,
+    // Whatever it starts ends with it, even if the wrapper is killed, so that no leftover process
+    // holds a device or a port that the next launch needs.
+    group: :tree(0s),
+    env: [
+      exec.Variable { name: "PROBATION_SETTINGS", value: settings_file },
+      exec.Variable { name: "PROBATION_VERSION", value: "{number}" },
+      exec.Variable { name: "NOTIFY_SOCKET", value: inbox.address },
+      exec.Variable { name: "WATCHDOG_USEC", value: "{program.limits.watchdog.micros()}" },
+    ],
+    // If systemd set this for the wrapper, the service would think the watchdog wasn't its own.
+    settings: [exec.unset("WATCHDOG_PID")],
+  }
+
+  match exec.start(program.command(settings_file), options) {
+    :started(child) => Service {
+      child,
+      inbox,
+      monitor: Monitor.new(program.limits, Clock.monotonic()),
+    }
+    :not_runnable => fail CannotRun { reason: "it isn't a program" }
+    :failed(e) => fail CannotRun { reason: "{e}" }
+  }
+}
+
+pub type Condition = settling | proven | failed(Failure)
+
+// Watches the service for about this long, or until it fails or the task is canceled.
+pub fn Service.watch(edit self, time: Duration) -> Condition {
+  claim if result is :proven { @monitor.is_proven() }
+
+  until = Clock.monotonic() + time
+  loop {
+    @observe(until)
+    if (@ending else @monitor.failure) is some(failure) { return :failed(failure) }
+    if Clock.monotonic() >= until or tasks.is_canceled() { break }
+  }
+
+  // Its last heartbeat may have been read just ahead of its exit, which the next call will find.
+  if @monitor.is_proven() and not Exec.has_ended(@child) { :proven } else { :settling }
+}
+
+// Waits for one message, the end of the service, or the next time that the monitor needs to look.
+fn Service.observe(edit self, until: MonotonicTime) {
+  wait =
+    min(min(until, @monitor.deadline) - Clock.monotonic(), @monitor.limits.observation_interval())
+  var socket_trouble: Failure? = none
+  (notice, end) = tasks.limit_waits(
+    max(wait, 1ms),
+    () => tasks.race(
+      () => @inbox.receive() catch e {
+        socket_trouble = :cannot_run("its health can't be read: {e}")
+        Notice {}
+      },
+      () => exec.wait_for_end(@child),
+    ),
+  )
+
+  @monitor.observe(notice, Clock.monotonic())
+  @ending = match end {
+    :exited(code) => :exited(code)
+    :killed(signal) => :killed(signal)
+    :timed_out => socket_trouble
+    :gone => :cannot_run("its exit status was lost")
+  }
+}
+
+// Asks the service to end, and kills it and all that it started if they outlast the grace period.
+pub fn Service.stop(take self, grace: Duration) {
+  if exec.stop(@child, :term, grace) is :timed_out {
+    Log.line("the service has been killed, but hasn't ended yet")
+  }
+}
