@@ -1,11 +1,16 @@
 // probation: starts a service with new settings on probation, promotes them once they've proved
 // healthy, and falls back to the trusted version if they fail.
 import cli
+import error
 import io
+import sockets
 import system
+import ./health
 import ./history { Settings }
 import ./report
+import ./service { Program }
 import ./store { Store }
+import ./supervisor
 
 // Starts a service with new settings on probation, and falls back to trusted ones if they fail.
 data Probation {
@@ -15,19 +20,30 @@ data Probation {
 
 type Subcommand =
   | submit(file: cli.File, Submit)  // add a settings file as the newest version
-  | history                         // explain which versions are trusted, rejected or unproven
+  // keep the service running, and try new versions
+  | run(program: cli.Setting, arguments: cli.Rest, Run)
+  | history  // explain which versions are trusted, rejected or unproven
 
 data Submit {
   trials: history.AllowedTrials = 3,  // how many trials the version may have
   again: Bool,                        // add it even if it's the same as the newest version
 }
 
+data Run {
+  startup: Period = 1m,    // how long the service has to send READY=1
+  watchdog: Period = 30s,  // how long it has to send each WATCHDOG=1
+  probation: Period = 5m,  // how long it has to stay healthy
+  grace: Period = 10s,     // how long it has between SIGTERM and SIGKILL
+}
+
+type Period = Duration where it > 0s, "has to be more than 0s"
+
 Probation is cli.Cli { folder as "FOLDER", command as "COMMAND" }
 
-fn submit(store: Store, file: cli.File, options: Submit) {
+fn submit(folder: Path, file: cli.File, options: Submit) {
   (before_slash, after_slash) = file.text().cut_last('/')
   settings = Settings { name: after_slash else before_slash, contents: io.read(file.path()) }
-  store.create()
+  var store = Store.open(folder)
   submission = store.submit(settings, options.trials, options.again)
   Console.print(
     if submission.is_repeat {
@@ -38,11 +54,37 @@ fn submit(store: Store, file: cli.File, options: Submit) {
   )
 }
 
+fn run(folder: Path, program: Program) {
+  program.check_exists() catch e {
+    fail error.other("can't run {program.name.text()}: {system.unquoted_line(e.reason)}")
+  }
+
+  io.make_folders(folder)
+
+  // The system releases the lock however this process ends, so it's never left stale.
+  _lock = io.lock("{folder}/", 0s) catch io.Error { reason: :busy, .. } {
+    fail error.other("the service in {folder.display()} is already running")
+  }
+
+  store = Store.open(folder)
+
+  // A signal cancels the loop, which then needs long enough to stop the service.
+  (_, received) = sockets.until_signal([:term, :int, :hup], program.grace + 10s, () => {
+    supervisor.run(store, program)
+  })
+
+  if received is some(signal) { Signals.exit_with_signal(signal) }
+}
+
 fn execute(probation: Probation) {
-  store = Store.new(probation.folder.path())
+  folder = probation.folder.path()
   match probation.command {
-    :submit(file, options) => submit(store, file, options)
-    :history => for line in report.lines(store.load()) { Console.print(line) }
+    :submit(file, options) => submit(folder, file, options)
+    :run(name, arguments, Run { startup, watchdog, probation: period, grace }) => {
+      limits = health.Limits { startup, watchdog, probation: period }
+      run(folder, Program { name, arguments: arguments.texts(), limits, grace })
+    }
+    :history => for line in report.lines(Store.open(folder).history) { Console.print(line) }
   }
 }
 

@@ -1,12 +1,15 @@
 // The folder that holds a service's history.
 import io
 import json
-import ./history { History }
+import ./history { History, Number, Outcome }
 
 // How long a change waits for another process's. A save takes far less, even on slow flash.
 const turn_wait = 10s
 
-pub type Store { folder: Path }
+pub type Store {
+  pub readonly folder: Path,
+  pub readonly history: History = History.new(),  // As it was last read or saved.
+}
 
 // The history can't be read. It's never replaced by an empty one, which would lose the trusted
 // settings for good.
@@ -18,44 +21,53 @@ pub Damaged is Shown {
   }
 }
 
-pub fn Store.new(folder: Path) -> Store { Store { folder } }
-
-pub fn Store.create(self) { io.make_folders(@folder) }
+// A folder with no history, or one that doesn't exist yet, has an empty one.
+pub fn Store.open(folder: Path) -> Store {
+  var store = Store { folder }
+  store.load()
+  store
+}
 
 fn Store.history_file(self) -> Path { "{@folder}/history.json" }
 
-fn decode(saved: [u8]) -> History {
-  json.decode_saved<History>(saved) catch e { fail Damaged { reason: "{e}" } }
+fn decode(saved: [u8]?) -> History {
+  bytes = saved else return History.new()
+  json.decode_saved<History>(bytes) catch e { fail Damaged { reason: "{e}" } }
 }
 
-pub fn Store.load(self) -> History {
-  saved = io.read(@history_file()) catch io.Error { reason: :missing, .. } { return History.new() }
-  decode(saved)
+fn Store.load(edit self) {
+  saved = some(io.read(@history_file())) catch io.Error { reason: :missing, .. } { none }
+  @history = decode(saved)
 }
 
 // Applies a change to the saved history, taking turns with other processes. Once it returns, the
 // change survives a power cut.
-fn Store.change<R: Plain>(self, apply: pure fn(edit History) -> R) -> R {
-  var answer: R? = none
+fn Store.change<R: Plain>(edit self, apply: pure fn(edit History) -> R) -> R {
+  var changed: (History, R)? = none
   io.update(@history_file(), wait: turn_wait, saved => {
-    var history = if saved is some(bytes) { decode(bytes) } else { History.new() }
-    answer = apply(edit history)
-    json.encode(history).into_bytes()
+    var latest = decode(saved)
+    answer = apply(edit latest)
+    encoded = json.encode(latest)
+    changed = (latest, answer)
+    encoded.into_bytes()
   })
 
-  answer else panic("an update that succeeds has called its function")
+  (latest, answer) = take changed else panic("an update that succeeds has called its function")
+  @history = latest
+  answer
 }
 
-pub data Submission { number: history.Number, is_repeat: Bool }
+pub data Submission { number: Number, is_repeat: Bool }
 
 // Adds a version, unless it repeats the newest one and `again` is false. Otherwise an updater that
 // sends the same bad file at every boot would win it endless trials.
 pub fn Store.submit(
-  self,
+  edit self,
   settings: history.Settings,
   allowed_trials: history.AllowedTrials,
   again: Bool,
 ) -> Submission {
+  io.make_folders(@folder)
   now = Clock.now()
   @change((edit saved) => {
     if not again and saved.newest_with(settings) is some(number) {
@@ -64,4 +76,14 @@ pub fn Store.submit(
       Submission { number: saved.submit(settings, allowed_trials, now), is_repeat: false }
     }
   })
+}
+
+// Returns true once the trial is on the disk, and false if this version can't have one.
+pub fn Store.count_trial(edit self, number: Number) -> Bool {
+  now = Clock.now()
+  @change((edit saved) => saved.count_trial(number, now))
+}
+
+pub fn Store.record(edit self, number: Number, outcome: Outcome) {
+  @change((edit saved) => saved.record(number, outcome))
 }

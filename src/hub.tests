@@ -1,0 +1,49 @@
+// Helpers for scenes on a simulated hub, whose folder is named hub.
+import json
+import server/scenarios { HostProcess, read_file, run_command, start_command, wait, write_file }
+import ./controller
+import ./history { History }
+import ./main
+
+pub fn with_hub(scene: fn()) {
+  scenarios.run(main.main, autostart: false, other_programs: _ => controller.run(), scene)
+}
+
+// `settings` is one of the behaviors in controller.tests.
+pub fn submit(settings: Str, options: Str = "") {
+  write_file("hub.toml", settings)
+  expect run_command("hub submit hub.toml {options}").exit_code == 0
+}
+
+// Starts the wrapper, with a probation of 10 seconds.
+pub fn boot() -> HostProcess {
+  start_command("hub run --startup 5s --watchdog 3s --probation 10s --grace 2s lights")
+}
+
+pub fn shut_down(wrapper: HostProcess) {
+  wrapper.signal(:term)
+  expect wrapper.wait_for_exit(1m) == 143
+}
+
+// Leaves version 1, with the settings "good", trusted and not running.
+pub fn trust_first_version() {
+  submit("good")
+  wrapper = boot()
+  wait(12s)
+  shut_down(wrapper)
+  expect saved().trusted?.number == 1
+}
+
+pub fn saved() -> History {
+  text = read_file("hub/history.json") else return History.new()
+  json.decode_saved<History>(text) catch e { panic("the history is damaged: {e}") }
+}
+
+pub fn outcomes(number: Int) -> List<history.Outcome> {
+  saved().entries[number - 1].trials.map(trial => trial.outcome)
+}
+
+// The version and settings that the controller saw at each launch, as in "1: good".
+pub fn launches(wrapper: HostProcess) -> List<Text> {
+  wrapper.stdout().lines().map(line => copy line)
+}

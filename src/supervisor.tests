@@ -1,0 +1,83 @@
+// These tests run the real main and a fake controller on a simulated machine.
+import server/scenarios { power_loss, read_file, remove_file, run_command, wait, write_file }
+import ./hub { boot, launches, outcomes, saved, shut_down, submit, trust_first_version, with_hub }
+
+with scenarios
+
+test "a version is promoted at the end of its probation, with no restart" {
+  with_hub(() => {
+    submit("good")
+    wrapper = boot()
+    wait(9.5s)
+    expect outcomes(1) == [:unfinished] and saved().trusted is none
+    wait(1m)
+    expect outcomes(1) == [:passed] and launches(wrapper) == ["1: good"]
+  })
+}
+
+test "any failure brings back the newest trusted version" {
+  bad = each("crash", "late crash", "never ready", "hang", "chatter", "complain")
+  with_hub(() => {
+    trust_first_version()
+    submit("better")
+    first = boot()
+    wait(12s)
+    shut_down(first)
+
+    submit(bad)
+    second = boot()
+    wait(10s)
+    expect launches(second) == ["3: {bad}", "2: better"] and outcomes(3) is [:failed(_)]
+    expect read_file("hub/working-copies/1/hub.toml") is none
+  })
+}
+
+test "probations that are cut short don't add up, and power cuts use up the trials" {
+  with_hub(() => {
+    trust_first_version()
+    submit("better")
+    for expected in ["2: better", "2: better", "2: better", "1: good", "1: good"] {
+      wrapper = boot()
+      wait(8s)
+      power_loss()
+      expect launches(wrapper) == [expected]
+    }
+
+    expect outcomes(2) == [:unfinished, :unfinished, :unfinished]
+  })
+}
+
+test "a trusted version that fails is restarted, less and less often" {
+  with_hub(() => {
+    trust_first_version()
+    write_file("outage", "")
+    wrapper = boot()
+    wait(150s)
+    expect launches(wrapper).size == 8  // At 0, 1, 3, 7, 15, 31, 63 and 123 seconds.
+    remove_file("outage")
+    wait(3m)
+    expect launches(wrapper).size == 9 and saved().trusted?.number == 1
+  })
+}
+
+test "a working copy that was changed or removed is restored" {
+  with_hub(() => {
+    trust_first_version()
+    file = "hub/working-copies/1/hub.toml"
+    if each(true, false) { write_file(file, "crash") } else { remove_file(file) }
+    wrapper = boot()
+    wait(5s)
+    expect launches(wrapper) == ["1: good"]
+  })
+}
+
+test "a second wrapper refuses to start, and uses no trial" {
+  with_hub(() => {
+    submit("good")
+    _ = boot()
+    wait(1s)
+    second = boot()
+    expect second.wait_for_exit(1s) == 1 and second.stderr().contains("already running")
+    expect outcomes(1).size == 1
+  })
+}
