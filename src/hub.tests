@@ -17,7 +17,9 @@ pub fn submit(settings: Str, options: Str = "") {
 
 // Starts the wrapper, with a probation of 10 seconds.
 pub fn boot() -> HostProcess {
-  start_command("hub run --startup 5s --watchdog 3s --probation 10s --grace 2s lights")
+  start_command(
+    "hub run --startup 5s --watchdog 3s --probation 10s --retry-after 1m --grace 2s lights"
+  )
 }
 
 pub fn shut_down(wrapper: HostProcess) {

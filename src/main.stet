@@ -30,10 +30,11 @@ data Submit {
 }
 
 data Run {
-  startup: Period = 1m,    // how long the service has to send READY=1
-  watchdog: Period = 30s,  // how long it has to send each WATCHDOG=1
-  probation: Period = 5m,  // how long it has to stay healthy
-  grace: Period = 10s,     // how long it has between SIGTERM and SIGKILL
+  startup: Period = 1m,       // how long the service has to send READY=1
+  watchdog: Period = 30s,     // how long it has to send each WATCHDOG=1
+  probation: Period = 5m,     // how long it has to stay healthy
+  retry_after: Period = 15m,  // how long a failed version waits for the trusted one to recover
+  grace: Period = 10s,        // how long it has between SIGTERM and SIGKILL
 }
 
 type Period = Duration where it > 0s, "has to be more than 0s"
@@ -54,7 +55,7 @@ fn submit(folder: Path, file: cli.File, options: Submit) {
   )
 }
 
-fn run(folder: Path, program: Program) {
+fn run(folder: Path, program: Program, retry_after: Duration) {
   program.check_exists() catch e {
     fail error.other("can't run {program.name.text()}: {system.unquoted_line(e.reason)}")
   }
@@ -70,7 +71,7 @@ fn run(folder: Path, program: Program) {
 
   // A signal cancels the loop, which then needs long enough to stop the service.
   (_, received) = sockets.until_signal([:term, :int, :hup], program.grace + 10s, () => {
-    supervisor.run(store, program)
+    supervisor.run(store, program, retry_after)
   })
 
   if received is some(signal) { Signals.exit_with_signal(signal) }
@@ -80,9 +81,9 @@ fn execute(probation: Probation) {
   folder = probation.folder.path()
   match probation.command {
     :submit(file, options) => submit(folder, file, options)
-    :run(name, arguments, Run { startup, watchdog, probation: period, grace }) => {
+    :run(name, arguments, Run { startup, watchdog, probation: period, retry_after, grace }) => {
       limits = health.Limits { startup, watchdog, probation: period }
-      run(folder, Program { name, arguments: arguments.texts(), limits, grace })
+      run(folder, Program { name, arguments: arguments.texts(), limits, grace }, retry_after)
     }
     :history => for line in report.lines(Store.open(folder).history) { Console.print(line) }
   }

@@ -21,7 +21,7 @@ pub fn failure_text(failure: Failure) -> Text {
   }
 }
 
-pub fn trial_text(trial: Trial) -> Text {
+fn trial_text(trial: Trial) -> Text {
   fallback = if trial.fallback is some(number) { "version {number}" } else { "the fallback" }
   match trial.outcome {
     :unfinished => "no result (still running, or cut short)"
@@ -32,7 +32,7 @@ pub fn trial_text(trial: Trial) -> Text {
   }
 }
 
-fn standing_text(saved: History, number: Number, entry: Entry) -> Text {
+pub fn standing_text(saved: History, number: Number, entry: Entry) -> Text {
   trials_left = entry.allowed_trials - entry.trials.size
   match entry.standing() {
     :trusted if saved.trusted?.number == number => "trusted, and the one to fall back on"

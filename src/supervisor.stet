@@ -1,8 +1,9 @@
 // The loop that keeps the service running, and puts each new version on trial.
 import system
 import tasks
-import ./history { Failure, Number, Version }
+import ./history { Failure, Number, Outcome, Version }
 import ./report
+import ./schedule
 import ./service { Program, Service }
 import ./store { Store }
 import ./working_copy
@@ -14,19 +15,28 @@ const tick = 1s
 const shortest_pause = 1s
 const longest_pause = 1m
 
-type Launch { service: Service, number: Number, is_trial: Bool }
+type Launch { service: Service, number: Number, is_trial: Bool, is_proven: Bool = false }
+
+// A version whose trial has just failed. The trusted version's next launch is the check that judges
+// it. This isn't saved, since after a reboot the surroundings may no longer be those that it met.
+data Suspect { number: Number, failure: Failure }
 
 type Supervisor {
   store: Store,
   program: Program,
+  retry_after: Duration,
   launch: Launch? = none,
+  suspect: Suspect? = none,
+  retry_at: MonotonicTime,  // When a failed candidate stops waiting for the trusted version.
   restart_at: MonotonicTime,
   pause: Duration = shortest_pause,
 }
 
 // Keeps the service running until the task is canceled.
-pub fn run(take store: Store, take program: Program) {
-  var supervisor = Supervisor { store, program, restart_at: Clock.monotonic() }
+pub fn run(take store: Store, take program: Program, retry_after: Duration) {
+  now = Clock.monotonic()
+  retry_at = if store.history.trusted is none { now } else { now + retry_after }
+  var supervisor = Supervisor { store, program, retry_after, retry_at, restart_at: now }
   while not tasks.is_canceled() {
     supervisor.start_trial_if_due()
     supervisor.start_trusted_if_due()
@@ -43,8 +53,22 @@ fn log(number: Number, event: Str) {
 fn Supervisor.start_trial_if_due(edit self) {
   candidate = @store.history.candidate else return
   entry = @store.history.entries[candidate.number - 1]
-  is_untested = entry.trials.last()?.outcome is none | some(:unfinished)
-  if @launch is none and entry.can_be_tried() and is_untested { @start_trial(candidate) }
+  has_fallback = @store.history.trusted is not none
+  if schedule.is_trial_due(entry, @activity(candidate.number), has_fallback) {
+    @start_trial(candidate)
+  }
+}
+
+fn Supervisor.activity(self, candidate: Number) -> schedule.Activity {
+  if @suspect is not none { return :checking }
+  launch = @launch else return if Clock.monotonic() < @retry_at { :down } else { :down_for_long }
+  if launch.number == candidate {
+    :on_trial
+  } else if launch.is_proven {
+    :healthy
+  } else {
+    :settling
+  }
 }
 
 fn Supervisor.start_trial(edit self, candidate: Version) {
@@ -100,15 +124,21 @@ fn Supervisor.watch(edit self) {
   (number, is_trial) = (launch.number, launch.is_trial)
   match launch.service.watch(tick) {
     :settling => {}
-    :proven => {
+    :proven => if not replace(edit launch.is_proven, true) {
       launch.is_trial = false
-      @pause = shortest_pause
-      if is_trial {
-        @store.record(number, :passed)
-        log(number, "passed its probation")
-      }
+      @handle_success(number, is_trial)
     }
     :failed(failure) => @handle_failure(number, is_trial, failure)
+  }
+}
+
+fn Supervisor.handle_success(edit self, number: Number, is_trial: Bool) {
+  log(number, "has been healthy for a whole probation")
+  @pause = shortest_pause
+  if is_trial {
+    @record(number, :passed)
+  } else if @suspect.take() is some(suspect) {
+    @record(suspect.number, :rejected(suspect.failure))
   }
 }
 
@@ -116,11 +146,29 @@ fn Supervisor.handle_failure(edit self, number: Number, is_trial: Bool, failure:
   if tasks.is_canceled() { return }  // The request to stop may be what caused it.
   log(number, report.failure_text(failure))
   @stop()
+  now = Clock.monotonic()
   if is_trial {
-    @store.record(number, :failed(failure))
-    @restart_at = Clock.monotonic()
+    @restart_at = now
+    @retry_at = now + @retry_after
+
+    // The wrapper's own trouble says nothing about the settings.
+    if @store.history.trusted is not none and failure is not :cannot_run(_) {
+      @suspect = Suspect { number, failure }
+    }
+
+    @record(number, :failed(failure))
   } else {
-    @restart_at = Clock.monotonic() + @pause
+    @restart_at = now + @pause
     @pause = min(@pause * 2, longest_pause)
+    if @suspect.take() is some(suspect) {
+      @record(suspect.number, :postponed(suspect.failure, failure))
+    }
+  }
+}
+
+fn Supervisor.record(edit self, number: Number, outcome: Outcome) {
+  @store.record(number, outcome)
+  if @store.history.entry(number) is some(entry) {
+    log(number, "is {report.standing_text(@store.history, number, entry)}")
   }
 }

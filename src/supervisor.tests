@@ -81,3 +81,88 @@ test "a second wrapper refuses to start, and uses no trial" {
     expect outcomes(1).size == 1
   })
 }
+
+test "a version that fails where the trusted one runs well is rejected, and never tried again" {
+  with_hub(() => {
+    trust_first_version()
+    submit("crash")
+    first = boot()
+    wait(9s)
+    expect outcomes(2) == [:failed(:exited(1))]
+    wait(2m)
+    shut_down(first)
+    expect outcomes(2) == [:rejected(:exited(1))] and launches(first) == ["2: crash", "1: good"]
+
+    second = boot()
+    wait(2m)
+    expect launches(second) == ["1: good"]
+  })
+}
+
+test "if the trusted version fails too, the judgment waits until it has recovered" {
+  (settings, verdict) = each(("better", history.Outcome.passed), ("hang", :rejected(:went_silent)))
+  with_hub(() => {
+    trust_first_version()
+    submit(settings)
+    write_file("outage", "")
+    _ = boot()
+    wait(5s)
+    remove_file("outage")
+    wait(10s)
+    expect outcomes(2) == [:postponed(:exited(3), :exited(3))]
+    wait(30s)
+    expect outcomes(2) == [:postponed(:exited(3), :exited(3)), verdict]
+  })
+}
+
+test "a long outage leaves the candidate its last trial" {
+  with_hub(() => {
+    trust_first_version()
+    submit("better")
+    write_file("outage", "")
+    _ = boot()
+    wait(8m)
+    expect outcomes(2) is [:postponed(_, _), :postponed(_, _)]
+    remove_file("outage")
+    wait(2m)
+    expect outcomes(2) is [_, _, :passed]
+  })
+}
+
+test "a check that a power cut interrupts rejects nothing" {
+  with_hub(() => {
+    trust_first_version()
+    submit("late crash")
+    _ = boot()
+    wait(15s)
+    power_loss()
+
+    wrapper = boot()
+    wait(15s)
+    expect launches(wrapper) == ["1: good", "2: late crash"]
+    expect outcomes(2) == [:failed(:exited(1)), :unfinished]
+  })
+}
+
+test "a launch that the wrapper couldn't make isn't held against the settings" {
+  with_hub(() => {
+    trust_first_version()
+    submit("better")
+    Exec.spawn.answer_next(:not_runnable)
+    _ = boot()
+    wait(30s)
+    expect outcomes(2) == [:failed(:cannot_run("it isn't a program")), :passed]
+  })
+}
+
+test "with nothing to fall back on, the trials are spaced out and end without a verdict" {
+  with_hub(() => {
+    submit("crash")
+    wrapper = boot()
+    wait(50s)
+    expect launches(wrapper).size == 1
+    wait(5m)
+    expect launches(wrapper).size == 3 and wrapper.exit_code() is none
+    expect run_command("hub history").stdout.contains("unproven, with 0 trials left")
+  })
+}

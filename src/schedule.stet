@@ -1,0 +1,43 @@
+// Decides when the candidate gets a trial.
+import ./history { Entry }
+
+// What the service is doing, from the candidate's side.
+pub type Activity =
+  | on_trial  // It's running on the candidate.
+  | checking  // The candidate has just failed, and the trusted version's check isn't over.
+  | settling  // It's running on another version, which hasn't yet completed a probation.
+  | healthy   // It's running on another version, which has.
+  | down
+  | down_for_long  // It isn't running, and the time to wait after a failed trial has passed.
+
+pub fn is_trial_due(candidate: Entry, activity: Activity, has_fallback: Bool) -> Bool {
+  claim if result {
+    candidate.standing() is :unproven and candidate.trials.size < candidate.allowed_trials
+  }
+
+  // A check is never cut short, and a version with trials left gets one once all is well.
+  claim if activity is :checking { not result }
+  claim if activity is :healthy { result == candidate.can_be_tried() }
+
+  // An outage that the trusted version shares can't use up a failed candidate's last trial.
+  claim if has_fallback and has_failed(candidate) and activity is not :healthy and result {
+    candidate.trials.size + 1 < candidate.allowed_trials
+  }
+
+  if not candidate.can_be_tried() { return false }
+  if candidate.trials.is_empty() { return activity is not :checking }
+  match activity {
+    :on_trial | :checking => false
+    :healthy => true
+    :settling | :down => not has_failed(candidate)
+
+    // The candidate may be the very cure for what keeps the trusted version down.
+    :down_for_long => not has_failed(candidate)
+      or not has_fallback
+      or candidate.allowed_trials - candidate.trials.size > 1
+  }
+}
+
+fn has_failed(candidate: Entry) -> Bool {
+  candidate.trials.last()?.outcome is some(:failed(_) | :postponed(_, _))
+}
