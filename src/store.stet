@@ -9,6 +9,7 @@ const turn_wait = 10s
 pub type Store {
   pub readonly folder: Path,
   pub readonly history: History = History.new(),  // As it was last read or saved.
+  stamp: io.Stat? = none,                         // Of the file that was last read.
 }
 
 // The history can't be read. It's never replaced by an empty one, which would lose the trusted
@@ -24,7 +25,7 @@ pub Damaged is Shown {
 // A folder with no history, or one that doesn't exist yet, has an empty one.
 pub fn Store.open(folder: Path) -> Store {
   var store = Store { folder }
-  store.load()
+  store.refresh()
   store
 }
 
@@ -35,9 +36,13 @@ fn decode(saved: [u8]?) -> History {
   json.decode_saved<History>(bytes) catch e { fail Damaged { reason: "{e}" } }
 }
 
-fn Store.load(edit self) {
+// Reads the history, if it has changed. Each save makes a new file, so a Stat shows that.
+pub fn Store.refresh(edit self) {
+  stamp = io.stat(@history_file())
+  if stamp is not none and stamp == @stamp { return }
   saved = some(io.read(@history_file())) catch io.Error { reason: :missing, .. } { none }
   @history = decode(saved)
+  @stamp = stamp
 }
 
 // Applies a change to the saved history, taking turns with other processes. Once it returns, the

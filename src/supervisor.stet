@@ -37,7 +37,12 @@ pub fn run(take store: Store, take program: Program, retry_after: Duration) {
   now = Clock.monotonic()
   retry_at = if store.history.trusted is none { now } else { now + retry_after }
   var supervisor = Supervisor { store, program, retry_after, retry_at, restart_at: now }
+  if supervisor.store.history.entries.is_empty() {
+    Log.line("probation: waiting for a version to be submitted")
+  }
+
   while not tasks.is_canceled() {
+    supervisor.store.refresh()
     supervisor.start_trial_if_due()
     supervisor.start_trusted_if_due()
     supervisor.watch()

@@ -166,3 +166,59 @@ test "with nothing to fall back on, the trials are spaced out and end without a 
     expect run_command("hub history").stdout.contains("unproven, with 0 trials left")
   })
 }
+
+test "a running wrapper tries each version as it arrives" {
+  with_hub(() => {
+    wrapper = boot()
+    for settings in ["good", "crash", "better"] {
+      wait(15s)
+      submit(settings)
+    }
+
+    wait(15s)
+    expect launches(wrapper) == ["1: good", "2: crash", "1: good", "3: better"]
+    expect saved().entries.map(entry => entry.standing()) == [:trusted, :rejected, :trusted]
+  })
+}
+
+test "a new version cuts a trial short, but waits for a check to end" {
+  with_hub(() => {
+    trust_first_version()
+    submit("better")
+    wrapper = boot()
+    wait(5s)
+    submit("crash")
+    wait(5s)
+    submit("best")
+    wait(20s)
+    expect launches(wrapper) == ["2: better", "3: crash", "1: good", "4: best"]
+    expect [2, 3, 4].flat_map(number => outcomes(number))
+      == [:unfinished, :rejected(:exited(1)), :passed]
+  })
+}
+
+test "a cure is tried while the trusted version is down, and again after bad luck" {
+  with_hub(() => {
+    trust_first_version()
+    write_file("outage", "")
+    _ = boot()
+    wait(20s)
+    Exec.spawn.answer_next(:failed(:busy))
+    submit("cure")
+    wait(2m)
+    expect outcomes(2) is [:failed(:cannot_run(_)), :passed]
+  })
+}
+
+test "a rejected version gets new trials only when that's asked for" {
+  with_hub(() => {
+    trust_first_version()
+    wrapper = boot()
+    for options in ["", "", "--again"] {
+      submit("crash", options)
+      wait(15s)
+    }
+
+    expect launches(wrapper).filter(launch => launch != "1: good") == ["2: crash", "3: crash"]
+  })
+}
