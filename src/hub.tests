@@ -1,6 +1,8 @@
 // Helpers for scenes on a simulated hub, whose folder is named hub.
 import json
-import server/scenarios { HostProcess, read_file, run_command, start_command, wait, write_file }
+import server/scenarios {
+  HostProcess, main_host, read_file, remove_file, run_command, start_command, wait, write_file,
+}
 import ./controller
 import ./history { History }
 import ./main
@@ -34,6 +36,15 @@ pub fn trust_first_version() {
   wait(12s)
   shut_down(wrapper)
   expect saved().trusted?.number == 1
+}
+
+// Makes the controller fail on any settings but "cure", or ends that. It works on a full disk.
+pub fn set_outage(is_on: Bool) {
+  if is_on {
+    main_host().edit_disk(disk => disk.files["outage"] = [])
+  } else {
+    remove_file("outage")
+  }
 }
 
 pub fn saved() -> History {

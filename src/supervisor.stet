@@ -6,7 +6,7 @@ import ./report
 import ./schedule
 import ./service { Program, Service }
 import ./store { Store }
-import ./working_copy
+import ./working_copy { WorkingCopies }
 
 // How often it looks for something to do.
 const tick = 1s
@@ -14,6 +14,9 @@ const tick = 1s
 // A trusted version that fails is restarted after a pause, which doubles each time.
 const shortest_pause = 1s
 const longest_pause = 1m
+
+// After trouble with the disk, the history is left alone for this long.
+const disk_pause = 30s
 
 type Launch { service: Service, number: Number, is_trial: Bool, is_proven: Bool = false }
 
@@ -23,10 +26,13 @@ data Suspect { number: Number, failure: Failure }
 
 type Supervisor {
   store: Store,
+  copies: WorkingCopies,
   program: Program,
   retry_after: Duration,
   launch: Launch? = none,
   suspect: Suspect? = none,
+  unsaved: (Number, Outcome)? = none,  // The latest trial's outcome, until the disk takes it.
+  disk_retry_at: MonotonicTime = MonotonicTime.distant_past(),
   retry_at: MonotonicTime,  // When a failed candidate stops waiting for the trusted version.
   restart_at: MonotonicTime,
   pause: Duration = shortest_pause,
@@ -36,23 +42,66 @@ type Supervisor {
 pub fn run(take store: Store, take program: Program, retry_after: Duration) {
   now = Clock.monotonic()
   retry_at = if store.history.trusted is none { now } else { now + retry_after }
-  var supervisor = Supervisor { store, program, retry_after, retry_at, restart_at: now }
+  copies = WorkingCopies.new(store.folder)
+  var supervisor = Supervisor { store, copies, program, retry_after, retry_at, restart_at: now }
   if supervisor.store.history.entries.is_empty() {
     Log.line("probation: waiting for a version to be submitted")
   }
 
   while not tasks.is_canceled() {
-    supervisor.store.refresh()
-    supervisor.start_trial_if_due()
+    supervisor.tend_history()
     supervisor.start_trusted_if_due()
     supervisor.watch()
   }
 
-  supervisor.stop()
+  supervisor.shut_down()
+}
+
+// The service is stopped last, since cleanups only work for a few seconds after a cancel.
+fn Supervisor.shut_down(edit self) {
+  as_cleanup(() => {
+    @save_outcome() catch e {
+      Log.line("probation: the latest trial's outcome is lost: {e}")
+    }
+
+    @copies.free_memory() catch e { Log.line("probation: a working copy is left behind: {e}") }
+  })
+
+  @stop()
 }
 
 fn log(number: Number, event: Str) {
   Log.line("probation: version {number} {system.unquoted_line(event)}")
+}
+
+// Does all that needs the history file. If the disk fails, no trial starts, and the service carries
+// on with what's known already.
+fn Supervisor.tend_history(edit self) {
+  if Clock.monotonic() < @disk_retry_at { return }
+  {
+    @store.refresh()
+    @save_outcome()
+    @start_trial_if_due()
+    @stop_if_outdated()
+  } catch e {
+    if not tasks.is_canceled() { Log.line("probation: trials are on hold: {e}") }
+    @disk_retry_at = Clock.monotonic() + disk_pause
+  }
+}
+
+fn Supervisor.save_outcome(edit self) {
+  (number, outcome) = @unsaved else return
+  @store.record(number, outcome)
+  @unsaved = none
+  if @store.history.entry(number) is some(entry) {
+    log(number, "is {report.standing_text(@store.history, number, entry)}")
+  }
+}
+
+// A promotion that's saved late may find the service back on the version before it.
+fn Supervisor.stop_if_outdated(edit self) {
+  trusted = @store.history.trusted else return
+  if @launch is some(launch) and launch.number < trusted.number { @stop() }
 }
 
 fn Supervisor.start_trial_if_due(edit self) {
@@ -77,7 +126,7 @@ fn Supervisor.activity(self, candidate: Number) -> schedule.Activity {
 }
 
 fn Supervisor.start_trial(edit self, candidate: Version) {
-  settings_file = working_copy.prepare(@store.folder, candidate)
+  settings_file = @copies.prepare(candidate)
   if not @store.count_trial(candidate.number) { return }  // A newer version has just arrived.
   @stop()
   @remove_old_copies(candidate.number)
@@ -90,7 +139,7 @@ fn Supervisor.start_trial(edit self, candidate: Version) {
 fn Supervisor.remove_old_copies(self, candidate: Number) {
   var needed: List<Number> = [candidate]
   if @store.history.trusted is some(trusted) { needed.push(trusted.number) }
-  working_copy.keep_only(@store.folder, needed) catch e {
+  @copies.keep_only(needed) catch e {
     Log.line("probation: old working copies can't be removed: {e}")
   }
 }
@@ -99,7 +148,7 @@ fn Supervisor.start_trusted_if_due(edit self) {
   if @launch is not none or Clock.monotonic() < @restart_at { return }
   trusted = @store.history.trusted else return
   log(trusted.number, "is starting, as the trusted version")
-  settings_file = working_copy.prepare(@store.folder, trusted) catch e {
+  settings_file = @copies.prepare_anywhere(trusted) catch e {
     return @handle_failure(trusted.number, false, :cannot_run(e.unquoted()))
   }
 
@@ -141,9 +190,9 @@ fn Supervisor.handle_success(edit self, number: Number, is_trial: Bool) {
   log(number, "has been healthy for a whole probation")
   @pause = shortest_pause
   if is_trial {
-    @record(number, :passed)
+    @unsaved = (number, :passed)
   } else if @suspect.take() is some(suspect) {
-    @record(suspect.number, :rejected(suspect.failure))
+    @unsaved = (suspect.number, :rejected(suspect.failure))
   }
 }
 
@@ -161,19 +210,12 @@ fn Supervisor.handle_failure(edit self, number: Number, is_trial: Bool, failure:
       @suspect = Suspect { number, failure }
     }
 
-    @record(number, :failed(failure))
+    @unsaved = (number, :failed(failure))
   } else {
     @restart_at = now + @pause
     @pause = min(@pause * 2, longest_pause)
     if @suspect.take() is some(suspect) {
-      @record(suspect.number, :postponed(suspect.failure, failure))
+      @unsaved = (suspect.number, :postponed(suspect.failure, failure))
     }
-  }
-}
-
-fn Supervisor.record(edit self, number: Number, outcome: Outcome) {
-  @store.record(number, outcome)
-  if @store.history.entry(number) is some(entry) {
-    log(number, "is {report.standing_text(@store.history, number, entry)}")
   }
 }

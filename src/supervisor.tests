@@ -1,6 +1,8 @@
 // These tests run the real main and a fake controller on a simulated machine.
 import server/scenarios { power_loss, read_file, remove_file, run_command, wait, write_file }
-import ./hub { boot, launches, outcomes, saved, shut_down, submit, trust_first_version, with_hub }
+import ./hub {
+  boot, launches, outcomes, saved, set_outage, shut_down, submit, trust_first_version, with_hub,
+}
 
 with scenarios
 
@@ -50,11 +52,11 @@ test "probations that are cut short don't add up, and power cuts use up the tria
 test "a trusted version that fails is restarted, less and less often" {
   with_hub(() => {
     trust_first_version()
-    write_file("outage", "")
+    set_outage(true)
     wrapper = boot()
     wait(150s)
     expect launches(wrapper).size == 8  // At 0, 1, 3, 7, 15, 31, 63 and 123 seconds.
-    remove_file("outage")
+    set_outage(false)
     wait(3m)
     expect launches(wrapper).size == 9 and saved().trusted?.number == 1
   })
@@ -104,10 +106,10 @@ test "if the trusted version fails too, the judgment waits until it has recovere
   with_hub(() => {
     trust_first_version()
     submit(settings)
-    write_file("outage", "")
+    set_outage(true)
     _ = boot()
     wait(5s)
-    remove_file("outage")
+    set_outage(false)
     wait(10s)
     expect outcomes(2) == [:postponed(:exited(3), :exited(3))]
     wait(30s)
@@ -119,11 +121,11 @@ test "a long outage leaves the candidate its last trial" {
   with_hub(() => {
     trust_first_version()
     submit("better")
-    write_file("outage", "")
+    set_outage(true)
     _ = boot()
     wait(8m)
     expect outcomes(2) is [:postponed(_, _), :postponed(_, _)]
-    remove_file("outage")
+    set_outage(false)
     wait(2m)
     expect outcomes(2) is [_, _, :passed]
   })
@@ -200,7 +202,7 @@ test "a new version cuts a trial short, but waits for a check to end" {
 test "a cure is tried while the trusted version is down, and again after bad luck" {
   with_hub(() => {
     trust_first_version()
-    write_file("outage", "")
+    set_outage(true)
     _ = boot()
     wait(20s)
     Exec.spawn.answer_next(:failed(:busy))

@@ -1,12 +1,35 @@
 // The settings files that the service reads, at FOLDER/working-copies/NUMBER/NAME. They're only
 // copies of what the history holds, so a service that rewrites its settings can't alter a version.
+import codec
 import io
 import ./history { Number, Version }
 
+pub type WorkingCopies {
+  on_disk: Path,
+  in_memory: Path,  // It's only made if it's needed.
+}
+
+pub fn WorkingCopies.new(folder: Path) -> WorkingCopies {
+  // Everyone can write in /dev/shm, so the name is one that nobody can guess and take first.
+  name = "probation-{codec.hex(Random.bytes(16))}"
+  WorkingCopies { on_disk: "{folder}/working-copies", in_memory: "/dev/shm/{name}" }
+}
+
 // Makes sure that the copy is exact, and returns its absolute path. One that's already right isn't
 // written, so falling back needs no room on the disk.
-pub fn prepare(folder: Path, version: Version) -> Text {
-  home: Path = "{folder}/working-copies/{version.number}"
+pub fn WorkingCopies.prepare(self, version: Version) -> Text { prepare_in(@on_disk, version) }
+
+// Like `prepare`, but if the copy needs mending and the disk won't take it, makes one in memory.
+pub fn WorkingCopies.prepare_anywhere(self, version: Version) -> Text {
+  @prepare(version) catch e {
+    Log.line("probation: the working copy goes in {@in_memory.display()} instead: {e}")
+    io.make_private_folders(@in_memory)
+    prepare_in(@in_memory, version)
+  }
+}
+
+fn prepare_in(top: Path, version: Version) -> Text {
+  home: Path = "{top}/{version.number}"
   file: Path = "{home}/{version.settings.name}"
 
   // Whatever keeps the copy from being read, a new one may mend it.
@@ -20,10 +43,12 @@ pub fn prepare(folder: Path, version: Version) -> Text {
 }
 
 // Removes the copies of all other versions.
-pub fn keep_only(folder: Path, numbers: [Number]) {
-  for name in io.list_names("{folder}/working-copies") {
+pub fn WorkingCopies.keep_only(self, numbers: [Number]) {
+  for name in io.list_names(@on_disk) {
     if name.to_int() is some(number) and not numbers.any(kept => kept == number) {
-      io.remove_tree("{folder}/working-copies/{name}")
+      io.remove_tree("{@on_disk}/{name}")
     }
   }
 }
+
+pub fn WorkingCopies.free_memory(self) { io.remove_tree(@in_memory) }
