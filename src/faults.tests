@@ -1,5 +1,8 @@
 // These tests run the real main on a simulated machine whose disk and power fail.
-import server/scenarios { main_host, power_loss, read_file, set_disk_fault, wait, write_file }
+import tasks
+import server/scenarios {
+  main_host, power_loss, read_file, run_command, set_disk_fault, wait, write_file,
+}
 import ./hub {
   boot, launches, outcomes, saved, set_outage, shut_down, submit, trust_first_version, with_hub,
 }
@@ -90,5 +93,77 @@ test "trusted settings that can't be restored on the disk are served from memory
     expect launches(wrapper) == ["1: good"] and wrapper.stderr().contains("/dev/shm/probation-")
     shut_down(wrapper)
     expect not main_host().edit_disk(disk => disk.files.any((path, _) => path.contains("/shm/")))
+  })
+}
+
+// Boots the hub and lets it run, under each fault in turn, and then cuts the power. Returns what
+// was launched.
+fn run_with_faults(time: Duration) -> List<Text> {
+  wrapper = simulate(() => {
+    started = boot()
+    wait(time)
+    started
+  })
+
+  power_loss()
+  launches(wrapper)
+}
+
+// Every launch had the settings that were submitted, and every trial of version 2 is on the disk.
+fn check_launches(launched: [Text], settings: Str) {
+  expect launched.all(launch => launch == "1: good" or launch == "2: {settings}")
+  if saved().trusted?.number == 1 {
+    expect launched.count(launch => launch != "1: good") <= outcomes(2).size
+  }
+}
+
+test "whatever fails, a bad version is never trusted and the hub ends up on the good one" {
+  set_time_limit(120s)
+  with_hub(() => {
+    trust_first_version()
+    submit("late crash", "--trials 2")
+    before = run_with_faults(22s)
+    check_launches(before, "late crash")
+
+    wrapper = boot()
+    wait(45s)
+    check_launches(before + launches(wrapper), "late crash")
+    expect outcomes(2).size <= 2 and launches(wrapper).last() == "1: good"
+    expect saved().trusted?.settings.contents == "good".bytes
+  })
+}
+
+test "whatever fails during a promotion, a trusted version is left to run" {
+  set_time_limit(120s)
+  with_hub(() => {
+    trust_first_version()
+    submit("better")
+    check_launches(run_with_faults(13s), "better")
+
+    wrapper = boot()
+    wait(30s)
+    trusted = saved().trusted else panic("the trusted version is gone")
+    expect launches(wrapper).last() == "{trusted.number}: {trusted.settings.contents.utf8_lossy()}"
+
+    // It's only rejected if a fault made the controller itself fail.
+    expect trusted.number == 2
+      or outcomes(2) is [:rejected(:exited(4) | :killed(_) | :went_silent | :never_ready)]
+  })
+}
+
+test "submissions that race with a promotion lose nothing, and promote nothing untried" {
+  set_time_limit(120s)
+  with_hub(() => {
+    submit("good")
+    write_file("a.toml", "crash")
+    write_file("b.toml", "hang")
+    _ = boot()
+    wait(each(9.9s, 10s, 10.05s, 11s))
+    results =
+      simulate(only: [], () => tasks.map(["a", "b"], name => run_command("hub submit {name}.toml")))
+    wait(20s)
+    expect results.all(result => result.exit_code == 0) and saved().entries.size == 3
+    expect saved().entries[1..].all(entry => entry.standing() is not :trusted)
+    if saved().trusted is some(trusted) { expect trusted.settings.contents == "good".bytes }
   })
 }
