@@ -85,6 +85,8 @@ pub fn Store.submit(
 
 // Returns true once the trial is on the disk, and false if this version can't have one.
 pub fn Store.count_trial(edit self, number: Number) -> Bool {
+  claim if succeeds { io.update returned _ }
+
   now = Clock.now()
   @change((edit saved) => saved.count_trial(number, now))
 }

@@ -40,6 +40,10 @@ type Supervisor {
 
 // Keeps the service running until the task is canceled.
 pub fn run(take store: Store, take program: Program, retry_after: Duration) {
+  // The service is only launched on the trusted version, or for a trial.
+  claim never uses Service.start except [Supervisor.start]
+  claim never uses Supervisor.start except [Supervisor.start_trial, Supervisor.start_trusted_if_due]
+
   now = Clock.monotonic()
   retry_at = if store.history.trusted is none { now } else { now + retry_after }
   copies = WorkingCopies.new(store.folder)
@@ -126,6 +130,10 @@ fn Supervisor.activity(self, candidate: Number) -> schedule.Activity {
 }
 
 fn Supervisor.start_trial(edit self, candidate: Version) {
+  // Each launch for a trial follows a count of its own.
+  claim before Supervisor.start(_, number, _, _) { last Store.count_trial(_, number) returned true }
+  claim Supervisor.start.calls.size <= 1
+
   settings_file = @copies.prepare(candidate)
   if not @store.count_trial(candidate.number) { return }  // A newer version has just arrived.
   @stop()
@@ -145,6 +153,8 @@ fn Supervisor.remove_old_copies(self, candidate: Number) {
 }
 
 fn Supervisor.start_trusted_if_due(edit self) {
+  claim before Supervisor.start(_, number, _, _) { old @store.history.trusted?.number == number }
+
   if @launch is not none or Clock.monotonic() < @restart_at { return }
   trusted = @store.history.trusted else return
   log(trusted.number, "is starting, as the trusted version")
@@ -156,6 +166,9 @@ fn Supervisor.start_trusted_if_due(edit self) {
 }
 
 fn Supervisor.start(edit self, number: Number, settings_file: Str, is_trial: Bool) {
+  claim Service.start.calls.size <= 1
+  claim before Service.start(_, launched, _) { launched == number }
+
   if tasks.is_canceled() { return }
   started = Service.start(@program, number, settings_file) catch e {
     return @handle_failure(number, is_trial, :cannot_run(e.reason))
@@ -170,6 +183,8 @@ fn Supervisor.stop(edit self) {
 }
 
 fn Supervisor.watch(edit self) {
+  claim before Supervisor.handle_success(_, _, _) { last Service.watch returned :proven }
+
   edit launch = @launch else {
     _ = tasks.sleep(tick)
     return
@@ -197,6 +212,9 @@ fn Supervisor.handle_success(edit self, number: Number, is_trial: Bool) {
 }
 
 fn Supervisor.handle_failure(edit self, number: Number, is_trial: Bool, failure: Failure) {
+  // A failure by itself gives no verdict, for or against.
+  claim @unsaved == old @unsaved or @unsaved is some((_, :failed(_) | :postponed(_, _)))
+
   if tasks.is_canceled() { return }  // The request to stop may be what caused it.
   log(number, report.failure_text(failure))
   @stop()
