@@ -167,3 +167,14 @@ test "submissions that race with a promotion lose nothing, and promote nothing u
     if saved().trusted is some(trusted) { expect trusted.settings.contents == "good".bytes }
   })
 }
+
+test "the trusted version starts on a disk that can't be written at all" {
+  with_hub(() => {
+    trust_first_version()
+    submit("better")
+    set_disk_fault(each(scenarios.DiskFault.full, :error))
+    wrapper = boot()
+    wait(20s)
+    expect launches(wrapper) == ["1: good"]
+  })
+}

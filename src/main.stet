@@ -60,7 +60,8 @@ fn run(folder: Path, program: Program, retry_after: Duration) {
     fail error.other("can't run {program.name.text()}: {system.unquoted_line(e.reason)}")
   }
 
-  io.make_folders(folder)
+  // Even for a folder that exists this would sync, and the service has to start on a failing disk.
+  if not io.exists(folder) { io.make_folders(folder) }
 
   // The system releases the lock however this process ends, so it's never left stale.
   _lock = io.lock("{folder}/", 0s) catch io.Error { reason: :busy, .. } {
