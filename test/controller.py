@@ -1,0 +1,34 @@
+# A real service for the scripts to supervise. The first line of its settings says how it behaves.
+import os
+import signal
+import socket
+import subprocess
+import sys
+import time
+
+with open(sys.argv[1], "rb") as settings:
+    behavior = settings.readline().strip().decode()
+os.chdir("/")
+assert os.path.exists(os.environ["PROBATION_SETTINGS"])
+
+notify = socket.socket(socket.AF_UNIX, socket.SOCK_DGRAM)
+notify.connect("\0" + os.environ["NOTIFY_SOCKET"][1:])
+
+# It leaves a helper outside its own session, as a careless service might.
+helper = subprocess.Popen(["sleep", "300"], start_new_session=True)
+print(behavior, os.getpid(), helper.pid, flush=True)
+
+if behavior == "crash":
+    os.kill(os.getpid(), signal.SIGUSR1)
+notify.send(b"READY=1")
+if behavior == "stuck":
+    signal.signal(signal.SIGTERM, signal.SIG_IGN)
+    time.sleep(300)
+
+give_up = time.monotonic() + 300
+while time.monotonic() < give_up:
+    if behavior == "flood":
+        notify.send(b"STATUS=" + b"x" * 1000)
+    else:
+        notify.send(b"WATCHDOG=1")
+        time.sleep(0.1)
