@@ -12,6 +12,9 @@ import ./service { Program }
 import ./store { Store }
 import ./supervisor
 
+// The supervisor's claims cover every launch.
+claim never uses service.Service.start except [supervisor.run]
+
 // Starts a service with new settings on probation, and falls back to trusted ones if they fail.
 data Probation {
   folder: cli.File,  // where the history is kept

@@ -39,5 +39,9 @@ pub fn is_trial_due(candidate: Entry, activity: Activity, has_fallback: Bool) ->
 }
 
 fn has_failed(candidate: Entry) -> Bool {
+  claim if candidate.standing() is :unproven and candidate.trials.last() is some(latest) {
+    result == (latest.outcome is not :unfinished)
+  }
+
   candidate.trials.last()?.outcome is some(:failed(_) | :postponed(_, _))
 }
