@@ -10,6 +10,7 @@ with open(sys.argv[1], "rb") as settings:
     behavior = settings.readline().strip().decode()
 os.chdir("/")
 assert os.path.exists(os.environ["PROBATION_SETTINGS"])
+assert int(os.environ["WATCHDOG_USEC"]) >= 3_000_000 and "WATCHDOG_PID" not in os.environ
 
 notify = socket.socket(socket.AF_UNIX, socket.SOCK_DGRAM)
 notify.connect("\0" + os.environ["NOTIFY_SOCKET"][1:])

@@ -3,6 +3,9 @@
 set -eu
 controller=$(dirname "$0")/controller.py
 
+# A wrapper that systemd starts has these of its own, and the service mustn't get them.
+export NOTIFY_SOCKET=@systemd WATCHDOG_PID=1 WATCHDOG_USEC=5
+
 # wait_for TEST...: waits up to a minute for the test to pass.
 wait_for() {
   for _ in $(seq 600); do
