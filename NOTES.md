@@ -20,3 +20,26 @@
 5. A version is rejected only if it failed and the trusted version then passed a probation in its
    place. If both fail, the judgment is postponed.
 6. The history is never rewritten: no version or trial disappears, and a verdict is final.
+
+## Other rules
+- A version is one file. A repeat has the same name and bytes as the newest version.
+- Only the newest version is ever tried. It cuts short the trial of an older one, but waits for the
+  probation by which the trusted version judges a failed one.
+- Only the settings of the newest version and the newest trusted one are kept. To go back further,
+  submit the old file, which goes on probation like any other.
+- A trusted version is never demoted. If it fails, it's restarted after 1 s, and the pause doubles
+  up to a minute until it completes a probation. Those failures go in the log, not the history.
+- A failed trial is left unjudged if the wrapper couldn't run the service, or is stopped before the
+  trusted version has had its say. It's then retried like a postponed one.
+- With nothing trusted, a failed version is retried after `--retry-after`, or at the next start.
+- If the wrapper is itself held up past a heartbeat's deadline, the probation starts over, and the
+  service gets one more watchdog period.
+- Health messages count only from the wrapper's user or root, so run the wrapper as the service's
+  user. FOLDER is private to that user. A status is cut to 200 bytes.
+- When the service ends, or the wrapper is killed, everything that the service started is killed.
+- What the service writes to its settings file is undone at its next launch. If the disk won't allow
+  that, the trusted version gets a copy in /dev/shm.
+- While the history can't be read or saved, no trial starts, the service keeps running, and the
+  wrapper tries again every 30 s. An outcome that's still unsaved at a power cut is lost.
+- A damaged history is never replaced, and every command refuses to start on one.
+- Only one `run` can use a folder at a time. It refuses a missing program before it counts a trial.
