@@ -33,7 +33,12 @@
   trusted version has had its say. It's then retried like a postponed one.
 - With nothing trusted, a failed version is retried after `--retry-after`, or at the next start.
 - If the wrapper is itself held up past a heartbeat's deadline, the probation starts over, and the
-  service gets one more watchdog period.
+  service gets one more watchdog period. After a delay of under half a period, it only gets that if a
+  heartbeat is waiting.
+- A heartbeat may have been sent at any time since the wrapper last found no message waiting, which
+  it checks 20 times a watchdog period. If that leaves a doubt whether a heartbeat was on time, the
+  probation starts over, but the service doesn't fail. So one that keeps beating in the last
+  twentieth of its period, or never leaves a millisecond between messages, runs on unproven.
 - Health messages count only from the wrapper's user or root, so run the wrapper as the service's
   user. FOLDER is private to that user. A status is cut to 200 bytes.
 - When the service ends, or the wrapper is killed, everything that the service started is killed.

@@ -11,7 +11,22 @@ fn send(message: Str) {
   _ = Datagrams.send_path(socket, net.any_named_socket(address), message)
 }
 
+// Each line has a time in milliseconds since the launch, and the message to send then.
+fn follow_script(script: Str) -> u8 {
+  launched = Clock.monotonic()
+  for line in script.lines() {
+    (digits, some(message)) = line.cut(' ') else panic("a line has a time and a message")
+    due = launched + Duration.from_ms(digits.to_int() else panic("a time is a number"))
+    if tasks.sleep(max(due - Clock.monotonic(), 0s)) is not :woke { return 0 }
+    send(message)
+  }
+
+  _ = tasks.sleep(forever)
+  0
+}
+
 fn behave(settings: Str) -> u8 {
+  if settings.strip_prefix("script\n") is some(script) { return follow_script(script) }
   if settings == "crash" { return 1 }
   var seconds = 0
   while not io.exists("outage") or settings == "cure" {

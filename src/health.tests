@@ -1,14 +1,16 @@
 const limits = Limits { startup: 5s, watchdog: 4s, probation: 10s }
 
 // Plays one character each second: R is ready, + a heartbeat, ! a complaint and . silence. During
-// a z, the wrapper is held up and observes nothing.
+// a z, the wrapper is held up and observes nothing, so what it reads next may have been sent then.
 fn play(timeline: Str) -> Monitor {
   launched = Clock.monotonic()
   var monitor = Monitor.new(limits, launched)
   for second, event in timeline.bytes {
     if event == 'z' { continue }
     notice = Notice { is_ready: event == 'R', is_alive: event == '+', is_unhealthy: event == '!' }
-    monitor.observe(notice, launched + 1s * second)
+    now = launched + 1s * second
+    if second == 0 or timeline[second - 1] != 'z' or event == '.' { monitor.catch_up(now) }
+    monitor.observe(notice, now)
   }
 
   monitor
@@ -46,8 +48,32 @@ test "a complaint fails the launch, with the latest status" {
 }
 
 test "a wrapper that was held up neither blames nor credits the service" {
-  expect verdict("R+++zzzzzzzzzz++++++++++") == "waiting"
-  expect verdict("R+++zzzzzzzzzz+++++++++++") == "proven"
+  // The first heartbeat after the z's may be an old one, so the probation starts with the second.
+  expect verdict("R+++zzzzzzzzzz+++++++++++") == "waiting"
+  expect verdict("R+++zzzzzzzzzz++++++++++++") == "proven"
+}
+
+test "a heartbeat that's read late is taken to be as old as it could be" {
+  expect verdict("R++++++++z+") == "waiting"
+  expect verdict("R++++++++z++") == "proven"
+  expect verdict("R+z+.+++++++") == "waiting"
+}
+
+test "a heartbeat that may have been on time restarts the probation, and doesn't fail it" {
+  expect verdict("R...z+") == "waiting"
+  expect verdict("R...z.") == "went_silent"
+}
+
+test "a flood that keeps the inbox full only puts off a failure by half a period" {
+  var monitor = play("R")
+  deadline = monitor.deadline
+  for second in -3..=2 {
+    monitor.observe(Notice { status: "busy" }, deadline + 1s * second)
+  }
+
+  expect monitor.failure is none
+  monitor.observe(Notice { status: "busy" }, deadline + 2001ms)
+  expect monitor.failure == :went_silent
 }
 
 test "a dead service is excused only once" { expect verdict("R+zzzzz.zzzzz.") == "went_silent" }

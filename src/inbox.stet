@@ -2,6 +2,7 @@
 import codec
 import net
 import sockets
+import tasks
 import unix
 import ./notice { Notice }
 
@@ -26,17 +27,22 @@ pub fn Inbox.open() -> Inbox {
   Inbox { address, socket }
 }
 
-// Waits for a message. Returns an empty Notice if the wait is interrupted, or the sender is a
-// stranger, since any user on the machine can reach an abstract socket.
-pub fn Inbox.receive(self) -> Notice {
+// Waits for a message. Returns none if time runs out, and so the inbox was empty when this began.
+// Returns an empty Notice if it's canceled, or the sender is a stranger, since any user on the
+// machine can reach an abstract socket.
+pub fn Inbox.receive(self) -> Notice? {
   var message = List<u8>()
   match Datagrams.receive_local(@socket, edit message, max_datagram_bytes) {
     :ok(received) if is_ours(received.credentials) => notice.parse(message)
-    :ok(_) | :timed_out | :canceled => Notice {}
+    :ok(_) | :canceled => Notice {}
+    :timed_out => none
     :failed(e) => fail e
     :malformed => fail sockets.SocketError.other
   }
 }
+
+// Like `receive`, but doesn't wait. With a limit of 0s, it wouldn't even look.
+pub fn Inbox.poll(self) -> Notice? { tasks.limit_waits(1us, () => @receive()) }
 
 fn is_ours(sender: sockets.Credentials?) -> Bool {
   sender is some(known) and (known.user == Process.user() or known.user == 0)

@@ -1,6 +1,7 @@
 // One launch of the service: its processes, and what's known of its health.
 import cli
 import exec
+import sockets
 import tasks
 import ./health { Monitor }
 import ./history { Failure, Number }
@@ -54,11 +55,12 @@ pub fn Service.start(program: Program, number: Number, settings_file: Str) -> Se
     settings: [exec.unset("WATCHDOG_PID")],
   }
 
+  before_launch = Clock.monotonic()
   match exec.start(program.command(settings_file), options) {
-    :started(child) => Service {
-      child,
-      inbox,
-      monitor: Monitor.new(program.limits, Clock.monotonic()),
+    :started(child) => {
+      var monitor = Monitor.new(program.limits, Clock.monotonic())
+      monitor.catch_up(before_launch)
+      Service { child, inbox, monitor }
     }
     :not_runnable => fail CannotRun { reason: "it isn't a program" }
     :failed(e) => fail CannotRun { reason: "{e}" }
@@ -73,7 +75,8 @@ pub fn Service.watch(edit self, time: Duration) -> Condition {
 
   until = Clock.monotonic() + time
   loop {
-    @observe(until)
+    @poll()
+    if @ending is none and @monitor.failure is none { @observe(until) }
     if (@ending else @monitor.failure) is some(failure) { return :failed(failure) }
     if Clock.monotonic() >= until or tasks.is_canceled() { break }
   }
@@ -82,23 +85,44 @@ pub fn Service.watch(edit self, time: Duration) -> Condition {
   if @monitor.is_proven() and not Exec.has_ended(@child) { :proven } else { :settling }
 }
 
+// Reads a message that's already waiting, or tells the monitor that there's none.
+fn Service.poll(edit self) {
+  // The clock is read before the inbox, or a pause between the two could hide a message.
+  claim before Inbox.poll(_) { Clock.monotonic.calls.size == 1 }
+  claim before Monitor.catch_up(_, time) {
+    Inbox.poll returned none and Clock.monotonic.calls.size == 1 and Clock.monotonic returned time
+  }
+
+  asked = Clock.monotonic()
+  waiting = @inbox.poll() catch e {
+    @ending = unreadable(e)
+    return
+  }
+
+  if waiting is none { @monitor.catch_up(asked) }
+  @monitor.observe(waiting else Notice {}, Clock.monotonic())
+}
+
+fn unreadable(reason: sockets.SocketError) -> Failure {
+  :cannot_run("its health can't be read: {reason}")
+}
+
 // Waits for one message, the end of the service, or the next time that the monitor needs to look.
 fn Service.observe(edit self, until: MonotonicTime) {
-  wait =
-    min(min(until, @monitor.deadline) - Clock.monotonic(), @monitor.limits.observation_interval())
+  wait = min(min(until, @monitor.deadline) - Clock.monotonic(), @monitor.observation_interval())
   var socket_trouble: Failure? = none
   (notice, end) = tasks.limit_waits(
     max(wait, 1ms),
     () => tasks.race(
       () => @inbox.receive() catch e {
-        socket_trouble = :cannot_run("its health can't be read: {e}")
-        Notice {}
+        socket_trouble = unreadable(e)
+        none
       },
       () => exec.wait_for_end(@child),
     ),
   )
 
-  @monitor.observe(notice, Clock.monotonic())
+  @monitor.observe(notice else Notice {}, Clock.monotonic())
   @ending = match end {
     :exited(code) => :exited(code)
     :killed(signal) => :killed(signal)

@@ -1,0 +1,80 @@
+// These tests stop and continue the real main, so that it reads messages later than they were sent.
+import server/scenarios { HostProcess, start_command, wait }
+import ./hub { outcomes, saved, submit, with_hub }
+
+with scenarios
+
+// Submits a version that's ready at once, and sends a heartbeat at each of these milliseconds.
+fn submit_beats(times: [Int], ending: Str = "") {
+  submit("script\n0 READY=1\n" + times.map(time => "{time} WATCHDOG=1\n").join("") + ending)
+}
+
+fn steady_beats(from: Int, period: Int, count: Size) -> List<Int> {
+  List.filled_by(count, index => from + index * period)
+}
+
+fn pause(wrapper: HostProcess, after: Duration, length: Duration) {
+  wait(after)
+  wrapper.signal(:stop)
+  wait(length)
+  wrapper.signal(:cont)
+}
+
+test "a heartbeat that's read late doesn't end the probation ahead of a complaint" {
+  with_hub(() => {
+    submit_beats([1600], "1600 WATCHDOG=trigger")
+    pause(start_command("hub run --watchdog 10s --probation 3s lights"), 1.5s, 2.1s)
+    wait(5s)
+    expect outcomes(1) == [:failed(:unhealthy(""))]
+  })
+}
+
+test "a heartbeat that's read late doesn't hide the silence after it" {
+  with_hub(() => {
+    submit_beats([200, 260] + steady_beats(3760, 200, 50))
+    pause(start_command("hub run --watchdog 2s --probation 6s lights"), 230ms, 1730ms)
+    wait(7.7s)  // The heartbeats have been unbroken for 5.9 s.
+    expect outcomes(1) == [:unfinished]
+    wait(2s)
+    expect outcomes(1) == [:passed]
+  })
+}
+
+test "a heartbeat that's on time isn't blamed for being read after its deadline" {
+  with_hub(() => {
+    submit_beats(steady_beats(1800, 1800, 10))
+    pause(start_command("hub run --watchdog 2s --probation 6s lights"), 1.7s, 0.5s)
+    wait(12s)
+    expect outcomes(1) == [:passed]
+  })
+}
+
+test "a service passes however often it beats, if it's clear of its deadline" {
+  period = each(20, 1000, 1850)
+  with_hub(() => {
+    submit_beats(steady_beats(period, period, 10_000 / period))
+    _ = start_command("hub run --watchdog 2s --probation 6s lights")
+    wait(9s)
+    expect outcomes(1) == [:passed]
+  })
+}
+
+// Times are in tenths of a second. The watchdog period is 20 of them, and the probation is 30.
+type Tenths = Int where 1 <= it <= 30
+type Gaps = List<Tenths> where 2 <= it.size <= 6
+
+fn has_unbroken_probation(gaps: [Tenths]) -> Bool {
+  gaps.split_where(gap => gap > 20).any(run => run.sum() >= 30)
+}
+
+test "wherever a pause falls, what was sent decides" (gaps: Gaps, start: Tenths, length: Tenths) {
+  set_time_limit(120s)
+  times = List.filled_by(gaps.size, index => 100 * gaps[..=index].sum())
+  with_hub(() => {
+    submit_beats(times)
+    wrapper = start_command("hub run --watchdog 2s --probation 3s lights")
+    pause(wrapper, 100ms * start - 50ms, 100ms * length)
+    wait(100ms * gaps.sum() + 1s)
+    if saved().trusted is not none { expect has_unbroken_probation(gaps) }
+  })
+}
