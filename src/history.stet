@@ -88,15 +88,65 @@ pub type History {
     @trusted == old @trusted or (@trusted is not none and @trusted == old @candidate)
   }
 
-  // No version or trial is forgotten, no allowance grows, and a verdict is final.
-  claim every method {
-    @entries.size >= (old @entries).size
-      and every at, was in old @entries { continues(was, @entries[at]) }
+  // Nothing that the history says is ever forgotten or rewritten.
+  claim every method { continues(old self, self) }
+
+// Whether `now` still says all that `was` did. Its trusted settings are the same, or a later
+// version's.
+pub spec fn continues(was: History, now: History) -> Bool {
+  now.entries.size >= was.entries.size
+    and (every at, entry in was.entries { continues_entry(entry, now.entries[at]) })
+    and (was.trusted is none or now.trusted is not none)
+    and continues_version(was, now.trusted)
+    and continues_version(was, now.candidate)
+}
+
+// A version that `was` already knew has the settings that it had there.
+spec fn continues_version(was: History, version: Version?) -> Bool {
+  version is not some(kept)
+    or kept.number > was.entries.size
+    or version == was.trusted
+    or version == was.candidate
+}
+
+// A verdict is final. Until there is one, the latest trial may get further, and others may follow.
+spec fn continues_entry(was: Entry, now: Entry) -> Bool {
+  if was.standing() is not :unproven { return now == was }
+  now.name == was.name
+    and now.submitted == was.submitted
+    and now.allowed_trials == was.allowed_trials
+    and now.trials.size >= was.trials.size
+    and every at, trial in was.trials {
+      now.trials[at] == trial or (at == was.trials.size - 1 and advances(trial, now.trials[at]))
+    }
+}
+
+// A trial gets one result, and after a failure, one judgment of that same failure.
+spec fn advances(was: Trial, now: Trial) -> Bool {
+  now.began == was.began and now.fallback == was.fallback and match (was.outcome, now.outcome) {
+    (:unfinished, later) => later is not :unfinished
+    (:failed(failure), :postponed(judged, _) | :rejected(judged)) => judged == failure
+    else => false
+  }
+}
+
+// So what holds of one change holds of any number of them.
+pub proof fn continues_through(first: History, second: History, third: History) {
+  require continues(first, second) and continues(second, third)
+  claim continues(first, third)
+}
+
+// The harm that it rules out: losing the way back, or getting trials back.
+pub proof fn nothing_is_lost(was: History, now: History) {
+  require continues(was, now)
+  claim if was.trusted is some(kept) {
+    now.trusted is some(version) and (version == kept or version.number > kept.number)
   }
 
-spec fn continues(was: Entry, now: Entry) -> Bool {
-  if was.standing() is not :unproven { return now == was }
-  now.allowed_trials == was.allowed_trials and now.trials.size >= was.trials.size
+  claim every at, entry in was.entries {
+    later = now.entries[at]
+    later.allowed_trials - later.trials.size <= entry.allowed_trials - entry.trials.size
+  }
 }
 
 pub History is Json { is_saved = true }
@@ -122,11 +172,18 @@ pub fn History.submit(
   claim @candidate is some(version)
     and version.number == result
     and version.settings == old settings
-  claim @entries.size == (old @entries).size + 1 and @entries[result - 1].trials.is_empty()
+  claim result == @entries.size
+  claim @entries
+    == old @entries + [Entry { name: (old settings).name, submitted: now, allowed_trials }]
 
   @entries.push(Entry { name: settings.name, submitted: now, allowed_trials })
   @candidate = Version { number: @entries.size, settings }
   @entries.size
+}
+
+spec fn differs_only_in(number: Number, was: History, now: History) -> Bool {
+  now.entries.size == was.entries.size
+    and every at, entry in was.entries { at == number - 1 or now.entries[at] == entry }
 }
 
 // Uses up one of this version's trials. Returns false if it isn't the candidate, or can't be tried.
@@ -134,10 +191,13 @@ pub fn History.count_trial(edit self, number: Number, now: Moment) -> Bool {
   claim @trusted == old @trusted and @candidate == old @candidate
   claim result == (old @candidate?.number == number and (old @entries)[number - 1].can_be_tried())
   claim if result {
-    @entries[number - 1].trials.size == (old @entries)[number - 1].trials.size + 1
+    @entries[number - 1].trials
+      == (old @entries)[number - 1].trials + [Trial { began: now, fallback: @trusted?.number }]
   } else {
     self == old self
   }
+
+  claim differs_only_in(number, old self, self)
 
   if @candidate?.number != number { return false }
   edit entry = @entries[number - 1]
@@ -147,10 +207,13 @@ pub fn History.count_trial(edit self, number: Number, now: Moment) -> Bool {
 }
 
 // A check's result may follow `unfinished` directly, if the disk refused the failure before it.
-table can_follow(earlier: Outcome, later: Outcome) -> Bool {
-  :unfinished               | :passed or :failed(_)            => true
-  :unfinished or :failed(_) | :postponed(_, _) or :rejected(_) => true
-  _                         | _                                => false
+fn can_follow(earlier: Outcome, later: Outcome) -> Bool {
+  match later {
+    :unfinished => false
+    :passed | :failed(_) => earlier is :unfinished
+    :postponed(failure, _) | :rejected(failure) =>
+      earlier is :unfinished or earlier == :failed(failure)
+  }
 }
 
 // Records the outcome of this version's latest trial. It changes nothing if the outcome comes too
@@ -163,6 +226,21 @@ pub fn History.record(edit self, number: Number, take outcome: Outcome) {
     == (old outcome is :passed
       and old @candidate?.number == number
       and (old @entries)[number - 1].trials.last()?.outcome is some(:unfinished))
+
+  // The latest trial gets the very outcome that was given, unless that's too late.
+  claim if (old self).entry(number) is some(entry) and entry.trials.last() is some(latest) {
+    recorded = Trial { ..latest, outcome: old outcome }
+    is_replaced = old outcome is :passed and old @candidate?.number != number
+    if advances(latest, recorded) and not is_replaced {
+      @entries[number - 1].trials == entry.trials.with_item_at(entry.trials.size - 1, recorded)
+    } else {
+      self == old self
+    }
+  } else {
+    self == old self
+  }
+
+  claim differs_only_in(number, old self, self)
 
   edit entry = @entries.get(number - 1) else return
   edit trial = entry.trials.last() else return

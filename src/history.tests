@@ -33,6 +33,13 @@ test "a trial that has failed can't pass" {
   expect history.standings() == [:trusted, :unproven]
 }
 
+test "a judgment can't change the failure that it's about" {
+  var history = on_trial()
+  history.record(2, :failed(:went_silent))
+  history.record(2, each(Outcome.rejected(:exited(1)), :postponed(:exited(1), :went_silent)))
+  expect history.entries[1].trials.map(trial => trial.outcome) == [:failed(:went_silent)]
+}
+
 test "a rejection is final" {
   var history = on_trial()
   history.record(2, :failed(:exited(1)))
