@@ -46,5 +46,7 @@
   that, the trusted version gets a copy in /dev/shm.
 - While the history can't be read or saved, no trial starts, the service keeps running, and the
   wrapper tries again every 30 s. An outcome that's still unsaved at a power cut is lost.
-- A damaged history is never replaced, and every command refuses to start on one.
+- A damaged history is never replaced, and every command refuses to start on one. To a running
+  wrapper, so is one that contradicts what it has read, such as an older copy. If the file is removed,
+  a running wrapper saves it again.
 - Only one `run` can use a folder at a time. It refuses a missing program before it counts a trial.

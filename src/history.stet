@@ -155,6 +155,35 @@ pub fn History.new() -> History { History {} }
 
 pub fn History.entry(self, number: Number) -> read Entry? { @entries.get(number - 1) }
 
+// Whether changes to `earlier` could have led to this history.
+pub fn History.can_come_from(self, earlier: History) -> Bool {
+  claim result == continues(earlier, self)
+
+  if @entries.size < earlier.entries.size { return false }
+  if earlier.trusted is not none and @trusted is none { return false }
+  earlier.agrees_with(@trusted)
+    and earlier.agrees_with(@candidate)
+    and every at, entry in earlier.entries { @entries[at].can_come_from(entry) }
+}
+
+fn History.agrees_with(self, later: Version?) -> Bool {
+  version = later else return true
+  version.number > @entries.size or later == @trusted or later == @candidate
+}
+
+fn Entry.can_come_from(self, earlier: Entry) -> Bool {
+  claim result == continues_entry(earlier, self)
+
+  if self == earlier { return true }
+  if earlier.standing() is not :unproven or @trials.size < earlier.trials.size { return false }
+  if (Entry { ..self, trials: earlier.trials }) != earlier { return false }
+  latest = earlier.trials.last() else return true
+  at = earlier.trials.size - 1
+  @trials[..at] == earlier.trials[..at]
+    and (Trial { ..@trials[at], outcome: latest.outcome }) == latest
+    and (@trials[at].outcome == latest.outcome or can_follow(latest.outcome, @trials[at].outcome))
+}
+
 // Returns the newest version's number if it has exactly these settings.
 pub fn History.newest_with(self, settings: Settings) -> Number? {
   newest = try (@candidate else @trusted)

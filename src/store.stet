@@ -10,7 +10,10 @@ pub type Store {
   pub readonly folder: Path,
   pub readonly history: History = History.new(),  // As it was last read or saved.
   stamp: io.Stat? = none,                         // Of the file that was last read.
+  needs_mending: Bool = false,
 }
+  // Whatever happens to the file, nothing that was known is forgotten or rewritten.
+  claim every pub method { history.continues(old @history, @history) }
 
 // The history can't be read. It's never replaced by an empty one, which would lose the trusted
 // settings for good.
@@ -31,9 +34,20 @@ pub fn Store.open(folder: Path) -> Store {
 
 fn Store.history_file(self) -> Path { "{@folder}/history.json" }
 
-fn decode(saved: [u8]?) -> History {
-  bytes = saved else return History.new()
-  json.decode_saved<History>(bytes) catch e { fail Damaged { reason: "{e}" } }
+fn decode(saved: [u8]) -> History {
+  json.decode_saved<History>(saved) catch e { fail Damaged { reason: "{e}" } }
+}
+
+// Other processes add to the file, but it's only believed if it still says all that's known.
+fn read_back(saved: [u8]?, known: History) -> History {
+  claim if succeeds { history.continues(known, result) }
+
+  found = decode(saved else return known)
+  if not found.can_come_from(known) {
+    fail Damaged { reason: "it contradicts what it said earlier" }
+  }
+
+  found
 }
 
 // Reads the history, if it has changed. Each save makes a new file, so a Stat shows that.
@@ -41,8 +55,16 @@ pub fn Store.refresh(edit self) {
   stamp = io.stat(@history_file())
   if stamp is not none and stamp == @stamp { return }
   saved = some(io.read(@history_file())) catch io.Error { reason: :missing, .. } { none }
-  @history = decode(saved)
+  @history = read_back(saved, @history)
   @stamp = stamp
+  @needs_mending = saved is none and not @history.entries.is_empty()
+}
+
+// Saves the history again if the file has gone, so that a reboot doesn't lose it.
+pub fn Store.mend(edit self) {
+  if not @needs_mending { return }
+  @change((edit _saved) => {})
+  Log.line("probation: history.json has been saved again")
 }
 
 // Applies a change to the saved history, taking turns with other processes. Once it returns, the
@@ -50,7 +72,7 @@ pub fn Store.refresh(edit self) {
 fn Store.change<R: Plain>(edit self, apply: pure fn(edit History) -> R) -> R {
   var changed: (History, R)? = none
   io.update(@history_file(), wait: turn_wait, saved => {
-    var latest = decode(saved)
+    var latest = read_back(saved, @history)
     answer = apply(edit latest)
     encoded = json.encode(latest)
     changed = (latest, answer)
@@ -59,6 +81,7 @@ fn Store.change<R: Plain>(edit self, apply: pure fn(edit History) -> R) -> R {
 
   (latest, answer) = take changed else panic("an update that succeeds has called its function")
   @history = latest
+  @needs_mending = false
   answer
 }
 

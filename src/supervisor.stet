@@ -84,6 +84,7 @@ fn Supervisor.tend_history(edit self) {
   if Clock.monotonic() < @disk_retry_at { return }
   {
     @store.refresh()
+    @store.mend()
     @save_outcome()
     @start_trial_if_due()
     @stop_if_outdated()

@@ -1,0 +1,63 @@
+// These tests run the real main, and meddle with its history.json.
+import server/scenarios { power_loss, read_file, remove_file, wait, write_file }
+import ./hub { boot, launches, outcomes, saved, set_outage, submit, trust_first_version, with_hub }
+
+with scenarios
+
+const file = "hub/history.json"
+
+fn contents() -> Text { read_file(file) else panic("there's no history") }
+
+// Makes the service exit, and waits until it has had time to start again.
+fn crash_service() {
+  set_outage(true)
+  wait(1s)
+  set_outage(false)
+  wait(5s)
+}
+
+test "a history that's removed under a running wrapper is remembered, and saved again" {
+  with_hub(() => {
+    trust_first_version()
+    before = contents()
+    wrapper = boot()
+    wait(4.5s)
+    remove_file(file)
+    crash_service()
+    expect launches(wrapper) == ["1: good", "1: good"] and contents() == before
+  })
+}
+
+test "removing the history wins no more trials, and loses no verdict" {
+  with_hub(() => {
+    trust_first_version()
+    submit("late crash")
+    wrapper = boot()
+    for _ in 0..80 {
+      wait(0.3s)
+      if read_file(file) is not none { remove_file(file) }
+    }
+
+    wait(2s)
+    power_loss()
+    expect launches(wrapper) == ["2: late crash", "1: good"]
+    expect outcomes(2) == [:rejected(:exited(1))] and saved().trusted?.number == 1
+  })
+}
+
+test "a running wrapper doesn't believe an older copy of the history, or replace it" {
+  with_hub(() => {
+    submit("good")
+    untrusted = contents()
+    trust_first_version()
+    submit("crash")
+    untried = contents()
+    wrapper = boot()
+    wait(14.5s)
+    older = each(untrusted, untried)
+    write_file(file, older)
+    crash_service()
+    wait(1m)
+    expect launches(wrapper) == ["2: crash", "1: good", "1: good"] and contents() == older
+  })
+}
