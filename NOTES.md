@@ -48,5 +48,6 @@
   wrapper tries again every 30 s. An outcome that's still unsaved at a power cut is lost.
 - A damaged history is never replaced, and every command refuses to start on one. To a running
   wrapper, so is one that contradicts what it has read, such as an older copy. If the file is removed,
-  a running wrapper saves it again.
+  a running wrapper saves it again. With none running, every command refuses the folder for as long
+  as it has working copies.
 - Only one `run` can use a folder at a time. It refuses a missing program before it counts a trial.

@@ -1,5 +1,5 @@
 // These tests run the real main, and meddle with its history.json.
-import server/scenarios { power_loss, read_file, remove_file, wait, write_file }
+import server/scenarios { power_loss, read_file, remove_file, run_command, wait, write_file }
 import ./hub { boot, launches, outcomes, saved, set_outage, submit, trust_first_version, with_hub }
 
 with scenarios
@@ -59,5 +59,16 @@ test "a running wrapper doesn't believe an older copy of the history, or replace
     crash_service()
     wait(1m)
     expect launches(wrapper) == ["2: crash", "1: good", "1: good"] and contents() == older
+  })
+}
+
+test "a history that has gone while nothing ran isn't taken for a new one" {
+  command = each("hub submit hub.toml", "hub run lights", "hub history")
+  with_hub(() => {
+    trust_first_version()
+    remove_file(file)
+    result = run_command(command)
+    expect result.exit_code == 1 and result.stderr.contains("history.json has gone")
+    expect read_file(file) is none and read_file("hub/working-copies/1/hub.toml") == "good"
   })
 }

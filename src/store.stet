@@ -2,6 +2,7 @@
 import io
 import json
 import ./history { History, Number, Outcome }
+import ./working_copy
 
 // How long a change waits for another process's. A save takes far less, even on slow flash.
 const turn_wait = 10s
@@ -25,10 +26,25 @@ pub Damaged is Shown {
   }
 }
 
-// A folder with no history, or one that doesn't exist yet, has an empty one.
+// The service has run here, but the history has gone. Starting a new one would give out the same
+// numbers again, and so overwrite the last copy of the trusted settings.
+pub data Lost {}
+
+pub Lost is Shown {
+  fn text(self) -> LogLine {
+    "history.json has gone, though the service has run here: put it back, or move working-copies away to start afresh"
+  }
+}
+
+// A folder that's new, or doesn't exist yet, has an empty history.
 pub fn Store.open(folder: Path) -> Store {
+  claim if succeeds and result.history.entries.is_empty() { working_copy.any_in returned false }
+
+  // This comes first, since the history is saved before any copy is made.
+  has_run = working_copy.any_in(folder)
   var store = Store { folder }
   store.refresh()
+  if has_run and store.history.entries.is_empty() { fail Lost {} }
   store
 }
 

@@ -9,10 +9,15 @@ pub type WorkingCopies {
   in_memory: Path,  // It's only made if it's needed.
 }
 
+fn place_in(folder: Path) -> Path { "{folder}/working-copies" }
+
+// Whether a copy has ever been made in this folder.
+pub fn any_in(folder: Path) -> Bool { io.exists(place_in(folder)) }
+
 pub fn WorkingCopies.new(folder: Path) -> WorkingCopies {
   // Everyone can write in /dev/shm, so the name is one that nobody can guess and take first.
   name = "probation-{codec.hex(Random.bytes(16))}"
-  WorkingCopies { on_disk: "{folder}/working-copies", in_memory: "/dev/shm/{name}" }
+  WorkingCopies { on_disk: place_in(folder), in_memory: "/dev/shm/{name}" }
 }
 
 // Makes sure that the copy is exact, and returns its absolute path. One that's already right isn't
