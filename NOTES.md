@@ -50,4 +50,6 @@
   wrapper, so is one that contradicts what it has read, such as an older copy. If the file is removed,
   a running wrapper saves it again. With none running, every command refuses the folder for as long
   as it has working copies.
+- The history has a checksum, so an edit by hand counts as damage. One that the first release saved
+  has none, and gets it at the next `run` or `submit`. That release can't read it afterward.
 - Only one `run` can use a folder at a time. It refuses a missing program before it counts a trial.

@@ -1,4 +1,6 @@
 // These tests run the real main, and meddle with its history.json.
+import codec
+import json
 import server/scenarios { power_loss, read_file, remove_file, run_command, wait, write_file }
 import ./hub { boot, launches, outcomes, saved, set_outage, submit, trust_first_version, with_hub }
 
@@ -70,5 +72,48 @@ test "a history that has gone while nothing ran isn't taken for a new one" {
     result = run_command(command)
     expect result.exit_code == 1 and result.stderr.contains("history.json has gone")
     expect read_file(file) is none and read_file("hub/working-copies/1/hub.toml") == "good"
+  })
+}
+
+// Flips one bit of the trusted settings, which leaves the file well formed.
+fn alter_settings() {
+  altered = contents().replace(codec.base64("good"), codec.base64("gooe"))
+  expect altered != contents()
+  write_file(file, altered)
+}
+
+test "trusted settings that were altered in the history are refused, and the working copy is kept" {
+  command = each("hub submit hub.toml --again", "hub run lights", "hub history")
+  with_hub(() => {
+    trust_first_version()
+    alter_settings()
+    damaged = contents()
+    result = run_command(command)
+    expect result.exit_code == 1 and result.stdout == "" and result.stderr.contains("is damaged")
+    expect contents() == damaged and read_file("hub/working-copies/1/hub.toml") == "good"
+  })
+}
+
+test "a running wrapper keeps to the trusted settings that it knows" {
+  with_hub(() => {
+    trust_first_version()
+    wrapper = boot()
+    wait(4.5s)
+    alter_settings()
+    crash_service()
+    expect launches(wrapper) == ["1: good", "1: good"]
+  })
+}
+
+// As the first release saved it.
+const bare_history = `{"entries":[{"name":"hub.toml","submitted":"2027-01-07T09:00:00.393477Z","allowed_trials":3,"trials":[{"began":"2027-01-07T09:00:01.397707Z","outcome":"passed"}]}],"trusted":{"number":1,"settings":{"name":"hub.toml","contents":"Z29vZA=="}}}`
+
+test "a history from before there were checksums is read, and is given one" {
+  with_hub(() => {
+    write_file(file, bare_history)
+    wrapper = boot()
+    wait(2s)
+    expect launches(wrapper) == ["1: good"]
+    expect contents().starts_with(`{"crc32":`) and json.encode(saved()) == bare_history
   })
 }

@@ -49,7 +49,7 @@ pub fn set_outage(is_on: Bool) {
 
 pub fn saved() -> History {
   text = read_file("hub/history.json") else return History.new()
-  json.decode_saved<History>(text) catch e { panic("the history is damaged: {e}") }
+  json.parse(text).at("history").decode<History>() catch e { panic("the history is damaged: {e}") }
 }
 
 pub fn outcomes(number: Int) -> List<history.Outcome> {

@@ -31,9 +31,9 @@ test "a mistake in a submission adds nothing" {
 }
 
 test "a damaged history is reported, and isn't replaced" {
-  // The last one is well formed, but names a trusted version that never passed.
-  damaged =
-    each("", `{"entries":[`, `{"trusted":{"number":1,"settings":{"name":"a","contents":""}}}`)
+  // The last two are well formed, but name a trusted version that never passed.
+  trusted = `"trusted":{"number":1,"settings":{"name":"a","contents":""}}`
+  damaged = each("", `{"entries":[`, "\{{trusted}}", "\{\"entries\":[],{trusted}}")
   with_files(() => {
     write_file("hub/history.json", damaged)
     result = run_command("hub submit b.toml")

@@ -1,6 +1,7 @@
 // The folder that holds a service's history.
 import io
 import json
+import ./checksum
 import ./history { History, Number, Outcome }
 import ./working_copy
 
@@ -50,9 +51,17 @@ pub fn Store.open(folder: Path) -> Store {
 
 fn Store.history_file(self) -> Path { "{@folder}/history.json" }
 
+fn encode(contents: History) -> List<u8> { checksum.wrap(json.encode(contents)) }
+
 fn decode(saved: [u8]) -> History {
-  json.decode_saved<History>(saved) catch e { fail Damaged { reason: "{e}" } }
+  claim if succeeds { checksum.unwrap(saved) is not none }
+
+  body = checksum.unwrap(saved) else fail Damaged { reason: "its checksum is wrong or missing" }
+  json.decode_saved<History>(body) catch e { fail Damaged { reason: "{e}" } }
 }
+
+// What's saved reads back as it was.
+pub proof fn reads_back(contents: History) { claim decode(encode(contents)) == contents }
 
 // Other processes add to the file, but it's only believed if it still says all that's known.
 fn read_back(saved: [u8]?, known: History) -> History {
@@ -73,10 +82,13 @@ pub fn Store.refresh(edit self) {
   saved = some(io.read(@history_file())) catch io.Error { reason: :missing, .. } { none }
   @history = read_back(saved, @history)
   @stamp = stamp
-  @needs_mending = saved is none and not @history.entries.is_empty()
+  @needs_mending = match saved {
+    some(bytes) => checksum.is_missing_from(bytes)
+    none => not @history.entries.is_empty()
+  }
 }
 
-// Saves the history again if the file has gone, so that a reboot doesn't lose it.
+// Saves the history again if the file has gone, or has no checksum yet.
 pub fn Store.mend(edit self) {
   if not @needs_mending { return }
   @change((edit _saved) => {})
@@ -90,9 +102,9 @@ fn Store.change<R: Plain>(edit self, apply: pure fn(edit History) -> R) -> R {
   io.update(@history_file(), wait: turn_wait, saved => {
     var latest = read_back(saved, @history)
     answer = apply(edit latest)
-    encoded = json.encode(latest)
+    encoded = encode(latest)
     changed = (latest, answer)
-    encoded.into_bytes()
+    encoded
   })
 
   (latest, answer) = take changed else panic("an update that succeeds has called its function")
