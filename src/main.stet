@@ -11,9 +11,24 @@ import ./report
 import ./service { Program }
 import ./store { Store }
 import ./supervisor
+import ./working_copy
 
 // The supervisor's claims cover every launch.
 claim never uses service.Service.start except [supervisor.run]
+
+// The store's claims cover every save. Besides that, it only writes folders and working copies,
+// and starts the service.
+claim never uses files except [
+  files.read,
+  store.Store.change,
+  io.make_folders,
+  io.make_private_folders,
+  io.lock,
+  working_copy.prepare_in,
+  working_copy.WorkingCopies.keep_only,
+  working_copy.WorkingCopies.free_memory,
+  service.Service.start,
+]
 
 // Starts a service with new settings on probation, and falls back to trusted ones if they fail.
 data Probation {

@@ -98,8 +98,14 @@ pub fn Store.mend(edit self) {
 // Applies a change to the saved history, taking turns with other processes. Once it returns, the
 // change survives a power cut.
 fn Store.change<R: Plain>(edit self, apply: pure fn(edit History) -> R) -> R {
+  claim before io.update(path, _, _, _) { path == (old self).history_file() }
+  claim io.update.calls.size <= 1
+
   var changed: (History, R)? = none
   io.update(@history_file(), wait: turn_wait, saved => {
+    // It starts from the file's bytes, and saves what it has encoded.
+    claim if succeeds { read_back(saved) returned _ and last encode returned result }
+
     var latest = read_back(saved, @history)
     answer = apply(edit latest)
     encoded = encode(latest)
@@ -136,12 +142,40 @@ pub fn Store.submit(
 
 // Returns true once the trial is on the disk, and false if this version can't have one.
 pub fn Store.count_trial(edit self, number: Number) -> Bool {
-  claim if succeeds { io.update returned _ }
+  claim if succeeds { has_saved(@history) }
+
+  // It's true just when the history on the disk had a trial left, and what's saved has used it.
+  claim if succeeds {
+    last read_back returned found
+      and result == (found.candidate?.number == number and found.entries[number - 1].can_be_tried())
+      and if result {
+        trials = @history.entries[number - 1].trials
+        trials.size == found.entries[number - 1].trials.size + 1
+          and trials[trials.size - 1].outcome is :unfinished
+      } else {
+        @history == found
+      }
+  }
 
   now = Clock.now()
   @change((edit saved) => saved.count_trial(number, now))
 }
 
 pub fn Store.record(edit self, number: Number, outcome: Outcome) {
+  claim if succeeds { has_saved(@history) }
+  claim if succeeds {
+    last read_back returned found and @history == recorded(found, number, outcome)
+  }
+
   @change((edit saved) => saved.record(number, outcome))
+}
+
+fn recorded(take found: History, number: Number, outcome: Outcome) -> History {
+  found.record(number, outcome)
+  found
+}
+
+// An update succeeded, and this is the history that it was last given to save.
+spec fn has_saved(contents: History) -> Bool {
+  io.update returned _ and last encode(saved) returned _ and saved == contents
 }
