@@ -36,6 +36,9 @@ pub data Trial {
   outcome: Outcome = :unfinished,
 }
 
+// Names one trial of one version. A version's first trial has the ordinal 1.
+pub data TrialId { number: Number, ordinal: Int }
+
 // What the history remembers about one version.
 pub data Entry {
   name: Text,
@@ -154,6 +157,11 @@ pub History is Json { is_saved = true }
 pub fn History.new() -> History { History {} }
 
 pub fn History.entry(self, number: Number) -> read Entry? { @entries.get(number - 1) }
+
+pub fn History.latest_trial(self, number: Number) -> TrialId? {
+  entry = try @entry(number)
+  if entry.trials.is_empty() { none } else { TrialId { number, ordinal: entry.trials.size } }
+}
 
 // Whether changes to `earlier` could have led to this history.
 pub fn History.can_come_from(self, earlier: History) -> Bool {

@@ -4,7 +4,7 @@ import exec
 import sockets
 import tasks
 import ./health { Monitor }
-import ./history { Failure, Number }
+import ./history { Failure, Number, TrialId }
 import ./inbox { Inbox }
 import ./notice { Notice }
 
@@ -15,13 +15,27 @@ pub data Program {
   grace: Duration,  // Between SIGTERM and SIGKILL.
 }
 
+// A trial that has just failed. This isn't saved, since after a reboot the surroundings may no
+// longer be those that it met.
+pub data Suspect { trial: TrialId, failure: Failure }
+
+// What a launch's probation will decide.
+pub type Purpose =
+  | trial(TrialId)
+  // The trusted version runs in its place, to see whether the settings were at fault.
+  | check(Suspect)
+  | routine  // The trusted version runs, and nothing depends on it.
+
 // Dropping a Service kills it.
 pub type Service {
+  pub readonly number: Number,
+  pub readonly purpose: Purpose,
   child: exec.Child,
   inbox: Inbox,
   monitor: Monitor,
   ending: Failure? = none,  // A failure that its messages don't show.
 }
+  claim every method { @number == old @number and @purpose == old @purpose }
 
 pub data CannotRun { reason: Text }
 
@@ -37,7 +51,17 @@ pub fn Program.check_exists(self) {
   exec.check_exists(@command("")) catch e { fail CannotRun { reason: "{e}" } }
 }
 
-pub fn Service.start(program: Program, number: Number, settings_file: Str) -> Service {
+pub fn Service.start(
+  program: Program,
+  number: Number,
+  settings_file: Str,
+  purpose: Purpose,
+) -> Service {
+  claim if succeeds { result.number == number and result.purpose == purpose }
+  claim if succeeds {
+    result.monitor.limits == program.limits and not result.monitor.is_proven()
+  }
+
   inbox = Inbox.open() catch e { fail CannotRun { reason: "no socket for its health: {e}" } }
   options = exec.Start {
     output: :inherit,
@@ -60,7 +84,7 @@ pub fn Service.start(program: Program, number: Number, settings_file: Str) -> Se
     :started(child) => {
       var monitor = Monitor.new(program.limits, Clock.monotonic())
       monitor.catch_up(before_launch)
-      Service { child, inbox, monitor }
+      Service { number, purpose, child, inbox, monitor }
     }
     :not_runnable => fail CannotRun { reason: "it isn't a program" }
     :failed(e) => fail CannotRun { reason: "{e}" }
@@ -71,7 +95,8 @@ pub type Condition = settling | proven | failed(Failure)
 
 // Watches the service for about this long, or until it fails or the task is canceled.
 pub fn Service.watch(edit self, time: Duration) -> Condition {
-  claim if result is :proven { @monitor.is_proven() }
+  claim if result is :proven { @monitor.is_proven() and @ending is none }
+  claim @monitor.limits == old @monitor.limits
 
   until = Clock.monotonic() + time
   loop {

@@ -16,7 +16,7 @@ fn watch_once() -> u8 {
     grace: 1s,
   }
 
-  var service = Service.start(program, 7, "hub.toml") catch _ { return 1 }
+  var service = Service.start(program, 7, "hub.toml", :routine) catch _ { return 1 }
   Console.print("{service.watch(12s)}")
   service.stop(program.grace)
   0

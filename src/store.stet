@@ -2,7 +2,7 @@
 import io
 import json
 import ./checksum
-import ./history { History, Number, Outcome }
+import ./history { History, Number, Outcome, TrialId }
 import ./working_copy
 
 // How long a change waits for another process's. A save takes far less, even on slow flash.
@@ -140,17 +140,19 @@ pub fn Store.submit(
   })
 }
 
-// Returns true once the trial is on the disk, and false if this version can't have one.
-pub fn Store.count_trial(edit self, number: Number) -> Bool {
+// Returns the new trial once it's on the disk, or none if this version can't have one.
+pub fn Store.count_trial(edit self, number: Number) -> TrialId? {
   claim if succeeds { has_saved(@history) }
 
-  // It's true just when the history on the disk had a trial left, and what's saved has used it.
+  // There's a trial just when the history on the disk had one left, and what's saved has used it.
   claim if succeeds {
     last read_back returned found
-      and result == (found.candidate?.number == number and found.entries[number - 1].can_be_tried())
-      and if result {
+      and (result is not none)
+        == (found.candidate?.number == number and found.entries[number - 1].can_be_tried())
+      and if result is some(trial) {
         trials = @history.entries[number - 1].trials
-        trials.size == found.entries[number - 1].trials.size + 1
+        trial.number == number
+          and trial.ordinal == trials.size == found.entries[number - 1].trials.size + 1
           and trials[trials.size - 1].outcome is :unfinished
       } else {
         @history == found
@@ -158,16 +160,29 @@ pub fn Store.count_trial(edit self, number: Number) -> Bool {
   }
 
   now = Clock.now()
-  @change((edit saved) => saved.count_trial(number, now))
+  @change((edit saved) => if saved.count_trial(number, now) {
+    saved.latest_trial(number)
+  } else {
+    none
+  })
 }
 
-pub fn Store.record(edit self, number: Number, outcome: Outcome) {
+// An outcome is only ever saved for the trial that it's about.
+pub fn Store.record(edit self, trial: TrialId, outcome: Outcome) {
   claim if succeeds { has_saved(@history) }
   claim if succeeds {
-    last read_back returned found and @history == recorded(found, number, outcome)
+    last read_back returned found
+      and @history
+        == if found.entry(trial.number)?.trials.size == trial.ordinal {
+          recorded(found, trial.number, outcome)
+        } else {
+          found
+        }
   }
 
-  @change((edit saved) => saved.record(number, outcome))
+  @change((edit saved) => if saved.latest_trial(trial.number) == trial {
+    saved.record(trial.number, outcome)
+  })
 }
 
 fn recorded(take found: History, number: Number, outcome: Outcome) -> History {

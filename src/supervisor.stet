@@ -1,10 +1,10 @@
 // The loop that keeps the service running, and puts each new version on trial.
 import system
 import tasks
-import ./history { Failure, Number, Outcome, Version }
+import ./history { Failure, Number, Outcome, TrialId, Version }
 import ./report
 import ./schedule
-import ./service { Program, Service }
+import ./service { Program, Purpose, Service, Suspect }
 import ./store { Store }
 import ./working_copy { WorkingCopies }
 
@@ -18,11 +18,12 @@ const longest_pause = 1m
 // After trouble with the disk, the history is left alone for this long.
 const disk_pause = 30s
 
-type Launch { service: Service, number: Number, is_trial: Bool, is_proven: Bool = false }
+type Launch { service: Service, is_proven: Bool = false }
 
-// A version whose trial has just failed. The trusted version's next launch is the check that judges
-// it. This isn't saved, since after a reboot the surroundings may no longer be those that it met.
-data Suspect { number: Number, failure: Failure }
+// Once its probation is over, a launch has nothing more to decide.
+fn Launch.open_purpose(self) -> Purpose {
+  if @is_proven { :routine } else { @service.purpose }
+}
 
 type Supervisor {
   store: Store,
@@ -30,8 +31,8 @@ type Supervisor {
   program: Program,
   retry_after: Duration,
   launch: Launch? = none,
-  suspect: Suspect? = none,
-  unsaved: (Number, Outcome)? = none,  // The latest trial's outcome, until the disk takes it.
+  suspect: Suspect? = none,             // Until the launch of its check.
+  unsaved: (TrialId, Outcome)? = none,  // The latest trial's outcome, until the disk takes it.
   disk_retry_at: MonotonicTime = MonotonicTime.distant_past(),
   retry_at: MonotonicTime,  // When a failed candidate stops waiting for the trusted version.
   restart_at: MonotonicTime,
@@ -95,9 +96,10 @@ fn Supervisor.tend_history(edit self) {
 }
 
 fn Supervisor.save_outcome(edit self) {
-  (number, outcome) = @unsaved else return
-  @store.record(number, outcome)
+  (trial, outcome) = @unsaved else return
+  @store.record(trial, outcome)
   @unsaved = none
+  number = trial.number
   if @store.history.entry(number) is some(entry) {
     log(number, "is {report.standing_text(@store.history, number, entry)}")
   }
@@ -106,7 +108,7 @@ fn Supervisor.save_outcome(edit self) {
 // A promotion that's saved late may find the service back on the version before it.
 fn Supervisor.stop_if_outdated(edit self) {
   trusted = @store.history.trusted else return
-  if @launch is some(launch) and launch.number < trusted.number { @stop() }
+  if @launch is some(launch) and launch.service.number < trusted.number { @stop() }
 }
 
 fn Supervisor.start_trial_if_due(edit self) {
@@ -121,7 +123,9 @@ fn Supervisor.start_trial_if_due(edit self) {
 fn Supervisor.activity(self, candidate: Number) -> schedule.Activity {
   if @suspect is not none { return :checking }
   launch = @launch else return if Clock.monotonic() < @retry_at { :down } else { :down_for_long }
-  if launch.number == candidate {
+  if launch.open_purpose() is :check(_) {
+    :checking
+  } else if launch.service.number == candidate {
     :on_trial
   } else if launch.is_proven {
     :healthy
@@ -132,17 +136,20 @@ fn Supervisor.activity(self, candidate: Number) -> schedule.Activity {
 
 fn Supervisor.start_trial(edit self, candidate: Version) {
   // Each launch for a trial follows a count of its own.
-  claim before Supervisor.start(_, number, _, _) { last Store.count_trial(_, number) returned true }
+  claim before Supervisor.start(_, number, _, purpose) {
+    last Store.count_trial(_, number) returned some(trial) and purpose == :trial(trial)
+  }
+
   claim Supervisor.start.calls.size <= 1
 
   settings_file = @copies.prepare(candidate)
-  if not @store.count_trial(candidate.number) { return }  // A newer version has just arrived.
+  trial = @store.count_trial(candidate.number) else return  // A newer version has just arrived.
   @stop()
   @remove_old_copies(candidate.number)
 
   entry = @store.history.entries[candidate.number - 1]
-  log(candidate.number, "is starting trial {entry.trials.size} of {entry.allowed_trials}")
-  @start(candidate.number, settings_file, is_trial: true)
+  log(candidate.number, "is starting trial {trial.ordinal} of {entry.allowed_trials}")
+  @start(candidate.number, settings_file, :trial(trial))
 }
 
 fn Supervisor.remove_old_copies(self, candidate: Number) {
@@ -159,23 +166,24 @@ fn Supervisor.start_trusted_if_due(edit self) {
   if @launch is not none or Clock.monotonic() < @restart_at { return }
   trusted = @store.history.trusted else return
   log(trusted.number, "is starting, as the trusted version")
+  purpose: Purpose = if @suspect.take() is some(suspect) { :check(suspect) } else { :routine }
   settings_file = @copies.prepare_anywhere(trusted) catch e {
-    return @handle_failure(trusted.number, false, :cannot_run(e.unquoted()))
+    return @handle_failure(trusted.number, purpose, :cannot_run(e.unquoted()))
   }
 
-  @start(trusted.number, settings_file, is_trial: false)
+  @start(trusted.number, settings_file, purpose)
 }
 
-fn Supervisor.start(edit self, number: Number, settings_file: Str, is_trial: Bool) {
+fn Supervisor.start(edit self, number: Number, settings_file: Str, purpose: Purpose) {
   claim Service.start.calls.size <= 1
-  claim before Service.start(_, launched, _) { launched == number }
+  claim before Service.start(_, launched, _, given) { launched == number and given == purpose }
 
   if tasks.is_canceled() { return }
-  started = Service.start(@program, number, settings_file) catch e {
-    return @handle_failure(number, is_trial, :cannot_run(e.reason))
+  started = Service.start(@program, number, settings_file, purpose) catch e {
+    return @handle_failure(number, purpose, :cannot_run(e.reason))
   }
 
-  @launch = Launch { service: started, number, is_trial }
+  @launch = Launch { service: started }
 }
 
 fn Supervisor.stop(edit self) {
@@ -191,28 +199,25 @@ fn Supervisor.watch(edit self) {
     return
   }
 
-  (number, is_trial) = (launch.number, launch.is_trial)
+  (number, purpose) = (launch.service.number, launch.open_purpose())
   match launch.service.watch(tick) {
     :settling => {}
-    :proven => if not replace(edit launch.is_proven, true) {
-      launch.is_trial = false
-      @handle_success(number, is_trial)
-    }
-    :failed(failure) => @handle_failure(number, is_trial, failure)
+    :proven => if not replace(edit launch.is_proven, true) { @handle_success(number, purpose) }
+    :failed(failure) => @handle_failure(number, purpose, failure)
   }
 }
 
-fn Supervisor.handle_success(edit self, number: Number, is_trial: Bool) {
+fn Supervisor.handle_success(edit self, number: Number, purpose: Purpose) {
   log(number, "has been healthy for a whole probation")
   @pause = shortest_pause
-  if is_trial {
-    @unsaved = (number, :passed)
-  } else if @suspect.take() is some(suspect) {
-    @unsaved = (suspect.number, :rejected(suspect.failure))
+  match purpose {
+    :trial(trial) => @unsaved = (trial, :passed)
+    :check(suspect) => @unsaved = (suspect.trial, :rejected(suspect.failure))
+    :routine => {}
   }
 }
 
-fn Supervisor.handle_failure(edit self, number: Number, is_trial: Bool, failure: Failure) {
+fn Supervisor.handle_failure(edit self, number: Number, purpose: Purpose, failure: Failure) {
   // A failure by itself gives no verdict, for or against.
   claim @unsaved == old @unsaved or @unsaved is some((_, :failed(_) | :postponed(_, _)))
 
@@ -220,21 +225,21 @@ fn Supervisor.handle_failure(edit self, number: Number, is_trial: Bool, failure:
   log(number, report.failure_text(failure))
   @stop()
   now = Clock.monotonic()
-  if is_trial {
+  if purpose is :trial(trial) {
     @restart_at = now
     @retry_at = now + @retry_after
 
     // The wrapper's own trouble says nothing about the settings.
     if @store.history.trusted is not none and failure is not :cannot_run(_) {
-      @suspect = Suspect { number, failure }
+      @suspect = Suspect { trial, failure }
     }
 
-    @unsaved = (number, :failed(failure))
+    @unsaved = (trial, :failed(failure))
   } else {
     @restart_at = now + @pause
     @pause = min(@pause * 2, longest_pause)
-    if @suspect.take() is some(suspect) {
-      @unsaved = (suspect.number, :postponed(suspect.failure, failure))
+    if purpose is :check(suspect) {
+      @unsaved = (suspect.trial, :postponed(suspect.failure, failure))
     }
   }
 }
