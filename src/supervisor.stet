@@ -39,11 +39,51 @@ type Supervisor {
   pause: Duration = shortest_pause,
 }
 
+// A launch with this purpose was seen to complete its probation.
+spec fn has_passed(purpose: Purpose) -> Bool {
+  any Service.watch(launched, _) returned :proven { launched.purpose == purpose }
+}
+
+// Whether the launches so far bear out this verdict.
+spec fn is_earned(trial: TrialId, outcome: Outcome) -> Bool {
+  match outcome {
+    :passed => has_passed(:trial(trial))
+    :rejected(failure) => has_passed(:check(Suspect { trial, failure }))
+    :unfinished | :failed(_) | :postponed(_, _) => true
+  }
+}
+
+// The last thing that was seen of the service was this failure, which was its own, on this trial.
+spec fn has_just_failed(suspect: Suspect) -> Bool {
+  suspect.failure is not :cannot_run(_)
+    and last Service.watch(launched, _) returned :failed(failure)
+    and failure == suspect.failure
+    and launched.purpose == :trial(suspect.trial)
+}
+
+spec fn is_wrappers_failure(unsaved: (TrialId, Outcome)?) -> Bool {
+  unsaved is some((_, :failed(:cannot_run(_))))
+}
+
 // Keeps the service running until the task is canceled.
 pub fn run(take store: Store, take program: Program, retry_after: Duration) {
   // The service is only launched on the trusted version, or for a trial.
   claim never uses Service.start except [Supervisor.start]
   claim never uses Supervisor.start except [Supervisor.start_trial, Supervisor.start_trusted_if_due]
+
+  // A version passes only by the launch for that trial, and is rejected only by that trial's check.
+  claim before Store.record(_, trial, outcome) { is_earned(trial, outcome) }
+
+  // A trial is launched on the version that it was counted for, and a check directly follows the
+  // failure that it judges.
+  claim before Service.start(_, number, _, purpose) {
+    match purpose {
+      :trial(trial) =>
+        trial.number == number and last Store.count_trial(_, number) returned some(trial)
+      :check(suspect) => has_just_failed(suspect)
+      :routine => true
+    }
+  }
 
   now = Clock.monotonic()
   retry_at = if store.history.trusted is none { now } else { now + retry_after }
@@ -54,6 +94,11 @@ pub fn run(take store: Store, take program: Program, retry_after: Duration) {
   }
 
   while not tasks.is_canceled() {
+    invariant if supervisor.unsaved is some((trial, outcome)) { is_earned(trial, outcome) }
+    invariant if supervisor.suspect is some(suspect) {
+      supervisor.launch is none and has_just_failed(suspect)
+    }
+
     supervisor.tend_history()
     supervisor.start_trusted_if_due()
     supervisor.watch()
@@ -82,6 +127,10 @@ fn log(number: Number, event: Str) {
 // Does all that needs the history file. If the disk fails, no trial starts, and the service carries
 // on with what's known already.
 fn Supervisor.tend_history(edit self) {
+  claim @unsaved is none or @unsaved == old @unsaved or is_wrappers_failure(@unsaved)
+  claim @suspect == old @suspect
+  claim if @suspect is not none and old @launch is none { @launch is none }
+
   if Clock.monotonic() < @disk_retry_at { return }
   {
     @store.refresh()
