@@ -61,8 +61,9 @@ spec fn has_just_failed(suspect: Suspect) -> Bool {
     and launched.purpose == :trial(suspect.trial)
 }
 
-spec fn is_wrappers_failure(unsaved: (TrialId, Outcome)?) -> Bool {
-  unsaved is some((_, :failed(:cannot_run(_))))
+// Whether what's waiting to be saved is neither `passed` nor `rejected`.
+spec fn has_no_verdict(unsaved: (TrialId, Outcome)?) -> Bool {
+  unsaved is not some((_, :passed | :rejected(_)))
 }
 
 // Keeps the service running until the task is canceled.
@@ -93,7 +94,7 @@ pub fn run(take store: Store, take program: Program, retry_after: Duration) {
     Log.line("probation: waiting for a version to be submitted")
   }
 
-  while not tasks.is_canceled() {
+  while not is_stopping() {
     invariant if supervisor.unsaved is some((trial, outcome)) { is_earned(trial, outcome) }
     invariant if supervisor.suspect is some(suspect) {
       supervisor.launch is none and has_just_failed(suspect)
@@ -120,6 +121,9 @@ fn Supervisor.shut_down(edit self) {
   @stop()
 }
 
+// Whether the wrapper has been asked to stop. Claims can ask about this, but not about `tasks`.
+fn is_stopping() -> Bool { tasks.is_canceled() }
+
 fn log(number: Number, event: Str) {
   Log.line("probation: version {number} {system.unquoted_line(event)}")
 }
@@ -127,7 +131,7 @@ fn log(number: Number, event: Str) {
 // Does all that needs the history file. If the disk fails, no trial starts, and the service carries
 // on with what's known already.
 fn Supervisor.tend_history(edit self) {
-  claim @unsaved is none or @unsaved == old @unsaved or is_wrappers_failure(@unsaved)
+  claim @unsaved == old @unsaved or has_no_verdict(@unsaved)
   claim @suspect == old @suspect
   claim if @suspect is not none and old @launch is none { @launch is none }
 
@@ -139,12 +143,16 @@ fn Supervisor.tend_history(edit self) {
     @start_trial_if_due()
     @stop_if_outdated()
   } catch e {
-    if not tasks.is_canceled() { Log.line("probation: trials are on hold: {e}") }
+    if not is_stopping() { Log.line("probation: trials are on hold: {e}") }
     @disk_retry_at = Clock.monotonic() + disk_pause
   }
 }
 
 fn Supervisor.save_outcome(edit self) {
+  // An outcome is kept until the store has taken it.
+  claim if fails { @unsaved == old @unsaved }
+  claim if succeeds and old @unsaved is some((id, given)) { Store.record(_, id, given) returned _ }
+
   (trial, outcome) = @unsaved else return
   @store.record(trial, outcome)
   @unsaved = none
@@ -190,6 +198,11 @@ fn Supervisor.start_trial(edit self, candidate: Version) {
   }
 
   claim Supervisor.start.calls.size <= 1
+  claim before Supervisor.start(_, number, file, _) {
+    number == candidate.number
+      and last WorkingCopies.prepare(_, candidate) returned prepared
+      and file == prepared
+  }
 
   settings_file = @copies.prepare(candidate)
   trial = @store.count_trial(candidate.number) else return  // A newer version has just arrived.
@@ -211,6 +224,24 @@ fn Supervisor.remove_old_copies(self, candidate: Number) {
 
 fn Supervisor.start_trusted_if_due(edit self) {
   claim before Supervisor.start(_, number, _, _) { old @store.history.trusted?.number == number }
+  claim before Supervisor.start(_, _, file, _) {
+    last WorkingCopies.prepare_anywhere(_, version) returned prepared
+      and old @store.history.trusted == version
+      and file == prepared
+  }
+
+  claim @unsaved == old @unsaved or has_no_verdict(@unsaved)
+  claim @suspect is none
+    or (@suspect == old @suspect and (@launch is none) == (old @launch is none))
+
+  // Once it's time, only the want of a working copy stops it, and not a history that can't be
+  // saved.
+  claim never uses Store.change
+  claim if old @launch is none and old @store.history.trusted is not none {
+    Supervisor.start called
+      or WorkingCopies.prepare_anywhere failed _
+      or any Clock.monotonic returned now { now < old @restart_at }
+  }
 
   if @launch is not none or Clock.monotonic() < @restart_at { return }
   trusted = @store.history.trusted else return
@@ -225,9 +256,11 @@ fn Supervisor.start_trusted_if_due(edit self) {
 
 fn Supervisor.start(edit self, number: Number, settings_file: Str, purpose: Purpose) {
   claim Service.start.calls.size <= 1
-  claim before Service.start(_, launched, _, given) { launched == number and given == purpose }
+  claim before Service.start(_, launched, file, given) {
+    launched == number and file == settings_file and given == purpose
+  }
 
-  if tasks.is_canceled() { return }
+  if is_stopping() { return }
   started = Service.start(@program, number, settings_file, purpose) catch e {
     return @handle_failure(number, purpose, :cannot_run(e.reason))
   }
@@ -242,6 +275,15 @@ fn Supervisor.stop(edit self) {
 
 fn Supervisor.watch(edit self) {
   claim before Supervisor.handle_success(_, _, _) { last Service.watch returned :proven }
+  claim if @unsaved != old @unsaved and @unsaved is some((trial, outcome)) {
+    is_earned(trial, outcome)
+  }
+
+  claim if old @launch is none {
+    Service.watch never called and @launch is none and @suspect == old @suspect
+  } else if old @suspect is none and @suspect is some(suspect) {
+    @launch is none and has_just_failed(suspect)
+  }
 
   edit launch = @launch else {
     _ = tasks.sleep(tick)
@@ -257,6 +299,11 @@ fn Supervisor.watch(edit self) {
 }
 
 fn Supervisor.handle_success(edit self, number: Number, purpose: Purpose) {
+  claim if purpose is :trial(trial) { @unsaved == (trial, Outcome.passed) }
+  claim if purpose is :check(suspect) {
+    @unsaved == (suspect.trial, Outcome.rejected(suspect.failure))
+  }
+
   log(number, "has been healthy for a whole probation")
   @pause = shortest_pause
   match purpose {
@@ -270,7 +317,18 @@ fn Supervisor.handle_failure(edit self, number: Number, purpose: Purpose, failur
   // A failure by itself gives no verdict, for or against.
   claim @unsaved == old @unsaved or @unsaved is some((_, :failed(_) | :postponed(_, _)))
 
-  if tasks.is_canceled() { return }  // The request to stop may be what caused it.
+  // A failed trial gives way to the trusted version with no pause. If that fails too, the judgment
+  // is postponed.
+  claim is_stopping returned true
+    or (@launch is none and match purpose {
+      :trial(trial) => @unsaved == (trial, Outcome.failed(failure))
+        and last Clock.monotonic returned now
+        and @restart_at == now
+      :check(suspect) => @unsaved == (suspect.trial, Outcome.postponed(suspect.failure, failure))
+      :routine => @unsaved == old @unsaved
+    })
+
+  if is_stopping() { return }  // The request to stop may be what caused it.
   log(number, report.failure_text(failure))
   @stop()
   now = Clock.monotonic()

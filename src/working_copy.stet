@@ -22,10 +22,16 @@ pub fn WorkingCopies.new(folder: Path) -> WorkingCopies {
 
 // Makes sure that the copy is exact, and returns its absolute path. One that's already right isn't
 // written, so falling back needs no room on the disk.
-pub fn WorkingCopies.prepare(self, version: Version) -> Text { prepare_in(@on_disk, version) }
+pub fn WorkingCopies.prepare(self, version: Version) -> Text {
+  claim if succeeds { last prepare_in(_, version) returned result }
+
+  prepare_in(@on_disk, version)
+}
 
 // Like `prepare`, but if the copy needs mending and the disk won't take it, makes one in memory.
 pub fn WorkingCopies.prepare_anywhere(self, version: Version) -> Text {
+  claim if succeeds { last prepare_in(_, version) returned result }
+
   @prepare(version) catch e {
     Log.line("probation: the working copy goes in {@in_memory.display()} instead: {e}")
     io.make_private_folders(@in_memory)
@@ -34,6 +40,19 @@ pub fn WorkingCopies.prepare_anywhere(self, version: Version) -> Text {
 }
 
 fn prepare_in(top: Path, version: Version) -> Text {
+  // The file was either found to hold this version's settings, or was given them.
+  claim if succeeds {
+    any io.real_path(copy_path) returned absolute {
+      absolute == result
+        and ((any io.read(path, _) returned found {
+          path == copy_path and found == version.settings.contents
+        })
+          or (any io.save_private(path, saved) returned _ {
+            path == copy_path and saved == version.settings.contents
+          }))
+    }
+  }
+
   home: Path = "{top}/{version.number}"
   file: Path = "{home}/{version.settings.name}"
 
