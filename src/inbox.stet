@@ -31,6 +31,16 @@ pub fn Inbox.open() -> Inbox {
 // Returns an empty Notice if it's canceled, or the sender is a stranger, since any user on the
 // machine can reach an abstract socket.
 pub fn Inbox.receive(self) -> Notice? {
+  claim if succeeds {
+    (result is none) == (Datagrams.receive_local returned :timed_out)
+  }
+
+  // Only the wrapper's own user, or root, can say anything.
+  claim if succeeds and result is some(said) and said != Notice {} {
+    last Datagrams.receive_local returned :ok(received)
+      and is_ours(received.credentials) returned true
+  }
+
   var message = List<u8>()
   match Datagrams.receive_local(@socket, edit message, max_datagram_bytes) {
     :ok(received) if is_ours(received.credentials) => notice.parse(message)

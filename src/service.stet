@@ -96,6 +96,7 @@ pub type Condition = settling | proven | failed(Failure)
 // Watches the service for about this long, or until it fails or the task is canceled.
 pub fn Service.watch(edit self, time: Duration) -> Condition {
   claim if result is :proven { @monitor.is_proven() and @ending is none }
+  claim if result is :proven { last Exec.has_ended returned false }
   claim @monitor.limits == old @monitor.limits
 
   until = Clock.monotonic() + time
@@ -110,6 +111,14 @@ pub fn Service.watch(edit self, time: Duration) -> Condition {
   if @monitor.is_proven() and not Exec.has_ended(@child) { :proven } else { :settling }
 }
 
+// The notice is what was just received, or empty if nothing was, and the time is from after that.
+spec fn is_latest_reading(notice: Notice, now: MonotonicTime) -> Bool {
+  Inbox.receive.calls.size == 1
+    and (every Inbox.receive(_) returned received { notice == (received else Notice {}) })
+    and (not Inbox.receive failed _ or notice == Notice {})
+    and after Inbox.receive(_) returned _ { last Clock.monotonic returned now }
+}
+
 // Reads a message that's already waiting, or tells the monitor that there's none.
 fn Service.poll(edit self) {
   // The clock is read before the inbox, or a pause between the two could hide a message.
@@ -117,6 +126,9 @@ fn Service.poll(edit self) {
   claim before Monitor.catch_up(_, time) {
     Inbox.poll returned none and Clock.monotonic.calls.size == 1 and Clock.monotonic returned time
   }
+
+  claim before Monitor.observe(_, notice, now) { is_latest_reading(notice, now) }
+  claim Monitor.observe called or @ending is not none
 
   asked = Clock.monotonic()
   waiting = @inbox.poll() catch e {
@@ -134,6 +146,9 @@ fn unreadable(reason: sockets.SocketError) -> Failure {
 
 // Waits for one message, the end of the service, or the next time that the monitor needs to look.
 fn Service.observe(edit self, until: MonotonicTime) {
+  claim before Monitor.observe(_, notice, now) { is_latest_reading(notice, now) }
+  claim Monitor.observe.calls.size == 1 and @monitor.caught_up == old @monitor.caught_up
+
   wait = min(min(until, @monitor.deadline) - Clock.monotonic(), @monitor.observation_interval())
   var socket_trouble: Failure? = none
   (notice, end) = tasks.limit_waits(

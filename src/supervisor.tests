@@ -224,3 +224,29 @@ test "a rejected version gets new trials only when that's asked for" {
     expect launches(wrapper).filter(launch => launch != "1: good") == ["2: crash", "3: crash"]
   })
 }
+
+test "the pause before a restart is short again once the trusted version has run well" {
+  with_hub(() => {
+    trust_first_version()
+    set_outage(true)
+    wrapper = boot()
+    wait(20s)
+    set_outage(false)
+    wait(30s)
+    expect launches(wrapper).size == 6  // At 0, 1, 3, 7, 15 and 31 seconds.
+    set_outage(true)
+    wait(3s)
+    expect launches(wrapper).size == 7
+  })
+}
+
+test "a service has all of its time to become ready, and no more" {
+  (ready, outcome) = each((4900, history.Outcome.passed), (5100, :failed(:never_ready)))
+  beats = List.filled_by(15, second => "{6000 + 1000 * second} WATCHDOG=1\n").join("")
+  with_hub(() => {
+    submit("script\n{ready} READY=1\n{beats}")
+    _ = boot()
+    wait(19s)
+    expect outcomes(1) == [outcome]
+  })
+}
