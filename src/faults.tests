@@ -1,7 +1,7 @@
 // These tests run the real main on a simulated machine whose disk and power fail.
 import tasks
 import server/scenarios {
-  main_host, power_loss, read_file, run_command, set_disk_fault, wait, write_file,
+  HostProcess, main_host, power_loss, read_file, run_command, set_disk_fault, wait, write_file,
 }
 import ./hub {
   boot, launches, outcomes, saved, set_outage, shut_down, submit, trust_first_version, with_hub,
@@ -96,17 +96,13 @@ test "trusted settings that can't be restored on the disk are served from memory
   })
 }
 
-// Boots the hub and lets it run, under each fault in turn, and then cuts the power. Returns what
-// was launched.
-fn run_with_faults(time: Duration) -> List<Text> {
-  wrapper = simulate(() => {
+// Boots the hub and lets it run, under each fault in turn.
+fn boot_with_faults(time: Duration) -> HostProcess {
+  simulate(() => {
     started = boot()
     wait(time)
     started
   })
-
-  power_loss()
-  launches(wrapper)
 }
 
 // Every launch had the settings that were submitted, and every trial of version 2 is on the disk.
@@ -117,12 +113,15 @@ fn check_launches(launched: [Text], settings: Str) {
   }
 }
 
-test "whatever fails, a bad version is never trusted and the hub ends up on the good one" {
-  set_time_limit(120s)
+// Tries a version that fails after 9 s, for long enough to reject it. `play` runs those 22 s, and
+// returns the wrapper. They have too many faults for one simulation to try them all.
+fn try_bad_version(play: fn() -> HostProcess) {
   with_hub(() => {
     trust_first_version()
     submit("late crash", "--trials 2")
-    before = run_with_faults(22s)
+    first = play()
+    power_loss()
+    before = launches(first)
     check_launches(before, "late crash")
 
     wrapper = boot()
@@ -133,12 +132,33 @@ test "whatever fails, a bad version is never trusted and the hub ends up on the 
   })
 }
 
+test "whatever fails in a bad version's trial, the hub ends up on the good one" {
+  set_time_limit(120s)
+  try_bad_version(() => {
+    wrapper = boot_with_faults(11s)
+    wait(11s)
+    wrapper
+  })
+}
+
+test "whatever fails in a bad version's check, the hub ends up on the good one" {
+  set_time_limit(120s)
+  try_bad_version(() => {
+    wrapper = boot()
+    wait(11s)
+    simulate(() => wait(11s))
+    wrapper
+  })
+}
+
 test "whatever fails during a promotion, a trusted version is left to run" {
   set_time_limit(120s)
   with_hub(() => {
     trust_first_version()
     submit("better")
-    check_launches(run_with_faults(13s), "better")
+    first = boot_with_faults(13s)
+    power_loss()
+    check_launches(launches(first), "better")
 
     wrapper = boot()
     wait(30s)
