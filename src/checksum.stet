@@ -55,6 +55,8 @@ pub proof fn damage_is_noticed(body: [u8], saved: [u8], damaged: [u8], at: Size,
 
   if body_start <= at < saved.size - 1 {
     altered = body.with_item_at(at - body_start, byte)
+
+    // The checksum of the altered body differs from the one that was saved.
     crc.crc32_shows_change(0, body, at - body_start, byte)
     prove damaged[body_start..damaged.size - 1] == altered
     prove damaged[opening.size..digits_end] == digits_of(body)

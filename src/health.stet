@@ -119,12 +119,12 @@ pub fn Monitor.observe(edit self, notice: Notice, now: MonotonicTime) {
     if now - last.earliest < @limits.watchdog { @beats == old @beats + [beat] }
   }
 
-  // One that has certainly missed its deadline fails, unless the wrapper was held up. That only
-  // earns it more time once between heartbeats.
+  // A service that has certainly missed its deadline fails, unless the wrapper was held up.
   claim if old @deadline <= @caught_up <= now and @failure is none {
     not old @is_excused and now - old @observed > @limits.watchdog / 2
   }
 
+  // That only earns it more time once between heartbeats.
   claim if not is_beat {
     if old @is_excused {
       @is_excused and @deadline == old @deadline

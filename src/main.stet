@@ -13,8 +13,10 @@ import ./store { Store }
 import ./supervisor
 import ./working_copy
 
-// The supervisor's claims cover every launch.
+// The supervisor's claims cover every launch, and every outcome that's recorded.
 claim never uses service.Service.start except [supervisor.run]
+claim never uses store.Store.record except [supervisor.run]
+claim never uses history.History.record except [store.Store.record]
 
 // The store's claims cover every save. Besides that, it only writes folders and working copies,
 // and starts the service.

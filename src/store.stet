@@ -2,7 +2,7 @@
 import io
 import json
 import ./checksum
-import ./history { History, Number, Outcome, TrialId }
+import ./history { History, Number, Outcome, TrialId, Version }
 import ./working_copy
 
 // How long a change waits for another process's. A save takes far less, even on slow flash.
@@ -129,6 +129,12 @@ pub fn Store.submit(
   allowed_trials: history.AllowedTrials,
   again: Bool,
 ) -> Submission {
+  // What's saved as the newest version is just what was submitted.
+  claim if succeeds {
+    has_saved(@history)
+      and (@history.candidate else @history.trusted) == Version { number: result.number, settings }
+  }
+
   io.make_folders(@folder)
   now = Clock.now()
   @change((edit saved) => {
