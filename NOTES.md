@@ -1,6 +1,10 @@
 # Notes
 
 ## Open questions about the spec
+- **What should run if the history is damaged or gone at boot?** Nothing then says for sure which
+  settings are trusted or how many trials are left, so `run` refuses to start, and the hub needs a
+  person. The working copies are left for them. To keep the lights on would take a second, checked
+  copy of the trusted settings.
 - **What should happen when a version's trials run out with no verdict?** Power cuts and bad
   surroundings say nothing about the settings, so the version stays unproven rather than rejected.
   It isn't tried again unless someone submits it with `--again`.

@@ -66,35 +66,54 @@ trusted one runs. NOTES.md has the finer rules.
 
 ## What's proved
 
-- **Probation.** A launch counts as proven only if it hasn't failed, and its run of heartbeats
-  spans the whole probation with no gap as long as the watchdog period. A failure can't be undone.
-  The history promotes a version only if it's the newest, and is told that it passed a trial that
-  had no outcome yet.
-- **Trials.** The service is launched only on the trusted version's number, or once each time that
-  the store says it has counted a trial of that version. No history holds more trials of a version than it was allowed.
+- **Probation.** A launch counts as proven only if it hasn't failed, and its run of heartbeats spans
+  the whole probation with no gap as long as the watchdog period. That holds whenever each heartbeat
+  was sent, between the last look that found no message waiting and the time that it was read. A
+  complaint that's read fails the launch for good, and only the wrapper's user or root is heard.
+  The proof takes the system's word that messages arrive in order, and that none was waiting.
+- **Verdicts.** `passed` is saved only for a trial whose own launch was proven. `rejected` is saved
+  only if that trial's launch failed, and the trusted version was then launched in its place and
+  proven. If that launch fails too, the outcome that's set aside for saving is `postponed`.
+- **Trials.** The service is launched only on the trusted version, or once for each trial that has
+  been counted. A trial is counted only if the history in the file had one left, and an update that
+  used it up has succeeded. No history holds more trials of a version than it was allowed.
 - **Trusted settings.** The history holds the settings of the newest version that has passed, and
-  they only ever give way to those of a version that's being promoted.
-- **Verdicts.** No change to the history drops a version, lowers its count of trials, or alters one
-  that's trusted or rejected.
+  they only ever give way to those of a version that's being promoted. A launch gets a file that was
+  found to hold its version's settings, or was given them.
+- **The history.** No change drops or rewrites a version, a trial or a verdict. Only a version's
+  latest trial can get further, and it gets the very outcome that was given. A process never takes up
+  a history from the file that contradicts the one it already knows. That stops at the end of the
+  process: an older copy that's put back while no wrapper runs is believed.
+- **Damage.** What's saved reads back as it was, and a change to any one byte of the file is noticed.
+  A history from the first release has no checksum until it's saved again.
+- **Falling back.** A failed trial is stopped with no pause before the next launch, unless the wrapper
+  is stopping. The step that starts the trusted version never saves the history, and once it's due,
+  only the want of a working copy keeps it from trying. That the loop gets to that step is only tested.
 - **Outages.** While a trusted version exists but isn't seen to be healthy, the schedule won't spend
-  the last trial of a version whose previous trial failed.
+  the last trial of a version whose previous trial failed. Telling it what's running is only tested.
+
+## What's checked as it runs
+
+Each time that the history is read, it's checked against its checksum, against its own rules, and
+against what that process has already read or saved. One that fails is refused, and isn't repaired.
 
 ## What's only tested
 
-- That changes reach the disk and survive power cuts, and that the service gets the right file.
-- Reading health messages, noticing exits and stopping processes.
-- The loop that joins the proved parts: falling back, telling the schedule what's running, and
-  choosing which outcome to record, including rejected or postponed.
+- That an update which succeeds has reached the disk, and survives a power cut.
+- That the loop makes progress: it tries new versions, falls back and saves each outcome, and saves
+  again a history that has been removed.
+- What a health message means, noticing exits, stopping processes, and reading the options.
 
-These run the whole program on a simulated machine, with kills, power cuts, failing disks and
-simultaneous submissions. The scripts in test/ use real processes and signals, 18,000 versions and
-20 MB of settings. The history's own rules are also checked each time that it's read.
+These run the whole program on a simulated machine, with kills, pauses, power cuts, failing disks,
+a damaged history and simultaneous submissions, and through generated runs of such events. The
+scripts in test/ use real processes and signals, including SIGSTOP, 18,000 versions and 20 MB of
+settings. No real power cut has been tried.
 
 ## Where things are
 
 | In src/ | What it has |
 |-|-|
 | history, health, schedule, notice, report | The rules and the wording, with no input or output |
-| store, working_copy | FOLDER/history.json, and the files that the service reads |
+| store, checksum, working_copy | FOLDER/history.json, and the files that the service reads |
 | service, inbox | The service's processes, and its socket |
 | supervisor, main | The loop, and the command line |
