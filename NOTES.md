@@ -50,10 +50,10 @@
   that, the trusted version gets a copy in /dev/shm.
 - While the history can't be read or saved, no trial starts, the service keeps running, and the
   wrapper tries again every 30 s. An outcome that's still unsaved at a power cut is lost.
-- A damaged history is never replaced, and every command refuses to start on one. To a running
-  wrapper, so is one that contradicts what it has read, such as an older copy. If the file is removed,
-  a running wrapper saves it again. With none running, every command refuses the folder for as long
-  as it has working copies.
+- A damaged history is never replaced, and every command refuses to start on one. A running wrapper
+  also takes it for damaged if it contradicts what that has read, as an older copy would.
+- If the history is removed, a running wrapper saves it again. With none running, every command
+  refuses the folder for as long as it has working copies.
 - The history has a checksum, so an edit by hand counts as damage. One that the first release saved
   has none, and gets it at the next `run` or `submit`. That release can't read it afterward.
 - Only one `run` can use a folder at a time. It refuses a missing program before it counts a trial.

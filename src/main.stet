@@ -18,6 +18,10 @@ claim never uses service.Service.start except [supervisor.run]
 claim never uses store.Store.record except [supervisor.run]
 claim never uses history.History.record except [store.Store.record]
 
+// The service's claims cover all that a monitor is told.
+claim never uses health.Monitor.catch_up except [service.Service.start, service.Service.poll]
+claim never uses health.Monitor.observe except [service.Service.poll, service.Service.observe]
+
 // The store's claims cover every save. Besides that, it only writes folders and working copies,
 // and starts the service.
 claim never uses files except [

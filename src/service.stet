@@ -62,6 +62,10 @@ pub fn Service.start(
     result.monitor.limits == program.limits and not result.monitor.is_proven()
   }
 
+  // Its first message is timed from before the launch.
+  claim before exec.start(_, _) { Clock.monotonic.calls.size == 1 }
+  claim before Monitor.catch_up(_, time) { Clock.monotonic.calls.first()?.result == time }
+
   inbox = Inbox.open() catch e { fail CannotRun { reason: "no socket for its health: {e}" } }
   options = exec.Start {
     output: :inherit,

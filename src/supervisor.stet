@@ -276,6 +276,15 @@ fn Supervisor.stop(edit self) {
 
 fn Supervisor.watch(edit self) {
   claim before Supervisor.handle_success(_, _, _) { last Service.watch returned :proven }
+
+  // Each failure is handled, and counts against the trial or the check that's still open.
+  claim not Service.watch returned :failed(_) or Supervisor.handle_failure called
+  claim before Supervisor.handle_failure(_, _, purpose, failure) {
+    last Service.watch returned :failed(failure)
+      and old @launch is some(was)
+      and (was.is_proven or purpose == was.service.purpose)
+  }
+
   claim if @unsaved != old @unsaved and @unsaved is some((trial, outcome)) {
     is_earned(trial, outcome)
   }
