@@ -56,4 +56,6 @@
   refuses the folder for as long as it has working copies.
 - The history has a checksum, so an edit by hand counts as damage. One that the first release saved
   has none, and gets it at the next `run` or `submit`. That release can't read it afterward.
+- If nobody reads the wrapper's log, lines are dropped. The service shares that log, so its own
+  writes may block, which counts as trouble in the surroundings.
 - Only one `run` can use a folder at a time. It refuses a missing program before it counts a trial.

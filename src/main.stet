@@ -3,6 +3,7 @@
 import cli
 import error
 import io
+import serving
 import sockets
 import system
 import ./health
@@ -93,6 +94,9 @@ fn run(folder: Path, program: Program, retry_after: Duration) {
   }
 
   store = Store.open(folder)
+
+  // From here on, a log that nobody reads loses lines, and doesn't hold the wrapper up.
+  _serving = serving.begin()
 
   // A signal cancels the loop, which then needs long enough to stop the service.
   (_, received) = sockets.until_signal([:term, :int, :hup], program.grace + 10s, () => {

@@ -81,6 +81,8 @@ pub fn Service.start(
     ],
     // If systemd set this for the wrapper, the service would think the watchdog wasn't its own.
     settings: [exec.unset("WATCHDOG_PID")],
+    // It may use sudo or file capabilities, as it could without the wrapper.
+    privileges: exec.any_privileges(),
   }
 
   before_launch = Clock.monotonic()

@@ -5,6 +5,7 @@ controller=$(dirname "$0")/controller.py
 
 # A wrapper that systemd starts has these of its own, and the service mustn't get them.
 export NOTIFY_SOCKET=@systemd WATCHDOG_PID=1 WATCHDOG_USEC=5
+export HUB_ROOM=hall
 
 # wait_for TEST...: waits up to a minute for the test to pass.
 wait_for() {
@@ -45,6 +46,11 @@ history_has 'version 1 (hub.conf): unproven, with 3 trials left'
 boot 1s
 trap 'kill $wrapper 2> /dev/null || true' EXIT
 wait_for history_has 'version 1 (hub.conf): trusted'
+
+# The service has the wrapper's variables, and may gain rights just as the wrapper may.
+service=/proc/$(cut -d ' ' -f 2 launches)
+grep -qzx HUB_ROOM=hall "$service/environ"
+test "$(grep NoNewPrivs "$service/status")" = "$(grep NoNewPrivs /proc/self/status)"
 
 submit crash
 wait_for history_has 'was killed by SIGUSR1; rejected, as version 1 then ran well'
