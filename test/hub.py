@@ -42,6 +42,11 @@ class Hub:
             self.wrapper.kill()
             self.wrapper.wait()
 
+    # The most memory that the wrapper has held so far, in bytes.
+    def peak_memory(self):
+        with open(f"/proc/{self.wrapper.pid}/status") as status:
+            return next(int(line.split()[1]) << 10 for line in status if line.startswith("VmHWM"))
+
     # Waits up to half a minute, in which the wrapper mustn't end.
     def wait_until(self, is_done):
         for _ in range(600):
