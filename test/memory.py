@@ -9,13 +9,24 @@ MEMORY = 64 << 20
 os.environ["STET_MEMORY"] = str(MEMORY)
 
 
-def oversized_update():
-    hub = Hub("oversized")
+# Whatever is accepted can be promoted, and fallen back on from another version that's as large.
+def update(size):
+    hub = Hub(f"update-{size}")
     hub.trust_first_version()
-    hub.submit("crash", MEMORY // 5, check=False)
+    before = hub.history()
+    submission = hub.submit("good", size, check=False)
+    if submission.returncode != 0:
+        assert size > MEMORY // 32, f"{size} bytes were refused: {submission.stderr}"
+        assert submission.returncode == 1 and "too large" in submission.stderr, submission
+        assert hub.history() == before
+        return
+
     with hub.running():
-        hub.wait_until(lambda: hub.launches()[1:].count("good") == 1)
-        assert hub.peak_memory() < MEMORY, hub.peak_memory()
+        hub.wait_for_standing(2, "trusted")
+        hub.submit("crash", size)
+        hub.wait_for_standing(3, "rejected")
+        assert hub.peak_memory() < MEMORY, f"{size} bytes took {hub.peak_memory()}"
 
 
-oversized_update()
+for size in [MEMORY // 64, MEMORY // 32, MEMORY // 32 + 1, MEMORY // 16, MEMORY // 5, MEMORY]:
+    update(size)
