@@ -3,6 +3,7 @@
 import cli
 import error
 import io
+import runtime
 import serving
 import sockets
 import system
@@ -66,9 +67,23 @@ type Period = Duration where it > 0s, "has to be more than 0s"
 
 Probation is cli.Cli { folder as "FOLDER", command as "COMMAND" }
 
+// With a trusted version and a candidate, the wrapper needs about 14 times a version's size in
+// memory. If it ran out before it had counted a trial, it would do so again at every boot.
+const memory_per_byte = 32
+
+fn read_settings(file: cli.File) -> List<u8> {
+  max_bytes =
+    runtime.read(:memory_limit).map(memory => memory / memory_per_byte) else system.no_limit
+  io.read(file.path(), max_bytes) catch io.Error { reason: :too_large, .. } {
+    fail error.other(
+      "{file.text()} is too large: this machine has memory for {max_bytes} bytes of settings"
+    )
+  }
+}
+
 fn submit(folder: Path, file: cli.File, options: Submit) {
   (before_slash, after_slash) = file.text().cut_last('/')
-  settings = Settings { name: after_slash else before_slash, contents: io.read(file.path()) }
+  settings = Settings { name: after_slash else before_slash, contents: read_settings(file) }
   var store = Store.open(folder)
   submission = store.submit(settings, options.trials, options.again)
   Console.print(
