@@ -73,6 +73,21 @@ test "a working copy that was changed or removed is restored" {
   })
 }
 
+test "a candidate gets its next trial though a folder has taken its working copy's place" {
+  with_hub(() => {
+    trust_first_version()
+    submit("better")
+    first = boot()
+    wait(5s)
+    shut_down(first)
+    remove_file("hub/working-copies/2/hub.toml")
+    write_file("hub/working-copies/2/hub.toml/lamps", "")
+    _ = boot()
+    wait(12s)
+    expect outcomes(2) == [:unfinished, :passed]
+  })
+}
+
 test "a second wrapper refuses to start, and uses no trial" {
   with_hub(() => {
     submit("good")

@@ -28,5 +28,19 @@ def update(size):
         assert hub.peak_memory() < MEMORY, f"{size} bytes took {hub.peak_memory()}"
 
 
+# The service has written a great deal to its settings file, and then the power failed.
+def swollen_working_copy():
+    hub = Hub("swollen")
+    hub.trust_first_version()
+    hub.submit("good")
+    with hub.running("--probation 1h"):
+        hub.wait_until(lambda: len(hub.launches()) == 2)
+    os.truncate("swollen/working-copies/2/swollen.conf", 2 * MEMORY)
+    with hub.running():
+        hub.wait_for_standing(2, "trusted")
+        assert hub.peak_memory() < MEMORY, hub.peak_memory()
+
+
+swollen_working_copy()
 for size in [MEMORY // 64, MEMORY // 32, MEMORY // 32 + 1, MEMORY // 16, MEMORY // 5, MEMORY]:
     update(size)
