@@ -53,6 +53,9 @@ fn prepare_in(top: Path, version: Version) -> Text {
     }
   }
 
+  // However large the file has grown, it takes no more memory than the settings do.
+  claim before io.read(_, max_bytes) { max_bytes <= version.settings.contents.size }
+
   home: Path = "{top}/{version.number}"
   file: Path = "{home}/{version.settings.name}"
 
