@@ -60,10 +60,12 @@ fn prepare_in(top: Path, version: Version) -> Text {
   file: Path = "{home}/{version.settings.name}"
 
   // Whatever keeps the copy from being read, a new one may mend it.
-  is_exact = (io.read(file) == version.settings.contents) catch _ { false }
+  contents = version.settings.contents
+  is_exact = (io.read(file, max_bytes: contents.size) == contents) catch _ { false }
   if not is_exact {
+    io.remove_tree(file, durable: false)  // A save can't replace a folder or a link.
     io.make_folders(home)
-    io.save_private(file, version.settings.contents)
+    io.save_private(file, contents)
   }
 
   io.real_path(file)
