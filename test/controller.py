@@ -1,4 +1,6 @@
 # A real service for the scripts to supervise. The first line of its settings says how it behaves.
+import contextlib
+import fcntl
 import os
 import signal
 import socket
@@ -8,6 +10,12 @@ import time
 
 with open(sys.argv[1], "rb") as settings:
     behavior = settings.readline().strip().decode()
+
+# Only one controller at a time can have the radio.
+if behavior == "radio":
+    radio = open("radio", "w")
+    fcntl.flock(radio, fcntl.LOCK_EX | fcntl.LOCK_NB)
+
 os.chdir("/")
 assert os.path.exists(os.environ["PROBATION_SETTINGS"])
 assert int(os.environ["WATCHDOG_USEC"]) >= 3_000_000 and "WATCHDOG_PID" not in os.environ
@@ -31,5 +39,6 @@ while time.monotonic() < give_up:
     if behavior == "flood":
         notify.send(b"STATUS=" + b"x" * 1000)
     else:
-        notify.send(b"WATCHDOG=1")
+        with contextlib.suppress(OSError):  # It carries on if the wrapper has gone.
+            notify.send(b"WATCHDOG=1")
         time.sleep(0.1)

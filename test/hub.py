@@ -31,6 +31,10 @@ class Hub:
         with open(f"{self.name}.out") as output:
             return [line.split()[0] for line in output]
 
+    def service_pid(self):
+        with open(f"{self.name}.out") as output:
+            return int(output.readlines()[-1].split()[1])
+
     @contextlib.contextmanager
     def running(self, options="--probation 0.2s", log=None):
         command = [PROGRAM, self.name, "run", *options.split(), sys.executable, CONTROLLER]
