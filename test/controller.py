@@ -12,9 +12,10 @@ with open(sys.argv[1], "rb") as settings:
     behavior = settings.readline().strip().decode()
 
 # Only one controller at a time can have the radio.
-if behavior == "radio":
-    radio = open("radio", "w")
-    fcntl.flock(radio, fcntl.LOCK_EX | fcntl.LOCK_NB)
+devices = []
+if behavior in ["radio", "radio-in-helper"]:
+    devices = [os.open("radio", os.O_CREAT)]
+    fcntl.flock(devices[0], fcntl.LOCK_EX | fcntl.LOCK_NB)
 
 os.chdir("/")
 assert os.path.exists(os.environ["PROBATION_SETTINGS"])
@@ -24,7 +25,9 @@ notify = socket.socket(socket.AF_UNIX, socket.SOCK_DGRAM)
 notify.connect("\0" + os.environ["NOTIFY_SOCKET"][1:])
 
 # It leaves a helper outside its own session, as a careless service might.
-helper = subprocess.Popen(["sleep", "300"], start_new_session=True)
+helper = subprocess.Popen(["sleep", "300"], start_new_session=True, pass_fds=devices)
+if behavior == "radio-in-helper":
+    os.close(devices[0])
 print(behavior, os.getpid(), helper.pid, flush=True)
 
 if behavior == "crash":

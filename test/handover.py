@@ -1,7 +1,9 @@
 #!/usr/bin/env python3
 # Checks that each launch of the service by the built program ends cleanly before the next begins.
 import ctypes
+import fcntl
 import os
+import re
 import signal
 import time
 
@@ -12,26 +14,39 @@ PR_SET_CHILD_SUBREAPER = 36
 ctypes.CDLL(None).prctl(PR_SET_CHILD_SUBREAPER, 1, 0, 0, 0)
 
 
+def read(path):
+    with open(path) as file:
+        return file.read()
+
+
 def parent_of(pid):
-    with open(f"/proc/{pid}/status") as status:
-        return next(int(line.split()[1]) for line in status if line.startswith("PPid"))
+    return int(re.search(r"PPid:\s*(\d+)", read(f"/proc/{pid}/status"))[1])
+
+
+def wait_for_radio():
+    with open("radio") as radio:
+        fcntl.flock(radio, fcntl.LOCK_EX)
 
 
 # A service takes a while to die with its wrapper. To make that a second, this holds up the process
 # that kills it.
-def restart_after_kill():
-    hub = Hub("killed")
-    hub.trust_first_version()
-    hub.submit("radio")
-    with hub.running("--probation 1h"):
-        hub.wait_until(lambda: len(hub.launches()) == 2)
+def restart_after_kill(behavior, standing):
+    hub = Hub(f"killed-{behavior}-{standing}")
+    hub.submit(behavior)
+    with hub.running("--probation 0.2s" if standing == "trusted" else "--probation 1h"):
+        hub.wait_until(hub.launches)
+        hub.wait_for_standing(1, standing)
         killer = parent_of(hub.service_pid())
         os.kill(killer, signal.SIGSTOP)
-    with hub.running():
+
+    with open("log", "w") as log, hub.running(log=log):
         time.sleep(1)
         os.kill(killer, signal.SIGCONT)
-        hub.wait_until(lambda: "version 2 (killed.conf): unproven" not in hub.history())
-    assert "trial 2: passed" in hub.history(), hub.history()
+        hub.wait_until(lambda: re.search("exited|has been healthy", read("log")))
+    assert "exited" not in read("log"), read("log")
+    wait_for_radio()
 
 
-restart_after_kill()
+for behavior in ["radio", "radio-in-helper"]:
+    for standing in ["unproven", "trusted"]:
+        restart_after_kill(behavior, standing)
