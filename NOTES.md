@@ -47,7 +47,9 @@
   twentieth of its period, or never leaves a millisecond between messages, runs on unproven.
 - Health messages count only from the wrapper's user or root, so run the wrapper as the service's
   user. FOLDER is private to that user. A status is cut to 200 bytes.
-- When the service ends, or the wrapper is killed, everything that the service started is killed.
+- When the service ends, or the wrapper is killed, everything that the service started is killed. A
+  new wrapper waits up to 10 s for that, by FOLDER/service.lock, which the service has open as
+  descriptor 3.
 - What the service writes to its settings file is undone at its next launch. If the disk won't allow
   that, the trusted version gets a copy in /dev/shm.
 - While the history can't be read or saved, no trial starts, the service keeps running, and the

@@ -1,4 +1,5 @@
 // These tests run the real main on a simulated machine whose disk and power fail.
+import io
 import tasks
 import server/scenarios {
   HostProcess, main_host, power_loss, read_file, run_command, set_disk_fault, wait, write_file,
@@ -195,6 +196,28 @@ test "the trusted version starts on a disk that can't be written at all" {
     set_disk_fault(each(scenarios.DiskFault.full, :error))
     wrapper = boot()
     wait(20s)
+    expect launches(wrapper) == ["1: good"]
+  })
+}
+
+test "an earlier launch that never dies only holds up the trusted version for a while" {
+  with_hub(() => {
+    trust_first_version()
+    _lock = io.lock("hub/service.lock", 0s)
+    wrapper = boot()
+    wait(9s)
+    expect launches(wrapper).is_empty()
+    wait(2s)
+    expect launches(wrapper) == ["1: good"]
+  })
+}
+
+test "the trusted version starts though its lock can't be opened" {
+  with_hub(() => {
+    trust_first_version()
+    main_host().edit_disk(disk => disk.denied = ["hub/service.lock"])
+    wrapper = boot()
+    wait(1s)
     expect launches(wrapper) == ["1: good"]
   })
 }

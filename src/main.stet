@@ -95,7 +95,7 @@ fn submit(folder: Path, file: cli.File, options: Submit) {
   )
 }
 
-fn run(folder: Path, program: Program, retry_after: Duration) {
+fn run(folder: Path, take program: Program, retry_after: Duration) {
   program.check_exists() catch e {
     fail error.other("can't run {program.name.text()}: {system.unquoted_line(e.reason)}")
   }
@@ -109,6 +109,7 @@ fn run(folder: Path, program: Program, retry_after: Duration) {
   }
 
   store = Store.open(folder)
+  program.lock = service.take_over(folder)
 
   // From here on, a log that nobody reads loses lines, and doesn't hold the wrapper up.
   _serving = serving.begin()

@@ -1,6 +1,8 @@
 // One launch of the service: its processes, and what's known of its health.
 import cli
 import exec
+import io
+import net
 import sockets
 import tasks
 import ./health { Monitor }
@@ -12,7 +14,8 @@ pub data Program {
   name: cli.Setting,
   arguments: List<Text>,
   limits: health.Limits,
-  grace: Duration,  // Between SIGTERM and SIGKILL.
+  grace: Duration,        // Between SIGTERM and SIGKILL.
+  lock: io.Lock? = none,  // From `take_over`.
 }
 
 // A trial that has just failed. This isn't saved, since after a reboot the surroundings may no
@@ -39,6 +42,19 @@ pub type Service {
 
 pub data CannotRun { reason: Text }
 
+// How long a new wrapper waits for the last one's service to die. One that can't be killed mustn't
+// keep the lights off.
+const leftover_wait = 10s
+
+// Waits until nothing is left of an earlier wrapper's service, which may hold a device or a port.
+// Each launch inherits this lock, so it outlasts a wrapper that's killed.
+pub fn take_over(folder: Path) -> io.Lock? {
+  some(io.lock("{folder}/service.lock", leftover_wait)) catch e {
+    Log.line("probation: an earlier launch may still be running: {e}")
+    none
+  }
+}
+
 fn Program.command(self, settings_file: Str) -> Command {
   exec.any_program(
     @name.setting(),
@@ -49,6 +65,13 @@ fn Program.command(self, settings_file: Str) -> Command {
 // Catches a mistyped name before it can use up any trials.
 pub fn Program.check_exists(self) {
   exec.check_exists(@command("")) catch e { fail CannotRun { reason: "{e}" } }
+}
+
+fn Program.share_lock(self) -> net.Conn? {
+  match Exec.from_file((try @lock).file, 0) {
+    :ok(shared) => shared
+    :failed(e) => fail CannotRun { reason: "{e}" }
+  }
 }
 
 pub fn Service.start(
@@ -67,7 +90,9 @@ pub fn Service.start(
   claim before Monitor.catch_up(_, time) { Clock.monotonic.calls.first()?.result == time }
 
   inbox = Inbox.open() catch e { fail CannotRun { reason: "no socket for its health: {e}" } }
+  shared_lock = program.share_lock()
   options = exec.Start {
+    extra_fds: if shared_lock is some(lock) { [lock.id()] } else { [] },
     output: :inherit,
     error: :inherit,
     // Whatever it starts ends with it, even if the wrapper is killed, so that no leftover process

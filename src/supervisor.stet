@@ -28,7 +28,7 @@ fn Launch.open_purpose(self) -> Purpose {
 type Supervisor {
   store: Store,
   copies: WorkingCopies,
-  program: Program,
+  program: read Program,
   retry_after: Duration,
   launch: Launch? = none,
   suspect: Suspect? = none,             // Until the launch of its check.
@@ -67,7 +67,7 @@ spec fn has_no_verdict(unsaved: (TrialId, Outcome)?) -> Bool {
 }
 
 // Keeps the service running until the task is canceled.
-pub fn run(take store: Store, take program: Program, retry_after: Duration) {
+pub fn run(take store: Store, program: Program, retry_after: Duration) {
   // The service is only launched on the trusted version, or for a trial.
   claim never uses Service.start except [Supervisor.start]
   claim never uses Supervisor.start except [Supervisor.start_trial, Supervisor.start_trusted_if_due]
