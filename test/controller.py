@@ -32,6 +32,18 @@ print(behavior, os.getpid(), helper.pid, flush=True)
 
 if behavior == "crash":
     os.kill(os.getpid(), signal.SIGUSR1)
+
+
+# Reports on each lamp as it shuts down, which is more than a socket's queue holds.
+def save_lamps(*_):
+    for lamp in range(2000):
+        notify.send(f"STATUS=saving lamp {lamp}".encode())
+    print("saved", flush=True)
+    sys.exit()
+
+
+if behavior == "talkative":
+    signal.signal(signal.SIGTERM, save_lamps)
 notify.send(b"READY=1")
 if behavior == "stuck":
     signal.signal(signal.SIGTERM, signal.SIG_IGN)

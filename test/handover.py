@@ -47,6 +47,18 @@ def restart_after_kill(behavior, standing):
     wait_for_radio()
 
 
+# A service that's asked to stop gets to finish, however much it has to say.
+def talkative_stop():
+    hub = Hub("talkative")
+    hub.submit("talkative")
+    with hub.running():
+        hub.wait_for_standing(1, "trusted")
+        hub.wrapper.terminate()
+        hub.wrapper.wait()
+    assert hub.launches() == ["talkative", "saved"], hub.launches()
+
+
+talkative_stop()
 for behavior in ["radio", "radio-in-helper"]:
     for standing in ["unproven", "trusted"]:
         restart_after_kill(behavior, standing)
