@@ -44,6 +44,7 @@ def save_lamps(*_):
 
 if behavior == "talkative":
     signal.signal(signal.SIGTERM, save_lamps)
+    signal.signal(signal.SIGUSR2, lambda *_: notify.send(b"WATCHDOG=trigger"))
 notify.send(b"READY=1")
 if behavior == "stuck":
     signal.signal(signal.SIGTERM, signal.SIG_IGN)

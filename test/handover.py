@@ -48,17 +48,25 @@ def restart_after_kill(behavior, standing):
 
 
 # A service that's asked to stop gets to finish, however much it has to say.
-def talkative_stop():
-    hub = Hub("talkative")
+def talkative_stop(cause):
+    hub = Hub(f"talkative-{cause}")
     hub.submit("talkative")
     with hub.running():
         hub.wait_for_standing(1, "trusted")
-        hub.wrapper.terminate()
-        hub.wrapper.wait()
-    assert hub.launches() == ["talkative", "saved"], hub.launches()
+        if cause == "shutdown":
+            hub.wrapper.terminate()
+            hub.wrapper.wait()
+        else:
+            if cause == "update":
+                hub.submit("good")
+            else:
+                os.kill(hub.service_pid(), signal.SIGUSR2)
+            hub.wait_until(lambda: len(hub.launches()) > 1)
+    assert hub.launches()[:2] == ["talkative", "saved"], (cause, hub.launches())
 
 
-talkative_stop()
+for cause in ["update", "complaint", "shutdown"]:
+    talkative_stop(cause)
 for behavior in ["radio", "radio-in-helper"]:
     for standing in ["unproven", "trusted"]:
         restart_after_kill(behavior, standing)
