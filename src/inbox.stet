@@ -54,6 +54,12 @@ pub fn Inbox.receive(self) -> Notice? {
 // Like `receive`, but doesn't wait. With a limit of 0s, it wouldn't even look.
 pub fn Inbox.poll(self) -> Notice? { tasks.limit_waits(1us, () => @receive()) }
 
+pub fn Inbox.discard_until_canceled(self) {
+  while not tasks.is_canceled() {
+    _ = @receive() catch _ { return }
+  }
+}
+
 fn is_ours(sender: sockets.Credentials?) -> Bool {
   sender is some(known) and (known.user == Process.user() or known.user == 0)
 }

@@ -204,7 +204,12 @@ fn Service.observe(edit self, until: MonotonicTime) {
 
 // Asks the service to end, and kills it and all that it started if they outlast the grace period.
 pub fn Service.stop(take self, grace: Duration) {
-  if exec.stop(@child, :term, grace) is :timed_out {
+  // Its messages no longer matter, but it would block if they weren't read.
+  (_, end) = tasks.uncanceled(forever, () => {
+    tasks.race(() => @inbox.discard_until_canceled(), () => exec.stop(@child, :term, grace))
+  })
+
+  if end is :timed_out {
     Log.line("the service has been killed, but hasn't ended yet")
   }
 }
