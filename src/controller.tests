@@ -27,6 +27,10 @@ fn follow_script(script: Str) -> u8 {
 
 fn behave(settings: Str) -> u8 {
   if settings.strip_prefix("script\n") is some(script) { return follow_script(script) }
+  if settings == "stubborn" {
+    return sockets.ignore_signals([:term], () => behave("complain"))
+  }
+
   if settings == "crash" { return 1 }
   var seconds = 0
   while not io.exists("outage") or settings == "cure" {

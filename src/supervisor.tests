@@ -1,5 +1,7 @@
 // These tests run the real main and a fake controller on a simulated machine.
-import server/scenarios { power_loss, read_file, remove_file, run_command, wait, write_file }
+import server/scenarios {
+  power_loss, read_file, remove_file, run_command, start_command, wait, write_file,
+}
 import ./hub {
   boot, launches, outcomes, saved, set_outage, shut_down, submit, trust_first_version, with_hub,
 }
@@ -263,5 +265,16 @@ test "a service has all of its time to become ready, and no more" {
     _ = boot()
     wait(19s)
     expect outcomes(1) == [outcome]
+  })
+}
+
+test "a failure is saved though the wrapper is stopped while the failed service lingers" {
+  with_hub(() => {
+    trust_first_version()
+    submit("stubborn")
+    wrapper = start_command("hub run --grace 10s lights")
+    wait(6s)
+    shut_down(wrapper)
+    expect outcomes(2) == [:failed(:unhealthy("no radio"))]
   })
 }
