@@ -268,13 +268,16 @@ test "a service has all of its time to become ready, and no more" {
   })
 }
 
-test "a failure is saved though the wrapper is stopped while the failed service lingers" {
+test "whenever the wrapper is stopped, a failure that it has logged is saved" {
+  (grace, stop_time) = (each(2s, 10s, 30s), 500ms + 1s * each(4..17))
   with_hub(() => {
     trust_first_version()
     submit("stubborn")
-    wrapper = start_command("hub run --grace 10s lights")
-    wait(6s)
+    wrapper = start_command("hub run --grace {grace} lights")
+    wait(stop_time)
     shut_down(wrapper)
-    expect outcomes(2) == [:failed(:unhealthy("no radio"))]
+    has_failed = stop_time > 5s
+    expect wrapper.stderr().contains("said it was unhealthy") == has_failed
+    expect outcomes(2) == [if has_failed { :failed(:unhealthy("no radio")) } else { :unfinished }]
   })
 }
