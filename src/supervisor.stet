@@ -18,6 +18,9 @@ const longest_pause = 1m
 // After trouble with the disk, the history is left alone for this long.
 const disk_pause = 30s
 
+// How long it has for the disk as it shuts down, however long ago it was asked to.
+const last_save_time = 5s
+
 type Launch { service: Service, is_proven: Bool = false }
 
 // Once its probation is over, a launch has nothing more to decide.
@@ -108,9 +111,9 @@ pub fn run(take store: Store, program: Program, retry_after: Duration) {
   supervisor.shut_down()
 }
 
-// The service is stopped last, since cleanups only work for a few seconds after a cancel.
+// The outcome is saved first, in case the wrapper is killed while the service takes its time.
 fn Supervisor.shut_down(edit self) {
-  as_cleanup(() => {
+  tasks.uncanceled(last_save_time, () => {
     @save_outcome() catch e {
       Log.line("probation: the latest trial's outcome is lost: {e}")
     }
