@@ -59,6 +59,15 @@ test "a service passes however often it beats, if it's clear of its deadline" {
   })
 }
 
+test "a service passes though each heartbeat comes just before its deadline" {
+  with_hub(() => {
+    submit_beats(steady_beats(1960, 1960, 10))
+    _ = start_command("hub run --watchdog 2s --probation 6s lights")
+    wait(13s)
+    expect outcomes(1) == [:passed]
+  })
+}
+
 // Times are in tenths of a second. The watchdog period is 20 of them, and the probation is 30.
 type Tenths = Int where 1 <= it <= 30
 type Gaps = List<Tenths> where 2 <= it.size <= 6
