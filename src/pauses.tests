@@ -60,10 +60,12 @@ test "a service passes however often it beats, if it's clear of its deadline" {
 }
 
 test "a service passes though each heartbeat comes just before its deadline" {
+  (watchdog, margin) = (each(1000, 2000, 30_000), each(20, 40, 80, 160, 640))
+  period = watchdog - margin
   with_hub(() => {
-    submit_beats(steady_beats(1960, 1960, 10))
-    _ = start_command("hub run --watchdog 2s --probation 6s lights")
-    wait(13s)
+    submit_beats(steady_beats(period, period, 10))
+    _ = start_command("hub run --watchdog {watchdog}ms --probation {3 * watchdog}ms lights")
+    wait(1ms * (6 * watchdog + 1000))
     expect outcomes(1) == [:passed]
   })
 }
