@@ -76,9 +76,11 @@ pub fn Monitor.is_proven(self) -> Bool {
 }
 
 // The longest that the caller should wait between looks at the inbox. That's also how precisely a
-// heartbeat is timed, which only matters until the probation is over.
-pub fn Monitor.observation_interval(self) -> Duration {
-  @limits.watchdog / if @is_proven() { 4 } else { 20 }
+// heartbeat is timed, which only matters until the probation is over. The nearer the deadline, the
+// more precision it takes to be sure that a heartbeat was on time.
+pub fn Monitor.observation_interval(self, now: MonotonicTime) -> Duration {
+  if @is_proven() { return @limits.watchdog / 4 }
+  min(@limits.watchdog / 20, (@deadline - now) / 4)
 }
 
 // Takes note that every message which was sent before this time has been observed.

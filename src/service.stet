@@ -180,7 +180,8 @@ fn Service.observe(edit self, until: MonotonicTime) {
   claim before Monitor.observe(_, notice, now) { is_latest_reading(notice, now) }
   claim Monitor.observe.calls.size == 1 and @monitor.caught_up == old @monitor.caught_up
 
-  wait = min(min(until, @monitor.deadline) - Clock.monotonic(), @monitor.observation_interval())
+  began = Clock.monotonic()
+  wait = min(min(until, @monitor.deadline) - began, @monitor.observation_interval(began))
   var socket_trouble: Failure? = none
   (notice, end) = tasks.limit_waits(
     max(wait, 1ms),
