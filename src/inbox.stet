@@ -61,5 +61,9 @@ pub fn Inbox.discard_until_canceled(self) {
 }
 
 fn is_ours(sender: sockets.Credentials?) -> Bool {
+  claim if result {
+    sender is some(known) and (known.user == 0 or Process.user returned known.user)
+  }
+
   sender is some(known) and (known.user == Process.user() or known.user == 0)
 }

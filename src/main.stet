@@ -21,6 +21,7 @@ claim never uses store.Store.record except [supervisor.run]
 claim never uses history.History.record except [store.Store.record]
 
 // The service's claims cover all that a monitor is told.
+claim never uses health.Monitor.new except [service.Service.start]
 claim never uses health.Monitor.catch_up except [service.Service.start, service.Service.poll]
 claim never uses health.Monitor.observe except [service.Service.poll, service.Service.observe]
 

@@ -40,6 +40,11 @@ pub type Service {
 }
   claim every method { @number == old @number and @purpose == old @purpose }
 
+  // A launch that has failed stays failed.
+  claim every method {
+    if old @monitor.failure is not none { @monitor.failure == old @monitor.failure }
+  }
+
 pub data CannotRun { reason: Text }
 
 // How long a new wrapper waits for the last one's service to die. One that can't be killed mustn't
@@ -83,6 +88,14 @@ pub fn Service.start(
   claim if succeeds { result.number == number and result.purpose == purpose }
   claim if succeeds {
     result.monitor.limits == program.limits and not result.monitor.is_proven()
+  }
+
+  // It's told of the settings file that was given, in its arguments and in its variables.
+  claim before Program.command(_, file) { file == settings_file }
+  claim before exec.start(_, options) {
+    options.env.any(
+      variable => variable.name == "PROBATION_SETTINGS" and variable.value == settings_file
+    )
   }
 
   // Its first message is timed from before the launch.
@@ -129,6 +142,12 @@ pub fn Service.watch(edit self, time: Duration) -> Condition {
   claim if result is :proven { @monitor.is_proven() and @ending is none }
   claim if result is :proven { last Exec.has_ended returned false }
   claim @monitor.limits == old @monitor.limits
+
+  // Every failure that's found is reported, and no other.
+  claim match result {
+    :failed(failure) => (@ending else @monitor.failure) == failure
+    :settling | :proven => @ending is none and @monitor.failure is none
+  }
 
   until = Clock.monotonic() + time
   loop {

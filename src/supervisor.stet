@@ -75,6 +75,9 @@ pub fn run(take store: Store, program: Program, retry_after: Duration) {
   claim never uses Service.start except [Supervisor.start]
   claim never uses Supervisor.start except [Supervisor.start_trial, Supervisor.start_trusted_if_due]
 
+  // Every launch is held to the limits that were asked for.
+  claim before Service.start(launched, _, _, _) { launched.limits == program.limits }
+
   // A version passes only by the launch for that trial, and is rejected only by that trial's check.
   claim before Store.record(_, trial, outcome) { is_earned(trial, outcome) }
 
