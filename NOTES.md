@@ -5,6 +5,15 @@
   settings are trusted or how many trials are left, so `run` refuses to start, and the hub needs a
   person. The working copies are left for them. To keep the lights on would take a second, checked
   copy of the trusted settings.
+- **Should an older history, put back while no wrapper runs, be refused?** It's taken for a restored
+  backup. That gives trials back, and later versions get their numbers again, which overwrites the
+  working copy of the version that was last trusted. Refusing it would leave the hub dark.
+- **Should a running wrapper remake FOLDER if all of it is removed?** That may be a factory reset,
+  so it doesn't, unless it has to launch the service again. Until then the trusted settings are only
+  in its memory. Its lock goes with the folder too, so a second `run` isn't refused.
+- **Are the same bytes under a new name a new version?** They are today, since a name may tell the
+  format. So an updater that submits a bad file under a fresh name at each boot wins it endless
+  trials. Comparing only the bytes and the extension would stop that.
 - **What should happen when a version's trials run out with no verdict?** Power cuts and bad
   surroundings say nothing about the settings, so the version stays unproven rather than rejected.
   It isn't tried again unless someone submits it with `--again`.
@@ -54,9 +63,12 @@
   new wrapper waits up to 10 s for that, by FOLDER/service.lock, which the service has open as
   descriptor 3.
 - What the service writes to its settings file is undone at its next launch. If the disk won't allow
-  that, the trusted version gets a copy in /dev/shm.
+  that, the trusted version gets a copy in /dev/shm, which stays until a reboot if the wrapper is
+  killed.
 - While the history can't be read or saved, no trial starts, the service keeps running, and the
-  wrapper tries again every 30 s. An outcome that's still unsaved at a power cut is lost.
+  wrapper tries again every 30 s. An outcome that's still unsaved at a power cut is lost, and so is
+  a pass once a newer version is submitted. A save that fails at its very end may still use up a
+  trial.
 - A damaged history is never replaced, and every command refuses to start on one. A running wrapper
   also takes it for damaged if it contradicts what that has read, as an older copy would.
 - If the history is removed, a running wrapper saves it again. With none running, every command

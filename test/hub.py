@@ -61,7 +61,8 @@ class Hub:
         sys.exit(f"{self.name} is stuck after launching {self.launches()}:\n{self.history()}")
 
     def wait_for_standing(self, number, standing):
-        self.wait_until(lambda: f"version {number} ({self.name}.conf): {standing}" in self.history())
+        line = f"version {number} ({self.name}.conf): {standing}"
+        self.wait_until(lambda: line in self.history())
 
     # Leaves version 1, with the behavior "good", trusted and not running.
     def trust_first_version(self):
