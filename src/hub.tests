@@ -1,7 +1,7 @@
 // Helpers for scenes on a simulated hub, whose folder is named hub.
 import json
 import server/scenarios {
-  HostProcess, main_host, read_file, remove_file, run_command, start_command, wait, write_file,
+  HostProcess, main_host, read_file, read_file_bytes, remove_file, run_command, start_command, wait, write_file,
 }
 import ./controller
 import ./history { History }
@@ -59,4 +59,29 @@ pub fn outcomes(number: Int) -> List<history.Outcome> {
 // The version and settings that the controller saw at each launch, as in "1: good".
 pub fn launches(wrapper: HostProcess) -> List<Text> {
   wrapper.stdout().lines().map(line => copy line)
+}
+
+// Starts the wrapper with a watchdog period of 2 seconds, and a probation of 6.
+pub fn boot_briskly() -> HostProcess { start_command("hub run --watchdog 2s --probation 6s lights") }
+
+// Submits a version, and leaves it trusted and not running.
+pub fn trust(settings: Str) {
+  submit(settings)
+  wrapper = boot_briskly()
+  wait(8s)
+  shut_down(wrapper)
+  expect saved().trusted?.settings.contents == settings.bytes
+}
+
+// What the history command prints.
+pub fn listing() -> Text {
+  result = run_command("hub history")
+  expect result.exit_code == 0 and result.stderr == ""
+  result.stdout
+}
+
+// Every file in the hub's folder, with its bytes, in order of their paths.
+pub fn all_files() -> List<(Text, List<u8>)> {
+  paths = main_host().edit_disk(disk => disk.files.keys()).filter(path => path.starts_with("hub/"))
+  paths.sorted().map(path => (copy path, read_file_bytes(path) else panic("it was just listed")))
 }
