@@ -88,3 +88,90 @@ test "the trusted version starts on a disk that won't take the repair, and trial
     expect wrapper.stderr().contains("version 2 is starting trial 1 of 3")
   })
 }
+
+// What goes wrong with a file. A number picks among the places, files or copies that there are.
+type Pick = Int where 0 <= it <= 1000
+
+type Mishap =
+  | flip(at: Pick, bit: Bit)
+  | cut(at: Pick)
+  | overwrite(List<u8>)
+  | remove
+  | put_back(Pick)
+
+type Bit = Int where 0 <= it <= 7
+data Damage { file: Pick, mishap: Mishap }
+
+table Update | settings: Str {
+  good       | "good"
+  better     | "better"
+  crash      | "crash"
+}
+
+// A boot lasts this long, and then another 4.5 s after its own damage, and ends in a power cut.
+type Seconds = Int where 0 <= it <= 5
+type Step = submit(Update) | boot(Seconds, Damage)
+type Life = List<(Damage, Step)> where it.size <= 6
+
+// `copies` has every file as it has been so far.
+fn suffer(damage: Damage, copies: [(Text, List<u8>)]) {
+  files = all_files()
+  path = files[damage.file % files.size].0
+  var bytes = copy files[damage.file % files.size].1
+  match damage.mishap {
+    :flip(at, bit) => if bytes.size > 0 { bytes[at % bytes.size] ^= u8(1 << bit) }
+    :cut(at) => bytes.truncate(at % (bytes.size + 1))
+    :overwrite(other) => bytes = other
+    :remove => return remove_file(path)
+    :put_back(pick) => {
+      older = copies.filter(((name, _)) => name == path)
+      if older.size > 0 { bytes = older[pick % older.size].1 }
+    }
+  }
+
+  write_file(path, bytes)
+}
+
+// The history without its times, which a repair puts off by a moment.
+fn standings() -> Text {
+  listing().lines().map(line => copy (line.cut_text("Z  ").1 else line)).join("\n")
+}
+
+// Returns all that the commands answered and launched.
+fn live(life: Life, has_damage: Bool) -> List<Text> {
+  var answers = List<Text>()
+  with_hub(() => {
+    submit("good")
+    var copies = all_files()
+    trust("good")
+    for (damage, step) in life {
+      copies += all_files()
+      if has_damage { suffer(damage, copies) }
+      answers.push(standings())
+      match step {
+        :submit(update) => {
+          write_file("hub.toml", update.settings)
+          result = run_command("hub submit hub.toml --trials 2")
+          answers.push("{result.exit_code} {result.stdout}")
+        }
+        :boot(seconds, later_damage) => {
+          wrapper = boot_briskly()
+          wait(1s * seconds + 0.25s)
+          if has_damage { suffer(later_damage, copies) }
+          wait(4.5s)
+          power_loss()
+          answers += launches(wrapper)
+        }
+      }
+    }
+
+    answers.push(standings())
+  })
+
+  answers
+}
+
+test "a hub whose files go bad one at a time acts just like one whose files don't" (life: Life) {
+  set_time_limit(120s)
+  expect live(life, true) == live(life, false)
+}
