@@ -1,13 +1,6 @@
 # Notes
 
 ## Open questions about the spec
-- **What should run if the history is damaged or gone at boot?** Nothing then says for sure which
-  settings are trusted or how many trials are left, so `run` refuses to start, and the hub needs a
-  person. The working copies are left for them. To keep the lights on would take a second, checked
-  copy of the trusted settings.
-- **Should an older history, put back while no wrapper runs, be refused?** It's taken for a restored
-  backup. That gives trials back, and later versions get their numbers again, which overwrites the
-  working copy of the version that was last trusted. Refusing it would leave the hub dark.
 - **Should a running wrapper remake FOLDER if all of it is removed?** That may be a factory reset,
   so it doesn't, unless it has to launch the service again. Until then the trusted settings are only
   in its memory. Its lock goes with the folder too, so a second `run` isn't refused.
@@ -37,6 +30,8 @@
 5. A version is rejected only if it failed and the trusted version then passed a probation in its
    place. If both fail, the judgment is postponed.
 6. The history is never rewritten: no version or trial disappears, and a verdict is final.
+7. No one bad file keeps the trusted settings from starting, alters them, or gives back a trial or a
+   version's number.
 
 ## Other rules
 - A version is one file. A repeat has the same name and bytes as the newest version.
@@ -65,16 +60,23 @@
 - What the service writes to its settings file is undone at its next launch. If the disk won't allow
   that, the trusted version gets a copy in /dev/shm, which stays until a reboot if the wrapper is
   killed.
-- While the history can't be read or saved, no trial starts, the service keeps running, and the
-  wrapper tries again every 30 s. An outcome that's still unsaved at a power cut is lost, and so is
-  a pass once a newer version is submitted. A save that fails at its very end may still use up a
-  trial.
-- A damaged history is never replaced, and every command refuses to start on one. A running wrapper
-  also takes it for damaged if it contradicts what that has read, as an older copy would.
-- If the history is removed, a running wrapper saves it again. With none running, every command
+- While the history can't be read, saved or repaired, no trial starts, the service keeps running, and
+  the wrapper tries again every 30 s. An outcome that's still unsaved at a power cut is lost, and so
+  is a pass once a newer version is submitted. A save that fails as its files are moved into place
+  may still use up a trial.
+- The history has two records, history.json and history.spare.json. If one is damaged, unreadable,
+  missing or older, the other is believed. `run`, `submit` and a running wrapper repair it, and say
+  so on standard error. `history` writes nothing.
+- If neither record is sound, or they contradict each other, every command refuses to start, and
+  changes nothing. A running wrapper also refuses two that contradict what it has read.
+- A whole FOLDER that's restored from a backup is believed, from the wrapper's next start.
+- If both records are removed, a running wrapper saves them again. With none running, every command
   refuses the folder for as long as it has working copies.
-- The history has a checksum, so an edit by hand counts as damage. One that the first release saved
-  has none, and gets it at the next `run` or `submit`. That release can't read it afterward.
+- A record has a checksum, so an edit by hand counts as damage. So does a size of over a quarter of
+  the memory. One that the first release saved has no checksum, and is only believed if there's no
+  sound one that has.
+- A folder from an earlier release gets its spare, and any checksum, at the next `run` or `submit`,
+  which logs that as a repair. The first release can't read it afterward.
 - If nobody reads the wrapper's log, lines are dropped. The service shares that log, so its own
   writes may block, which counts as trouble in the surroundings.
 - Only one `run` can use a folder at a time. It refuses a missing program before it counts a trial.

@@ -1,7 +1,7 @@
 // These tests run the real main, and spoil one of the files in its folder at a time.
 import server/scenarios {
-  power_loss, read_file, read_file_bytes, remove_file, run_command, set_disk_fault, wait,
-  write_file,
+  becomes_true, power_loss, read_file, read_file_bytes, remove_file, run_command, set_disk_fault,
+  wait, write_file,
 }
 import ./hub { all_files, boot_briskly, launches, listing, shut_down, submit, trust, with_hub }
 
@@ -61,7 +61,7 @@ test "a bad file at each power cut wins no trial, and costs none" {
     submit("b")
     for boots, expected in ["2: b", "2: b", "2: b", "1: a"] {
       wrapper = boot_briskly()
-      wait(0.1s)
+      expect becomes_true(1s, () => not launches(wrapper).is_empty())
       power_loss()
       expect launches(wrapper) == [expected]
       files = paths()

@@ -1,8 +1,11 @@
-// These tests run the real main, and meddle with its history.json.
+// These tests run the real main, and meddle with both records of its history.
 import codec
 import json
 import server/scenarios { power_loss, read_file, remove_file, run_command, wait, write_file }
-import ./hub { boot, launches, outcomes, saved, set_outage, submit, trust_first_version, with_hub }
+import ./hub {
+  all_files, boot, launches, listing, outcomes, records, records_hold, remove_records, saved,
+  set_outage, submit, trust, trust_first_version, with_hub, write_records,
+}
 
 with scenarios
 
@@ -24,9 +27,9 @@ test "a history that's removed under a running wrapper is remembered, and saved 
     before = contents()
     wrapper = boot()
     wait(4.5s)
-    remove_file(file)
+    remove_records()
     crash_service()
-    expect launches(wrapper) == ["1: good", "1: good"] and contents() == before
+    expect launches(wrapper) == ["1: good", "1: good"] and records_hold(before)
   })
 }
 
@@ -37,7 +40,7 @@ test "removing the history wins no more trials, and loses no verdict" {
     wrapper = boot()
     for _ in 0..80 {
       wait(0.3s)
-      if read_file(file) is not none { remove_file(file) }
+      if read_file(file) is not none { remove_records() }
     }
 
     wait(2s)
@@ -57,10 +60,10 @@ test "a running wrapper doesn't believe an older copy of the history, or replace
     wrapper = boot()
     wait(14.5s)
     older = each(untrusted, untried)
-    write_file(file, older)
+    write_records(older)
     crash_service()
     wait(1m)
-    expect launches(wrapper) == ["2: crash", "1: good", "1: good"] and contents() == older
+    expect launches(wrapper) == ["2: crash", "1: good", "1: good"] and records_hold(older)
   })
 }
 
@@ -68,7 +71,7 @@ test "a history that has gone while nothing ran isn't taken for a new one" {
   command = each("hub submit hub.toml", "hub run lights", "hub history")
   with_hub(() => {
     trust_first_version()
-    remove_file(file)
+    remove_records()
     result = run_command(command)
     expect result.exit_code == 1 and result.stderr.contains("history.json has gone")
     expect read_file(file) is none and read_file("hub/working-copies/1/hub.toml") == "good"
@@ -79,7 +82,7 @@ test "a history that has gone while nothing ran isn't taken for a new one" {
 fn alter_settings() {
   altered = contents().replace(codec.base64("good"), codec.base64("gooe"))
   expect altered != contents()
-  write_file(file, altered)
+  write_records(altered)
 }
 
 test "trusted settings that were altered in the history are refused, and the working copy is kept" {
@@ -90,7 +93,7 @@ test "trusted settings that were altered in the history are refused, and the wor
     damaged = contents()
     result = run_command(command)
     expect result.exit_code == 1 and result.stdout == "" and result.stderr.contains("is damaged")
-    expect contents() == damaged and read_file("hub/working-copies/1/hub.toml") == "good"
+    expect records_hold(damaged) and read_file("hub/working-copies/1/hub.toml") == "good"
   })
 }
 
@@ -115,5 +118,55 @@ test "a history from before there were checksums is read, and is given one" {
     wait(2s)
     expect launches(wrapper) == ["1: good"]
     expect contents().starts_with(`{"crc32":`) and json.encode(saved()) == bare_history
+    expect records_hold(contents())
+  })
+}
+
+test "a folder from before there was a spare opens, and gets one at its next run or submission" {
+  with_hub(() => {
+    trust("good")
+    before = listing()
+    remove_file(records[1])
+    expect listing() == before and read_file(records[1]) is none
+    if each(true, false) { submit("good") } else { _ = boot() }
+    wait(1s)
+    expect records_hold(contents()) and listing() == before
+  })
+}
+
+test "with no sound record, or two that contradict each other, commands refuse and change nothing" {
+  command = each("hub submit hub.toml --again", "hub run lights", "hub history")
+  with_hub(() => {
+    submit("other")
+    stranger = contents()
+    remove_records()
+    trust("good")
+    sound = contents()
+    (one, other) = each((sound, some(stranger)), ("", some("garbage")), ("garbage", none))
+    at = each(0, 1)
+    write_file(records[at], one)
+    if other is some(text) {
+      write_file(records[1 - at], text)
+    } else {
+      remove_file(records[1 - at])
+    }
+
+    before = all_files()
+    result = run_command(command)
+    expect result.exit_code == 1 and result.stdout == "" and result.stderr.contains("is damaged")
+    expect all_files() == before
+  })
+}
+
+test "a whole folder that's restored from a backup is believed" {
+  with_hub(() => {
+    trust("a")
+    (backup, before) = (all_files(), listing())
+    trust("b")
+    for (path, _) in all_files() { remove_file(path) }
+    for (path, bytes) in backup { write_file(path, bytes) }
+    wrapper = boot()
+    wait(1s)
+    expect listing() == before and launches(wrapper) == ["1: a"]
   })
 }

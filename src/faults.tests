@@ -2,10 +2,11 @@
 import io
 import tasks
 import server/scenarios {
-  HostProcess, main_host, power_loss, read_file, run_command, set_disk_fault, wait, write_file,
+  HostProcess, main_host, power_loss, run_command, set_disk_fault, wait, write_file,
 }
 import ./hub {
-  boot, launches, outcomes, saved, set_outage, shut_down, submit, trust_first_version, with_hub,
+  boot, launches, outcomes, records_hold, saved, set_outage, shut_down, submit, trust_first_version,
+  with_hub, write_records,
 }
 
 with scenarios
@@ -77,10 +78,10 @@ test "a history that's damaged under a running wrapper doesn't stop the service"
     submit("late crash")
     wrapper = boot()
     wait(5s)
-    write_file("hub/history.json", "garbage")
+    write_records("garbage")
     wait(1m)
     expect launches(wrapper) == ["2: late crash", "1: good"]
-    expect read_file("hub/history.json") == "garbage"
+    expect records_hold("garbage")
   })
 }
 

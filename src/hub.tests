@@ -1,7 +1,8 @@
 // Helpers for scenes on a simulated hub, whose folder is named hub.
 import json
 import server/scenarios {
-  HostProcess, main_host, read_file, read_file_bytes, remove_file, run_command, start_command, wait, write_file,
+  HostProcess, main_host, read_file, read_file_bytes, remove_file, run_command, start_command, wait,
+  write_file,
 }
 import ./controller
 import ./history { History }
@@ -47,6 +48,18 @@ pub fn set_outage(is_on: Bool) {
   }
 }
 
+pub const records: List<Text> = ["hub/history.json", "hub/history.spare.json"]
+
+pub fn write_records(contents: Str) {
+  for record in records { write_file(record, contents) }
+}
+
+pub fn remove_records() {
+  for record in records { remove_file(record) }
+}
+
+pub fn records_hold(contents: Str) -> Bool { records.all(record => read_file(record) == contents) }
+
 pub fn saved() -> History {
   text = read_file("hub/history.json") else return History.new()
   json.parse(text).at("history").decode<History>() catch e { panic("the history is damaged: {e}") }
@@ -62,7 +75,9 @@ pub fn launches(wrapper: HostProcess) -> List<Text> {
 }
 
 // Starts the wrapper with a watchdog period of 2 seconds, and a probation of 6.
-pub fn boot_briskly() -> HostProcess { start_command("hub run --watchdog 2s --probation 6s lights") }
+pub fn boot_briskly() -> HostProcess {
+  start_command("hub run --watchdog 2s --probation 6s lights")
+}
 
 // Submits a version, and leaves it trusted and not running.
 pub fn trust(settings: Str) {

@@ -1,9 +1,16 @@
 // The folder that holds a service's history.
+import file_details
 import io
-import json
-import ./checksum
+import runtime
+import system
+import tasks
 import ./history { History, Number, Outcome, TrialId, Version }
+import ./records { Record, Records, encode, read_back }
 import ./working_copy
+
+const main_name = "history.json"
+const spare_name = "history.spare.json"
+const lock_name = "history.lock"
 
 // How long a change waits for another process's. A save takes far less, even on slow flash.
 const turn_wait = 10s
@@ -11,21 +18,11 @@ const turn_wait = 10s
 pub type Store {
   pub readonly folder: Path,
   pub readonly history: History = History.new(),  // As it was last read or saved.
-  stamp: io.Stat? = none,                         // Of the file that was last read.
+  stamps: (io.Stat, io.Stat)? = none,             // Of the files that were last read.
   needs_mending: Bool = false,
 }
-  // Whatever happens to the file, nothing that was known is forgotten or rewritten.
+  // Whatever happens to the files, nothing that was known is forgotten or rewritten.
   claim every pub method { history.continues(old @history, @history) }
-
-// The history can't be read. It's never replaced by an empty one, which would lose the trusted
-// settings for good.
-pub data Damaged { reason: LogLine }
-
-pub Damaged is Shown {
-  fn text(self) -> LogLine {
-    "history.json is damaged, so it was left as it is: {@reason}"
-  }
-}
 
 // The service has run here, but the history has gone. Starting a new one would give out the same
 // numbers again, and so overwrite the last copy of the trusted settings.
@@ -49,74 +46,129 @@ pub fn Store.open(folder: Path) -> Store {
   store
 }
 
-fn Store.history_file(self) -> Path { "{@folder}/history.json" }
+fn Store.file(self, name: Str) -> Path { "{@folder}/{name}" }
 
-fn encode(contents: History) -> List<u8> { checksum.wrap(json.encode(contents)) }
+fn Store.draft_of(self, name: Str) -> Path { @file("{name}.draft") }
 
-fn decode(saved: [u8]) -> History {
-  claim if succeeds { checksum.unwrap(saved) is not none }
-
-  body = checksum.unwrap(saved) else fail Damaged { reason: "its checksum is wrong or missing" }
-  json.decode_saved<History>(body) catch e { fail Damaged { reason: "{e}" } }
+fn Store.read_records(self) -> Records {
+  Records { main: read_record(@file(main_name)), spare: read_record(@file(spare_name)) }
 }
 
-// What's saved reads back as it was.
-pub proof fn reads_back(contents: History) { claim decode(encode(contents)) == contents }
-
-// Other processes add to the file, but it's only believed if it still says all that's known.
-fn read_back(saved: [u8]?, known: History) -> History {
-  claim if succeeds { history.continues(known, result) }
-
-  found = decode(saved else return known)
-  if not found.can_come_from(known) {
-    fail Damaged { reason: "it contradicts what it said earlier" }
+fn read_record(file: Path) -> Record {
+  // There's no room to work with a larger history, so a file that has swollen is left unread.
+  max_bytes = runtime.read(:memory_limit).map(memory => memory / 4) else system.no_limit
+  Record.bytes(io.read(file, max_bytes)) catch e {
+    match e.reason {
+      :missing => :missing
+      :canceled | :busy => fail e  // That says nothing about the file.
+      else => :unreadable(e)
+    }
   }
-
-  found
 }
 
-// Reads the history, if it has changed. Each save makes a new file, so a Stat shows that.
+fn Store.read_stamps(self) -> (io.Stat, io.Stat)? {
+  (try io.stat(@file(main_name)), try io.stat(@file(spare_name)))
+}
+
+// Reads the history, if it has changed. Each save makes new files, so their Stats show that.
 pub fn Store.refresh(edit self) {
-  stamp = io.stat(@history_file())
-  if stamp is not none and stamp == @stamp { return }
-  saved = some(io.read(@history_file())) catch io.Error { reason: :missing, .. } { none }
+  stamps = @read_stamps() catch _ { none }
+  if stamps is not none and stamps == @stamps { return }
+  saved = @read_records()
   @history = read_back(saved, @history)
-  @stamp = stamp
-  @needs_mending = match saved {
-    some(bytes) => checksum.is_missing_from(bytes)
-    none => not @history.entries.is_empty()
+  @stamps = stamps
+  @needs_mending = needs_mending(saved, @history)
+}
+
+fn needs_mending(saved: Records, found: History) -> Bool {
+  not saved.are_intact() and not found.entries.is_empty()
+}
+
+// Saves the history again if a record of it has gone, is damaged or old, or has no checksum yet.
+pub fn Store.mend(edit self) {
+  if @needs_mending {
+    @change((edit _saved) => {})
   }
 }
 
-// Saves the history again if the file has gone, or has no checksum yet.
-pub fn Store.mend(edit self) {
-  if not @needs_mending { return }
-  @change((edit _saved) => {})
-  Log.line("probation: history.json has been saved again")
-}
-
-// Applies a change to the saved history, taking turns with other processes. Once it returns, the
-// change survives a power cut.
+// Applies a change to the saved history, taking turns with other processes, and repairs a bad
+// record. Once it returns, the change survives a power cut, and the loss of either file.
 fn Store.change<R: Plain>(edit self, apply: pure fn(edit History) -> R) -> R {
-  claim before io.update(path, _, _, _) { path == (old self).history_file() }
-  claim io.update.calls.size <= 1
+  claim before Store.read_records(_) { Store.take_turn returned _ }
+  claim Store.save.calls.size <= 1
 
-  var changed: (History, R)? = none
-  io.update(@history_file(), wait: turn_wait, saved => {
-    // It starts from the file's bytes, and saves what it has encoded.
-    claim if succeeds { read_back(saved) returned _ and last encode returned result }
-
-    var latest = read_back(saved, @history)
-    answer = apply(edit latest)
-    encoded = encode(latest)
-    changed = (latest, answer)
-    encoded
-  })
-
-  (latest, answer) = take changed else panic("an update that succeeds has called its function")
+  _turn = @take_turn()
+  saved = @read_records()
+  var latest = read_back(saved, @history)
+  repaired = if needs_mending(saved, latest) { names_without(saved, encode(latest)) } else { [] }
+  answer = apply(edit latest)
+  @save(saved, encode(latest))
+  for name in repaired { Log.line("probation: {name} has been repaired") }
   @history = latest
   @needs_mending = false
   answer
+}
+
+// The files that don't hold these bytes.
+fn names_without(saved: Records, contents: [u8]) -> List<Text> {
+  var names = List<Text>()
+  if not saved.main.holds(contents) { names.push(main_name) }
+  if not saved.spare.holds(contents) { names.push(spare_name) }
+  names
+}
+
+// The lock is on an empty folder, since a file that went missing would let a second process in.
+fn Store.take_turn(self) -> io.Lock {
+  lock_folder(@file(lock_name)) catch io.Error { reason: :denied, .. } {
+    io.remove(@file(lock_name))  // A command that was run by root may have made it.
+    lock_folder(@file(lock_name))
+  }
+}
+
+// It doesn't make the folders above, which may have been removed on purpose.
+fn lock_folder(folder: Path) -> io.Lock {
+  file_details.make_folder(folder, 0o700, durable: false) catch io.Error { reason: :exists, .. } {}
+  io.lock("{folder}/", turn_wait)
+}
+
+// Makes both records hold these bytes. Neither is replaced until both drafts are written, so a full
+// disk changes nothing. A power cut leaves each of them whole, and at most one change behind.
+fn Store.save(self, saved: Records, contents: [u8]) {
+  @clear_drafts()
+  {
+    @write_draft(main_name, saved.main, contents)
+    @write_draft(spare_name, saved.spare, contents)
+  } catch e {
+    @clear_drafts() catch _ {}  // The next save tries again.
+    fail e
+  }
+
+  tasks.uncanceled(forever, () => {
+    @publish(main_name, saved.main, contents)
+    @publish(spare_name, saved.spare, contents)
+  })
+}
+
+fn Store.clear_drafts(self) {
+  for name in [main_name, spare_name] { io.remove_tree(@draft_of(name), durable: false) }
+}
+
+fn Store.write_draft(self, name: Str, record: Record, contents: [u8]) {
+  if record.holds(contents) { return }
+
+  // It may be a folder, or another user's file, which a draft can't replace.
+  if record is :unreadable(_) { io.remove_tree(@file(name), durable: false) }
+  io.stage(@file(name), contents, at: @draft_of(name))
+}
+
+fn Store.publish(self, name: Str, record: Record, contents: [u8]) {
+  if record.holds(contents) {
+    // Whoever wrote it may have been killed before it reached the disk.
+    io.sync(@file(name))
+    io.sync(@folder)
+  } else {
+    io.rename(@draft_of(name), @file(name))
+  }
 }
 
 pub data Submission { number: Number, is_repeat: Bool }
@@ -196,7 +248,7 @@ fn recorded(take found: History, number: Number, outcome: Outcome) -> History {
   found
 }
 
-// An update succeeded, and this is the history that it was last given to save.
+// A save succeeded, and this is the history that was last encoded for it.
 spec fn has_saved(contents: History) -> Bool {
-  io.update returned _ and last encode(saved) returned _ and saved == contents
+  Store.save returned _ and last encode(saved) returned _ and saved == contents
 }

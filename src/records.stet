@@ -1,0 +1,75 @@
+// The history is saved twice, so that either record of it can go bad. This decides what the two say
+// between them.
+import io
+import json
+import ./checksum
+import ./history { History }
+
+// What was found in one of the two files.
+pub type Record = missing | unreadable(io.Error) | bytes(List<u8>)
+pub data Records { main: Record, spare: Record }
+
+// The history can't be read. It's never replaced by an empty one, which would lose the trusted
+// settings for good.
+pub data Damaged { reason: LogLine }
+
+pub Damaged is Shown {
+  fn text(self) -> LogLine {
+    "history.json is damaged, so it was left as it is: {@reason}"
+  }
+}
+
+pub fn encode(contents: History) -> List<u8> { checksum.wrap(json.encode(contents)) }
+
+fn decode(record: Record) -> History {
+  claim if succeeds {
+    record is :bytes(saved) and checksum.unwrap(saved) is not none
+  }
+
+  match record {
+    :missing => fail Damaged { reason: "it has gone, and its spare can't be read" }
+    :unreadable(e) => fail e
+    :bytes(saved) => {
+      body = checksum.unwrap(saved) else fail Damaged { reason: "its checksum is wrong or missing" }
+      json.decode_saved<History>(body) catch e { fail Damaged { reason: "{e}" } }
+    }
+  }
+}
+
+// What's saved reads back as it was.
+pub proof fn reads_back(contents: History) { claim decode(:bytes(encode(contents))) == contents }
+
+pub fn Record.holds(self, contents: [u8]) -> Bool { self is :bytes(saved) and saved == contents }
+
+fn Record.lacks_checksum(self) -> Bool { self is :bytes(saved) and checksum.is_missing_from(saved) }
+
+// Whether they're as a save leaves them, given that they can be read back.
+pub fn Records.are_intact(self) -> Bool {
+  @main is :bytes(_) and @main == @spare and not @main.lacks_checksum()
+}
+
+// Every change continues the history, so of two sound records, the newer continues the older.
+fn Records.newest(self) -> History {
+  if @main == @spare { return decode(@main) }
+  spare = decode(@spare) catch _ { return decode(@main) }
+  main = decode(@main) catch _ { return spare }
+
+  // One with no checksum may have been altered, so it's only believed for want of a better.
+  if @main.lacks_checksum() { return spare }
+  if @spare.lacks_checksum() or main.can_come_from(spare) { return main }
+  if spare.can_come_from(main) { return spare }
+  fail Damaged { reason: "it contradicts its spare" }
+}
+
+// Other processes add to the files, but they're only believed if they still say all that's known.
+pub fn read_back(saved: Records, known: History) -> History {
+  claim if succeeds { history.continues(known, result) }
+
+  if saved.main is :missing and saved.spare is :missing { return known }
+  found = saved.newest()
+  if not found.can_come_from(known) {
+    fail Damaged { reason: "it contradicts what it said earlier" }
+  }
+
+  found
+}
