@@ -1,9 +1,16 @@
 // These tests run the real main, and spoil one of the files in its folder at a time.
+import file_details
+import io
+import json
 import server/scenarios {
-  becomes_true, power_loss, read_file, read_file_bytes, remove_file, run_command, set_disk_fault,
-  wait, write_file,
+  becomes_true, check_all_or_nothing, check_concurrent, main_host, power_loss, read_file,
+  read_file_bytes, remove_file, run_command, set_disk_fault, wait, write_file,
 }
-import ./hub { all_files, boot_briskly, launches, listing, shut_down, submit, trust, with_hub }
+import ./history { History }
+import ./hub {
+  all_files, boot_briskly, launches, listing, records, records_hold, saved, shut_down, submit,
+  trust, with_hub,
+}
 
 with scenarios
 
@@ -89,6 +96,124 @@ test "the trusted version starts on a disk that won't take the repair, and trial
   })
 }
 
+test "a bad record is repaired by a submission, a boot or a running wrapper, which says so once" {
+  (at, harm) = (each(0, 1), each(Harm.all))
+  with_hub(() => {
+    trust("a")
+    sound = read_file(records[at]) else panic("there's no history")
+    message = "probation: {records[at].trim_prefix("hub/")} has been repaired\n"
+    spoil(records[at], harm)
+    expect run_command("hub submit hub.toml").stderr == message and records_hold(sound)
+
+    spoil(records[at], harm)
+    wrapper = boot_briskly()
+    wait(2.5s)
+    expect wrapper.stderr().count(message) == 1 and records_hold(sound)
+
+    spoil(records[at], harm)
+    wait(10s)
+    expect wrapper.stderr().count(message) == 2 and records_hold(sound)
+    expect launches(wrapper) == ["1: a"]
+  })
+}
+
+type Obstacle = folder | no_rights | no_checksum
+
+test "a record is repaired whatever has taken its place" {
+  (at, obstacle) = (each(0, 1), each(Obstacle.all))
+  with_hub(() => {
+    trust("a")
+    sound = read_file(records[at]) else panic("there's no history")
+    path: Path = if at == 0 { "hub/history.json" } else { "hub/history.spare.json" }
+    match obstacle {
+      :folder => {
+        remove_file(records[at])
+        io.make_folders("{path}/lamps")
+      }
+      :no_rights => file_details.chmod(path, 0)
+      :no_checksum => write_file(records[at], json.encode(saved()).replace("YQ==", "Yg=="))
+    }
+
+    wrapper = boot_briskly()
+    wait(1s)
+    expect launches(wrapper) == ["1: a"] and records_hold(sound)
+  })
+}
+
+test "a lock that another user made keeps nobody from saving" {
+  with_hub(() => {
+    submit("a")
+    file_details.chmod("hub/history.lock", 0)
+    submit("b")
+  })
+}
+
+test "a disk with room for only one record changes neither" {
+  with_hub(() => {
+    trust("a")
+    write_file("hub.toml", "b".repeat(30_000))
+    before = all_files()
+    main_host().edit_disk(disk => disk.free_bytes = 60_000)
+    expect run_command("hub submit hub.toml").exit_code == 1 and all_files() == before
+  })
+}
+
+test "whatever fails in a repair, a submission is all there or not at all" {
+  set_time_limit(120s)
+  with_hub(() => {
+    submit("a")
+    spoil(records[each(0, 1)], :cut_in_half)
+    write_file("hub.toml", "b")
+    check_all_or_nothing("hub submit hub.toml", reads: ["hub history"])
+  })
+}
+
+test "whatever fails at a boot that repairs, every launched trial is in both records" {
+  set_time_limit(120s)
+  with_hub(() => {
+    trust("a")
+    submit("b")
+    spoil(records[each(0, 1)], :cut_in_half)
+    wrapper = simulate(() => {
+      started = boot_briskly()
+      wait(0.5s)
+      started
+    })
+
+    power_loss()
+    expect listing().contains("version 1 (hub.toml): trusted")
+    if launches(wrapper).has("2: b") {
+      for record in records {
+        expect read_file(record) is some(text)
+          and json.parse(text).at("history").decode<History>().entries[1].trials.size
+            >= launches(wrapper).count(launch => launch == "2: b")
+      }
+    }
+  })
+}
+
+test "two commands that meet a bad record act as if one ran after the other" {
+  other = each("hub submit b.toml", "hub history")
+  with_hub(() => {
+    submit("a")
+    spoil(records[each(0, 1)], :removed)
+    write_file("b.toml", "b")
+    write_file("c.toml", "c")
+    check_concurrent("hub submit c.toml", other, reads: ["hub history"], busy: ["busy"])
+  })
+}
+
+test "a running wrapper doesn't remake a folder that's removed whole" {
+  with_hub(() => {
+    trust("a")
+    wrapper = boot_briskly()
+    wait(1.5s)
+    io.remove_tree("hub")
+    wait(2m)
+    expect not io.exists("hub") and launches(wrapper) == ["1: a"]
+  })
+}
+
 // What goes wrong with a file. A number picks among the places, files or copies that there are.
 type Pick = Int where 0 <= it <= 1000
 
@@ -108,8 +233,8 @@ table Update | settings: Str {
   crash      | "crash"
 }
 
-// A boot lasts this long, and then another 4.5 s after its own damage, and ends in a power cut.
-type Seconds = Int where 0 <= it <= 5
+// A boot meets its own damage after this long, and later ends in a power cut.
+type Seconds = Int where 0 <= it <= 8
 type Step = submit(Update) | boot(Seconds, Damage)
 type Life = List<(Damage, Step)> where it.size <= 6
 
@@ -158,7 +283,10 @@ fn live(life: Life, has_damage: Bool) -> List<Text> {
           wrapper = boot_briskly()
           wait(1s * seconds + 0.25s)
           if has_damage { suffer(later_damage, copies) }
-          wait(4.5s)
+
+          // A repair shifts the wrapper's ticks, so the cut keeps clear of a probation's last tick.
+          length = if seconds <= 1 { 5.5s } else { 12.5s }
+          wait(length - 1s * seconds)
           power_loss()
           answers += launches(wrapper)
         }
