@@ -67,6 +67,8 @@
 - The history has two records, history.json and history.spare.json. If one is damaged, unreadable,
   missing or older, the other is believed. `run`, `submit` and a running wrapper repair it, and say
   so on standard error. `history` writes nothing.
+- A running wrapper notices a record that was written or removed within a second. For damage that
+  leaves no such trace, it reads them again every 2 s, plus 10 s for each MB that they hold.
 - If neither record is sound, or they contradict each other, every command refuses to start, and
   changes nothing. A running wrapper also refuses two that contradict what it has read.
 - A whole FOLDER that's restored from a backup is believed, from the wrapper's next start.

@@ -117,6 +117,20 @@ test "a bad record is repaired by a submission, a boot or a running wrapper, whi
   })
 }
 
+test "a running wrapper repairs a record that goes bad with no change to its size or time" {
+  record = records[each(0, 1)]
+  with_hub(() => {
+    trust("a")
+    sound = read_file(record) else panic("there's no history")
+    wrapper = boot_briskly()
+    wait(1.5s)
+    main_host().edit_disk(disk => disk.files[record] = copy sound.replace("YQ==", "YA==").bytes)
+    expect not records_hold(sound)
+    wait(4s)
+    expect records_hold(sound) and launches(wrapper) == ["1: a"]
+  })
+}
+
 type Obstacle = folder | no_rights | no_checksum
 
 test "a record is repaired whatever has taken its place" {

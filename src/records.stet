@@ -43,6 +43,12 @@ pub fn Record.holds(self, contents: [u8]) -> Bool { self is :bytes(saved) and sa
 
 fn Record.lacks_checksum(self) -> Bool { self is :bytes(saved) and checksum.is_missing_from(saved) }
 
+fn Record.size(self) -> Size {
+  if self is :bytes(saved) { saved.size } else { 0 }
+}
+
+pub fn Records.size(self) -> Int { @main.size() + @spare.size() }
+
 // Whether they're as a save leaves them, given that they can be read back.
 pub fn Records.are_intact(self) -> Bool {
   @main is :bytes(_) and @main == @spare and not @main.lacks_checksum()

@@ -5,6 +5,7 @@ import runtime
 import system
 import tasks
 import ./history { History, Number, Outcome, TrialId, Version }
+import ./patrol
 import ./records { Record, Records, encode, read_back }
 import ./working_copy
 
@@ -19,6 +20,7 @@ pub type Store {
   pub readonly folder: Path,
   pub readonly history: History = History.new(),  // As it was last read or saved.
   stamps: (io.Stat, io.Stat)? = none,             // Of the files that were last read.
+  reread_at: MonotonicTime = MonotonicTime.distant_past(),
   needs_mending: Bool = false,
 }
   // Whatever happens to the files, nothing that was known is forgotten or rewritten.
@@ -70,13 +72,14 @@ fn Store.read_stamps(self) -> (io.Stat, io.Stat)? {
   (try io.stat(@file(main_name)), try io.stat(@file(spare_name)))
 }
 
-// Reads the history, if it has changed. Each save makes new files, so their Stats show that.
+// Reads the history, if it may have changed. Each save makes new files, so their Stats show that.
 pub fn Store.refresh(edit self) {
   stamps = @read_stamps() catch _ { none }
-  if stamps is not none and stamps == @stamps { return }
+  if stamps is not none and stamps == @stamps and Clock.monotonic() < @reread_at { return }
   saved = @read_records()
   @history = read_back(saved, @history)
   @stamps = stamps
+  @reread_at = patrol.next_after_reading(saved.size())
   @needs_mending = needs_mending(saved, @history)
 }
 
