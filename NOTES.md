@@ -57,9 +57,10 @@
 - When the service ends, or the wrapper is killed, everything that the service started is killed. A
   new wrapper waits up to 10 s for that, by FOLDER/service.lock, which the service has open as
   descriptor 3.
-- What the service writes to its settings file is undone at its next launch. If the disk won't allow
-  that, the trusted version gets a copy in /dev/shm, which stays until a reboot if the wrapper is
-  killed.
+- The working copies of the trusted version and the newest one are repaired like a record, and before
+  each launch. That undoes what the service writes to its settings file. If the disk won't allow it,
+  trials wait, and the trusted version gets a copy in /dev/shm, which stays until a reboot if the
+  wrapper is killed. An older version's copy is never read again, so it isn't repaired.
 - While the history can't be read, saved or repaired, no trial starts, the service keeps running, and
   the wrapper tries again every 30 s. An outcome that's still unsaved at a power cut is lost, and so
   is a pass once a newer version is submitted. A save that fails as its files are moved into place
@@ -67,8 +68,8 @@
 - The history has two records, history.json and history.spare.json. If one is damaged, unreadable,
   missing or older, the other is believed. `run`, `submit` and a running wrapper repair it, and say
   so on standard error. `history` writes nothing.
-- A running wrapper notices a record that was written or removed within a second. For damage that
-  leaves no such trace, it reads them again every 2 s, plus 10 s for each MB that they hold.
+- A running wrapper notices a record that was written or removed within a second. It also reads the
+  records and working copies again every 2 s, plus 10 s for each MB that they hold.
 - If neither record is sound, or they contradict each other, every command refuses to start, and
   changes nothing. A running wrapper also refuses two that contradict what it has read.
 - A whole FOLDER that's restored from a backup is believed, from the wrapper's next start.

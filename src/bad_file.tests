@@ -96,24 +96,51 @@ test "the trusted version starts on a disk that won't take the repair, and trial
   })
 }
 
-test "a bad record is repaired by a submission, a boot or a running wrapper, which says so once" {
-  (at, harm) = (each(0, 1), each(Harm.all))
+test "a bad file is repaired by a submission, a boot or a running wrapper, which says so once" {
+  (path, name) = each(
+    ("hub/history.json", "history.json"),
+    ("hub/history.spare.json", "history.spare.json"),
+    ("hub/working-copies/1/hub.toml", "version 1's working copy"),
+    ("hub/working-copies/2/hub.toml", "version 2's working copy"),
+  )
+
+  harm = each(Harm.all)
+  message = "probation: {name} has been repaired\n"
   with_hub(() => {
     trust("a")
-    sound = read_file(records[at]) else panic("there's no history")
-    message = "probation: {records[at].trim_prefix("hub/")} has been repaired\n"
-    spoil(records[at], harm)
-    expect run_command("hub submit hub.toml").stderr == message and records_hold(sound)
-
-    spoil(records[at], harm)
-    wrapper = boot_briskly()
-    wait(2.5s)
-    expect wrapper.stderr().count(message) == 1 and records_hold(sound)
-
-    spoil(records[at], harm)
+    submit("crash")
+    first = boot_briskly()
     wait(10s)
-    expect wrapper.stderr().count(message) == 2 and records_hold(sound)
+    shut_down(first)
+    expect not first.stderr().contains("repaired")
+    sound = all_files()
+
+    spoil(path, harm)
+    expect run_command("hub submit hub.toml").stderr == message and all_files() == sound
+
+    spoil(path, harm)
+    wrapper = boot_briskly()
+    wait(0.5s)
+    expect wrapper.stderr().count(message) == 1 and all_files() == sound
+
+    spoil(path, harm)
+    wait(4s)
+    expect wrapper.stderr().count(message) == 2 and all_files() == sound
     expect launches(wrapper) == ["1: a"]
+  })
+}
+
+test "a working copy that can't be repaired holds up trials, but not a submission" {
+  with_hub(() => {
+    trust("a")
+    main_host().edit_disk(disk => disk.denied = ["hub/working-copies/1/hub.toml"])
+    submit("b")
+    wrapper = boot_briskly()
+    wait(1m)
+    expect launches(wrapper) == ["1: a"]
+    main_host().edit_disk(disk => disk.denied = [])
+    wait(31s)
+    expect launches(wrapper) == ["1: a", "2: b"]
   })
 }
 

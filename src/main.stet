@@ -86,6 +86,10 @@ fn submit(folder: Path, file: cli.File, options: Submit) {
   (before_slash, after_slash) = file.text().cut_last('/')
   settings = Settings { name: after_slash else before_slash, contents: read_settings(file) }
   var store = Store.open(folder)
+  _ = working_copy.WorkingCopies.new(folder).mend(store.history) catch e {
+    Log.line("probation: a working copy can't be repaired: {e}")
+  }
+
   submission = store.submit(settings, options.trials, options.again)
   Console.print(
     if submission.is_repeat {

@@ -2,6 +2,7 @@
 import system
 import tasks
 import ./history { Failure, Number, Outcome, TrialId, Version }
+import ./patrol
 import ./report
 import ./schedule
 import ./service { Program, Purpose, Service, Suspect }
@@ -37,6 +38,7 @@ type Supervisor {
   suspect: Suspect? = none,             // Until the launch of its check.
   unsaved: (TrialId, Outcome)? = none,  // The latest trial's outcome, until the disk takes it.
   disk_retry_at: MonotonicTime = MonotonicTime.distant_past(),
+  mend_copies_at: MonotonicTime = MonotonicTime.distant_past(),
   retry_at: MonotonicTime,  // When a failed candidate stops waiting for the trusted version.
   restart_at: MonotonicTime,
   pause: Duration = shortest_pause,
@@ -134,8 +136,8 @@ fn log(number: Number, event: Str) {
   Log.line("probation: version {number} {system.unquoted_line(event)}")
 }
 
-// Does all that needs the history file. If the disk fails, no trial starts, and the service carries
-// on with what's known already.
+// Does all that needs the history's files. If the disk fails, no trial starts, and the service
+// carries on with what's known already.
 fn Supervisor.tend_history(edit self) {
   claim @unsaved == old @unsaved or has_no_verdict(@unsaved)
   claim @suspect == old @suspect
@@ -146,12 +148,18 @@ fn Supervisor.tend_history(edit self) {
     @store.refresh()
     @store.mend()
     @save_outcome()
+    @mend_copies_if_due()
     @start_trial_if_due()
     @stop_if_outdated()
   } catch e {
     if not is_stopping() { Log.line("probation: trials are on hold: {e}") }
     @disk_retry_at = Clock.monotonic() + disk_pause
   }
+}
+
+fn Supervisor.mend_copies_if_due(edit self) {
+  if Clock.monotonic() < @mend_copies_at { return }
+  @mend_copies_at = patrol.next_after_reading(@copies.mend(@store.history))
 }
 
 fn Supervisor.save_outcome(edit self) {

@@ -2,7 +2,7 @@
 // copies of what the history holds, so a service that rewrites its settings can't alter a version.
 import codec
 import io
-import ./history { Number, Version }
+import ./history { History, Number, Version }
 
 pub type WorkingCopies {
   on_disk: Path,
@@ -39,6 +39,21 @@ pub fn WorkingCopies.prepare_anywhere(self, version: Version) -> Text {
   }
 }
 
+// Repairs the copies that have been made of the versions whose settings are still kept. Returns how
+// many bytes of settings that covered.
+pub fn WorkingCopies.mend(self, saved: History) -> Int {
+  @mend_one(saved.trusted) + @mend_one(saved.candidate)
+}
+
+fn WorkingCopies.mend_one(self, kept: Version?) -> Size {
+  version = kept else return 0
+  if not io.exists(home_in(@on_disk, version)) { return 0 }
+  _ = @prepare(version)
+  version.settings.contents.size
+}
+
+fn home_in(top: Path, version: Version) -> Path { "{top}/{version.number}" }
+
 fn prepare_in(top: Path, version: Version) -> Text {
   // The file was either found to hold this version's settings, or was given them.
   claim if succeeds {
@@ -56,16 +71,26 @@ fn prepare_in(top: Path, version: Version) -> Text {
   // However large the file has grown, it takes no more memory than the settings do.
   claim before io.read(_, max_bytes) { max_bytes <= version.settings.contents.size }
 
-  home: Path = "{top}/{version.number}"
+  home = home_in(top, version)
   file: Path = "{home}/{version.settings.name}"
 
   // Whatever keeps the copy from being read, a new one may mend it.
   contents = version.settings.contents
   is_exact = (io.read(file, max_bytes: contents.size) == contents) catch _ { false }
   if not is_exact {
-    io.remove_tree(file, durable: false)  // A save can't replace a folder or a link.
+    was_made = io.exists(home)
     io.make_folders(home)
-    io.save_private(file, contents)
+
+    // A save leaves no moment without a file, but it needs room, and can't replace a folder or a
+    // link.
+    io.save_private(file, contents) catch _ {
+      io.remove_tree(file, durable: false)
+      io.save_private(file, contents)
+    }
+
+    if was_made {
+      Log.line("probation: version {version.number}'s working copy has been repaired")
+    }
   }
 
   io.real_path(file)
