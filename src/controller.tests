@@ -25,7 +25,25 @@ fn follow_script(script: Str) -> u8 {
   0
 }
 
+// Each line has a period and an end in microseconds, and a message to repeat until then.
+fn keep_sending(script: Str) -> u8 {
+  launched = Clock.monotonic()
+  send("READY=1")
+  _ = tasks.map(script.lines(), line => {
+    [period, end, message] = line.words().list() else panic("a line has three words")
+    while Clock.monotonic() < launched + micros(end) and tasks.sleep(micros(period)) is :woke {
+      send(message)
+    }
+  })
+
+  _ = tasks.sleep(forever)
+  0
+}
+
+fn micros(digits: Str) -> Duration { 1us * (digits.to_int() else panic("a time is a number")) }
+
 fn behave(settings: Str) -> u8 {
+  if settings.strip_prefix("repeat\n") is some(script) { return keep_sending(script) }
   if settings.strip_prefix("script\n") is some(script) { return follow_script(script) }
   if settings == "stubborn" {
     return sockets.ignore_signals([:term], () => behave("complain"))

@@ -19,7 +19,7 @@ if behavior in ["radio", "radio-in-helper"]:
 
 os.chdir("/")
 assert os.path.exists(os.environ["PROBATION_SETTINGS"])
-assert int(os.environ["WATCHDOG_USEC"]) >= 3_000_000 and "WATCHDOG_PID" not in os.environ
+assert int(os.environ["WATCHDOG_USEC"]) >= 2_000_000 and "WATCHDOG_PID" not in os.environ
 
 notify = socket.socket(socket.AF_UNIX, socket.SOCK_DGRAM)
 notify.connect("\0" + os.environ["NOTIFY_SOCKET"][1:])
@@ -50,10 +50,20 @@ if behavior == "stuck":
     signal.signal(signal.SIGTERM, signal.SIG_IGN)
     time.sleep(300)
 
-give_up = time.monotonic() + 300
+ready = time.monotonic()
+give_up = ready + 300
+if behavior == "heckled" and os.fork() == 0:
+    while time.monotonic() < give_up:
+        notify.send(b"hello")
+    sys.exit()
+
 while time.monotonic() < give_up:
     if behavior == "flood":
         notify.send(b"STATUS=" + b"x" * 1000)
+    elif behavior in ["busy", "distracted"]:
+        is_beating = behavior == "busy" or time.monotonic() < ready + 3
+        notify.send(b"WATCHDOG=1" if is_beating else b"STATUS=busy")
+        time.sleep(0.0005)
     else:
         with contextlib.suppress(OSError):  # It carries on if the wrapper has gone.
             notify.send(b"WATCHDOG=1")
