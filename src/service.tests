@@ -5,10 +5,13 @@ data Options { program: cli.Setting }
 
 Options is cli.Cli { program as "PROGRAM" }
 
-// Launches the controller, and prints its condition 12 seconds later.
 fn watch_once() -> u8 {
+  watch_for(12s, health.Limits { startup: 5s, watchdog: 3s, probation: 10s })
+}
+
+// Launches the controller, and prints its condition after this long.
+fn watch_for(time: Duration, limits: health.Limits) -> u8 {
   options = cli.read<Options>("test") catch e { return cli.report(e) }
-  limits = health.Limits { startup: 5s, watchdog: 3s, probation: 10s }
   program = Program {
     name: options.program,
     arguments: ["--config=\{settings}"],
@@ -17,7 +20,7 @@ fn watch_once() -> u8 {
   }
 
   var service = Service.start(program, 7, "hub.toml", :routine) catch _ { return 1 }
-  Console.print("{service.watch(12s)}")
+  Console.print("{service.watch(time)}")
   service.stop(program.grace)
   0
 }
@@ -42,6 +45,42 @@ test "each way of behaving is told apart" (case: Case) with scenarios {
     () => {
       expect run_command("lights").stdout == "7: {case.settings}\n{case.condition}\n"
       expect Exec.calls.last() == ["lights", "--config=hub.toml"]
+    },
+  )
+}
+
+fn watch_briefly() -> u8 {
+  watch_for(900ms, health.Limits { startup: 1s, watchdog: 200ms, probation: 600ms })
+}
+
+// Times are in microseconds.
+type BeatPeriod = Int where 100 <= it <= 100_000
+type NoisePeriod = Int where 100 <= it <= 3000
+type EarlyEnd = Int where 0 <= it <= 450_000
+
+table Noise | message: Str {
+  hello     | "hello"
+  status    | "STATUS=busy"
+  ready     | "READY=1"
+}
+
+test "only heartbeats decide, however many messages arrive" (
+  beat: BeatPeriod,
+  last_beat: EarlyEnd?,
+  noise: (Noise, NoisePeriod)?,
+) with scenarios {
+  set_time_limit(120s)
+  var settings = "repeat\n{beat} {last_beat else 1_000_000} WATCHDOG=1"
+  if noise is some((kind, period)) { settings.add("\n{period} 1000000 {kind.message}") }
+  files: [(Str, [u8])] = [("hub.toml", settings)]
+  scenarios.run(
+    watch_briefly,
+    autostart: false,
+    files: files,
+    other_programs: _ => controller.run(),
+    () => {
+      condition = if last_beat is none { "proven" } else { "failed(went_silent)" }
+      expect run_command("lights").stdout == "7: {settings}\n{condition}\n"
     },
   )
 }
