@@ -16,13 +16,9 @@
 - **How long is a judgment postponed?** Until the trusted version is healthy again. But the candidate
   may be the cure for what ails the trusted version, so it's also retried on a timer, which never
   spends its last trial.
-- **Should a probation that can't be decided time out?** The wrapper can't time the heartbeats of a
-  service that never leaves a millisecond between messages, or only makes its deadlines by a few
-  milliseconds. That service keeps running, unproven. If it's the trusted version, judging a failed
-  one, newer versions wait until the next start. A time limit would stop a service that works.
 
 ## Rules that must always hold
-1. A version is trusted only after one unbroken healthy probation.
+1. A version is trusted only after one unbroken healthy probation, however many messages arrive.
 2. Every trial is counted on disk before it's launched, and no version gets more trials than it was
    allowed, however often the power fails.
 3. The last trusted version is never discarded or altered.
@@ -49,9 +45,12 @@
 - If the wrapper is itself held up past a heartbeat's deadline, the probation starts over, and the
   service gets one more watchdog period. After a delay of under half a period, it only gets that if a
   heartbeat is waiting.
-- A heartbeat may have been sent at any time since the wrapper last found no message waiting, which
-  it checks 20 times a watchdog period, and more often as a deadline nears. If that leaves a doubt
-  whether a heartbeat was on time, the probation starts over, but the service doesn't fail.
+- A heartbeat is timed to within a 20th of the watchdog period, and more closely as its deadline
+  nears, however busy the socket is. If that leaves a doubt whether it was on time, the probation
+  starts over, but the service doesn't fail.
+- A probation has no time limit. A service that only makes its deadlines by a few milliseconds keeps
+  running, unproven. If it's the trusted version, judging a failed one, newer versions wait until the
+  next start.
 - Health messages count only from the wrapper's user or root, so run the wrapper as the service's
   user. FOLDER is private to that user. A status is cut to 200 bytes.
 - When the service ends, or the wrapper is killed, everything that the service started is killed. A

@@ -9,6 +9,7 @@ import sockets
 import system
 import ./health
 import ./history { Settings }
+import ./inbox
 import ./report
 import ./service { Program }
 import ./store { Store }
@@ -22,8 +23,18 @@ claim never uses history.History.record except [store.Store.record]
 
 // The service's claims cover all that a monitor is told.
 claim never uses health.Monitor.new except [service.Service.start]
-claim never uses health.Monitor.catch_up except [service.Service.start, service.Service.poll]
+claim never uses health.Monitor.catch_up except [service.Service.tell_monitor]
 claim never uses health.Monitor.observe except [service.Service.poll, service.Service.observe]
+
+// The limits can't list the health socket, so this keeps the program off the rest of the network.
+claim never uses network except [
+  network.io,
+  Datagrams.open,
+  Datagrams.set_option,
+  Datagrams.bind,
+  Datagrams.receive_local,
+  inbox.Inbox.place_bookmark,
+]
 
 // The store's claims cover every save. Besides that, it only writes folders and working copies,
 // and starts the service.

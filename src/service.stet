@@ -98,10 +98,6 @@ pub fn Service.start(
     )
   }
 
-  // Its first message is timed from before the launch.
-  claim before exec.start(_, _) { Clock.monotonic.calls.size == 1 }
-  claim before Monitor.catch_up(_, time) { Clock.monotonic.calls.first()?.result == time }
-
   inbox = Inbox.open() catch e { fail CannotRun { reason: "no socket for its health: {e}" } }
   shared_lock = program.share_lock()
   options = exec.Start {
@@ -123,11 +119,9 @@ pub fn Service.start(
     privileges: exec.any_privileges(),
   }
 
-  before_launch = Clock.monotonic()
   match exec.start(program.command(settings_file), options) {
     :started(child) => {
-      var monitor = Monitor.new(program.limits, Clock.monotonic())
-      monitor.catch_up(before_launch)
+      monitor = Monitor.new(program.limits, Clock.monotonic())
       Service { number, purpose, child, inbox, monitor }
     }
     :not_runnable => fail CannotRun { reason: "it isn't a program" }
@@ -164,30 +158,32 @@ pub fn Service.watch(edit self, time: Duration) -> Condition {
 // The notice is what was just received, or empty if nothing was, and the time is from after that.
 spec fn is_latest_reading(notice: Notice, now: MonotonicTime) -> Bool {
   Inbox.receive.calls.size == 1
-    and (every Inbox.receive(_) returned received { notice == (received else Notice {}) })
+    and (every Inbox.receive(_) returned received { notice == received })
     and (not Inbox.receive failed _ or notice == Notice {})
     and after Inbox.receive(_) returned _ { last Clock.monotonic returned now }
 }
 
-// Reads a message that's already waiting, or tells the monitor that there's none.
+// Places a bookmark, and reads the first message that's waiting. In a quiet inbox, that's the
+// bookmark.
 fn Service.poll(edit self) {
-  // The clock is read before the inbox, or a pause between the two could hide a message.
-  claim before Inbox.poll(_) { Clock.monotonic.calls.size == 1 }
-  claim before Monitor.catch_up(_, time) {
-    Inbox.poll returned none and Clock.monotonic.calls.size == 1 and Clock.monotonic returned time
-  }
-
   claim before Monitor.observe(_, notice, now) { is_latest_reading(notice, now) }
   claim Monitor.observe called or @ending is not none
 
-  asked = Clock.monotonic()
-  waiting = @inbox.poll() catch e {
+  @inbox.place_bookmark()
+  notice = @inbox.poll() catch e {
     @ending = unreadable(e)
     return
   }
 
-  if waiting is none { @monitor.catch_up(asked) }
-  @monitor.observe(waiting else Notice {}, Clock.monotonic())
+  @tell_monitor(notice)
+}
+
+fn Service.tell_monitor(edit self, notice: Notice) {
+  // A message is timed from the last bookmark that was read ahead of it.
+  claim before Monitor.observe(monitor, _, _) { monitor.caught_up == old @inbox.caught_up }
+
+  @monitor.catch_up(@inbox.caught_up)
+  @monitor.observe(notice, Clock.monotonic())
 }
 
 fn unreadable(reason: sockets.SocketError) -> Failure {
@@ -197,7 +193,7 @@ fn unreadable(reason: sockets.SocketError) -> Failure {
 // Waits for one message, the end of the service, or the next time that the monitor needs to look.
 fn Service.observe(edit self, until: MonotonicTime) {
   claim before Monitor.observe(_, notice, now) { is_latest_reading(notice, now) }
-  claim Monitor.observe.calls.size == 1 and @monitor.caught_up == old @monitor.caught_up
+  claim Monitor.observe.calls.size == 1
 
   began = Clock.monotonic()
   wait = min(min(until, @monitor.deadline) - began, @monitor.observation_interval(began))
@@ -207,13 +203,13 @@ fn Service.observe(edit self, until: MonotonicTime) {
     () => tasks.race(
       () => @inbox.receive() catch e {
         socket_trouble = unreadable(e)
-        none
+        Notice {}
       },
       () => exec.wait_for_end(@child),
     ),
   )
 
-  @monitor.observe(notice else Notice {}, Clock.monotonic())
+  @tell_monitor(notice)
   @ending = match end {
     :exited(code) => :exited(code)
     :killed(signal) => :killed(signal)
