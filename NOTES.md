@@ -48,6 +48,7 @@
 - A heartbeat is timed to within a 20th of the watchdog period, and more closely as its deadline
   nears, however busy the socket is. If that leaves a doubt whether it was on time, the probation
   starts over, but the service doesn't fail.
+- The log says when a probation starts over, at most once a minute for each launch.
 - A probation has no time limit. A service that only makes its deadlines by a few milliseconds keeps
   running, unproven. If it's the trusted version, judging a failed one, newer versions wait until the
   next start.

@@ -24,6 +24,7 @@ pub type Monitor {
   pub readonly failure: Failure? = none,
   // Every message that was sent before this has been observed.
   pub readonly caught_up: MonotonicTime = MonotonicTime.distant_past(),
+  pub readonly restarts: Int = 0,  // How often a doubt about timing has started the probation over.
   observed: MonotonicTime,
   is_ready: Bool = false,
   is_excused: Bool = false,  // The deadline has been extended since the last heartbeat.
@@ -102,6 +103,9 @@ pub fn Monitor.observe(edit self, notice: Notice, now: MonotonicTime) {
     or ((notice.is_ready or notice.is_alive)
       and (@beats == old @beats + [beat] or @beats == [beat]))
 
+  // A streak is never given up without that being counted.
+  claim @restarts > old @restarts or @beats == old @beats or @beats == old @beats + [beat]
+
   // A service that's on time, and doesn't complain, never fails.
   claim if old @failure is none and now < old @deadline and not notice.is_unhealthy {
     @failure is none
@@ -140,7 +144,7 @@ pub fn Monitor.observe(edit self, notice: Notice, now: MonotonicTime) {
     // Nobody saw whether it was healthy, so its probation starts over.
     @is_excused = true
     @deadline = now + @limits.watchdog
-    @streak = none
+    if @streak.take() is not none { @restarts += 1 }
     @beats = proof_only([])
   } else if now >= @deadline and @is_overdue(notice, now) {
     @failure = if @is_ready { :went_silent } else { :never_ready }
@@ -169,6 +173,7 @@ fn Monitor.add_beat(edit self, beat: Beat) {
     @streak = Streak { first: streak.first, last: beat }
     @beats = proof_only(@beats + [beat])
   } else {
+    if @streak is not none { @restarts += 1 }
     @streak = Streak { first: beat, last: beat }
     @beats = proof_only([beat])
   }

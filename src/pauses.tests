@@ -1,6 +1,6 @@
 // These tests stop and continue the real main, so that it reads messages later than they were sent.
 import server/scenarios { HostProcess, start_command, wait }
-import ./hub { outcomes, saved, submit, with_hub }
+import ./hub { boot, outcomes, saved, submit, with_hub }
 
 with scenarios
 
@@ -67,6 +67,40 @@ test "a service passes though each heartbeat comes just before its deadline" {
     _ = start_command("hub run --watchdog {watchdog}ms --probation {3 * watchdog}ms lights")
     wait(1ms * (6 * watchdog + 1000))
     expect outcomes(1) == [:passed]
+  })
+}
+
+fn doubts(wrapper: HostProcess) -> Int { wrapper.stderr().count("is starting its probation over") }
+
+test "a probation that starts over is logged, at most once a minute for each launch" {
+  with_hub(() => {
+    submit("good")
+    wrapper = boot()
+    wait(5s)
+    expect doubts(wrapper) == 0
+
+    // Each round takes 8 s, and starts the probation over.
+    for expected in [1, 1, 1, 1, 1, 1, 1, 1, 2, 2] {
+      pause(wrapper, 0s, 4s)
+      wait(4s)
+      expect doubts(wrapper) == expected
+    }
+
+    submit("better")
+    pause(wrapper, 4s, 4s)
+    wait(4s)
+    expect doubts(wrapper) == 3 and saved().trusted is none
+  })
+}
+
+test "a doubt about one heartbeat is logged, unless the probation is already over" {
+  (paused, expected) = each((3.5s, 1), (8.9s, 0))
+  with_hub(() => {
+    submit_beats(steady_beats(1800, 1800, 10))
+    wrapper = start_command("hub run --watchdog 2s --probation 6s lights")
+    pause(wrapper, paused, 0.5s)
+    wait(3s)
+    expect doubts(wrapper) == expected
   })
 }
 

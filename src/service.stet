@@ -129,6 +129,8 @@ pub fn Service.start(
   }
 }
 
+pub fn Service.probation_restarts(self) -> Int { @monitor.restarts }
+
 pub type Condition = settling | proven | failed(Failure)
 
 // Watches the service for about this long, or until it fails or the task is canceled.

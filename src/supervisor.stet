@@ -22,11 +22,29 @@ const disk_pause = 30s
 // How long it has for the disk as it shuts down, however long ago it was asked to.
 const last_save_time = 5s
 
-type Launch { service: Service, is_proven: Bool = false }
+// After it has logged that a launch's probation started over, it keeps quiet about that for this
+// long.
+const doubt_log_pause = 1m
+
+type Launch {
+  service: Service,
+  is_proven: Bool = false,
+  seen_restarts: Int = 0,  // Of its probation.
+  quiet_until: MonotonicTime = MonotonicTime.distant_past(),
+}
 
 // Once its probation is over, a launch has nothing more to decide.
 fn Launch.open_purpose(self) -> Purpose {
   if @is_proven { :routine } else { @service.purpose }
+}
+
+fn Launch.log_doubts(edit self) {
+  restarts = @service.probation_restarts()
+  if replace(edit @seen_restarts, restarts) == restarts or @is_proven { return }
+  now = Clock.monotonic()
+  if now < @quiet_until { return }
+  @quiet_until = now + doubt_log_pause
+  log(@service.number, "is starting its probation over, as a heartbeat's timing is in doubt")
 }
 
 type Supervisor {
@@ -315,7 +333,9 @@ fn Supervisor.watch(edit self) {
   }
 
   (number, purpose) = (launch.service.number, launch.open_purpose())
-  match launch.service.watch(tick) {
+  condition = launch.service.watch(tick)
+  launch.log_doubts()
+  match condition {
     :settling => {}
     :proven => if not replace(edit launch.is_proven, true) { @handle_success(number, purpose) }
     :failed(failure) => @handle_failure(number, purpose, failure)
