@@ -21,6 +21,20 @@ test "each submission is a new version, unless it repeats the newest" {
   })
 }
 
+test "the newest version's bytes are a repeat under a new name" {
+  with_files(() => {
+    write_file("update-0.conf", "bad")
+    write_file("update-1.conf", "bad")
+    expect run_command("hub submit update-0.conf").stdout == "version 1 is submitted\n"
+    expect run_command("hub submit update-1.conf") == CommandResult {
+      stdout: "version 1 already has these settings; --again adds them anyway\n",
+    }
+
+    expect run_command("hub submit update-1.conf --again").stdout == "version 2 is submitted\n"
+    expect run_command("hub history").stdout.contains("version 2 (update-1.conf)")
+  })
+}
+
 test "a mistake in a submission adds nothing" {
   with_files(() => {
     expect run_command("hub submit c.toml")
