@@ -190,6 +190,15 @@ pub fn Store.submit(
       and (@history.candidate else @history.trusted) == Version { number: result.number, settings }
   }
 
+  // Unless it's asked for, only different bytes win more trials, and they always do.
+  claim if succeeds {
+    last read_back returned found
+      and result.is_repeat
+        == (not again
+          and (found.candidate else found.trusted)?.settings.contents == settings.contents)
+      and if result.is_repeat { @history == found } else { result.number == found.entries.size + 1 }
+  }
+
   io.make_folders(@folder)
   now = Clock.now()
   @change((edit saved) => {
