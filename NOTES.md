@@ -4,9 +4,6 @@
 - **Should a running wrapper remake FOLDER if all of it is removed?** That may be a factory reset,
   so it doesn't, unless it has to launch the service again. Until then the trusted settings are only
   in its memory. Its lock goes with the folder too, so a second `run` isn't refused.
-- **Are the same bytes under a new name a new version?** They are today, since a name may tell the
-  format. So an updater that submits a bad file under a fresh name at each boot wins it endless
-  trials. Comparing only the bytes and the extension would stop that.
 - **What should happen when a version's trials run out with no verdict?** Power cuts and bad
   surroundings say nothing about the settings, so the version stays unproven rather than rejected.
   It isn't tried again unless someone submits it with `--again`.
@@ -30,7 +27,8 @@
    version's number.
 
 ## Other rules
-- A version is one file. A repeat has the same name and bytes as the newest version.
+- A version is one file. A repeat has the same bytes as the newest version, under any name. `--again`
+  adds it under the new name.
 - `submit` refuses a file of over a 32nd of the memory, since the wrapper holds it many times over.
   That's the machine's memory, or the limit that a cgroup or `STET_MEMORY` puts on `submit` itself.
 - Only the newest version is ever tried. It cuts short the trial of an older one, but waits for the

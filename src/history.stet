@@ -192,10 +192,10 @@ fn Entry.can_come_from(self, earlier: Entry) -> Bool {
     and (@trials[at].outcome == latest.outcome or can_follow(latest.outcome, @trials[at].outcome))
 }
 
-// Returns the newest version's number if it has exactly these settings.
-pub fn History.newest_with(self, settings: Settings) -> Number? {
+// Returns the newest version's number if its settings have exactly these bytes, under any name.
+pub fn History.newest_with(self, contents: [u8]) -> Number? {
   newest = try (@candidate else @trusted)
-  if newest.settings == settings { newest.number } else { none }
+  if newest.settings.contents == contents { newest.number } else { none }
 }
 
 // Adds a version, which takes the place of any earlier candidate.

@@ -69,7 +69,7 @@ test "a version that has been replaced is neither tried nor promoted" {
 
 test "only the newest version's settings count as a repeat" {
   var history = on_trial()
-  expect history.newest_with(settings("two")) == 2 and history.newest_with(settings("one")) is none
+  expect history.newest_with("two") == 2 and history.newest_with("one") is none
   history.record(2, :passed)
-  expect history.newest_with(settings("two")) == 2
+  expect history.newest_with("two") == 2
 }

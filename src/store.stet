@@ -4,7 +4,7 @@ import io
 import runtime
 import system
 import tasks
-import ./history { History, Number, Outcome, TrialId, Version }
+import ./history { History, Number, Outcome, TrialId }
 import ./patrol
 import ./records { Record, Records, encode, read_back }
 import ./working_copy
@@ -184,10 +184,13 @@ pub fn Store.submit(
   allowed_trials: history.AllowedTrials,
   again: Bool,
 ) -> Submission {
-  // What's saved as the newest version is just what was submitted.
+  // What's saved as the newest version is just what was submitted, though a repeat keeps its name.
   claim if succeeds {
     has_saved(@history)
-      and (@history.candidate else @history.trusted) == Version { number: result.number, settings }
+      and (@history.candidate else @history.trusted) is some(newest)
+      and newest.number == result.number
+      and newest.settings.contents == settings.contents
+      and (result.is_repeat or newest.settings.name == settings.name)
   }
 
   // Unless it's asked for, only different bytes win more trials, and they always do.
@@ -202,7 +205,7 @@ pub fn Store.submit(
   io.make_folders(@folder)
   now = Clock.now()
   @change((edit saved) => {
-    if not again and saved.newest_with(settings) is some(number) {
+    if not again and saved.newest_with(settings.contents) is some(number) {
       Submission { number, is_repeat: true }
     } else {
       Submission { number: saved.submit(settings, allowed_trials, now), is_repeat: false }
