@@ -1,5 +1,6 @@
 // These tests run the real main, and meddle with both records of its history.
 import codec
+import io
 import json
 import server/scenarios { power_loss, read_file, remove_file, run_command, wait, write_file }
 import ./hub {
@@ -75,6 +76,21 @@ test "a history that has gone while nothing ran isn't taken for a new one" {
     result = run_command(command)
     expect result.exit_code == 1 and result.stderr.contains("history.json has gone")
     expect read_file(file) is none and read_file("hub/working-copies/1/hub.toml") == "good"
+  })
+}
+
+test "a folder where the service has run isn't taken for a new one, whichever copies are left" {
+  command = each("hub submit hub.toml", "hub run lights", "hub history")
+  with_hub(() => {
+    for number in 1..=each(1..=4) { trust("brightness={number}") }
+    for name in io.list_names("hub") {
+      if name != "working-copies" { io.remove_tree("hub/{name}") }
+    }
+
+    before = all_files()
+    result = run_command(command)
+    expect result.exit_code == 1 and result.stderr.contains("history.json has gone")
+    expect all_files() == before and io.list_names("hub") == ["working-copies"]
   })
 }
 

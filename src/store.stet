@@ -38,7 +38,9 @@ pub Lost is Shown {
 
 // A folder that's new, or doesn't exist yet, has an empty history.
 pub fn Store.open(folder: Path) -> Store {
-  claim if succeeds and result.history.entries.is_empty() { working_copy.any_in returned false }
+  claim if succeeds and result.history.entries.is_empty() {
+    working_copy.any_in(folder) returned false
+  }
 
   // This comes first, since the history is saved before any copy is made.
   has_run = working_copy.any_in(folder)

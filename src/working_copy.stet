@@ -12,9 +12,18 @@ pub type WorkingCopies {
 fn place_in(folder: Path) -> Path { "{folder}/working-copies" }
 
 // Whether a copy has ever been made in this folder.
-pub fn any_in(folder: Path) -> Bool { io.exists(place_in(folder)) }
+pub fn any_in(folder: Path) -> Bool {
+  // Which versions' copies are left makes no difference.
+  claim if succeeds and not result {
+    any io.exists(path) returned false { path == place_in(folder) }
+  }
+
+  io.exists(place_in(folder))
+}
 
 pub fn WorkingCopies.new(folder: Path) -> WorkingCopies {
+  claim result.on_disk == place_in(folder)
+
   // Everyone can write in /dev/shm, so the name is one that nobody can guess and take first.
   name = "probation-{codec.hex(Random.bytes(16))}"
   WorkingCopies { on_disk: place_in(folder), in_memory: "/dev/shm/{name}" }
