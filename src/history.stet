@@ -94,6 +94,9 @@ pub type History {
   // Nothing that the history says is ever forgotten or rewritten.
   claim every method { continues(old self, self) }
 
+  // So a copy from before a change can always be told from one after it.
+  claim every method { self == old self or not continues(self, old self) }
+
 // Whether `now` still says all that `was` did. Its trusted settings are the same, or a later
 // version's.
 pub spec fn continues(was: History, now: History) -> Bool {

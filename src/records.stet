@@ -79,3 +79,38 @@ pub fn read_back(saved: Records, known: History) -> History {
 
   found
 }
+
+// The ways in which a record of `latest` goes bad. `earlier` is any history that led up to it.
+spec fn has_gone_bad(record: Record, earlier: List<u8>) -> Bool {
+  match record {
+    :missing | :unreadable(_) => true
+    :bytes(saved) =>
+      checksum.unwrap(saved) is none or checksum.is_missing_from(saved) or saved == earlier
+  }
+}
+
+// Whichever record goes bad, the history reads back as if it hadn't.
+pub proof fn one_bad_record_changes_nothing(
+  latest: History,
+  earlier: History,
+  known: History,
+  bad: Record,
+) {
+  require history.continues(known, latest)
+  require history.continues(earlier, latest) and not history.continues(latest, earlier)
+  require has_gone_bad(bad, encode(earlier))
+  claim read_back(Records { main: bad, spare: :bytes(encode(latest)) }, known) == latest
+  claim read_back(Records { main: :bytes(encode(latest)), spare: bad }, known) == latest
+
+  reads_back(latest)
+  reads_back(earlier)
+}
+
+// Neither of two sound records is believed if they contradict each other.
+pub proof fn contradiction_is_refused(main: History, spare: History, known: History) {
+  require not history.continues(main, spare) and not history.continues(spare, main)
+  claim read_back(Records { main: :bytes(encode(main)), spare: :bytes(encode(spare)) }, known) fails
+
+  reads_back(main)
+  reads_back(spare)
+}

@@ -100,7 +100,14 @@ pub fn Store.mend(edit self) {
 // record. Once it returns, the change survives a power cut, and the loss of either file.
 fn Store.change<R: Plain>(edit self, apply: pure fn(edit History) -> R) -> R {
   claim before Store.read_records(_) { Store.take_turn returned _ }
-  claim Store.save.calls.size <= 1
+  claim Store.save.calls.size <= 1 and Store.read_records.calls.size <= 1
+
+  // It starts from the files' bytes, and saves what it has encoded.
+  claim before Store.save(_, found, contents) {
+    last Store.read_records returned found
+      and read_back(found) returned _
+      and last encode returned contents
+  }
 
   _turn = @take_turn()
   saved = @read_records()
@@ -137,8 +144,15 @@ fn lock_folder(folder: Path) -> io.Lock {
 }
 
 // Makes both records hold these bytes. Neither is replaced until both drafts are written, so a full
-// disk changes nothing. A power cut leaves each of them whole, and at most one change behind.
+// disk changes nothing. A power cut leaves each of them whole, though one may be behind.
 fn Store.save(self, saved: Records, contents: [u8]) {
+  claim if succeeds {
+    (saved.main.holds(contents) or has_replaced(@file(main_name), contents))
+      and (saved.spare.holds(contents) or has_replaced(@file(spare_name), contents))
+  }
+
+  claim before io.rename(_, _, _) { Store.write_draft.calls.size == 2 }
+
   @clear_drafts()
   {
     @write_draft(main_name, saved.main, contents)
@@ -152,6 +166,15 @@ fn Store.save(self, saved: Records, contents: [u8]) {
     @publish(main_name, saved.main, contents)
     @publish(spare_name, saved.spare, contents)
   })
+}
+
+// A draft of these bytes was moved into this file's place, durably.
+spec fn has_replaced(file: Path, contents: [u8]) -> Bool {
+  any io.rename(from, to, is_durable) returned _ {
+    to == file
+      and is_durable
+      and any io.stage(_, drafted, at, _) returned _ { at == from and drafted == contents }
+  }
 }
 
 fn Store.clear_drafts(self) {
