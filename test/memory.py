@@ -41,6 +41,20 @@ def swollen_working_copy():
         assert hub.peak_memory() < MEMORY, hub.peak_memory()
 
 
+def swollen_record(name):
+    hub = Hub(f"swollen-{name}")
+    hub.trust_first_version()
+    record = f"{hub.name}/{name}"
+    size = os.path.getsize(record)
+    os.truncate(record, 2 * MEMORY)
+    with hub.running():
+        hub.wait_until(lambda: len(hub.launches()) == 2)
+        assert hub.peak_memory() < MEMORY, hub.peak_memory()
+    assert os.path.getsize(record) == size
+
+
 swollen_working_copy()
+swollen_record("history.json")
+swollen_record("history.spare.json")
 for size in [MEMORY // 64, MEMORY // 32, MEMORY // 32 + 1, MEMORY // 16, MEMORY // 5, MEMORY]:
     update(size)

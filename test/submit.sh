@@ -11,4 +11,4 @@ wait
 test "$(sort -u ./*.out | grep -c 'is submitted')" = 8
 
 # Settings may hold passwords.
-test "$(stat -c %a hub hub/history.json)" = "$(printf "700\n600")"
+test "$(stat -c %a hub hub/history.json hub/history.spare.json)" = "$(printf "700\n600\n600")"
