@@ -1,18 +1,9 @@
 # Notes
 
 ## Open questions about the spec
-- **Should a running wrapper remake FOLDER if all of it is removed?** That may be a factory reset,
-  so it doesn't, unless it has to launch the service again. Until then the trusted settings are only
-  in its memory. Its lock goes with the folder too, so a second `run` isn't refused.
-- **What should happen when a version's trials run out with no verdict?** Power cuts and bad
-  surroundings say nothing about the settings, so the version stays unproven rather than rejected.
-  It isn't tried again unless someone submits it with `--again`.
-- **What should run when nothing has ever been trusted?** The spec allows neither trust without a
-  probation nor endless trials. So once the first version's trials are used up, nothing runs until
-  another is submitted. Prove the first version before the hub is left alone.
-- **How long is a judgment postponed?** Until the trusted version is healthy again. But the candidate
-  may be the cure for what ails the trusted version, so it's also retried on a timer, which never
-  spends its last trial.
+- **May the service write to its own settings file?** The wrapper can't tell that from a file that
+  has gone bad, so it now undoes such a write within seconds, and not only at the next launch. A
+  service that keeps state there loses it sooner, and each repair is a write and a line in the log.
 
 ## Rules that must always hold
 1. A version is trusted only after one unbroken healthy probation, however many messages arrive.
@@ -27,8 +18,8 @@
    version's number.
 
 ## Other rules
-- A version is one file. A repeat has the same bytes as the newest version, under any name. `--again`
-  adds it under the new name.
+- A version is one file. A repeat has the same bytes as the newest version, under any name.
+  `--again` adds it under the new name.
 - `submit` refuses a file of over a 32nd of the memory, since the wrapper holds it many times over.
   That's the machine's memory, or the limit that a cgroup or `STET_MEMORY` puts on `submit` itself.
 - Only the newest version is ever tried. It cuts short the trial of an older one, but waits for the
@@ -37,40 +28,48 @@
   submit the old file, which goes on probation like any other.
 - A trusted version is never demoted. If it fails, it's restarted after 1 s, and the pause doubles
   up to a minute until it completes a probation. Those failures go in the log, not the history.
+- A version whose trials run out with no verdict stays unproven, and isn't tried again unless
+  someone submits it with `--again`. If nothing was ever trusted, nothing then runs.
+- A postponed version is retried once the trusted one is healthy again. It may be the cure for what
+  ails that one, so it's also retried after `--retry-after`, which never spends its last trial.
 - A failed trial is left unjudged if the wrapper couldn't run the service, or is stopped before the
   trusted version has had its say. It's then retried like a postponed one.
 - With nothing trusted, a failed version is retried after `--retry-after`, or at the next start.
 - If the wrapper is itself held up past a heartbeat's deadline, the probation starts over, and the
-  service gets one more watchdog period. After a delay of under half a period, it only gets that if a
-  heartbeat is waiting.
+  service gets one more watchdog period. After a delay of under half a period, it only gets that if
+  a heartbeat is waiting.
 - A heartbeat is timed to within a 20th of the watchdog period, and more closely as its deadline
   nears, however busy the socket is. If that leaves a doubt whether it was on time, the probation
   starts over, but the service doesn't fail.
 - The log says when a probation starts over, at most once a minute for each launch.
 - A probation has no time limit. A service that only makes its deadlines by a few milliseconds keeps
-  running, unproven. If it's the trusted version, judging a failed one, newer versions wait until the
-  next start.
+  running, unproven. If it's the trusted version, judging a failed one, newer versions wait until
+  the next start.
 - Health messages count only from the wrapper's user or root, so run the wrapper as the service's
   user. FOLDER is private to that user. A status is cut to 200 bytes.
 - When the service ends, or the wrapper is killed, everything that the service started is killed. A
   new wrapper waits up to 10 s for that, by FOLDER/service.lock, which the service has open as
-  descriptor 3.
-- The working copies of the trusted version and the newest one are repaired like a record, and before
-  each launch. That undoes what the service writes to its settings file. If the disk won't allow it,
-  trials wait, and the trusted version gets a copy in /dev/shm, which stays until a reboot if the
-  wrapper is killed. An older version's copy is never read again, so it isn't repaired.
-- While the history can't be read, saved or repaired, no trial starts, the service keeps running, and
-  the wrapper tries again every 30 s. An outcome that's still unsaved at a power cut is lost, and so
-  is a pass once a newer version is submitted. A save that fails as its files are moved into place
-  may still use up a trial.
+  descriptor 3. That file holds nothing, so if it's removed it's only made again at the next `run`,
+  which then doesn't wait.
+- The working copies of the trusted version and the newest one are repaired like a record, and
+  before each launch. That undoes what the service writes to its settings file. If the disk won't
+  allow it, trials wait, and the trusted version gets a copy in /dev/shm, which stays until a reboot
+  if the wrapper is killed. An older version's copy is never read again, so it isn't repaired.
+- While the history can't be read, saved or repaired, no trial starts, the service keeps running,
+  and the wrapper tries again every 30 s. An outcome that's still unsaved at a power cut is lost,
+  and so is a pass once a newer version is submitted. A save that fails as its files are moved into
+  place may still use up a trial.
 - The history has two records, history.json and history.spare.json. If one is damaged, unreadable,
   missing or older, the other is believed. `run`, `submit` and a running wrapper repair it, and say
   so on standard error. `history` writes nothing.
+- A save needs room for two new records beside the old ones, and changes nothing without it.
 - A running wrapper notices a record that was written or removed within a second. It also reads the
   records and working copies again every 2 s, plus 10 s for each MB that they hold.
 - If neither record is sound, or they contradict each other, every command refuses to start, and
   changes nothing. A running wrapper also refuses two that contradict what it has read.
 - A whole FOLDER that's restored from a backup is believed, from the wrapper's next start.
+- If all of FOLDER is removed, a running wrapper doesn't remake it, unless it has to launch the
+  service again. Its lock goes with the folder, so a second `run` isn't refused.
 - If both records are removed, a running wrapper saves them again. With none running, every command
   refuses the folder for as long as it has working copies.
 - A record has a checksum, so an edit by hand counts as damage. So does a size of over a quarter of

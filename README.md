@@ -27,7 +27,7 @@ The history then reads:
 
 | Command | What it does |
 |-|-|
-| `probation FOLDER submit FILE` | Adds FILE as the newest version, which may have 3 trials, or `--trials N`. A repeat of the newest version is ignored, unless you pass `--again`. A file of over a 32nd of the machine's memory is refused. |
+| `probation FOLDER submit FILE` | Adds FILE as the newest version, which may have 3 trials, or `--trials N`. A repeat of the newest version's bytes, under any name, is ignored, unless you pass `--again`. A file of over a 32nd of the machine's memory is refused. |
 | `probation FOLDER run [options] PROGRAM [ARGUMENTS...]` | Keeps the service running until SIGTERM, SIGINT or SIGHUP, and tries versions as they arrive. Start it at boot. |
 | `probation FOLDER history` | Explains which versions are trusted, rejected or unproven. |
 
@@ -64,32 +64,48 @@ descriptors, so the `systemd-notify` command needs `--no-block`, and `FDSTORE=1`
 Every trial counts, however it ends. A version whose trials have run out stays unproven, and the
 trusted one runs. NOTES.md has the finer rules.
 
+## When a file goes bad
+
+The history is saved twice in FOLDER, as history.json and history.spare.json. If any one file is
+altered, cut short, removed or replaced by an older copy, every command answers as if it hadn't
+been. `run` and `submit` repair it, and say so on standard error. If the disk won't take the repair,
+the trusted version still starts, and trials wait. If neither record is sound, or they contradict
+each other, commands refuse and change nothing.
+
 ## What's proved
 
 Many of these proofs assume that memory doesn't run out, and that the wrapper isn't being stopped.
 
 - **Probation.** A launch counts as proven only if it hasn't failed, and its run of heartbeats spans
   the whole probation with no gap as long as the watchdog period. That holds whenever each heartbeat
-  was sent, between the last look that found no message waiting and the time that it was read. A
-  complaint that's read fails the launch for good, and only the wrapper's user or root is heard.
-  Every launch is held to the same limits, which the loop was given. The proof takes the system's
-  word that messages arrive in order, and that none was waiting.
+  was sent, between the wrapper's last bookmark ahead of it and the time that it was read. A
+  bookmark is a message that the wrapper sends to its own socket. No other message counts as a
+  heartbeat, a complaint that's read fails the launch for good, and only the wrapper's user or root
+  is heard. Every launch is held to the same limits, which the loop was given. The proof takes the
+  system's word that messages arrive in order, and that nobody can guess a bookmark.
 - **Verdicts.** `passed` is saved only for a trial whose own launch was proven. `rejected` is saved
   only if that trial's launch failed, and the trusted version was then launched in its place and
   proven. If that launch fails too, the outcome that's set aside for saving is `postponed`.
 - **Trials.** The service is launched only on the trusted version, or once for each trial that has
-  been counted. A trial is counted only if the history in the file had one left, and an update that
-  used it up has succeeded. No history holds more trials of a version than it was allowed.
+  been counted. A trial is counted only if the history in the files had one left, and a save that
+  used it up has succeeded. No history holds more trials of a version than it was allowed. Without
+  `--again`, a submission adds a version just when its bytes differ from the newest version's.
 - **Trusted settings.** The history holds the settings of the newest version that has passed, and
   they only ever give way to those of a version that's being promoted. A launch gets a file that was
   found to hold its version's settings, or was given them. However large that file has grown, the
   read is limited to their size. Filling in `{settings}` is only tested.
 - **The history.** No change drops or rewrites a version, a trial or a verdict. Only a version's
-  latest trial can get further, and it gets the very outcome that was given. A process never takes up
-  a history from the file that contradicts the one it already knows. That stops at the end of the
-  process: an older copy that's put back while no wrapper runs is believed.
-- **Damage.** What's saved reads back as it was, and a change to any one byte of the file is noticed.
-  A history from the first release has no checksum until it's saved again.
+  latest trial can get further, and it gets the very outcome that was given. A process never takes
+  up a history from the files that contradicts the one it already knows. That stops at the end of
+  the process: older copies of both records, put back while no wrapper runs, are believed.
+- **Damage.** What's saved reads back as it was, and a change to any one byte of a record is
+  noticed. If either record is missing, can't be read, fails its checksum, has none or is an older
+  copy, and the other is up to date, the same history is read back. Two sound ones that contradict
+  each other are refused. After a save succeeds, each record was found to hold its bytes or was
+  given them. A history from the first release has no checksum until it's saved again. When to
+  repair is only tested.
+- **A lost history.** A folder is only taken for a new one if it has no working-copies folder. That
+  every launch leaves one there is only tested.
 - **Falling back.** A failed trial is stopped, and the trusted version is due at once, unless the
   wrapper is stopping. The step that starts it never saves the history, and only the want of a
   working copy keeps it from trying. That the loop gets to that step is only tested. It first tries
@@ -100,28 +116,32 @@ Many of these proofs assume that memory doesn't run out, and that the wrapper is
 ## What's checked as it runs
 
 Each time that the history is read, it's checked against its checksum, against its own rules, and
-against what that process has already read or saved. One that fails is refused, and isn't repaired.
+against what that process has already read or saved. A record that fails the first two is repaired
+from the other. A history that fails the last is refused, and isn't repaired.
 
 ## What's only tested
 
-- That an update which succeeds has reached the disk, and survives a power cut.
-- That the loop makes progress: it tries new versions, falls back and saves each outcome, and saves
-  again a history that has been removed.
+- That a save which succeeds has reached the disk, that one which is cut short loses nothing, and
+  that processes take turns.
+- That the loop makes progress: it tries new versions, falls back and saves each outcome, and finds
+  and repairs a bad record or working copy.
+- That a busy service is promoted on time, and that a probation which starts over is logged.
 - What a health message means, noticing exits, stopping processes, and reading the options.
 - That the last outcome is saved at a shutdown, and that a new wrapper waits for the old service.
 - That neither a blocked log nor the largest settings that are accepted keep the service from
   running.
 
 These run the whole program on a simulated machine, with kills, pauses, power cuts, failing disks,
-a damaged history and simultaneous submissions, and through generated runs of such events. The
-scripts in test/ use real processes and signals, including SIGSTOP, blocked logs, 18,000 versions and
-20 MB of settings. No real power cut has been tried.
+damaged files and simultaneous submissions, and through generated runs of such events. The scripts
+in test/ use real processes and signals, including SIGSTOP, blocked logs, a flooded socket, 18,000
+versions and 20 MB of settings. No real power cut has been tried.
 
 ## Where things are
 
 | In src/ | What it has |
 |-|-|
 | history, health, schedule, notice, report | The rules and the wording, with no input or output |
-| store, checksum, working_copy | FOLDER/history.json, and the files that the service reads |
+| store, records, checksum | The history's two records in FOLDER |
+| working_copy, patrol | The files that the service reads, and how often files are read again |
 | service, inbox | The service's processes, and its socket |
 | supervisor, main | The loop, and the command line |
