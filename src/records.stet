@@ -102,7 +102,6 @@ pub proof fn one_bad_record_changes_nothing(
   claim read_back(Records { main: bad, spare: :bytes(encode(latest)) }, known) == latest
   claim read_back(Records { main: :bytes(encode(latest)), spare: bad }, known) == latest
 
-  reads_back(latest)
   reads_back(earlier)
 }
 
@@ -111,6 +110,5 @@ pub proof fn contradiction_is_refused(main: History, spare: History, known: Hist
   require not history.continues(main, spare) and not history.continues(spare, main)
   claim read_back(Records { main: :bytes(encode(main)), spare: :bytes(encode(spare)) }, known) fails
 
-  reads_back(main)
   reads_back(spare)
 }
