@@ -79,10 +79,10 @@ Many of these proofs assume that memory doesn't run out, and that the wrapper is
 - **Probation.** A launch counts as proven only if it hasn't failed, and its run of heartbeats spans
   the whole probation with no gap as long as the watchdog period. That holds whenever each heartbeat
   was sent, between the wrapper's last bookmark ahead of it and the time that it was read. A
-  bookmark is a message that the wrapper sends to its own socket. No other message counts as a
-  heartbeat, a complaint that's read fails the launch for good, and only the wrapper's user or root
-  is heard. Every launch is held to the same limits, which the loop was given. The proof takes the
-  system's word that messages arrive in order, and that nobody can guess a bookmark.
+  bookmark is a message that the wrapper sends to its own socket. A complaint that's read fails the
+  launch for good, and only the wrapper's user or root is heard. Every launch is held to the same
+  limits, which the loop was given. The proof takes the system's word that messages arrive in order,
+  and that nobody can guess a bookmark.
 - **Verdicts.** `passed` is saved only for a trial whose own launch was proven. `rejected` is saved
   only if that trial's launch failed, and the trusted version was then launched in its place and
   proven. If that launch fails too, the outcome that's set aside for saving is `postponed`.
@@ -125,7 +125,8 @@ from the other. A history that fails the last is refused, and isn't repaired.
   that processes take turns.
 - That the loop makes progress: it tries new versions, falls back and saves each outcome, and finds
   and repairs a bad record or working copy.
-- That a busy service is promoted on time, and that a probation which starts over is logged.
+- That a busy service is promoted on time, that other messages don't stand in for its heartbeats,
+  and that a probation which starts over is logged.
 - What a health message means, noticing exits, stopping processes, and reading the options.
 - That the last outcome is saved at a shutdown, and that a new wrapper waits for the old service.
 - That neither a blocked log nor the largest settings that are accepted keep the service from

@@ -151,7 +151,9 @@ fn Store.save(self, saved: Records, contents: [u8]) {
       and (saved.spare.holds(contents) or has_replaced(@file(spare_name), contents))
   }
 
-  claim before io.rename(_, _, _) { Store.write_draft.calls.size == 2 }
+  claim before io.rename(_, to, _) {
+    Store.write_draft.calls.size == 2 and (to == @file(main_name) or to == @file(spare_name))
+  }
 
   @clear_drafts()
   {
