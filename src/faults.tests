@@ -98,13 +98,19 @@ test "trusted settings that can't be restored on the disk are served from memory
   })
 }
 
-// Boots the hub and lets it run, under each fault in turn.
-fn boot_with_faults(time: Duration) -> HostProcess {
-  simulate(() => {
-    started = boot()
-    wait(time)
+// Boots the hub and lets it run, under each fault in turn between these two times. A whole run has
+// too many faults for one simulation to try them all.
+fn boot_with_faults(from: Duration, until: Duration, length: Duration) -> HostProcess {
+  early = if from > 0s { some(boot()) } else { none }
+  wait(from)
+  wrapper = simulate(() => {
+    started = early else boot()
+    wait(until - from)
     started
   })
+
+  wait(length - until)
+  wrapper
 }
 
 // Every launch had the settings that were submitted, and every trial of version 2 is on the disk.
@@ -115,13 +121,12 @@ fn check_launches(launched: [Text], settings: Str) {
   }
 }
 
-// Tries a version that fails after 9 s, for long enough to reject it. `play` runs those 22 s, and
-// returns the wrapper. They have too many faults for one simulation to try them all.
-fn try_bad_version(play: fn() -> HostProcess) {
+// Tries a version that fails after 9 s, for long enough to reject it.
+fn try_bad_version(from: Duration, until: Duration) {
   with_hub(() => {
     trust_first_version()
     submit("late crash", "--trials 2")
-    first = play()
+    first = boot_with_faults(from, until, 22s)
     power_loss()
     before = launches(first)
     check_launches(before, "late crash")
@@ -134,31 +139,31 @@ fn try_bad_version(play: fn() -> HostProcess) {
   })
 }
 
+test "whatever fails as a bad version starts, the hub ends up on the good one" {
+  set_time_limit(120s)
+  try_bad_version(0s, 4s)
+}
+
 test "whatever fails in a bad version's trial, the hub ends up on the good one" {
   set_time_limit(120s)
-  try_bad_version(() => {
-    wrapper = boot_with_faults(11s)
-    wait(11s)
-    wrapper
-  })
+  try_bad_version(4s, 11s)
 }
 
 test "whatever fails in a bad version's check, the hub ends up on the good one" {
   set_time_limit(120s)
-  try_bad_version(() => {
-    wrapper = boot()
-    wait(11s)
-    simulate(() => wait(11s))
-    wrapper
-  })
+  try_bad_version(11s, 17s)
 }
 
-test "whatever fails during a promotion, a trusted version is left to run" {
+test "whatever fails in a bad version's rejection, the hub ends up on the good one" {
   set_time_limit(120s)
+  try_bad_version(17s, 22s)
+}
+
+fn promote_good_version(from: Duration, until: Duration) {
   with_hub(() => {
     trust_first_version()
     submit("better")
-    first = boot_with_faults(13s)
+    first = boot_with_faults(from, until, 13s)
     power_loss()
     check_launches(launches(first), "better")
 
@@ -171,6 +176,16 @@ test "whatever fails during a promotion, a trusted version is left to run" {
     expect trusted.number == 2
       or outcomes(2) is [:rejected(:exited(4) | :killed(_) | :went_silent | :never_ready)]
   })
+}
+
+test "whatever fails as a good version starts, a trusted version is left to run" {
+  set_time_limit(120s)
+  promote_good_version(0s, 5s)
+}
+
+test "whatever fails during a promotion, a trusted version is left to run" {
+  set_time_limit(120s)
+  promote_good_version(5s, 13s)
 }
 
 test "submissions that race with a promotion lose nothing, and promote nothing untried" {
