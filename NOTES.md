@@ -1,21 +1,28 @@
 # Notes
 
 ## Open questions about the spec
-- **May the service write to its own settings file?** The wrapper can't tell that from a file that
-  has gone bad, so it now undoes such a write within seconds, and not only at the next launch. A
-  service that keeps state there loses it sooner, and each repair is a write and a line in the log.
+- **Does a postponed version's retry start the count of three afresh?** The ticket only says that of
+  a first trial, so a retry doesn't, and the current version's failures on both sides of it add up.
+- **What about a version that always fails just after its probation?** Only failures before then
+  count, so it's restarted after 1 s each time, and is never compared or demoted.
 
 ## Rules that must always hold
 1. A version is trusted only after one unbroken healthy probation, however many messages arrive.
 2. Every trial is counted on disk before it's launched, and no version gets more trials than it was
    allowed, however often the power fails.
-3. The last trusted version is never discarded or altered.
-4. When a trial fails, the newest trusted version is brought back, even if the disk is full.
-5. A version is rejected only if it failed and the trusted version then passed a probation in its
+3. Once a version has been trusted, there's always a trusted one left to start, with its settings
+   unaltered.
+4. When a trial fails, the current version is brought back, even if the disk is full.
+5. A version is rejected only if it failed and the current version then passed a probation in its
    place. If both fail, the judgment is postponed.
-6. The history is never rewritten: no version or trial disappears, and a verdict is final.
-7. No one bad file keeps the trusted settings from starting, alters them, or gives back a trial or a
-   version's number.
+6. The history is never rewritten: no version or trial disappears, and a verdict is final, except
+   that a trusted version can be demoted. A saved demotion is final, and that version is never
+   launched again.
+7. No one bad file keeps the current version or a reserve from starting, alters its settings, undoes
+   a saved demotion, or gives back a trial or a version's number.
+8. A trusted version is demoted only if it failed between two unbroken healthy probations of the
+   same older trusted version.
+9. The wrapper only ever sends to its own health socket.
 
 ## Other rules
 - A version is one file. A repeat has the same bytes as the newest version, under any name.
@@ -24,10 +31,22 @@
   That's the machine's memory, or the limit that a cgroup or `STET_MEMORY` puts on `submit` itself.
 - Only the newest version is ever tried. It cuts short the trial of an older one, but waits for the
   probation by which the trusted version judges a failed one.
-- Only the settings of the newest version and the newest trusted one are kept. To go back further,
-  submit the old file, which goes on probation like any other.
-- A trusted version is never demoted. If it fails, it's restarted after 1 s, and the pause doubles
-  up to a minute until it completes a probation. Those failures go in the log, not the history.
+- Only the settings of the newest version and of up to three trusted ones are kept: the current one,
+  and two reserves. A version that was dropped doesn't become a reserve again after a demotion. To
+  go back to it, submit the old file, which goes on probation like any other.
+- If the current version fails, it's restarted after 1 s, and the pause doubles up to a minute until
+  it completes a probation, or another version takes its place. Those failures go in the log, not
+  the history.
+- Three launches in a row of the current version that fail before completing a probation begin a
+  comparison, if there's a reserve. A failure while it judges a trial counts.
+- A comparison that blames the surroundings, or meets the wrapper's own trouble, is followed by the
+  pause that it skipped. So in an outage the pauses still run 1 s, 2 s, 4 s and so on.
+- A stop, a power cut, a new version's first trial or the wrapper's own trouble calls a comparison
+  off, and starts the count of three afresh. So does a promotion that's saved late. A first trial
+  that the disk won't count calls nothing off, and every later trial waits for the comparison's end.
+- A demotion takes effect at once, and has that time in the history, however late it's saved. Until
+  then `history` doesn't show it. It's lost at a power cut, or at a stop if the disk still refuses.
+- After a demotion, the new current version is started before any postponed version is retried.
 - A version whose trials run out with no verdict stays unproven, and isn't tried again unless
   someone submits it with `--again`. If nothing was ever trusted, nothing then runs.
 - A postponed version is retried once the trusted one is healthy again. It may be the cure for what
@@ -43,18 +62,19 @@
   starts over, but the service doesn't fail.
 - The log says when a probation starts over, at most once a minute for each launch.
 - A probation has no time limit. A service that only makes its deadlines by a few milliseconds keeps
-  running, unproven. If it's the trusted version, judging a failed one, newer versions wait until
-  the next start.
+  running, unproven. If it's the current version, judging a failed one, newer versions wait until
+  the next start. In a comparison, only retries wait.
 - Health messages count only from the wrapper's user or root, so run the wrapper as the service's
   user. FOLDER is private to that user. A status is cut to 200 bytes.
 - When the service ends, or the wrapper is killed, everything that the service started is killed. A
   new wrapper waits up to 10 s for that, by FOLDER/service.lock, which the service has open as
   descriptor 3. That file holds nothing, so if it's removed it's only made again at the next `run`,
   which then doesn't wait.
-- The working copies of the trusted version and the newest one are repaired like a record, and
-  before each launch. That undoes what the service writes to its settings file. If the disk won't
-  allow it, trials wait, and the trusted version gets a copy in /dev/shm, which stays until a reboot
-  if the wrapper is killed. An older version's copy is never read again, so it isn't repaired.
+- The service mustn't write to its settings file. The working copies of the current version, the
+  reserves and the newest version are repaired like a record, and before each launch, which undoes
+  such a write. If the disk won't allow it, trials wait, and a trusted version gets a copy in
+  /dev/shm, which stays until a reboot if the wrapper is killed. Any other version's copy is never
+  read again, so it isn't repaired.
 - While the history can't be read, saved or repaired, no trial starts, the service keeps running,
   and the wrapper tries again every 30 s. An outcome that's still unsaved at a power cut is lost,
   and so is a pass once a newer version is submitted. A save that fails as its files are moved into
@@ -77,6 +97,8 @@
   sound one that has.
 - A folder from an earlier release gets its spare, and any checksum, at the next `run` or `submit`,
   which logs that as a repair. The first release can't read it afterward.
+- A folder from before there were reserves opens with none. A release from before then drops the
+  reserves when it saves, and refuses a history whose last version to pass has been demoted.
 - If nobody reads the wrapper's log, lines are dropped. The service shares that log, so its own
   writes may block, which counts as trouble in the surroundings.
 - Only one `run` can use a folder at a time. It refuses a missing program before it counts a trial.
