@@ -1,6 +1,6 @@
 // The history of every version that has been submitted, and the rules for changing it.
 //
-// It also holds the bytes of the two versions that may still be launched, so that one atomic save
+// It also holds the bytes of the versions that may still be launched, so that one atomic save
 // covers both a verdict and the settings that it's about.
 import json { Json }
 
@@ -65,10 +65,13 @@ pub fn Entry.can_be_tried(self) -> Bool {
   @standing() is :unproven and @trials.size < @allowed_trials
 }
 
+const max_reserves = 2
+
 pub type History {
-  pub readonly entries: List<Entry> = [],   // Version n is at index n - 1.
-  pub readonly trusted: Version? = none,    // The newest trusted version.
-  pub readonly candidate: Version? = none,  // The newest version, unless that's trusted.
+  pub readonly entries: List<Entry> = [],     // Version n is at index n - 1.
+  pub readonly trusted: Version? = none,      // The newest trusted version, called the current one.
+  pub readonly reserves: List<Version> = [],  // The trusted versions before it, newest first.
+  pub readonly candidate: Version? = none,    // The newest version, unless that's trusted.
 }
   // No version has had more trials than it was allowed.
   claim every entry in @entries { entry.trials.size <= entry.allowed_trials }
@@ -80,6 +83,23 @@ pub type History {
 
   claim every at, entry in @entries {
     if entry.standing() is :trusted { @trusted is some(version) and at < version.number }
+  }
+
+  // The reserves are the trusted versions just before it, with none left out between them.
+  claim @reserves.size <= max_reserves
+  claim every at, reserve in @reserves {
+    @trusted is some(current)
+      and reserve.number < (if at == 0 { current.number } else { @reserves[at - 1].number })
+      and reserve.number <= @entries.size
+      and @entries[reserve.number - 1].standing() is :trusted
+  }
+
+  // allow(slow-guard): there are at most two reserves.
+  claim every at, entry in @entries {
+    entry.standing() is not :trusted
+      or @trusted?.number == at + 1
+      or (any reserve in @reserves { reserve.number == at + 1 })
+      or (every reserve in @reserves { reserve.number > at + 1 })
   }
 
   claim if @candidate is some(version) {
@@ -105,6 +125,7 @@ pub spec fn continues(was: History, now: History) -> Bool {
     and (was.trusted is none or now.trusted is not none)
     and continues_version(was, now.trusted)
     and continues_version(was, now.candidate)
+    and every reserve in now.reserves { continues_version(was, reserve) }
 }
 
 // A version that `was` already knew has the settings that it had there.
@@ -113,6 +134,7 @@ spec fn continues_version(was: History, version: Version?) -> Bool {
     or kept.number > was.entries.size
     or version == was.trusted
     or version == was.candidate
+    or was.reserves.has(kept)
 }
 
 // A verdict is final. Until there is one, the latest trial may get further, and others may follow.
@@ -155,11 +177,24 @@ pub proof fn nothing_is_lost(was: History, now: History) {
   }
 }
 
-pub History is Json { is_saved = true }
+// A history with no reserves has the same bytes as before there were any, so the sound records of
+// an older folder need no repair.
+pub History is Json {
+  is_saved = true
+  omits_defaults = true
+}
+
+pub Entry is Json  // It writes its defaults, as it always has.
 
 pub fn History.new() -> History { History {} }
 
 pub fn History.entry(self, number: Number) -> read Entry? { @entries.get(number - 1) }
+
+// The numbers of the trusted versions whose settings are kept, newest first.
+pub fn History.kept_numbers(self) -> List<Number> {
+  current = @trusted else return []
+  [current.number] + @reserves.map(reserve => reserve.number)
+}
 
 pub fn History.latest_trial(self, number: Number) -> TrialId? {
   entry = try @entry(number)
@@ -172,14 +207,14 @@ pub fn History.can_come_from(self, earlier: History) -> Bool {
 
   if @entries.size < earlier.entries.size { return false }
   if earlier.trusted is not none and @trusted is none { return false }
-  earlier.agrees_with(@trusted)
-    and earlier.agrees_with(@candidate)
+  (@trusted is not some(current) or earlier.agrees_with(current))
+    and (@candidate is not some(newest) or earlier.agrees_with(newest))
+    and (@reserves.all(reserve => earlier.agrees_with(reserve)))
     and every at, entry in earlier.entries { @entries[at].can_come_from(entry) }
 }
 
-fn History.agrees_with(self, later: Version?) -> Bool {
-  version = later else return true
-  version.number > @entries.size or later == @trusted or later == @candidate
+fn History.agrees_with(self, later: Version) -> Bool {
+  later.number > @entries.size or @trusted == later or @candidate == later or @reserves.has(later)
 }
 
 fn Entry.can_come_from(self, earlier: Entry) -> Bool {
@@ -208,7 +243,7 @@ pub fn History.submit(
   allowed_trials: AllowedTrials,
   now: Moment,
 ) -> Number {
-  claim @trusted == old @trusted
+  claim @trusted == old @trusted and @reserves == old @reserves
   claim @candidate is some(version)
     and version.number == result
     and version.settings == old settings
@@ -228,7 +263,7 @@ spec fn differs_only_in(number: Number, was: History, now: History) -> Bool {
 
 // Uses up one of this version's trials. Returns false if it isn't the candidate, or can't be tried.
 pub fn History.count_trial(edit self, number: Number, now: Moment) -> Bool {
-  claim @trusted == old @trusted and @candidate == old @candidate
+  claim @trusted == old @trusted and @reserves == old @reserves and @candidate == old @candidate
   claim result == (old @candidate?.number == number and (old @entries)[number - 1].can_be_tried())
   claim if result {
     @entries[number - 1].trials
@@ -267,6 +302,13 @@ pub fn History.record(edit self, number: Number, take outcome: Outcome) {
       and old @candidate?.number == number
       and (old @entries)[number - 1].trials.last()?.outcome is some(:unfinished))
 
+  // The version that it replaces becomes a reserve, and only a fourth trusted one is dropped.
+  claim if @trusted != old @trusted and old @trusted is some(replaced) {
+    @reserves == [replaced] + (old @reserves).first_items(1)
+  } else {
+    @reserves == old @reserves
+  }
+
   // The latest trial gets the very outcome that was given, unless that's too late.
   claim if (old self).entry(number) is some(entry) and entry.trials.last() is some(latest) {
     recorded = Trial { ..latest, outcome: old outcome }
@@ -287,7 +329,10 @@ pub fn History.record(edit self, number: Number, take outcome: Outcome) {
   if not can_follow(trial.outcome, outcome) { return }
   if outcome is :passed {
     if @candidate?.number != number { return }
-    @trusted = @candidate.take()
+    if replace(edit @trusted, @candidate.take()) is some(replaced) {
+      @reserves.insert(0, replaced)
+      @reserves.truncate(max_reserves)
+    }
   }
 
   trial.outcome = outcome

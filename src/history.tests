@@ -73,3 +73,36 @@ test "only the newest version's settings count as a repeat" {
   history.record(2, :passed)
   expect history.newest_with("two") == 2
 }
+
+// Submits a version with these settings, which passes its first trial.
+fn History.promote(edit self, text: Str) {
+  number = @submit(settings(text), 1, now)
+  expect @count_trial(number, now)
+  @record(number, :passed)
+}
+
+test "a promotion keeps the two trusted versions before it" {
+  var history = on_trial()
+  history.promote("three")
+  expect history.reserves == [Version { number: 1, settings: settings("one") }]
+  history.promote("four")
+  expect history.kept_numbers() == [4, 3, 1]
+  history.promote("five")
+  expect history.kept_numbers() == [5, 4, 3]
+  expect history.reserves.map(reserve => reserve.settings) == [settings("four"), settings("three")]
+}
+
+test "a history whose reserve has other settings can't have come from this one" {
+  var history = on_trial()
+  history.record(2, :passed)
+  altered = json.decode<History>(json.encode(history).replace("b25l", "b25m"))
+  expect altered != history and not altered.can_come_from(history)
+}
+
+test "a history with no reserves is written as it was before there were any" {
+  var history = on_trial()
+  _ = history.submit(settings("three"), 2, now)
+  text = json.encode(history)
+  expect text.contains(`"outcome":"unfinished"`) and text.contains(`"trials":[]`)
+  expect not text.contains("reserves")
+}

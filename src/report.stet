@@ -36,6 +36,7 @@ pub fn standing_text(saved: History, number: Number, entry: Entry) -> Text {
   trials_left = entry.allowed_trials - entry.trials.size
   match entry.standing() {
     :trusted if saved.trusted?.number == number => "trusted, and the one to fall back on"
+    :trusted if saved.kept_numbers().has(number) => "trusted, and kept in reserve"
     :trusted => "trusted, and since replaced"
     :rejected => "rejected"
     :unproven if saved.candidate?.number != number => "unproven, and since replaced"

@@ -17,7 +17,7 @@ test "each version's standing is explained by its trials" {
   add(edit saved, "d", [])
   add(edit saved, "e", [:failed(:went_silent), :failed(:exited(0))])
   expect lines(saved).join("\n") == """
-    version 1 (a): trusted, and since replaced
+    version 1 (a): trusted, and kept in reserve
       1970-01-01T00:00:00Z  submitted
       1970-01-01T00:00:00Z  trial 1: couldn't be run (no memory); not judged
       1970-01-01T00:00:00Z  trial 2: passed its probation

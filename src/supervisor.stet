@@ -247,9 +247,7 @@ fn Supervisor.start_trial(edit self, candidate: Version) {
 }
 
 fn Supervisor.remove_old_copies(self, candidate: Number) {
-  var needed: List<Number> = [candidate]
-  if @store.history.trusted is some(trusted) { needed.push(trusted.number) }
-  @copies.keep_only(needed) catch e {
+  @copies.keep_only(@store.history.kept_numbers() + [candidate]) catch e {
     Log.line("probation: old working copies can't be removed: {e}")
   }
 }

@@ -32,7 +32,7 @@ test "any failure brings back the newest trusted version" {
     second = boot()
     wait(10s)
     expect launches(second) == ["3: {bad}", "2: better"] and outcomes(3) is [:failed(_)]
-    expect read_file("hub/working-copies/1/hub.toml") is none
+    expect read_file("hub/working-copies/1/hub.toml") == "good"
   })
 }
 

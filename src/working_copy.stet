@@ -51,11 +51,14 @@ pub fn WorkingCopies.prepare_anywhere(self, version: Version) -> Text {
 // Repairs the copies that have been made of the versions whose settings are still kept. Returns how
 // many bytes of settings that covered.
 pub fn WorkingCopies.mend(self, saved: History) -> Int {
-  @mend_one(saved.trusted) + @mend_one(saved.candidate)
+  var bytes = 0
+  if saved.trusted is some(current) { bytes += @mend_one(current) }
+  for reserve in saved.reserves { bytes += @mend_one(reserve) }
+  if saved.candidate is some(newest) { bytes += @mend_one(newest) }
+  bytes
 }
 
-fn WorkingCopies.mend_one(self, kept: Version?) -> Size {
-  version = kept else return 0
+fn WorkingCopies.mend_one(self, version: Version) -> Size {
   if not io.exists(home_in(@on_disk, version)) { return 0 }
   _ = @prepare(version)
   version.settings.contents.size

@@ -1,0 +1,54 @@
+// These tests run the real main on a hub that has trusted several versions.
+import io
+import server/scenarios { read_file, remove_file, wait, write_file }
+import ./hub { all_files, boot_briskly, listing, records, submit, trust, with_hub, write_records }
+
+with scenarios
+
+test "a fourth trusted version drops the oldest, whose working copy goes at the next trial" {
+  with_hub(() => {
+    for settings in ["a", "b", "c", "d"] { trust(settings) }
+    expect listing().lines().filter(line => line.starts_with("version")) == [
+      "version 1 (hub.toml): trusted, and since replaced",
+      "version 2 (hub.toml): trusted, and kept in reserve",
+      "version 3 (hub.toml): trusted, and kept in reserve",
+      "version 4 (hub.toml): trusted, and the one to fall back on",
+    ]
+
+    submit("e")
+    _ = boot_briskly()
+    wait(1s)
+    expect io.list_names("hub/working-copies") == ["2", "3", "4", "5"]
+  })
+}
+
+test "a reserve's working copy is repaired by a submission or a running wrapper" {
+  path = "hub/working-copies/{each(1, 2)}/hub.toml"
+  with_hub(() => {
+    for settings in ["a", "b", "c"] { trust(settings) }
+    sound = all_files()
+    remove_file(path)
+    submit("c")
+    expect all_files() == sound
+
+    wrapper = boot_briskly()
+    wait(1s)
+    write_file(path, "crash")
+    wait(4s)
+    expect all_files() == sound and wrapper.stderr().count("working copy has been repaired") == 1
+  })
+}
+
+// As the last release without reserves saved it, once "a" and "b" had passed.
+const old_record = `{"crc32":"5a849f26","history":{"entries":[{"name":"hub.conf","submitted":"2027-01-07T13:01:05.259872Z","allowed_trials":3,"trials":[{"began":"2027-01-07T13:01:05.266505Z","outcome":"passed"}]},{"name":"hub.conf","submitted":"2027-01-07T13:01:08.269439Z","allowed_trials":3,"trials":[{"began":"2027-01-07T13:01:08.276504Z","fallback":1,"outcome":"passed"}]}],"trusted":{"number":2,"settings":{"name":"hub.conf","contents":"Yg=="}}}}`
+
+test "a folder from before there were reserves has none, and only a bad record is repaired" {
+  with_hub(() => {
+    write_records(old_record)
+    expect listing().contains("version 1 (hub.conf): trusted, and since replaced")
+    remove_file(records[0])
+    wrapper = boot_briskly()
+    wait(1s)
+    expect wrapper.stderr().count("has been repaired") == 1 and read_file(records[0]) == old_record
+  })
+}
