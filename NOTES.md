@@ -27,7 +27,7 @@
 ## Other rules
 - A version is one file. A repeat has the same bytes as the newest version, under any name.
   `--again` adds it under the new name.
-- `submit` refuses a file of over a 32nd of the memory, since the wrapper holds it many times over.
+- `submit` refuses a file of over a 64th of the memory, since the wrapper holds it many times over.
   That's the machine's memory, or the limit that a cgroup or `STET_MEMORY` puts on `submit` itself.
 - Only the newest version is ever tried. It cuts short the trial of an older one, but waits for the
   probation by which the trusted version judges a failed one.

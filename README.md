@@ -27,7 +27,7 @@ The history then reads:
 
 | Command | What it does |
 |-|-|
-| `probation FOLDER submit FILE` | Adds FILE as the newest version, which may have 3 trials, or `--trials N`. A repeat of the newest version's bytes, under any name, is ignored, unless you pass `--again`. A file of over a 32nd of the machine's memory is refused. |
+| `probation FOLDER submit FILE` | Adds FILE as the newest version, which may have 3 trials, or `--trials N`. A repeat of the newest version's bytes, under any name, is ignored, unless you pass `--again`. A file of over a 64th of the machine's memory is refused, which is 8 MB on a hub with 512 MB. |
 | `probation FOLDER run [options] PROGRAM [ARGUMENTS...]` | Keeps the service running until SIGTERM, SIGINT or SIGHUP, and tries versions as they arrive. Start it at boot. |
 | `probation FOLDER history` | Explains which versions are trusted, rejected or unproven. |
 

@@ -79,9 +79,10 @@ type Period = Duration where it > 0s, "has to be more than 0s"
 
 Probation is cli.Cli { folder as "FOLDER", command as "COMMAND" }
 
-// With a trusted version and a candidate, the wrapper needs about 14 times a version's size in
-// memory. If it ran out before it had counted a trial, it would do so again at every boot.
-const memory_per_byte = 32
+// With the current version, both reserves and a candidate, the wrapper needs about 32 times a
+// version's size in memory. If it ran out before it had counted a trial, it would do so again at
+// every boot.
+const memory_per_byte = 64
 
 fn read_settings(file: cli.File) -> List<u8> {
   max_bytes =

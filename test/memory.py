@@ -2,6 +2,7 @@
 # Tells the built program that the hub has little memory, and checks that it keeps within that. On a
 # real hub, a wrapper that didn't would be killed.
 import os
+from unittest import mock
 
 from hub import Hub
 
@@ -9,23 +10,44 @@ MEMORY = 64 << 20
 os.environ["STET_MEMORY"] = str(MEMORY)
 
 
-# Whatever is accepted can be promoted, and fallen back on from another version that's as large.
+# Whatever is accepted can be promoted, and fallen back on from another version that's as large,
+# beside two reserves that are too.
 def update(size):
     hub = Hub(f"update-{size}")
     hub.trust_first_version()
     before = hub.history()
     submission = hub.submit("good", size, check=False)
     if submission.returncode != 0:
-        assert size > MEMORY // 32, f"{size} bytes were refused: {submission.stderr}"
+        assert size > MEMORY // 64, f"{size} bytes were refused: {submission.stderr}"
         assert submission.returncode == 1 and "too large" in submission.stderr, submission
         assert hub.history() == before
         return
 
     with hub.running():
         hub.wait_for_standing(2, "trusted")
-        hub.submit("crash", size)
-        hub.wait_for_standing(3, "rejected")
-        assert hub.peak_memory() < MEMORY, f"{size} bytes took {hub.peak_memory()}"
+        fill_reserves_and_fall_back(hub, [3, 4], size)
+
+
+def fill_reserves_and_fall_back(hub, numbers, size):
+    for number in numbers:
+        hub.submit("good", size)
+        hub.wait_for_standing(number, "trusted")
+    hub.submit("crash", size)
+    hub.wait_for_standing(numbers[-1] + 1, "rejected")
+    assert hub.history().count("kept in reserve") == 2
+    assert hub.peak_memory() < MEMORY, f"{size} bytes took {hub.peak_memory()}"
+
+
+# A release without reserves accepted twice as much, for a trusted version and a candidate.
+def large_older_versions():
+    hub = Hub("older")
+    for number in [1, 2]:
+        with mock.patch.dict(os.environ, STET_MEMORY=str(2 * MEMORY)):
+            hub.submit("good", MEMORY // 32)
+        with hub.running():
+            hub.wait_for_standing(number, "trusted")
+    with hub.running():
+        fill_reserves_and_fall_back(hub, [3], MEMORY // 64)
 
 
 # The service has written a great deal to its settings file, and then the power failed.
@@ -56,5 +78,6 @@ def swollen_record(name):
 swollen_working_copy()
 swollen_record("history.json")
 swollen_record("history.spare.json")
-for size in [MEMORY // 64, MEMORY // 32, MEMORY // 32 + 1, MEMORY // 16, MEMORY // 5, MEMORY]:
+large_older_versions()
+for size in [MEMORY // 128, MEMORY // 64, MEMORY // 64 + 1, MEMORY // 32, MEMORY // 5, MEMORY]:
     update(size)
