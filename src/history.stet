@@ -39,23 +39,28 @@ pub data Trial {
 // Names one trial of one version. A version's first trial has the ordinal 1.
 pub data TrialId { number: Number, ordinal: Int }
 
+// A trusted version met this failure between two probations of an older one, which passed both.
+pub data Demotion { time: Moment, failure: Failure, reserve: Number }
+
 // What the history remembers about one version.
 pub data Entry {
   name: Text,
   submitted: Moment,
   allowed_trials: AllowedTrials,
   trials: List<Trial> = [],
+  demotion: Demotion? = none,
 }
 
-pub type Standing = unproven | trusted | rejected
+pub type Standing = unproven | trusted | rejected | demoted
 
 pub fn Entry.standing(self) -> Standing {
-  claim (result is :trusted) == (@trials.last()?.outcome is some(:passed))
+  claim (result is :trusted) == (@trials.last()?.outcome is some(:passed) and @demotion is none)
+  claim (result is :demoted) == (@trials.last()?.outcome is some(:passed) and @demotion is not none)
   claim (result is :rejected) == (@trials.last()?.outcome is some(:rejected(_)))
 
   latest = @trials.last() else return :unproven
   match latest.outcome {
-    :passed => :trusted
+    :passed => if @demotion is none { :trusted } else { :demoted }
     :rejected(_) => :rejected
     :unfinished | :failed(_) | :postponed(_, _) => :unproven
   }
@@ -76,7 +81,10 @@ pub type History {
   // No version has had more trials than it was allowed.
   claim every entry in @entries { entry.trials.size <= entry.allowed_trials }
 
-  // The settings in `trusted` are those of the newest version that has passed, if any has.
+  // Only a version that has passed is ever demoted.
+  claim every entry in @entries { entry.demotion is none or entry.standing() is :demoted }
+
+  // The settings in `trusted` are those of the newest trusted version, if there's any.
   claim if @trusted is some(version) {
     version.number <= @entries.size and @entries[version.number - 1].standing() is :trusted
   }
@@ -106,9 +114,11 @@ pub type History {
     version.number == @entries.size and @entries[version.number - 1].standing() is not :trusted
   }
 
-  // The trusted settings only ever give way to those of the candidate.
+  // The trusted settings only ever give way to those of the candidate, or the newest reserve.
   claim every method {
-    @trusted == old @trusted or (@trusted is not none and @trusted == old @candidate)
+    @trusted == old @trusted
+      or (@trusted is some(version)
+        and (old @candidate == version or (old @reserves).first() == version))
   }
 
   // Nothing that the history says is ever forgotten or rewritten.
@@ -117,8 +127,8 @@ pub type History {
   // So a copy from before a change can always be told from one after it.
   claim every method { self == old self or not continues(self, old self) }
 
-// Whether `now` still says all that `was` did. Its trusted settings are the same, or a later
-// version's.
+// Whether `now` still says all that `was` did. It still has a trusted version, and no version's
+// settings have changed.
 pub spec fn continues(was: History, now: History) -> Bool {
   now.entries.size >= was.entries.size
     and (every at, entry in was.entries { continues_entry(entry, now.entries[at]) })
@@ -137,8 +147,10 @@ spec fn continues_version(was: History, version: Version?) -> Bool {
     or was.reserves.has(kept)
 }
 
-// A verdict is final. Until there is one, the latest trial may get further, and others may follow.
+// A verdict is final, but for a trusted version's demotion. Until there is one, the latest trial
+// may get further, and others may follow.
 spec fn continues_entry(was: Entry, now: Entry) -> Bool {
+  if was.standing() is :trusted { return (Entry { ..now, demotion: none }) == was }
   if was.standing() is not :unproven { return now == was }
   now.name == was.name
     and now.submitted == was.submitted
@@ -164,11 +176,19 @@ pub proof fn continues_through(first: History, second: History, third: History) 
   claim continues(first, third)
 }
 
-// The harm that it rules out: losing the way back, or getting trials back.
+// The harm that it rules out: losing the way back, undoing a demotion, or getting trials back.
 pub proof fn nothing_is_lost(was: History, now: History) {
   require continues(was, now)
   claim if was.trusted is some(kept) {
-    now.trusted is some(version) and (version == kept or version.number > kept.number)
+    now.trusted is some(version)
+      and (version == kept
+        or version.number > kept.number
+        or (now.entries[kept.number - 1].standing() is :demoted and was.reserves.has(version)))
+  }
+
+  // A demoted version never comes back.
+  claim every at, entry in was.entries {
+    entry.standing() is not :demoted or not now.kept_numbers().has(at + 1)
   }
 
   claim every at, entry in was.entries {
@@ -221,8 +241,12 @@ fn Entry.can_come_from(self, earlier: Entry) -> Bool {
   claim result == continues_entry(earlier, self)
 
   if self == earlier { return true }
+  if earlier.standing() is :trusted { return (Entry { ..self, demotion: none }) == earlier }
   if earlier.standing() is not :unproven or @trials.size < earlier.trials.size { return false }
-  if (Entry { ..self, trials: earlier.trials }) != earlier { return false }
+  if (Entry { ..self, trials: earlier.trials, demotion: earlier.demotion }) != earlier {
+    return false
+  }
+
   latest = earlier.trials.last() else return true
   at = earlier.trials.size - 1
   @trials[..at] == earlier.trials[..at]
@@ -336,4 +360,38 @@ pub fn History.record(edit self, number: Number, take outcome: Outcome) {
   }
 
   trial.outcome = outcome
+}
+
+// Stops trusting this version. It changes nothing if the version isn't trusted, or if it's the last
+// one left to start.
+pub fn History.demote(edit self, number: Number, take demotion: Demotion) {
+  spec was = old self
+  claim if was.entry(number) is some(entry)
+      and entry.standing() is :trusted
+      and (was.trusted?.number != number or was.reserves.size > 0) {
+    @entries[number - 1] == Entry { ..entry, demotion: old demotion }
+  } else {
+    self == was
+  }
+
+  claim differs_only_in(number, was, self)
+
+  // Every other version's settings are still kept.
+  claim every version in was.reserves {
+    version.number == number or @trusted == version or @reserves.has(version)
+  }
+
+  claim was.trusted?.number == number or @trusted == was.trusted
+  claim (@candidate else @trusted) == (was.candidate else was.trusted)
+
+  if @entry(number)?.standing() is not some(:trusted) { return }
+  if @trusted?.number == number {
+    if @reserves.is_empty() { return }
+    demoted = replace(edit @trusted, @reserves.remove(0))
+    if number == @entries.size { @candidate = demoted }  // Its bytes are still a repeat.
+  } else {
+    @reserves.retain(reserve => reserve.number != number)  // A promotion was saved first.
+  }
+
+  @entries[number - 1].demotion = demotion
 }

@@ -106,3 +106,48 @@ test "a history with no reserves is written as it was before there were any" {
   expect text.contains(`"outcome":"unfinished"`) and text.contains(`"trials":[]`)
   expect not text.contains("reserves")
 }
+
+const demotion = Demotion { time: now, failure: :exited(3), reserve: 1 }
+
+// Versions 1 to 3 are trusted.
+fn with_reserves() -> History {
+  var history = History.new()
+  for text in ["one", "two", "three"] { history.promote(text) }
+  history
+}
+
+test "demotions go back one version at a time, and leave the last" {
+  var history = with_reserves()
+  history.demote(3, demotion)
+  expect history.kept_numbers() == [2, 1] and history.trusted?.settings == settings("two")
+  history.demote(2, demotion)
+  history.demote(1, demotion)
+  expect history.standings() == [:trusted, :demoted, :demoted]
+  expect history.trusted == Version { number: 1, settings: settings("one") }
+}
+
+test "a demotion is final, and the newest version's bytes are still a repeat" {
+  var history = with_reserves()
+  history.demote(3, demotion)
+  demoted = copy history
+  history.demote(3, Demotion { ..demotion, failure: :went_silent })
+  history.record(3, :passed)
+  expect not history.count_trial(3, now) and history == demoted
+  expect history.newest_with("three") == 3 and history.newest_with("two") is none
+  expect demoted.can_come_from(with_reserves()) and not with_reserves().can_come_from(demoted)
+}
+
+test "a demotion that's saved after a promotion takes that version out of reserve" {
+  var history = with_reserves()
+  history.promote("four")
+  history.demote(3, demotion)
+  expect history.kept_numbers() == [4, 2]
+  expect history.standings() == [:trusted, :trusted, :demoted, :trusted]
+}
+
+test "a version that was dropped doesn't come back after demotions" {
+  var history = with_reserves()
+  history.promote("four")
+  for number in [4, 3, 2] { history.demote(number, demotion) }
+  expect history.kept_numbers() == [2]
+}

@@ -27,6 +27,7 @@ fn check_rules(versions: [Behavior], launched: [Text], had_outage: Bool) {
     expect entry.trials.size <= 2
     match entry.standing() {
       :trusted => expect behavior.is_healthy
+      :demoted => expect behavior.is_healthy and had_outage
       :rejected => expect (had_outage or not behavior.is_healthy) and count <= entry.trials.size
       :unproven => expect count <= entry.trials.size
     }

@@ -2,7 +2,7 @@
 import printf
 import time
 import unix
-import ./history { Entry, Failure, History, Number, Trial }
+import ./history { Demotion, Entry, Failure, History, Number, Trial }
 
 // Says what the service did, as in "exited with code 1".
 pub fn failure_text(failure: Failure) -> Text {
@@ -32,6 +32,10 @@ fn trial_text(trial: Trial) -> Text {
   }
 }
 
+pub fn demotion_text(demotion: Demotion) -> Text {
+  "demoted: {failure_text(demotion.failure)}, while version {demotion.reserve} ran well before and after"
+}
+
 pub fn standing_text(saved: History, number: Number, entry: Entry) -> Text {
   trials_left = entry.allowed_trials - entry.trials.size
   match entry.standing() {
@@ -39,6 +43,7 @@ pub fn standing_text(saved: History, number: Number, entry: Entry) -> Text {
     :trusted if saved.kept_numbers().has(number) => "trusted, and kept in reserve"
     :trusted => "trusted, and since replaced"
     :rejected => "rejected"
+    :demoted => "demoted"
     :unproven if saved.candidate?.number != number => "unproven, and since replaced"
     :unproven => "unproven, with {trials_left.with_noun("trial", "trials")} left"
   }
@@ -55,6 +60,10 @@ pub fn lines(saved: History) -> List<Text> {
     listing.push("  {time_text(entry.submitted)}  submitted")
     for earlier_trials, trial in entry.trials {
       listing.push("  {time_text(trial.began)}  trial {earlier_trials + 1}: {trial_text(trial)}")
+    }
+
+    if entry.demotion is some(demotion) {
+      listing.push("  {time_text(demotion.time)}  {demotion_text(demotion)}")
     }
   }
 

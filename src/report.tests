@@ -38,6 +38,21 @@ test "each version's standing is explained by its trials" {
     """
 }
 
+test "a demoted version keeps its lines, and gains one" {
+  var saved = History.new()
+  for name in ["a", "b"] { add(edit saved, name, [:passed]) }
+  saved.demote(2, Demotion { time: now + 90s, failure: :exited(3), reserve: 1 })
+  expect lines(saved).join("\n") == """
+    version 1 (a): trusted, and the one to fall back on
+      1970-01-01T00:00:00Z  submitted
+      1970-01-01T00:00:00Z  trial 1: passed its probation
+    version 2 (b): demoted
+      1970-01-01T00:00:00Z  submitted
+      1970-01-01T00:00:00Z  trial 1: passed its probation
+      1970-01-01T00:01:30Z  demoted: exited with code 3, while version 1 ran well before and after
+    """
+}
+
 test "a name or a status can't forge a line, or control the terminal" {
   var saved = History.new()
   add(edit saved, "a\nversion 9", [:failed(:unhealthy("\u{1b}[2J"))])
