@@ -1,5 +1,5 @@
 // A lighting controller for tests to supervise. Its settings file says how it behaves, and it exits
-// with code 3 whenever there's a file named outage.
+// with code 3 whenever there's a file named outage that's empty, or that lists those settings.
 import io
 import net
 import sockets
@@ -42,6 +42,12 @@ fn keep_sending(script: Str) -> u8 {
 
 fn micros(digits: Str) -> Duration { 1us * (digits.to_int() else panic("a time is a number")) }
 
+fn is_in_outage(settings: Str) -> Bool {
+  if not io.exists("outage") or settings == "cure" { return false }
+  victims = io.read_text("outage")
+  victims.is_empty() or victims.words().has(settings)
+}
+
 fn behave(settings: Str) -> u8 {
   if settings.strip_prefix("repeat\n") is some(script) { return keep_sending(script) }
   if settings.strip_prefix("script\n") is some(script) { return follow_script(script) }
@@ -51,7 +57,7 @@ fn behave(settings: Str) -> u8 {
 
   if settings == "crash" { return 1 }
   var seconds = 0
-  while not io.exists("outage") or settings == "cure" {
+  while not is_in_outage(settings) {
     match (settings, seconds) {
       ("never ready", _) | ("hang", 5..) => {}
       (_, 0) => send("READY=1")

@@ -216,6 +216,12 @@ pub fn History.kept_numbers(self) -> List<Number> {
   [current.number] + @reserves.map(reserve => reserve.number)
 }
 
+// The trusted version with this number, if its settings are kept.
+pub fn History.kept(self, number: Number) -> read Version? {
+  if @trusted?.number == number { return @trusted }
+  @reserves.first_where(reserve => reserve.number == number)
+}
+
 pub fn History.latest_trial(self, number: Number) -> TrialId? {
   entry = try @entry(number)
   if entry.trials.is_empty() { none } else { TrialId { number, ordinal: entry.trials.size } }

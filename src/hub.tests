@@ -1,8 +1,8 @@
 // Helpers for scenes on a simulated hub, whose folder is named hub.
 import json
 import server/scenarios {
-  HostProcess, main_host, read_file, read_file_bytes, remove_file, run_command, start_command, wait,
-  write_file,
+  HostProcess, becomes_true, main_host, read_file, read_file_bytes, remove_file, run_command,
+  start_command, wait, write_file,
 }
 import ./controller
 import ./history { History }
@@ -48,6 +48,11 @@ pub fn set_outage(is_on: Bool) {
   }
 }
 
+// Makes the controller fail on just these settings, as in "b c". It works on a full disk.
+pub fn break_settings(victims: Str) {
+  main_host().edit_disk(disk => disk.files["outage"] = copy victims.bytes)
+}
+
 pub const records: List<Text> = ["hub/history.json", "hub/history.spare.json"]
 
 pub fn write_records(contents: Str) {
@@ -74,6 +79,16 @@ pub fn launches(wrapper: HostProcess) -> List<Text> {
   wrapper.stdout().lines().map(line => copy line)
 }
 
+// Waits until the wrapper has made this many launches, and returns their versions' numbers.
+pub fn first_launches(wrapper: HostProcess, count: Size) -> List<Int> {
+  expect becomes_true(3m, () => launches(wrapper).size >= count)
+  launched_numbers(wrapper).first_items(count)
+}
+
+pub fn launched_numbers(wrapper: HostProcess) -> List<Int> {
+  launches(wrapper).map(line => line.cut(':').0.to_int() else panic("a launch has a number"))
+}
+
 // Starts the wrapper with a watchdog period of 2 seconds, and a probation of 6.
 pub fn boot_briskly() -> HostProcess {
   start_command("hub run --watchdog 2s --probation 6s lights")
@@ -88,11 +103,33 @@ pub fn trust(settings: Str) {
   expect saved().trusted?.settings.contents == settings.bytes
 }
 
+pub fn submit_conf(settings: Str, options: Str = "") -> Text {
+  write_file("hub.conf", settings)
+  run_command("hub submit hub.conf {options}").stdout
+}
+
+// Leaves this many versions trusted, and none running. Their settings are "a", "b" and so on.
+pub fn trust_versions(count: Size) {
+  wrapper = boot_briskly()
+  for settings in ["a", "b", "c", "d"].first_items(count) {
+    _ = submit_conf(settings)
+    wait(9s)
+  }
+
+  shut_down(wrapper)
+  expect saved().trusted?.number == count
+}
+
 // What the history command prints.
 pub fn listing() -> Text {
   result = run_command("hub history")
   expect result.exit_code == 0 and result.stderr == ""
   result.stdout
+}
+
+// Each version's standing, oldest first, as the history command words it.
+pub fn standings() -> List<Text> {
+  listing().lines().filter_map(line => line.cut_text("): ").1.map(standing => copy standing))
 }
 
 // Every file in the hub's folder, with its bytes, in order of their paths.

@@ -16,10 +16,12 @@ import ./store { Store }
 import ./supervisor
 import ./working_copy
 
-// The supervisor's claims cover every launch, and every outcome that's recorded.
+// The supervisor's claims cover every launch, and every outcome or demotion that's recorded.
 claim never uses service.Service.start except [supervisor.run]
 claim never uses store.Store.record except [supervisor.run]
 claim never uses history.History.record except [store.Store.record]
+claim never uses store.Store.demote except [supervisor.run]
+claim never uses history.History.demote except [store.Store.demote]
 
 // The service's claims cover all that a monitor is told.
 claim never uses health.Monitor.new except [service.Service.start]

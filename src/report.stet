@@ -2,6 +2,7 @@
 import printf
 import time
 import unix
+import ./comparison { Step }
 import ./history { Demotion, Entry, Failure, History, Number, Trial }
 
 // Says what the service did, as in "exited with code 1".
@@ -34,6 +35,16 @@ fn trial_text(trial: Trial) -> Text {
 
 pub fn demotion_text(demotion: Demotion) -> Text {
   "demoted: {failure_text(demotion.failure)}, while version {demotion.reserve} ran well before and after"
+}
+
+// Says why a comparison makes this launch.
+pub fn step_text(step: Step) -> Text {
+  match step.stage {
+    :before => "as a reserve to compare with version {step.current}, which keeps failing"
+    :between => "as version {step.reserve} ran well, and an outage may just have ended"
+    :after(_) =>
+      "as version {step.current} failed again, and is demoted if this one still runs well"
+  }
 }
 
 pub fn standing_text(saved: History, number: Number, entry: Entry) -> Text {

@@ -1,7 +1,10 @@
 // These tests run the real main on a hub that has trusted several versions.
 import io
 import server/scenarios { read_file, remove_file, wait, write_file }
-import ./hub { all_files, boot_briskly, listing, records, submit, trust, with_hub, write_records }
+import ./hub {
+  all_files, boot_briskly, first_launches, launched_numbers, listing, records, set_outage,
+  standings, submit, trust, with_hub, write_records,
+}
 
 with scenarios
 
@@ -50,5 +53,21 @@ test "a folder from before there were reserves has none, and only a bad record i
     wrapper = boot_briskly()
     wait(1s)
     expect wrapper.stderr().count("has been repaired") == 1 and read_file(records[0]) == old_record
+  })
+}
+
+test "a folder from before there were reserves isn't compared, until a promotion gives it one" {
+  with_hub(() => {
+    write_records(old_record)
+    set_outage(true)
+    wrapper = boot_briskly()
+    expect first_launches(wrapper, 4) == [2, 2, 2, 2]
+    wait(1s)
+    set_outage(false)
+    wait(1m)
+    expect launched_numbers(wrapper) == [2, 2, 2, 2, 2]
+    submit("c")
+    wait(9s)
+    expect standings()[..2] == ["trusted, and since replaced", "trusted, and kept in reserve"]
   })
 }

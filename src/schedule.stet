@@ -3,10 +3,11 @@ import ./history { Entry }
 
 // What the service is doing, from the candidate's side.
 pub type Activity =
-  | on_trial  // It's running on the candidate.
-  | checking  // The candidate has just failed, and the trusted version's check isn't over.
-  | settling  // It's running on another version, which hasn't yet completed a probation.
-  | healthy   // It's running on another version, which has.
+  | on_trial   // It's running on the candidate.
+  | checking   // The candidate has just failed, and the trusted version's check isn't over.
+  | comparing  // A comparison is under way, or has yet to hand the service to the current version.
+  | settling   // It's running on another version, which hasn't yet completed a probation.
+  | healthy    // It's running on another version, which has.
   | down
   | down_for_long  // It isn't running, and the time to wait after a failed trial has passed.
 
@@ -19,6 +20,9 @@ pub fn is_trial_due(candidate: Entry, activity: Activity, has_fallback: Bool) ->
   claim if activity is :checking { not result }
   claim if activity is :healthy { result == candidate.can_be_tried() }
 
+  // Only a first trial calls a comparison off.
+  claim if activity is :comparing { result == candidate.trials.is_empty() }
+
   // An outage that the trusted version shares can't use up a failed candidate's last trial.
   claim if has_fallback and has_failed(candidate) and activity is not :healthy and result {
     candidate.trials.size + 1 < candidate.allowed_trials
@@ -27,7 +31,7 @@ pub fn is_trial_due(candidate: Entry, activity: Activity, has_fallback: Bool) ->
   if not candidate.can_be_tried() { return false }
   if candidate.trials.is_empty() { return activity is not :checking }
   match activity {
-    :on_trial | :checking => false
+    :on_trial | :checking | :comparing => false
     :healthy => true
     :settling | :down => not has_failed(candidate)
 

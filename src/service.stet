@@ -5,6 +5,7 @@ import io
 import net
 import sockets
 import tasks
+import ./comparison
 import ./health { Monitor }
 import ./history { Failure, Number, TrialId }
 import ./inbox { Inbox }
@@ -27,6 +28,7 @@ pub type Purpose =
   | trial(TrialId)
   // The trusted version runs in its place, to see whether the settings were at fault.
   | check(Suspect)
+  | compare(comparison.Step)
   | routine  // The trusted version runs, and nothing depends on it.
 
 // Dropping a Service kills it.

@@ -4,7 +4,7 @@ import io
 import runtime
 import system
 import tasks
-import ./history { History, Number, Outcome, TrialId }
+import ./history { Demotion, History, Number, Outcome, TrialId }
 import ./patrol
 import ./records { Record, Records, encode, read_back }
 import ./working_copy
@@ -287,6 +287,21 @@ pub fn Store.record(edit self, trial: TrialId, outcome: Outcome) {
 
 fn recorded(take found: History, number: Number, outcome: Outcome) -> History {
   found.record(number, outcome)
+  found
+}
+
+pub fn Store.demote(edit self, number: Number, demotion: Demotion) {
+  claim if succeeds {
+    has_saved(@history)
+      and last read_back returned found
+      and @history == demoted(found, number, demotion)
+  }
+
+  @change((edit saved) => saved.demote(number, demotion))
+}
+
+fn demoted(take found: History, number: Number, demotion: Demotion) -> History {
+  found.demote(number, demotion)
   found
 }
 

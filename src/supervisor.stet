@@ -1,7 +1,8 @@
 // The loop that keeps the service running, and puts each new version on trial.
 import system
 import tasks
-import ./history { Failure, Number, Outcome, TrialId, Version }
+import ./comparison { Step, Tally }
+import ./history { Demotion, Failure, Number, Outcome, TrialId, Version }
 import ./patrol
 import ./report
 import ./schedule
@@ -53,8 +54,10 @@ type Supervisor {
   program: read Program,
   retry_after: Duration,
   launch: Launch? = none,
-  suspect: Suspect? = none,             // Until the launch of its check.
-  unsaved: (TrialId, Outcome)? = none,  // The latest trial's outcome, until the disk takes it.
+  next: Purpose = :routine,  // Of the next launch that isn't a trial.
+  tally: Tally = Tally.new(),
+  demotions: List<(Number, Demotion)> = [],  // Oldest first, until the disk takes them.
+  unsaved: (TrialId, Outcome)? = none,       // The latest trial's outcome, until the disk takes it.
   disk_retry_at: MonotonicTime = MonotonicTime.distant_past(),
   mend_copies_at: MonotonicTime = MonotonicTime.distant_past(),
   retry_at: MonotonicTime,  // When a failed candidate stops waiting for the trusted version.
@@ -91,7 +94,7 @@ spec fn has_no_verdict(unsaved: (TrialId, Outcome)?) -> Bool {
 
 // Keeps the service running until the task is canceled.
 pub fn run(take store: Store, program: Program, retry_after: Duration) {
-  // The service is only launched on the trusted version, or for a trial.
+  // The service is only launched on a trusted version, or for a trial.
   claim never uses Service.start except [Supervisor.start]
   claim never uses Supervisor.start except [Supervisor.start_trial, Supervisor.start_trusted_if_due]
 
@@ -108,7 +111,7 @@ pub fn run(take store: Store, program: Program, retry_after: Duration) {
       :trial(trial) =>
         trial.number == number and last Store.count_trial(_, number) returned some(trial)
       :check(suspect) => has_just_failed(suspect)
-      :routine => true
+      :compare(_) | :routine => true
     }
   }
 
@@ -122,11 +125,12 @@ pub fn run(take store: Store, program: Program, retry_after: Duration) {
 
   while not is_stopping() {
     invariant if supervisor.unsaved is some((trial, outcome)) { is_earned(trial, outcome) }
-    invariant if supervisor.suspect is some(suspect) {
+    invariant if supervisor.next is :check(suspect) {
       supervisor.launch is none and has_just_failed(suspect)
     }
 
     supervisor.tend_history()
+    supervisor.stop_if_outdated()
     supervisor.start_trusted_if_due()
     supervisor.watch()
   }
@@ -154,21 +158,25 @@ fn log(number: Number, event: Str) {
   Log.line("probation: version {number} {system.unquoted_line(event)}")
 }
 
+fn log_called_off(step: Step) {
+  log(step.current, "is no longer being compared with its reserves")
+}
+
 // Does all that needs the history's files. If the disk fails, no trial starts, and the service
 // carries on with what's known already.
 fn Supervisor.tend_history(edit self) {
   claim @unsaved == old @unsaved or has_no_verdict(@unsaved)
-  claim @suspect == old @suspect
-  claim if @suspect is not none and old @launch is none { @launch is none }
+  claim @next == old @next or @next is :routine
+  claim if @next is not :routine and old @launch is none { @launch is none }
 
   if Clock.monotonic() < @disk_retry_at { return }
   {
     @store.refresh()
     @store.mend()
+    @save_demotions()
     @save_outcome()
     @mend_copies_if_due()
     @start_trial_if_due()
-    @stop_if_outdated()
   } catch e {
     if not is_stopping() { Log.line("probation: trials are on hold: {e}") }
     @disk_retry_at = Clock.monotonic() + disk_pause
@@ -188,16 +196,45 @@ fn Supervisor.save_outcome(edit self) {
   (trial, outcome) = @unsaved else return
   @store.record(trial, outcome)
   @unsaved = none
-  number = trial.number
+  @log_standing(trial.number)
+}
+
+fn Supervisor.save_demotions(edit self) {
+  while @demotions.first() is some((number, demotion)) {
+    @store.demote(number, demotion)
+    @log_standing(number)
+    _ = @demotions.remove(0)
+  }
+}
+
+fn Supervisor.log_standing(self, number: Number) {
   if @store.history.entry(number) is some(entry) {
     log(number, "is {report.standing_text(@store.history, number, entry)}")
   }
 }
 
-// A promotion that's saved late may find the service back on the version before it.
+// The trusted versions that can be launched, newest first.
+fn Supervisor.lineup(self) -> List<Number> { @store.history.kept_numbers() }
+
+// A demotion, or a promotion that's saved late, may find the service on a version that's older than
+// the current one, or in a comparison that's about such a version.
+fn Supervisor.is_outdated(self, launch: Launch) -> Bool {
+  number = if launch.open_purpose() is :compare(step) {
+    step.current
+  } else {
+    launch.service.number
+  }
+
+  @lineup().first() is some(current) and number < current
+}
+
 fn Supervisor.stop_if_outdated(edit self) {
-  trusted = @store.history.trusted else return
-  if @launch is some(launch) and launch.service.number < trusted.number { @stop() }
+  if @launch is some(launch) and @is_outdated(launch) { @stop() }
+}
+
+// What the service is running for, or will be started for.
+fn Supervisor.purpose(self) -> Purpose {
+  if @launch is some(launch) { launch.open_purpose() } else { @next }
 }
 
 fn Supervisor.start_trial_if_due(edit self) {
@@ -210,10 +247,11 @@ fn Supervisor.start_trial_if_due(edit self) {
 }
 
 fn Supervisor.activity(self, candidate: Number) -> schedule.Activity {
-  if @suspect is not none { return :checking }
+  if @purpose() is :check(_) { return :checking }
+  if @purpose() is :compare(_) { return :comparing }
   launch = @launch else return if Clock.monotonic() < @retry_at { :down } else { :down_for_long }
-  if launch.open_purpose() is :check(_) {
-    :checking
+  if @is_outdated(launch) {
+    :comparing
   } else if launch.service.number == candidate {
     :on_trial
   } else if launch.is_proven {
@@ -238,6 +276,9 @@ fn Supervisor.start_trial(edit self, candidate: Version) {
 
   settings_file = @copies.prepare(candidate)
   trial = @store.count_trial(candidate.number) else return  // A newer version has just arrived.
+  if @purpose() is :compare(step) { log_called_off(step) }
+  if trial.ordinal == 1 { @tally = Tally.new() }
+  @next = :routine
   @stop()
   @remove_old_copies(candidate.number)
 
@@ -253,16 +294,24 @@ fn Supervisor.remove_old_copies(self, candidate: Number) {
 }
 
 fn Supervisor.start_trusted_if_due(edit self) {
-  claim before Supervisor.start(_, number, _, _) { old @store.history.trusted?.number == number }
-  claim before Supervisor.start(_, _, file, _) {
+  // It starts the current version, or the one that a comparison asks for.
+  claim before Supervisor.start(_, number, _, purpose) {
+    lineup = (old self).lineup()
+    if purpose is :compare(step) {
+      number == step.number() and lineup.has(number)
+    } else {
+      lineup.first() == number
+    }
+  }
+
+  claim before Supervisor.start(_, number, file, _) {
     last WorkingCopies.prepare_anywhere(_, version) returned prepared
-      and old @store.history.trusted == version
+      and (old @store.history).kept(number) == version
       and file == prepared
   }
 
   claim @unsaved == old @unsaved or has_no_verdict(@unsaved)
-  claim @suspect is none
-    or (@suspect == old @suspect and (@launch is none) == (old @launch is none))
+  claim @next is :routine or (@next == old @next and (@launch is none) == (old @launch is none))
 
   // Once it's time, only the want of a working copy stops it, and not a history that can't be
   // saved.
@@ -274,14 +323,21 @@ fn Supervisor.start_trusted_if_due(edit self) {
   }
 
   if @launch is not none or Clock.monotonic() < @restart_at { return }
-  trusted = @store.history.trusted else return
-  log(trusted.number, "is starting, as the trusted version")
-  purpose: Purpose = if @suspect.take() is some(suspect) { :check(suspect) } else { :routine }
-  settings_file = @copies.prepare_anywhere(trusted) catch e {
-    return @handle_failure(trusted.number, purpose, :cannot_run(e.unquoted()))
+  lineup = @lineup()
+  current = lineup.first() else return
+  purpose = replace(edit @next, :routine)
+  (number, reason) = match purpose {
+    :compare(step) => (step.number(), report.step_text(step))
+    else => (current, "as the trusted version")
   }
 
-  @start(trusted.number, settings_file, purpose)
+  log(number, "is starting, {reason}")
+  version = @store.history.kept(number) else panic("a version in the lineup has its settings")
+  settings_file = @copies.prepare_anywhere(version) catch e {
+    return @handle_failure(number, purpose, :cannot_run(e.unquoted()))
+  }
+
+  @start(number, settings_file, purpose)
 }
 
 fn Supervisor.start(edit self, number: Number, settings_file: Str, purpose: Purpose) {
@@ -320,8 +376,8 @@ fn Supervisor.watch(edit self) {
   }
 
   claim if old @launch is none {
-    Service.watch never called and @launch is none and @suspect == old @suspect
-  } else if old @suspect is none and @suspect is some(suspect) {
+    Service.watch never called and @launch is none and @next == old @next
+  } else if old @next is :routine and @next is :check(suspect) {
     @launch is none and has_just_failed(suspect)
   }
 
@@ -347,12 +403,26 @@ fn Supervisor.handle_success(edit self, number: Number, purpose: Purpose) {
   }
 
   log(number, "has been healthy for a whole probation")
-  @pause = shortest_pause
   match purpose {
     :trial(trial) => @unsaved = (trial, :passed)
     :check(suspect) => @unsaved = (suspect.trial, :rejected(suspect.failure))
+    :compare(step) => match step.stage {
+      :before => {
+        @stop()
+        @next = :compare(Step { ..step, stage: :between })
+        return
+      }
+      :between => log(number, "has recovered, so nothing is held against it")
+      :after(failure) => {
+        demotion = Demotion { time: Clock.now(), failure, reserve: step.reserve }
+        @demotions.push((step.current, demotion))
+      }
+    }
     :routine => {}
   }
+
+  @pause = shortest_pause
+  @tally = Tally.new()
 }
 
 fn Supervisor.handle_failure(edit self, number: Number, purpose: Purpose, failure: Failure) {
@@ -367,28 +437,56 @@ fn Supervisor.handle_failure(edit self, number: Number, purpose: Purpose, failur
         and last Clock.monotonic returned now
         and @restart_at == now
       :check(suspect) => @unsaved == (suspect.trial, Outcome.postponed(suspect.failure, failure))
-      :routine => @unsaved == old @unsaved
+      :compare(_) | :routine => @unsaved == old @unsaved
     })
 
   if is_stopping() { return }  // The request to stop may be what caused it.
   log(number, report.failure_text(failure))
+  was_proven = @launch is some(launch) and launch.is_proven
   @stop()
+
+  // The wrapper's own trouble says nothing about the settings.
+  is_own_trouble = failure is :cannot_run(_)
+  if is_own_trouble { @tally = Tally.new() }
   now = Clock.monotonic()
-  if purpose is :trial(trial) {
-    @restart_at = now
-    @retry_at = now + @retry_after
+  @restart_at = now
+  match purpose {
+    :trial(trial) => {
+      @retry_at = now + @retry_after
+      if @store.history.trusted is not none and not is_own_trouble {
+        @next = :check(Suspect { trial, failure })
+      }
 
-    // The wrapper's own trouble says nothing about the settings.
-    if @store.history.trusted is not none and failure is not :cannot_run(_) {
-      @suspect = Suspect { trial, failure }
+      @unsaved = (trial, :failed(failure))
     }
+    :compare(step) => {
+      following = step.after_failure(failure, @lineup())
+      if is_own_trouble {
+        log_called_off(step)
+      } else if following is none {
+        log(step.current, "stays, as its reserves fail too, so the surroundings are suspected")
+      }
 
-    @unsaved = (trial, :failed(failure))
+      @compare_or_pause(following)
+    }
+    :check(_) | :routine => {
+      if purpose is :check(suspect) {
+        @unsaved = (suspect.trial, :postponed(suspect.failure, failure))
+      }
+
+      @compare_or_pause(
+        if was_proven or is_own_trouble { none } else { @tally.add(number, @lineup()) }
+      )
+    }
+  }
+}
+
+// A comparison's launches follow with no pause, and don't lengthen the current version's.
+fn Supervisor.compare_or_pause(edit self, following: Step?) {
+  if following is some(step) {
+    @next = :compare(step)
   } else {
-    @restart_at = now + @pause
+    @restart_at += @pause
     @pause = min(@pause * 2, longest_pause)
-    if purpose is :check(suspect) {
-      @unsaved = (suspect.trial, :postponed(suspect.failure, failure))
-    }
   }
 }

@@ -1,0 +1,165 @@
+// These tests run the real main on a hub whose trusted versions go bad.
+import server/scenarios { power_loss, wait }
+import ./hub {
+  boot_briskly, break_settings, first_launches, launched_numbers, launches, listing, set_outage,
+  standings, submit_conf, trust_versions, with_hub,
+}
+
+with scenarios
+
+const current = "trusted, and the one to fall back on"
+const reserve = "trusted, and kept in reserve"
+
+fn listing_without_times() -> Text {
+  listing()
+    .lines()
+    .map(line => if line.cut_text("Z  ").1 is some(event) { "  TIME  {event}" } else { copy line })
+    .join("\n")
+}
+
+test "a version that fails between two probations of its reserve is demoted for good" {
+  with_hub(() => {
+    trust_versions(2)
+    first = boot_briskly()
+    wait(10s)
+    break_settings("b")
+    wait(2m)
+    expect launched_numbers(first)[1..] == [2, 2, 2, 1, 2, 1]
+    expect listing_without_times() == """
+      version 1 (hub.conf): trusted, and the one to fall back on
+        TIME  submitted
+        TIME  trial 1: passed its probation
+      version 2 (hub.conf): demoted
+        TIME  submitted
+        TIME  trial 1: passed its probation
+        TIME  demoted: exited with code 3, while version 1 ran well before and after
+      """
+
+    power_loss()
+    break_settings("b")
+    second = boot_briskly()
+    wait(1s)
+    expect submit_conf("b") == "version 2 already has these settings; --again adds them anyway\n"
+    expect submit_conf("b", "--again") == "version 3 is submitted\n"
+    wait(1m)
+    expect launches(second) == ["1: a", "3: b", "1: a"]
+  })
+}
+
+test "a version that recovers while its reserve runs stays, with nothing held against it" {
+  with_hub(() => {
+    trust_versions(2)
+    before = listing()
+    break_settings("b")
+    wrapper = boot_briskly()
+    expect first_launches(wrapper, 4) == [2, 2, 2, 1]
+    set_outage(false)
+    wait(2m)
+    expect launched_numbers(wrapper) == [2, 2, 2, 1, 2]
+    expect listing() == before and standings() == [reserve, current]
+  })
+}
+
+test "an outage that the reserves share demotes nothing, and only the comparisons skip a pause" {
+  with_hub(() => {
+    trust_versions(4)
+    before = listing()
+    set_outage(true)
+    wrapper = boot_briskly()
+
+    // The current version starts at 0, 1 and 3 seconds, and then at 7, 15, 31 and 63.
+    for (pause, count) in [(2.5s, 2), (1s, 5), (3s, 5), (1s, 6), (23s, 7), (1s, 10), (31s, 10)] {
+      wait(pause)
+      expect launches(wrapper).size == count
+    }
+
+    expect first_launches(wrapper, 11) == [4, 4, 4, 3, 2, 4, 4, 4, 3, 2, 4] and listing() == before
+  })
+}
+
+test "demotions go back one version at a time, and never take the last" {
+  with_hub(() => {
+    trust_versions(3)
+    break_settings("b c")
+    wrapper = boot_briskly()
+    expect first_launches(wrapper, 8) == [3, 3, 3, 2, 1, 3, 1, 2]
+    expect standings() == [reserve, current, "demoted"]
+    wait(2m)
+    expect launched_numbers(wrapper)[7..] == [2, 2, 2, 1, 2, 1]
+    set_outage(true)
+    wait(40s)
+    expect launched_numbers(wrapper)[13..] == [1, 1, 1, 1, 1]  // At 1, 3, 7, 15 and 31 seconds.
+    expect standings() == [current, "demoted", "demoted"]
+  })
+}
+
+test "a reserve's second probation that's cut short demotes nothing" {
+  with_hub(() => {
+    trust_versions(2)
+    break_settings("b")
+    var wrapper = boot_briskly(), earlier = 0
+    expect first_launches(wrapper, 6) == [2, 2, 2, 1, 2, 1]
+    wait(2.5s)
+    if each(true, false) {
+      set_outage(true)
+      wait(1s)
+      earlier = 6
+    } else {
+      power_loss()
+      wrapper = boot_briskly()
+    }
+
+    break_settings("b")
+    expect first_launches(wrapper, earlier + 6)[earlier..] == [2, 2, 2, 1, 2, 1]
+    expect standings() == [reserve, current]
+    wait(8s)
+    expect standings() == [current, "demoted"] and launches(wrapper).size == earlier + 6
+  })
+}
+
+test "a failed check counts toward a comparison, and the retry waits for its end" {
+  with_hub(() => {
+    trust_versions(2)
+    _ = submit_conf("c")
+    break_settings("b c")
+    wrapper = boot_briskly()
+    wait(2m)
+    expect launched_numbers(wrapper) == [3, 2, 2, 2, 1, 2, 1, 3, 1]
+    expect standings() == [current, "demoted", "rejected"]
+    expect listing_without_times().lines().last_items(2) == [
+      "  TIME  trial 1: exited with code 3; judgment postponed, as version 2 then exited with code 3",
+      "  TIME  trial 2: exited with code 3; rejected, as version 1 then ran well",
+    ]
+  })
+}
+
+test "a new version's first trial calls a comparison off" {
+  with_hub(() => {
+    trust_versions(2)
+    break_settings("b")
+    wrapper = boot_briskly()
+    expect first_launches(wrapper, 4) == [2, 2, 2, 1]
+    _ = submit_conf("c")
+    wait(2m)
+    expect launched_numbers(wrapper) == [2, 2, 2, 1, 3]
+    expect standings() == [reserve, reserve, current]
+  })
+}
+
+test "the log says why each launch of a comparison is made" {
+  with_hub(() => {
+    trust_versions(2)
+    break_settings("b")
+    wrapper = boot_briskly()
+    wait(20s)
+    expect wrapper.stderr().lines()[6..].join("\n") == """
+      probation: version 1 is starting, as a reserve to compare with version 2, which keeps failing
+      probation: version 1 has been healthy for a whole probation
+      probation: version 2 is starting, as version 1 ran well, and an outage may just have ended
+      probation: version 2 exited with code 3
+      probation: version 1 is starting, as version 2 failed again, and is demoted if this one still runs well
+      probation: version 1 has been healthy for a whole probation
+      probation: version 2 is demoted
+      """
+  })
+}
