@@ -8,8 +8,8 @@ import server/scenarios {
 }
 import ./history { History }
 import ./hub {
-  all_files, boot_briskly, launches, listing, records, records_hold, saved, shut_down, submit,
-  trust, with_hub,
+  all_files, boot_briskly, break_settings, launches, listing, records, records_hold, saved,
+  shut_down, submit, trust, trust_versions, with_hub,
 }
 
 with scenarios
@@ -93,6 +93,46 @@ test "the trusted version starts on a disk that won't take the repair, and trial
     expect launches(wrapper) == ["1: a", "2: b"]
     expect wrapper.stderr().contains("history.json has been repaired")
     expect wrapper.stderr().contains("version 2 is starting trial 1 of 3")
+  })
+}
+
+// A simulated disk fault also covers /dev/shm, which a real one doesn't. A bad working copy needs
+// that place, so for one of those it's just the hub's folders that refuse writes.
+fn set_writable(is_writable: Bool, spoiled: Str, fault: scenarios.DiskFault) {
+  if not spoiled.contains("working-copies") {
+    return set_disk_fault(if is_writable { :ok } else { fault })
+  }
+
+  folders: List<Path> = ["hub", "hub/working-copies/1", "hub/working-copies/2"]
+  for folder in folders {
+    file_details.chmod(folder, if is_writable { 0o700 } else { 0o500 })
+  }
+}
+
+test "a bad file and a disk that takes no writes only delay saving a demotion" {
+  set_time_limit(120s)
+  with_hub(() => {
+    trust_versions(2)
+    older = read_file("hub/history.json") else panic("there's no history")
+    files = paths()
+    (path, fault) = (files[each(0..files.size)], each(scenarios.DiskFault.full, :error))
+    spoil(path, each(Harm.all))
+    set_writable(false, path, fault)
+    break_settings("b")
+    first = boot_briskly()
+    wait(1m)
+    expect launches(first) == ["2: b", "2: b", "2: b", "1: a", "2: b", "1: a"]
+    set_writable(true, path, fault)
+    wait(1m)
+    demoted = listing()
+    expect demoted.contains("version 2 (hub.conf): demoted") and launches(first).size == 6
+    shut_down(first)
+
+    write_file("hub/history.json", older)
+    expect listing() == demoted
+    second = boot_briskly()
+    wait(1s)
+    expect launches(second) == ["1: a"]
   })
 }
 

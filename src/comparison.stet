@@ -17,6 +17,11 @@ pub fn Step.number(self) -> Number {
   if @stage is :between { @current } else { @reserve }
 }
 
+// Whether it's still about the current version and one of its reserves.
+pub fn Step.fits(self, lineup: [Number]) -> Bool {
+  lineup.first() == @current and lineup.has(@reserve)
+}
+
 // Gives the next reserve after `tried` its launch.
 fn next_reserve(current: Number, tried: Number, lineup: [Number]) -> Step? {
   require tried <= current

@@ -1,8 +1,8 @@
 // These tests run the real main on a hub whose trusted versions go bad.
-import server/scenarios { power_loss, wait }
+import server/scenarios { power_loss, set_disk_fault, wait }
 import ./hub {
   boot_briskly, break_settings, first_launches, launched_numbers, launches, listing, set_outage,
-  standings, submit_conf, trust_versions, with_hub,
+  saved, shut_down, standings, submit_conf, trust_versions, with_hub,
 }
 
 with scenarios
@@ -159,7 +159,97 @@ test "the log says why each launch of a comparison is made" {
       probation: version 2 exited with code 3
       probation: version 1 is starting, as version 2 failed again, and is demoted if this one still runs well
       probation: version 1 has been healthy for a whole probation
-      probation: version 2 is demoted
+      probation: version 2 is demoted: exited with code 3, while version 1 ran well before and after
+      probation: version 2 has had its demotion saved
       """
+  })
+}
+
+test "demotions take effect on a full disk, and are saved later with their own times" {
+  with_hub(() => {
+    trust_versions(3)
+    break_settings("b c")
+    set_disk_fault(:full)
+    wrapper = boot_briskly()
+    wait(1m)
+    expect launched_numbers(wrapper) == [3, 3, 3, 2, 1, 3, 1, 2, 2, 2, 1, 2, 1]
+    expect standings() == [reserve, reserve, current]
+    decided = Clock.now()
+
+    // Its next failure doesn't bring a demoted version back.
+    set_outage(true)
+    expect first_launches(wrapper, 17)[13..] == [1, 1, 1, 1]
+    set_disk_fault(:ok)
+    if each(true, false) { wait(31s) } else { shut_down(wrapper) }
+    expect standings() == [current, "demoted", "demoted"]
+    expect saved().entries[1..].all(entry => entry.demotion is some(it) and it.time < decided)
+  })
+}
+
+test "a demotion that can't be saved is lost at a power cut or a stop" {
+  with_hub(() => {
+    trust_versions(2)
+    break_settings("b")
+    set_disk_fault(:full)
+    first = boot_briskly()
+    wait(20s)
+    if each(true, false) {
+      power_loss()
+    } else {
+      shut_down(first)
+      expect first.stderr().contains("a demotion is lost")
+    }
+
+    set_disk_fault(:ok)
+    set_outage(false)
+    expect first_launches(boot_briskly(), 1) == [2] and standings() == [reserve, current]
+  })
+}
+
+test "a first trial that can't be counted doesn't call a comparison off" {
+  with_hub(() => {
+    trust_versions(2)
+    _ = submit_conf("c")
+    break_settings("b")
+    set_disk_fault(:full)
+    wrapper = boot_briskly()
+    wait(1m)
+    set_disk_fault(:ok)
+    wait(1m)
+    expect launched_numbers(wrapper) == [2, 2, 2, 1, 2, 1, 3]
+    expect standings() == [reserve, "demoted", current]
+  })
+}
+
+// Version 4 passes on a full disk, and then exits, so version 3 is still the current one. The
+// wrapper next tries the disk about 37 s after the boot.
+fn lose_unsaved_promotion(exit_time: Duration) -> scenarios.HostProcess {
+  trust_versions(3)
+  _ = submit_conf("d")
+  wrapper = boot_briskly()
+  wait(1s)
+  set_disk_fault(:full)
+  wait(exit_time - 1s)
+  break_settings("c d")
+  wait(2s)
+  break_settings("c")
+  set_disk_fault(:ok)
+  wait(1m)
+  wrapper
+}
+
+test "a promotion that's saved late calls off a comparison" {
+  with_hub(() => {
+    wrapper = lose_unsaved_promotion(28.5s)
+    expect launched_numbers(wrapper) == [4, 3, 3, 3, 2, 4]
+    expect standings()[1..] == [reserve, reserve, current]
+  })
+}
+
+test "a promotion that's saved with a demotion drops no reserve" {
+  with_hub(() => {
+    wrapper = lose_unsaved_promotion(10.5s)
+    expect launched_numbers(wrapper) == [4, 3, 3, 3, 2, 3, 2, 4]
+    expect standings() == [reserve, reserve, "demoted", current]
   })
 }

@@ -138,9 +138,10 @@ pub fn run(take store: Store, program: Program, retry_after: Duration) {
   supervisor.shut_down()
 }
 
-// The outcome is saved first, in case the wrapper is killed while the service takes its time.
+// The verdicts are saved first, in case the wrapper is killed while the service takes its time.
 fn Supervisor.shut_down(edit self) {
   tasks.uncanceled(last_save_time, () => {
+    @save_demotions() catch e { Log.line("probation: a demotion is lost: {e}") }
     @save_outcome() catch e {
       Log.line("probation: the latest trial's outcome is lost: {e}")
     }
@@ -173,7 +174,7 @@ fn Supervisor.tend_history(edit self) {
   {
     @store.refresh()
     @store.mend()
-    @save_demotions()
+    @save_demotions()  // These come first, or a promotion could drop a reserve to keep one of them.
     @save_outcome()
     @mend_copies_if_due()
     @start_trial_if_due()
@@ -196,25 +197,27 @@ fn Supervisor.save_outcome(edit self) {
   (trial, outcome) = @unsaved else return
   @store.record(trial, outcome)
   @unsaved = none
-  @log_standing(trial.number)
-}
-
-fn Supervisor.save_demotions(edit self) {
-  while @demotions.first() is some((number, demotion)) {
-    @store.demote(number, demotion)
-    @log_standing(number)
-    _ = @demotions.remove(0)
-  }
-}
-
-fn Supervisor.log_standing(self, number: Number) {
+  number = trial.number
   if @store.history.entry(number) is some(entry) {
     log(number, "is {report.standing_text(@store.history, number, entry)}")
   }
 }
 
-// The trusted versions that can be launched, newest first.
-fn Supervisor.lineup(self) -> List<Number> { @store.history.kept_numbers() }
+fn Supervisor.save_demotions(edit self) {
+  while @demotions.first() is some((number, demotion)) {
+    @store.demote(number, demotion)
+    log(number, "has had its demotion saved")
+    _ = @demotions.remove(0)
+  }
+}
+
+// The trusted versions that can be launched, newest first. A demotion counts before it's saved, but
+// as in the history, it never takes the last one.
+fn Supervisor.lineup(self) -> List<Number> {
+  kept = @store.history.kept_numbers()
+  left = kept.filter(number => not @demotions.any(((demoted, _)) => demoted == number))
+  if left.is_empty() { copy kept.last_items(1) } else { left }
+}
 
 // A demotion, or a promotion that's saved late, may find the service on a version that's older than
 // the current one, or in a comparison that's about such a version.
@@ -229,7 +232,10 @@ fn Supervisor.is_outdated(self, launch: Launch) -> Bool {
 }
 
 fn Supervisor.stop_if_outdated(edit self) {
-  if @launch is some(launch) and @is_outdated(launch) { @stop() }
+  launch = @launch else return
+  if not @is_outdated(launch) { return }
+  if launch.open_purpose() is :compare(step) { log_called_off(step) }
+  @stop()
 }
 
 // What the service is running for, or will be started for.
@@ -325,7 +331,12 @@ fn Supervisor.start_trusted_if_due(edit self) {
   if @launch is not none or Clock.monotonic() < @restart_at { return }
   lineup = @lineup()
   current = lineup.first() else return
-  purpose = replace(edit @next, :routine)
+  var purpose = replace(edit @next, :routine)
+  if purpose is :compare(step) and not step.fits(lineup) {
+    log_called_off(step)
+    purpose = :routine
+  }
+
   (number, reason) = match purpose {
     :compare(step) => (step.number(), report.step_text(step))
     else => (current, "as the trusted version")
@@ -415,6 +426,7 @@ fn Supervisor.handle_success(edit self, number: Number, purpose: Purpose) {
       :between => log(number, "has recovered, so nothing is held against it")
       :after(failure) => {
         demotion = Demotion { time: Clock.now(), failure, reserve: step.reserve }
+        log(step.current, "is {report.demotion_text(demotion)}")
         @demotions.push((step.current, demotion))
       }
     }
