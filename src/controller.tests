@@ -48,6 +48,14 @@ fn is_in_outage(settings: Str) -> Bool {
   victims.is_empty() or victims.words().has(settings)
 }
 
+// Each launch uses up one line of the file named plan, which has the settings to behave by.
+fn follow_plan() -> u8 {
+  plan = io.read_text("plan")
+  (line, some(rest)) = plan.cut('\n') else return behave("good")
+  io.save("plan", rest)
+  behave(line)
+}
+
 fn behave(settings: Str) -> u8 {
   if settings.strip_prefix("repeat\n") is some(script) { return keep_sending(script) }
   if settings.strip_prefix("script\n") is some(script) { return follow_script(script) }
@@ -80,7 +88,7 @@ pub fn run() -> u8 {
     settings = io.read_text("{file}")
     Console.print("{Env.get("PROBATION_VERSION") else "?"}: {settings}")
     _ = Stdout.flush()
-    behave(settings)
+    if settings == "planned" { follow_plan() } else { behave(settings) }
   } catch _ {
     4
   }

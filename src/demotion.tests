@@ -1,5 +1,5 @@
 // These tests run the real main on a hub whose trusted versions go bad.
-import server/scenarios { power_loss, set_disk_fault, wait }
+import server/scenarios { power_loss, remove_file, set_disk_fault, start_command, wait }
 import ./hub {
   boot_briskly, break_settings, first_launches, launched_numbers, launches, listing, set_outage,
   saved, shut_down, standings, submit_conf, trust_versions, with_hub,
@@ -143,6 +143,40 @@ test "a new version's first trial calls a comparison off" {
     wait(2m)
     expect launched_numbers(wrapper) == [2, 2, 2, 1, 3]
     expect standings() == [reserve, reserve, current]
+  })
+}
+
+test "the wrapper's own trouble calls a comparison off, and starts the count afresh" {
+  before = each(2, 4)
+  with_hub(() => {
+    trust_versions(2)
+    break_settings("b")
+    wrapper = boot_briskly()
+    _ = first_launches(wrapper, before)
+    Exec.spawn.answer_next(:not_runnable)
+    expect first_launches(wrapper, before + 4)[before..] == [2, 2, 2, 1]
+  })
+}
+
+test "a reserve that can't be run calls a comparison off, and isn't passed over" {
+  with_hub(() => {
+    trust_versions(3)
+    break_settings("c")
+    wrapper = boot_briskly()
+    _ = first_launches(wrapper, 2)
+    remove_file("hub/working-copies/2/hub.conf")
+    set_disk_fault(:full)  // This covers /dev/shm too.
+    expect first_launches(wrapper, 7) == [3, 3, 3, 3, 3, 3, 3]
+  })
+}
+
+test "a postponed version's time to retry doesn't cut into a comparison, or its handover" {
+  with_hub(() => {
+    trust_versions(3)
+    _ = submit_conf("d")
+    break_settings("b c d")
+    wrapper = start_command("hub run --watchdog 2s --probation 6s --retry-after 5s lights")
+    expect first_launches(wrapper, 10) == [4, 3, 3, 3, 2, 1, 3, 1, 2, 4]
   })
 }
 

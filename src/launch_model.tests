@@ -1,0 +1,151 @@
+// Gives each launch by the real main a generated fate, and compares the versions that it launches
+// and demotes with a plain model of the rules.
+import server/scenarios { HostProcess, power_loss, start_command, wait, write_file }
+import ./hub { first_launches, launched_numbers, saved, submit, trust, with_hub }
+
+with scenarios
+
+// One that passes exits a little later, unless it has been stopped by then.
+table Fate    | behavior: Str {
+  exits       | "crash"
+  goes_silent | "hang"
+  passes      | "late crash"
+  power_cut   | "good"
+  submission  | "good"
+}
+
+// It takes many failures to reach a comparison's end.
+type Roll = Int where 0 <= it <= 15
+type Rolls = List<Roll> where 16 <= it.size <= 24
+
+table fate_of(roll: Roll) -> Fate {
+  0..=7  => :exits
+  8      => :goes_silent
+  9..=13 => :passes
+  14     => :power_cut
+  15     => :submission
+}
+
+type Reason = routine | trial | check | first(Int) | once_more(Int) | second(Int)
+
+type Model {
+  kept: List<Int>,  // Newest first.
+  newest: Int,
+  trials_left: Int = 0,
+  failures: Int = 0,
+  reason: Reason = :routine,
+  demoted: List<Int> = [],
+}
+
+fn Model.launched(self) -> Int {
+  match @reason {
+    :routine | :check | :once_more(_) => @kept[0]
+    :trial => @newest
+    :first(at) | :second(at) => @kept[at]
+  }
+}
+
+fn Model.try_if_possible(edit self) {
+  @reason = if @trials_left > 0 { :trial } else { :routine }
+}
+
+fn Model.fail_launch(edit self) {
+  @reason = match @reason {
+    :trial => :check
+    :routine | :check => {
+      @failures += 1
+      if @failures == 3 and @kept.size > 1 { :first(1) } else { :routine }
+    }
+    :first(at) => if at + 1 < @kept.size { :first(at + 1) } else { :routine }
+    :once_more(at) => :second(at)
+    :second(_) => :routine
+  }
+
+  if @reason is :first(_) { @failures = 0 }
+}
+
+fn Model.pass_launch(edit self) {
+  @failures = 0
+  match @reason {
+    :trial => {
+      @kept = [@newest] + @kept.first_items(2)
+      @trials_left = 0
+      @reason = :routine
+    }
+    :check => {
+      @trials_left = 0
+      @reason = :routine
+    }
+    :routine | :once_more(_) => @try_if_possible()
+    :first(at) => @reason = :once_more(at)
+    :second(at) => {
+      @demoted.push(@kept.remove(0))
+      if at == 1 { @try_if_possible() } else { @reason = :routine }
+    }
+  }
+}
+
+fn Model.meet(edit self, fate: Fate) {
+  if @reason is :trial { @trials_left -= 1 }
+  match fate {
+    :exits | :goes_silent => @fail_launch()
+    :passes => @pass_launch()
+    :power_cut => {
+      @failures = 0
+      if @reason is :trial { @try_if_possible() } else { @reason = :routine }
+    }
+    :submission => {
+      @failures = 0
+      @newest += 1
+      @trials_left = 3
+      @reason = :trial
+    }
+  }
+}
+
+fn boot() -> HostProcess {
+  start_command("hub run --watchdog 2s --probation 6s --retry-after 24h lights")
+}
+
+fn compare_with_model(fates: [Fate]) {
+  with_hub(() => {
+    write_file("plan", "")
+    for _ in 0..3 {
+      submit("planned", "--again")
+      trust("planned")
+    }
+
+    write_file("plan", fates.map(fate => "{fate.behavior}\n").join(""))
+    var model = Model { kept: [3, 2, 1], newest: 3 }, wrapper = boot(), seen = 0
+    for fate in fates {
+      expect first_launches(wrapper, seen + 1)[seen] == model.launched()
+      seen += 1
+      model.meet(fate)
+      if fate is :submission { submit("planned", "--again") }
+      if fate is :power_cut {
+        wait(1s)
+        power_loss()
+        expect launched_numbers(wrapper).size == seen
+        (wrapper, seen) = (boot(), 0)
+      }
+    }
+
+    expect first_launches(wrapper, seen + 1)[seen] == model.launched()
+    expect saved().kept_numbers() == model.kept
+    for at, entry in saved().entries {
+      expect (entry.demotion is not none) == model.demoted.has(at + 1)
+    }
+  })
+}
+
+test "the launches and demotions are those of a plain model" (rolls: Rolls) {
+  set_time_limit(120s)
+  compare_with_model(rolls.map(roll => fate_of(roll)))
+}
+
+test "they're the model's for every way that a comparison can go" {
+  set_time_limit(120s)
+  opening: List<Fate> = [:exits, :goes_silent, :exits]
+  steps = List.filled_by(4, _ => each(Fate.exits, :passes, :power_cut, :submission))
+  compare_with_model(opening + steps + opening)
+}
