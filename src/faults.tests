@@ -5,8 +5,8 @@ import server/scenarios {
   HostProcess, main_host, power_loss, run_command, set_disk_fault, wait, write_file,
 }
 import ./hub {
-  boot, launches, outcomes, records_hold, saved, set_outage, shut_down, submit, trust_first_version,
-  with_hub, write_records,
+  boot, boot_briskly, break_settings, launches, outcomes, records_hold, saved, set_outage,
+  shut_down, standings, submit, trust_first_version, trust_versions, with_hub, write_records,
 }
 
 with scenarios
@@ -100,11 +100,16 @@ test "trusted settings that can't be restored on the disk are served from memory
 
 // Boots the hub and lets it run, under each fault in turn between these two times. A whole run has
 // too many faults for one simulation to try them all.
-fn boot_with_faults(from: Duration, until: Duration, length: Duration) -> HostProcess {
-  early = if from > 0s { some(boot()) } else { none }
+fn boot_with_faults(
+  from: Duration,
+  until: Duration,
+  length: Duration,
+  start: fn() -> HostProcess,
+) -> HostProcess {
+  early = if from > 0s { some(start()) } else { none }
   wait(from)
   wrapper = simulate(() => {
-    started = early else boot()
+    started = early else start()
     wait(until - from)
     started
   })
@@ -126,7 +131,7 @@ fn try_bad_version(from: Duration, until: Duration) {
   with_hub(() => {
     trust_first_version()
     submit("late crash", "--trials 2")
-    first = boot_with_faults(from, until, 22s)
+    first = boot_with_faults(from, until, 22s, boot)
     power_loss()
     before = launches(first)
     check_launches(before, "late crash")
@@ -163,7 +168,7 @@ fn promote_good_version(from: Duration, until: Duration) {
   with_hub(() => {
     trust_first_version()
     submit("better")
-    first = boot_with_faults(from, until, 13s)
+    first = boot_with_faults(from, until, 13s, boot)
     power_loss()
     check_launches(launches(first), "better")
 
@@ -186,6 +191,60 @@ test "whatever fails as a good version starts, a trusted version is left to run"
 test "whatever fails during a promotion, a trusted version is left to run" {
   set_time_limit(120s)
   promote_good_version(5s, 13s)
+}
+
+// Version 2 fails at 0, 1, 3 and 10 seconds, and is demoted at 17.
+fn demote_bad_version(from: Duration, until: Duration) {
+  with_hub(() => {
+    trust_versions(2)
+    break_settings("b")
+    first = boot_with_faults(from, until, 19s, boot_briskly)
+    power_loss()
+    was_demoted = standings()[1] == "demoted"
+    break_settings("b")
+
+    wrapper = boot_briskly()
+    wait(20s)
+    expect (launches(first) + launches(wrapper)).all(launch => launch is "1: a" | "2: b")
+    expect launches(wrapper).last() == "1: a" and launches(wrapper).has("2: b") != was_demoted
+    expect standings() == ["trusted, and the one to fall back on", "demoted"]
+  })
+}
+
+test "whatever fails as a comparison begins, the hub ends up on the reserve" {
+  set_time_limit(120s)
+  demote_bad_version(2.5s, 3.5s)
+}
+
+test "whatever fails as a comparison changes sides, the hub ends up on the reserve" {
+  set_time_limit(120s)
+  demote_bad_version(9.5s, 11.5s)
+}
+
+test "whatever fails during a demotion, the hub ends up on the reserve" {
+  set_time_limit(120s)
+  demote_bad_version(16.5s, 18.5s)
+}
+
+test "submissions that race with a demotion's save lose nothing, and don't undo it" {
+  set_time_limit(120s)
+  with_hub(() => {
+    trust_versions(2)
+    break_settings("b")
+    write_file("a.toml", "crash")
+    write_file("b.toml", "hang")
+    set_disk_fault(:full)
+    wrapper = boot_briskly()
+    wait(20s)
+    set_disk_fault(:ok)
+    wait(each(0s, 27s, 27.1s, 27.15s))  // The wrapper tries the disk again just after 47.1 s.
+    results =
+      simulate(only: [], () => tasks.map(["a", "b"], name => run_command("hub submit {name}.toml")))
+    wait(1m)
+    expect results.all(result => result.exit_code == 0) and saved().entries.size == 4
+    expect standings()[1] == "demoted" and launches(wrapper).last() == "1: a"
+    expect not launches(wrapper)[6..].has("2: b")
+  })
 }
 
 test "submissions that race with a promotion lose nothing, and promote nothing untried" {
