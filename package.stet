@@ -6,7 +6,8 @@ limits src/main.stet
   may edit $1, /dev/shm
   // Health messages arrive on an abstract Unix socket with a random name, which no list can hold.
   may listen on anything:0
-  // That socket sends bookmarks to itself. Claims in src/main.stet rule out any other connection.
+  // That socket sends bookmarks to itself. Claims in src/main.stet and src/inbox.stet rule out
+  // any other connection or destination.
   may connect to anything
   may run $2 *
   only src/inbox may use network except network.io

@@ -19,8 +19,11 @@ pub type Inbox {
   pub readonly address: Text,             // For NOTIFY_SOCKET.
   pub readonly caught_up: MonotonicTime,  // Every message that was sent before this has been read.
   socket: net.Socket,
+  host: Host,                  // What the socket is bound to.
   bookmark: Bookmark? = none,  // Until it has been read.
 }
+  claim @host == net.any_named_socket(@address)
+  claim every method { @host == old @host }
 
 // The socket is abstract, so it works on a full or read-only disk. Each one has a new address, so
 // nothing that an earlier launch sent can vouch for a later one.
@@ -31,6 +34,11 @@ pub fn Inbox.open() -> Inbox {
     result.bookmark is none and Clock.monotonic.calls.first()?.result == result.caught_up
   }
 
+  // Its address is one that it holds itself.
+  claim if succeeds {
+    last Datagrams.bind(_, bound, _) returned :done and bound == result.host
+  }
+
   now = Clock.monotonic()
   socket = match Datagrams.open(:local) {
     :ok(opened) => opened
@@ -38,9 +46,10 @@ pub fn Inbox.open() -> Inbox {
   }
 
   address = "@probation/{codec.hex(Random.bytes(16))}"
+  host = net.any_named_socket(address)
   if Datagrams.set_option(socket, :pass_credentials, :on) is :failed(e) { fail e }
-  if Datagrams.bind(socket, net.any_named_socket(address), 0) is :failed(e) { fail e }
-  Inbox { address, caught_up: now, socket }
+  if Datagrams.bind(socket, host, 0) is :failed(e) { fail e }
+  Inbox { address, caught_up: now, socket, host }
 }
 
 // Sends a bookmark, unless one is still waiting to be read. Linux lets a socket send to itself even
@@ -48,6 +57,9 @@ pub fn Inbox.open() -> Inbox {
 pub fn Inbox.place_bookmark(edit self) {
   claim @caught_up == old @caught_up
   claim never uses network except [Datagrams.send_path]
+
+  // It only ever sends to itself.
+  claim before Datagrams.send_path(_, to, _) { to == old @host }
 
   // The clock is read first, or a pause between the two could hide a message.
   claim before Datagrams.send_path(_, _, _) { Clock.monotonic.calls.size == 1 }
@@ -59,9 +71,7 @@ pub fn Inbox.place_bookmark(edit self) {
 
   if @bookmark is not none { return }
   bookmark = Bookmark { token: codec.hex(Random.bytes(16)), sent: Clock.monotonic() }
-  if Datagrams.send_path(@socket, net.any_named_socket(@address), bookmark.token) is :sent {
-    @bookmark = bookmark
-  }
+  if Datagrams.send_path(@socket, @host, bookmark.token) is :sent { @bookmark = bookmark }
 }
 
 // Waits for a message. Returns an empty Notice if none comes, if it's a bookmark, or if the sender

@@ -30,13 +30,15 @@ claim never uses health.Monitor.observe except [service.Service.poll, service.Se
 
 // The limits can't list the health socket, so this keeps the program off the rest of the network.
 claim never uses network except [
-  network.io,
   Datagrams.open,
   Datagrams.set_option,
   Datagrams.bind,
   Datagrams.receive_local,
   inbox.Inbox.place_bookmark,
 ]
+
+// So the inbox's claims cover every address that's bound, and every message that's sent.
+claim never uses Datagrams.bind except [inbox.Inbox.open]
 
 // The store's claims cover every save. Besides that, it only writes folders and working copies,
 // and starts the service.
