@@ -212,6 +212,11 @@ pub fn History.entry(self, number: Number) -> read Entry? { @entries.get(number 
 
 // The numbers of the trusted versions whose settings are kept, newest first.
 pub fn History.kept_numbers(self) -> List<Number> {
+  claim result.first() == @trusted?.number
+  claim every number in result {
+    @kept(number)?.number == number and @entry(number)?.standing() is some(:trusted)
+  }
+
   current = @trusted else return []
   [current.number] + @reserves.map(reserve => reserve.number)
 }
@@ -388,7 +393,11 @@ pub fn History.demote(edit self, number: Number, take demotion: Demotion) {
   }
 
   claim was.trusted?.number == number or @trusted == was.trusted
-  claim (@candidate else @trusted) == (was.candidate else was.trusted)
+
+  // So are the newest version's, to tell a repeat.
+  claim if (was.candidate else was.trusted) is some(newest) and newest.number == @entries.size {
+    (@candidate else @trusted) == newest
+  }
 
   if @entry(number)?.standing() is not some(:trusted) { return }
   if @trusted?.number == number {

@@ -79,12 +79,37 @@ spec fn is_earned(trial: TrialId, outcome: Outcome) -> Bool {
   }
 }
 
-// The last thing that was seen of the service was this failure, which was its own, on this trial.
-spec fn has_just_failed(suspect: Suspect) -> Bool {
-  suspect.failure is not :cannot_run(_)
-    and last Service.watch(launched, _) returned :failed(failure)
-    and failure == suspect.failure
-    and launched.purpose == :trial(suspect.trial)
+// The same reserve completed a second probation, after this very failure of the demoted version.
+spec fn is_deserved(number: Number, demotion: Demotion) -> Bool {
+  demotion.reserve < number and has_passed(:compare(Step {
+    current: number,
+    reserve: demotion.reserve,
+    stage: :after(demotion.failure),
+  }))
+}
+
+// The last thing that was seen of the service was this failure, which was its own, in a launch with
+// this purpose.
+spec fn has_just_failed(purpose: Purpose, failure: Failure) -> Bool {
+  failure is not :cannot_run(_)
+    and last Service.watch(launched, _) returned :failed(seen)
+    and seen == failure
+    and launched.purpose == purpose
+}
+
+// Whether the last thing that was seen of the service calls for this launch of a trusted version.
+spec fn is_called_for(purpose: Purpose) -> Bool {
+  match purpose {
+    :trial(_) => false
+    :check(suspect) => has_just_failed(:trial(suspect.trial), suspect.failure)
+    :compare(step) => match step.stage {
+      :before => true
+      :between => last Service.watch(launched, _) returned :proven
+        and launched.purpose == :compare(Step { ..step, stage: :before })
+      :after(failure) => has_just_failed(:compare(Step { ..step, stage: :between }), failure)
+    }
+    :routine => true
+  }
 }
 
 // Whether what's waiting to be saved is neither `passed` nor `rejected`.
@@ -104,14 +129,19 @@ pub fn run(take store: Store, program: Program, retry_after: Duration) {
   // A version passes only by the launch for that trial, and is rejected only by that trial's check.
   claim before Store.record(_, trial, outcome) { is_earned(trial, outcome) }
 
+  // A version is demoted only by the last launch of its comparison.
+  claim before Store.demote(_, number, demotion) { is_deserved(number, demotion) }
+
   // A trial is launched on the version that it was counted for, and a check directly follows the
-  // failure that it judges.
+  // failure that it judges. A comparison's last launch directly follows a failure of the current
+  // version, whose launch directly followed a probation of that same reserve.
   claim before Service.start(_, number, _, purpose) {
     match purpose {
       :trial(trial) =>
         trial.number == number and last Store.count_trial(_, number) returned some(trial)
-      :check(suspect) => has_just_failed(suspect)
-      :compare(_) | :routine => true
+      :compare(step) => is_called_for(purpose)
+        and number == if step.stage is :between { step.current } else { step.reserve }
+      :check(_) | :routine => is_called_for(purpose)
     }
   }
 
@@ -125,9 +155,9 @@ pub fn run(take store: Store, program: Program, retry_after: Duration) {
 
   while not is_stopping() {
     invariant if supervisor.unsaved is some((trial, outcome)) { is_earned(trial, outcome) }
-    invariant if supervisor.next is :check(suspect) {
-      supervisor.launch is none and has_just_failed(suspect)
-    }
+    invariant every (number, demotion) in supervisor.demotions { is_deserved(number, demotion) }
+    invariant supervisor.next is :routine
+      or (supervisor.launch is none and is_called_for(supervisor.next))
 
     supervisor.tend_history()
     supervisor.stop_if_outdated()
@@ -167,6 +197,7 @@ fn log_called_off(step: Step) {
 // carries on with what's known already.
 fn Supervisor.tend_history(edit self) {
   claim @unsaved == old @unsaved or has_no_verdict(@unsaved)
+  claim every waiting in @demotions { (old @demotions).has(waiting) }
   claim @next == old @next or @next is :routine
   claim if @next is not :routine and old @launch is none { @launch is none }
 
@@ -204,6 +235,14 @@ fn Supervisor.save_outcome(edit self) {
 }
 
 fn Supervisor.save_demotions(edit self) {
+  // A demotion is kept until the store has taken it.
+  claim every (number, demotion) in old @demotions {
+    @demotions.has((number, demotion)) or Store.demote(_, number, demotion) returned _
+  }
+
+  claim every waiting in @demotions { (old @demotions).has(waiting) }
+  claim before Store.demote(_, number, demotion) { (old @demotions).has((number, demotion)) }
+
   while @demotions.first() is some((number, demotion)) {
     @store.demote(number, demotion)
     log(number, "has had its demotion saved")
@@ -214,6 +253,15 @@ fn Supervisor.save_demotions(edit self) {
 // The trusted versions that can be launched, newest first. A demotion counts before it's saved, but
 // as in the history, it never takes the last one.
 fn Supervisor.lineup(self) -> List<Number> {
+  claim result.is_empty() == (@store.history.trusted is none)
+  claim if @demotions.is_empty() { result.first() == @store.history.trusted?.number }
+  claim every number in result {
+    @store.history.kept(number) is not none
+      and @store.history.entry(number)?.standing() is some(:trusted)
+  }
+
+  claim result.size == 1 or every (number, _) in @demotions { not result.has(number) }
+
   kept = @store.history.kept_numbers()
   left = kept.filter(number => not @demotions.any(((demoted, _)) => demoted == number))
   if left.is_empty() { copy kept.last_items(1) } else { left }
@@ -343,6 +391,7 @@ fn Supervisor.start_trusted_if_due(edit self) {
   }
 
   log(number, "is starting, {reason}")
+  prove @store.history.kept(number) is not none  // So the next line never panics.
   version = @store.history.kept(number) else panic("a version in the lineup has its settings")
   settings_file = @copies.prepare_anywhere(version) catch e {
     return @handle_failure(number, purpose, :cannot_run(e.unquoted()))
@@ -388,9 +437,14 @@ fn Supervisor.watch(edit self) {
 
   claim if old @launch is none {
     Service.watch never called and @launch is none and @next == old @next
-  } else if old @next is :routine and @next is :check(suspect) {
-    @launch is none and has_just_failed(suspect)
+  } else if old @next is :routine and @next is not :routine {
+    @launch is none and is_called_for(@next)
   }
+
+  claim @demotions == old @demotions
+    or (@demotions.last() is some((number, demotion))
+      and @demotions == old @demotions + [(number, demotion)]
+      and is_deserved(number, demotion))
 
   edit launch = @launch else {
     _ = tasks.sleep(tick)
@@ -408,6 +462,14 @@ fn Supervisor.watch(edit self) {
 }
 
 fn Supervisor.handle_success(edit self, number: Number, purpose: Purpose) {
+  claim if purpose is :compare(step) and step.stage is :after(failure) {
+    last Clock.now returned time
+      and @demotions
+        == old @demotions + [(step.current, Demotion { time, failure, reserve: step.reserve })]
+  } else {
+    @demotions == old @demotions
+  }
+
   claim if purpose is :trial(trial) { @unsaved == (trial, Outcome.passed) }
   claim if purpose is :check(suspect) {
     @unsaved == (suspect.trial, Outcome.rejected(suspect.failure))
