@@ -17,6 +17,7 @@ if behavior in ["radio", "radio-in-helper"]:
     devices = [os.open("radio", os.O_CREAT)]
     fcntl.flock(devices[0], fcntl.LOCK_EX | fcntl.LOCK_NB)
 
+has_expired = os.path.exists(f"{behavior}.expired")
 os.chdir("/")
 assert os.path.exists(os.environ["PROBATION_SETTINGS"])
 assert int(os.environ["WATCHDOG_USEC"]) >= 2_000_000 and "WATCHDOG_PID" not in os.environ
@@ -30,6 +31,8 @@ if behavior == "radio-in-helper":
     os.close(devices[0])
 print(behavior, os.getpid(), helper.pid, flush=True)
 
+if has_expired:
+    sys.exit(3)
 if behavior == "crash":
     os.kill(os.getpid(), signal.SIGUSR1)
 
