@@ -4,7 +4,8 @@
 - **Does a postponed version's retry start the count of three afresh?** The ticket only says that of
   a first trial, so a retry doesn't, and the current version's failures on both sides of it add up.
 - **What about a version that always fails just after its probation?** Only failures before then
-  count, so it's restarted after 1 s each time, and is never compared or demoted.
+  count, so it's restarted after 1 s each time, and is never compared or demoted. As with a trial,
+  the probation is over when the wrapper sees that, about a heartbeat and a second after its end.
 
 ## Rules that must always hold
 1. A version is trusted only after one unbroken healthy probation, however many messages arrive.
@@ -35,7 +36,7 @@
   and two reserves. A version that was dropped doesn't become a reserve again after a demotion. To
   go back to it, submit the old file, which goes on probation like any other.
 - If the current version fails, it's restarted after 1 s, and the pause doubles up to a minute until
-  it completes a probation, or another version takes its place. Those failures go in the log, not
+  it completes a probation, or is demoted. Those failures go in the log, not
   the history.
 - Three launches in a row of the current version that fail before completing a probation begin a
   comparison, if there's a reserve. A failure while it judges a trial counts.
@@ -44,6 +45,8 @@
 - A stop, a power cut, a new version's first trial or the wrapper's own trouble calls a comparison
   off, and starts the count of three afresh. So does a promotion that's saved late. A first trial
   that the disk won't count calls nothing off, and every later trial waits for the comparison's end.
+- A reserve that the wrapper can't give a working copy, on the disk or in /dev/shm, calls the
+  comparison off, and isn't passed over for an older one.
 - A demotion takes effect at once, and has that time in the history, however late it's saved. Until
   then `history` doesn't show it. It's lost at a power cut, or at a stop if the disk still refuses.
 - After a demotion, the new current version is started before any postponed version is retried.
@@ -98,7 +101,7 @@
 - A folder from an earlier release gets its spare, and any checksum, at the next `run` or `submit`,
   which logs that as a repair. The first release can't read it afterward.
 - A folder from before there were reserves opens with none. A release from before then drops the
-  reserves when it saves, and refuses a history whose last version to pass has been demoted.
+  reserves and demotions when it saves, and refuses a history whose last version to pass is demoted.
 - If nobody reads the wrapper's log, lines are dropped. The service shares that log, so its own
   writes may block, which counts as trouble in the surroundings.
 - Only one `run` can use a folder at a time. It refuses a missing program before it counts a trial.

@@ -2,7 +2,7 @@
 
 Runs a service on Linux, and puts each new version of its settings on probation. A version that stays
 healthy is promoted. One that fails gives way to the newest trusted version, with nobody there to
-help.
+help. If that one later goes bad too, it gives way to an older one.
 
 ## Try it
 
@@ -29,7 +29,7 @@ The history then reads:
 |-|-|
 | `probation FOLDER submit FILE` | Adds FILE as the newest version, which may have 3 trials, or `--trials N`. A repeat of the newest version's bytes, under any name, is ignored, unless you pass `--again`. A file of over a 64th of the machine's memory is refused, which is 8 MB on a hub with 512 MB. |
 | `probation FOLDER run [options] PROGRAM [ARGUMENTS...]` | Keeps the service running until SIGTERM, SIGINT or SIGHUP, and tries versions as they arrive. Start it at boot. |
-| `probation FOLDER history` | Explains which versions are trusted, rejected or unproven. |
+| `probation FOLDER history` | Explains which versions are trusted, rejected, demoted or unproven. |
 
 | Option of `run` | Default | How long |
 |-|-|-|
@@ -45,6 +45,9 @@ The exit code is 1 for a failure, 2 for a mistake in the command line, and 101 i
 
 It stays in the foreground, and reads the file whose path is in `$PROBATION_SETTINGS`, which also
 replaces `{settings}` in its arguments. `$PROBATION_VERSION` has the version's number.
+
+**It mustn't write to that file.** The wrapper can't tell such a write from damage, and undoes it
+within seconds, so a service has to keep its state elsewhere.
 
 It reports its health by systemd's `sd_notify` protocol, though systemd isn't needed. It sends
 `READY=1` to `$NOTIFY_SOCKET` once, and then `WATCHDOG=1` about every half of `$WATCHDOG_USEC`. It
@@ -64,12 +67,33 @@ descriptors, so the `systemd-notify` command needs `--no-block`, and `FDSTORE=1`
 Every trial counts, however it ends. A version whose trials have run out stays unproven, and the
 trusted one runs. NOTES.md has the finer rules.
 
+## When a trusted version goes bad
+
+The settings of up to three trusted versions are kept. The newest is the **current** one, which
+starts at boot and judges trials. The others are **reserves**. If three launches in a row of the
+current version fail before completing a probation, it's compared with them:
+
+| Step | What's launched | If it completes a probation | If it fails |
+|-|-|-|-|
+| 1 | each reserve, newest first | step 2 | the next reserve, if there's one |
+| 2 | the current version | it stays | step 3 |
+| 3 | that same reserve | the current version is **demoted** | the comparison ends |
+
+If every reserve fails in step 1, or the reserve fails in step 3, the surroundings are suspected,
+and the current version restarts after its usual pause. A stop, a power cut, a new version's first
+trial or the wrapper's own trouble calls a comparison off. The log says why each launch is made.
+
+After a demotion, the newest version that's still kept becomes current, even if the disk takes no
+writes. Once the demotion is saved it's final, and the history has a line for it:
+
+    2027-01-07T09:30:00Z  demoted: exited with code 3, while version 1 ran well before and after
+
 ## When a file goes bad
 
 The history is saved twice in FOLDER, as history.json and history.spare.json. If any one file is
 altered, cut short, removed or replaced by an older copy, every command answers as if it hadn't
 been. `run` and `submit` repair it, and say so on standard error. If the disk won't take the repair,
-the trusted version still starts, and trials wait. If neither record is sound, or they contradict
+the trusted versions still start, and trials wait. If neither record is sound, or they contradict
 each other, commands refuse and change nothing.
 
 ## What's proved
@@ -86,18 +110,27 @@ Many of these proofs assume that memory doesn't run out, and that the wrapper is
 - **Verdicts.** `passed` is saved only for a trial whose own launch was proven. `rejected` is saved
   only if that trial's launch failed, and the trusted version was then launched in its place and
   proven. If that launch fails too, the outcome that's set aside for saving is `postponed`.
-- **Trials.** The service is launched only on the trusted version, or once for each trial that has
-  been counted. A trial is counted only if the history in the files had one left, and a save that
-  used it up has succeeded. No history holds more trials of a version than it was allowed. Without
+- **Demotions.** A version is demoted only after three launches that directly followed each other:
+  an older trusted version was proven, this one failed, and that same older one was proven again.
+  The wrapper's own trouble doesn't count as that failure, which is the one that's saved. A version
+  that the wrapper's history has as demoted is never launched. When a comparison begins, and which
+  reserves it tries, are only tested.
+- **Trials.** The service is launched only on a trusted version, or once for each trial that has
+  been counted. A reserve is launched only for a comparison, or while a demotion is waiting to be
+  saved. A trial is counted only if the history in the files had one left, and a save that used it
+  up has succeeded. No history holds more trials of a version than it was allowed. Without
   `--again`, a submission adds a version just when its bytes differ from the newest version's.
-- **Trusted settings.** The history holds the settings of the newest version that has passed, and
-  they only ever give way to those of a version that's being promoted. A launch gets a file that was
-  found to hold its version's settings, or was given them. However large that file has grown, the
-  read is limited to their size. Filling in `{settings}` is only tested.
-- **The history.** No change drops or rewrites a version, a trial or a verdict. Only a version's
-  latest trial can get further, and it gets the very outcome that was given. A process never takes
-  up a history from the files that contradicts the one it already knows. That stops at the end of
-  the process: older copies of both records, put back while no wrapper runs, are believed.
+- **Trusted settings.** Once a version has been trusted, the history always holds the settings of
+  the newest trusted one, and no version's settings ever change. A promotion keeps the version that
+  it replaces, and the newest reserve. A demotion drops no other kept version, and never takes the
+  last. The wrapper always has one of them to start, whatever is unsaved. A launch gets a file that
+  was found to hold its version's settings, or was given them. However large that file has grown,
+  the read is limited to their size. Filling in `{settings}` is only tested.
+- **The history.** No change drops or rewrites a version, a trial, a verdict or a demotion. Only a
+  version's latest trial can get further, and it gets the very outcome that was given. A process
+  never takes up a history from the files that contradicts the one it already knows. That stops at
+  the end of the process: older copies of both records, put back while no wrapper runs, are
+  believed.
 - **Damage.** What's saved reads back as it was, and a change to any one byte of a record is
   noticed. If either record is missing, can't be read, fails its checksum, has none or is an older
   copy, and the other is up to date, the same history is read back. Two sound ones that contradict
@@ -111,7 +144,11 @@ Many of these proofs assume that memory doesn't run out, and that the wrapper is
   working copy keeps it from trying. That the loop gets to that step is only tested. It first tries
   to save the failure, so a slow disk delays it, and a `submit` that's stuck does so by up to 10 s.
 - **Outages.** While a trusted version exists but isn't seen to be healthy, the schedule won't spend
-  the last trial of a version whose previous trial failed. Telling it what's running is only tested.
+  the last trial of a version whose previous trial failed. During a comparison, it allows just a
+  first trial. Telling it what's running is only tested.
+- **The network.** The wrapper only sends to an address that it has bound its own health socket to,
+  and makes no connection. That leaves out its log, the private channel by which Stet starts and
+  stops the service, and what the service itself does.
 
 ## What's checked as it runs
 
@@ -125,12 +162,14 @@ from the other. A history that fails the last is refused, and isn't repaired.
   that processes take turns.
 - That the loop makes progress: it tries new versions, falls back and saves each outcome, and finds
   and repairs a bad record or working copy.
+- That comparisons begin, go on and are called off as described, and that a demotion takes effect at
+  once and is saved when it can be. The order of the launches is compared with a plain model.
 - That a busy service is promoted on time, that other messages don't stand in for its heartbeats,
   and that a probation which starts over is logged.
 - What a health message means, noticing exits, stopping processes, and reading the options.
-- That the last outcome is saved at a shutdown, and that a new wrapper waits for the old service.
+- That a waiting verdict is saved at a shutdown, and that a new wrapper waits for the old service.
 - That neither a blocked log nor the largest settings that are accepted keep the service from
-  running.
+  running, with both reserves and a candidate.
 
 These run the whole program on a simulated machine, with kills, pauses, power cuts, failing disks,
 damaged files and simultaneous submissions, and through generated runs of such events. The scripts
@@ -141,7 +180,7 @@ versions and 20 MB of settings. No real power cut has been tried.
 
 | In src/ | What it has |
 |-|-|
-| history, health, schedule, notice, report | The rules and the wording, with no input or output |
+| history, health, schedule, comparison, notice, report | The rules and the wording, with no input or output |
 | store, records, checksum | The history's two records in FOLDER |
 | working_copy, patrol | The files that the service reads, and how often files are read again |
 | service, inbox | The service's processes, and its socket |

@@ -64,7 +64,7 @@ type Subcommand =
   | submit(file: cli.File, Submit)  // add a settings file as the newest version
   // keep the service running, and try new versions
   | run(program: cli.Setting, arguments: cli.Rest, Run)
-  | history  // explain which versions are trusted, rejected or unproven
+  | history  // explain which versions are trusted, rejected, demoted or unproven
 
 data Submit {
   trials: history.AllowedTrials = 3,  // how many trials the version may have
