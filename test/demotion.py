@@ -23,7 +23,8 @@ for key in "bcd":
     open(f"{key}.expired", "w").close()
 
 with hub.running():
-    hub.wait_for_standing(4, "rejected")
+    for number, standing in [(3, "demoted"), (2, "demoted"), (4, "rejected")]:
+        hub.wait_for_standing(number, standing)
     assert hub.peak_memory() < MEMORY, hub.peak_memory()
 assert "".join(hub.launches()[3:]) == "d" + "cccbaca" + "bbbaba" + "da", hub.launches()
 listing = hub.history()
