@@ -1,11 +1,13 @@
 # Notes
 
 ## Open questions about the spec
-- **Does a postponed version's retry start the count of three afresh?** The ticket only says that of
-  a first trial, so a retry doesn't, and the current version's failures on both sides of it add up.
-- **What about a version that always fails just after its probation?** Only failures before then
-  count, so it's restarted after 1 s each time, and is never compared or demoted. As with a trial,
-  the probation is over when the wrapper sees that, about a heartbeat and a second after its end.
+- **May the last trusted version that's kept be withdrawn?** The ticket makes no exception for it,
+  but rule 3 says that one is always left to start. So that's refused, with exit code 1, until
+  another version has passed.
+- **Does an older version's trial go on if a newer one is submitted, and withdrawn before its own
+  trial begins?** The ticket says that nothing else is interrupted, but also that no older version
+  is tried in its place. The older one can no longer be promoted, so it's stopped, and the current
+  version runs.
 
 ## Rules that must always hold
 1. A version is trusted only after one unbroken healthy probation, however many messages arrive.
@@ -17,13 +19,15 @@
 5. A version is rejected only if it failed and the current version then passed a probation in its
    place. If both fail, the judgment is postponed.
 6. The history is never rewritten: no version or trial disappears, and a verdict is final, except
-   that a trusted version can be demoted. A saved demotion is final, and that version is never
-   launched again.
+   that a trusted version can be demoted or withdrawn. A saved demotion is final, and that version
+   is never launched again.
 7. No one bad file keeps the current version or a reserve from starting, alters its settings, undoes
    a saved demotion, or gives back a trial or a version's number.
 8. A trusted version is demoted only if it failed between two unbroken healthy probations of the
    same older trusted version.
 9. The wrapper only ever sends to its own health socket.
+10. A saved withdrawal is final, in spite of power cuts or one bad file, and a wrapper that has read
+    it never launches that version.
 
 ## Other rules
 - A version is one file. A repeat has the same bytes as the newest version, under any name.
@@ -33,13 +37,14 @@
 - Only the newest version is ever tried. It cuts short the trial of an older one, but waits for the
   probation by which the trusted version judges a failed one.
 - Only the settings of the newest version and of up to three trusted ones are kept: the current one,
-  and two reserves. A version that was dropped doesn't become a reserve again after a demotion. To
-  go back to it, submit the old file, which goes on probation like any other.
+  and two reserves. A version that was dropped doesn't become a reserve again after a demotion or a
+  withdrawal. To go back to it, submit the old file, which goes on probation like any other.
 - If the current version fails, it's restarted after 1 s, and the pause doubles up to a minute until
-  it completes a probation, or is demoted. Those failures go in the log, not
-  the history.
+  it completes a probation, or is demoted or withdrawn. Those failures go in the log, not the
+  history.
 - Three launches in a row of the current version that fail before completing a probation begin a
-  comparison, if there's a reserve. A failure while it judges a trial counts.
+  comparison, if there's a reserve. A failure while it judges a trial counts, but one after a
+  completed probation doesn't. A postponed version's retry doesn't start the count afresh.
 - A comparison that blames the surroundings, or meets the wrapper's own trouble, is followed by the
   pause that it skipped. So in an outage the pauses still run 1 s, 2 s, 4 s and so on.
 - A stop, a power cut, a new version's first trial or the wrapper's own trouble calls a comparison
@@ -50,6 +55,21 @@
 - A demotion takes effect at once, and has that time in the history, however late it's saved. Until
   then `history` doesn't show it. It's lost at a power cut, or at a stop if the disk still refuses.
 - After a demotion, the new current version is started before any postponed version is retried.
+- A withdrawn version gets no more trials or verdicts, not even one that was waiting to be saved,
+  and is neither current nor a reserve. If it's the newest, its bytes are still a repeat, and no
+  older version is tried in its place.
+- The wrapper begins to stop a withdrawn version within 3 s, even while trials are on hold, and
+  starts the current one with no pause. That isn't a failure. If the current version is withdrawn
+  during its restart pause, the next one starts at once.
+- Withdrawing the current version or a reserve calls a comparison off, and starts the count of three
+  afresh. If the service is on the version that's then current, it keeps running.
+- A trial whose judge is withdrawn is left unjudged. If the current version is withdrawn before it
+  has begun to judge, the next one judges, and the history names that one. Newer versions don't wait
+  for the judgment of a withdrawn one.
+- A verdict or a demotion that was reached before its judge or reserve was withdrawn is still saved.
+  But if the withdrawal leaves no other trusted version, the demotion is dropped.
+- `withdraw` takes a number from 1 up, so 0 is malformed. It repairs a bad record, unless it's
+  refused.
 - A version whose trials run out with no verdict stays unproven, and isn't tried again unless
   someone submits it with `--again`. If nothing was ever trusted, nothing then runs.
 - A postponed version is retried once the trusted one is healthy again. It may be the cure for what
@@ -81,7 +101,7 @@
 - While the history can't be read, saved or repaired, no trial starts, the service keeps running,
   and the wrapper tries again every 30 s. An outcome that's still unsaved at a power cut is lost,
   and so is a pass once a newer version is submitted. A save that fails as its files are moved into
-  place may still use up a trial.
+  place may still use up a trial, or withdraw a version. Withdrawing it again makes sure.
 - The history has two records, history.json and history.spare.json. If one is damaged, unreadable,
   missing or older, the other is believed. `run`, `submit` and a running wrapper repair it, and say
   so on standard error. `history` writes nothing.
@@ -102,6 +122,8 @@
   which logs that as a repair. The first release can't read it afterward.
 - A folder from before there were reserves opens with none. A release from before then drops the
   reserves and demotions when it saves, and refuses a history whose last version to pass is demoted.
+- A release from before there were withdrawals drops them when it saves, and refuses a history whose
+  last version to pass is withdrawn.
 - If nobody reads the wrapper's log, lines are dropped. The service shares that log, so its own
   writes may block, which counts as trouble in the surroundings.
 - Only one `run` can use a folder at a time. It refuses a missing program before it counts a trial.
