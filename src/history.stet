@@ -49,15 +49,21 @@ pub data Entry {
   allowed_trials: AllowedTrials,
   trials: List<Trial> = [],
   demotion: Demotion? = none,
+  withdrawn: Moment? = none,
 }
 
-pub type Standing = unproven | trusted | rejected | demoted
+pub type Standing = unproven | trusted | rejected | demoted | withdrawn
 
 pub fn Entry.standing(self) -> Standing {
-  claim (result is :trusted) == (@trials.last()?.outcome is some(:passed) and @demotion is none)
-  claim (result is :demoted) == (@trials.last()?.outcome is some(:passed) and @demotion is not none)
-  claim (result is :rejected) == (@trials.last()?.outcome is some(:rejected(_)))
+  spec outcome = @trials.last()?.outcome
+  claim (result is :withdrawn) == (@withdrawn is not none)
+  claim if @withdrawn is none {
+    (result is :trusted) == (outcome is some(:passed) and @demotion is none)
+      and (result is :demoted) == (outcome is some(:passed) and @demotion is not none)
+      and (result is :rejected) == (outcome is some(:rejected(_)))
+  }
 
+  if @withdrawn is not none { return :withdrawn }
   latest = @trials.last() else return :unproven
   match latest.outcome {
     :passed => if @demotion is none { :trusted } else { :demoted }
@@ -147,10 +153,13 @@ spec fn continues_version(was: History, version: Version?) -> Bool {
     or was.reserves.has(kept)
 }
 
-// A verdict is final, but for a trusted version's demotion. Until there is one, the latest trial
-// may get further, and others may follow.
+// A verdict is final, but for a trusted version's demotion or withdrawal. Until there's a verdict
+// or a withdrawal, the latest trial may get further, and others may follow.
 spec fn continues_entry(was: Entry, now: Entry) -> Bool {
-  if was.standing() is :trusted { return (Entry { ..now, demotion: none }) == was }
+  if was.standing() is :trusted {
+    return (Entry { ..now, demotion: none, withdrawn: none }) == was
+  }
+
   if was.standing() is not :unproven { return now == was }
   now.name == was.name
     and now.submitted == was.submitted
@@ -176,19 +185,25 @@ pub proof fn continues_through(first: History, second: History, third: History) 
   claim continues(first, third)
 }
 
-// The harm that it rules out: losing the way back, undoing a demotion, or getting trials back.
+// The harm that it rules out: losing the way back, undoing a demotion or a withdrawal, or getting
+// trials back.
 pub proof fn nothing_is_lost(was: History, now: History) {
   require continues(was, now)
   claim if was.trusted is some(kept) {
     now.trusted is some(version)
       and (version == kept
         or version.number > kept.number
-        or (now.entries[kept.number - 1].standing() is :demoted and was.reserves.has(version)))
+        or (now.entries[kept.number - 1].standing() is :demoted | :withdrawn
+          and was.reserves.has(version)))
   }
 
-  // A demoted version never comes back.
+  // A demoted or withdrawn version never comes back, and gets no more trials or verdicts.
   claim every at, entry in was.entries {
-    entry.standing() is not :demoted or not now.kept_numbers().has(at + 1)
+    if entry.standing() is :demoted | :withdrawn {
+      now.entries[at] == entry
+        and not now.kept_numbers().has(at + 1)
+        and not now.entries[at].can_be_tried()
+    }
   }
 
   claim every at, entry in was.entries {
@@ -209,6 +224,8 @@ pub Entry is Json  // It writes its defaults, as it always has.
 pub fn History.new() -> History { History {} }
 
 pub fn History.entry(self, number: Number) -> read Entry? { @entries.get(number - 1) }
+
+pub fn History.is_withdrawn(self, number: Number) -> Bool { @entry(number)?.withdrawn is not none }
 
 // The numbers of the trusted versions whose settings are kept, newest first.
 pub fn History.kept_numbers(self) -> List<Number> {
@@ -252,9 +269,13 @@ fn Entry.can_come_from(self, earlier: Entry) -> Bool {
   claim result == continues_entry(earlier, self)
 
   if self == earlier { return true }
-  if earlier.standing() is :trusted { return (Entry { ..self, demotion: none }) == earlier }
+  if earlier.standing() is :trusted {
+    return (Entry { ..self, demotion: none, withdrawn: none }) == earlier
+  }
+
   if earlier.standing() is not :unproven or @trials.size < earlier.trials.size { return false }
-  if (Entry { ..self, trials: earlier.trials, demotion: earlier.demotion }) != earlier {
+  if (Entry { ..self, trials: earlier.trials, demotion: earlier.demotion, withdrawn: none })
+      != earlier {
     return false
   }
 
@@ -327,7 +348,8 @@ fn can_follow(earlier: Outcome, later: Outcome) -> Bool {
 }
 
 // Records the outcome of this version's latest trial. It changes nothing if the outcome comes too
-// late: the trial has one already, or the version passed after a newer one had replaced it.
+// late: the trial has one already, the version is withdrawn, or it passed after a newer one had
+// replaced it.
 pub fn History.record(edit self, number: Number, take outcome: Outcome) {
   claim @candidate == if @trusted == old @trusted { old @candidate } else { none }
 
@@ -335,6 +357,7 @@ pub fn History.record(edit self, number: Number, take outcome: Outcome) {
   claim (@trusted != old @trusted)
     == (old outcome is :passed
       and old @candidate?.number == number
+      and not (old self).is_withdrawn(number)
       and (old @entries)[number - 1].trials.last()?.outcome is some(:unfinished))
 
   // The version that it replaces becomes a reserve, and only a fourth trusted one is dropped.
@@ -348,7 +371,7 @@ pub fn History.record(edit self, number: Number, take outcome: Outcome) {
   claim if (old self).entry(number) is some(entry) and entry.trials.last() is some(latest) {
     recorded = Trial { ..latest, outcome: old outcome }
     is_replaced = old outcome is :passed and old @candidate?.number != number
-    if advances(latest, recorded) and not is_replaced {
+    if advances(latest, recorded) and not is_replaced and entry.withdrawn is none {
       @entries[number - 1].trials == entry.trials.with_item_at(entry.trials.size - 1, recorded)
     } else {
       self == old self
@@ -359,6 +382,7 @@ pub fn History.record(edit self, number: Number, take outcome: Outcome) {
 
   claim differs_only_in(number, old self, self)
 
+  if @is_withdrawn(number) { return }
   edit entry = @entries.get(number - 1) else return
   edit trial = entry.trials.last() else return
   if not can_follow(trial.outcome, outcome) { return }
@@ -409,4 +433,63 @@ pub fn History.demote(edit self, number: Number, take demotion: Demotion) {
   }
 
   @entries[number - 1].demotion = demotion
+}
+
+// Why a version can't be withdrawn.
+pub table Refusal | reason: LogLine {
+  unknown         | "there's no such version"
+  rejected        | "it has been rejected"
+  demoted         | "it has been demoted"
+  last_trusted    | "it's the only trusted version left to start, so another has to pass first"
+}
+
+pub fn History.refusal_to_withdraw(self, number: Number) -> Refusal? {
+  claim (result is none)
+    == (@entry(number)?.standing() is some(:trusted | :unproven | :withdrawn)
+      and @kept_numbers() != [number])
+
+  entry = @entry(number) else return :unknown
+  match entry.standing() {
+    :rejected => :rejected
+    :demoted => :demoted
+    :trusted if @trusted?.number == number and @reserves.is_empty() => :last_trusted
+    :trusted | :unproven | :withdrawn => none
+  }
+}
+
+// Takes this version out of use for good. It changes nothing if that's refused, or has been done.
+pub fn History.withdraw(edit self, number: Number, now: Moment) -> Refusal? {
+  spec was = old self
+  claim result == was.refusal_to_withdraw(number)
+  claim if result is none and not was.is_withdrawn(number) {
+    @entries[number - 1] == Entry { ..was.entries[number - 1], withdrawn: now }
+  } else {
+    self == was
+  }
+
+  claim differs_only_in(number, was, self)
+
+  // Every other version's settings are still kept.
+  claim every version in was.reserves {
+    version.number == number or @trusted == version or @reserves.has(version)
+  }
+
+  claim was.trusted?.number == number or @trusted == was.trusted
+
+  // So are the newest version's, to tell a repeat.
+  claim if (was.candidate else was.trusted) is some(newest) and newest.number == @entries.size {
+    (@candidate else @trusted) == newest
+  }
+
+  if @refusal_to_withdraw(number) is some(refusal) { return refusal }
+  if @is_withdrawn(number) { return none }
+  if @trusted?.number == number {
+    withdrawn = replace(edit @trusted, @reserves.remove(0))
+    if number == @entries.size { @candidate = withdrawn }  // Its bytes are still a repeat.
+  } else {
+    @reserves.retain(reserve => reserve.number != number)
+  }
+
+  @entries[number - 1].withdrawn = now
+  none
 }

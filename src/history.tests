@@ -151,3 +151,39 @@ test "a version that was dropped doesn't come back after demotions" {
   for number in [4, 3, 2] { history.demote(number, demotion) }
   expect history.kept_numbers() == [2]
 }
+
+test "a withdrawal leaves the other kept versions in their order" {
+  (number, left) = each((3, [2, 1]), (2, [3, 1]), (1, [3, 2]))
+  var history = with_reserves()
+  expect history.withdraw(number, now) is none and history.kept_numbers() == left
+  expect history.newest_with("three") == 3
+  expect history.can_come_from(with_reserves()) and not with_reserves().can_come_from(history)
+}
+
+test "a withdrawn version gets no more trials, verdicts or times" {
+  var history = on_trial()
+  expect history.withdraw(2, now) is none
+  withdrawn = copy history
+  history.record(2, each(Outcome.passed, :failed(:went_silent), :rejected(:went_silent)))
+  history.demote(2, demotion)
+  expect not history.count_trial(2, now) and history.withdraw(2, now + 1s) is none
+  expect history == withdrawn and history.standings() == [:trusted, :withdrawn]
+}
+
+test "the last version that's kept can't be withdrawn, though one that was dropped can" {
+  var history = with_reserves()
+  history.promote("four")
+  expect history.withdraw(4, now) is none and history.withdraw(2, now) is none
+  expect history.withdraw(3, now) == :last_trusted and history.withdraw(1, now) is none
+  expect history.standings() == [:withdrawn, :withdrawn, :trusted, :withdrawn]
+}
+
+test "an unknown, rejected or demoted version can't be withdrawn" {
+  var history = with_reserves()
+  history.demote(3, demotion)
+  expect history.count_trial(history.submit(settings("four"), 1, now), now)
+  history.record(4, :rejected(:exited(1)))
+  before = copy history
+  (number, refusal) = each((3, Refusal.demoted), (4, :rejected), (5, :unknown))
+  expect history.withdraw(number, now) == refusal and history == before
+}

@@ -30,6 +30,7 @@ fn check_rules(versions: [Behavior], launched: [Text], had_outage: Bool) {
       :demoted => expect behavior.is_healthy and had_outage
       :rejected => expect (had_outage or not behavior.is_healthy) and count <= entry.trials.size
       :unproven => expect count <= entry.trials.size
+      :withdrawn => panic("nothing was withdrawn")
     }
   }
 

@@ -55,6 +55,7 @@ pub fn standing_text(saved: History, number: Number, entry: Entry) -> Text {
     :trusted => "trusted, and since replaced"
     :rejected => "rejected"
     :demoted => "demoted"
+    :withdrawn => "withdrawn"
     :unproven if saved.candidate?.number != number => "unproven, and since replaced"
     :unproven => "unproven, with {trials_left.with_noun("trial", "trials")} left"
   }
@@ -76,6 +77,8 @@ pub fn lines(saved: History) -> List<Text> {
     if entry.demotion is some(demotion) {
       listing.push("  {time_text(demotion.time)}  {demotion_text(demotion)}")
     }
+
+    if entry.withdrawn is some(moment) { listing.push("  {time_text(moment)}  withdrawn") }
   }
 
   // File names and the service's own status may hold anything.

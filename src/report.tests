@@ -53,6 +53,18 @@ test "a demoted version keeps its lines, and gains one" {
     """
 }
 
+test "a withdrawn version keeps its lines, and gains one" {
+  var saved = History.new()
+  for name in ["a", "b"] { add(edit saved, name, [:passed]) }
+  expect saved.withdraw(2, now + 90s) is none
+  expect lines(saved)[3..].join("\n") == """
+    version 2 (b): withdrawn
+      1970-01-01T00:00:00Z  submitted
+      1970-01-01T00:00:00Z  trial 1: passed its probation
+      1970-01-01T00:01:30Z  withdrawn
+    """
+}
+
 test "a name or a status can't forge a line, or control the terminal" {
   var saved = History.new()
   add(edit saved, "a\nversion 9", [:failed(:unhealthy("\u{1b}[2J"))])
