@@ -9,7 +9,7 @@ import server/scenarios {
 import ./history { History }
 import ./hub {
   all_files, boot_briskly, break_settings, launches, listing, records, records_hold, saved,
-  shut_down, submit, trust, trust_versions, with_hub,
+  shut_down, submit, trust, trust_versions, with_hub, withdraw,
 }
 
 with scenarios
@@ -133,6 +133,37 @@ test "a bad file and a disk that takes no writes only delay saving a demotion" {
     second = boot_briskly()
     wait(1s)
     expect launches(second) == ["1: a"]
+  })
+}
+
+test "a withdrawal outlasts an older copy of a record, or damage to any file" {
+  with_hub(() => {
+    trust_versions(2)
+    older = read_file("hub/history.json") else panic("there's no history")
+    withdraw(2)
+    (files, before) = (paths(), listing())
+    if each(true, false) {
+      write_file(records[each(0, 1)], older)
+    } else {
+      spoil(files[each(0..files.size)], each(Harm.all))
+    }
+
+    expect listing() == before and before.contains("version 2 (hub.conf): withdrawn")
+    wrapper = boot_briskly()
+    wait(10s)
+    expect launches(wrapper) == ["1: a"] and listing() == before
+  })
+}
+
+test "withdrawing a version again repairs a record that lacks the withdrawal" {
+  with_hub(() => {
+    trust_versions(2)
+    older = read_file("hub/history.json") else panic("there's no history")
+    withdraw(2)
+    sound = all_files()
+    write_file(records[each(0, 1)], older)
+    expect run_command("hub withdraw 2").stdout == "version 2 is withdrawn\n"
+    expect all_files() == sound
   })
 }
 

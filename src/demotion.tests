@@ -1,21 +1,12 @@
 // These tests run the real main on a hub whose trusted versions go bad.
 import server/scenarios { power_loss, remove_file, set_disk_fault, start_command, wait }
 import ./hub {
-  boot_briskly, break_settings, first_launches, launched_numbers, launches, listing, set_outage,
-  saved, shut_down, standings, submit_conf, trust_versions, with_hub,
+  boot_briskly, break_settings, current, first_launches, launched_numbers, launches, listing,
+  listing_without_times, reserve, set_outage, saved, shut_down, standings, submit_conf,
+  trust_versions, with_hub,
 }
 
 with scenarios
-
-const current = "trusted, and the one to fall back on"
-const reserve = "trusted, and kept in reserve"
-
-fn listing_without_times() -> Text {
-  listing()
-    .lines()
-    .map(line => if line.cut_text("Z  ").1 is some(event) { "  TIME  {event}" } else { copy line })
-    .join("\n")
-}
 
 test "a version that fails between two probations of its reserve is demoted for good" {
   with_hub(() => {

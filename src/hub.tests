@@ -1,8 +1,8 @@
 // Helpers for scenes on a simulated hub, whose folder is named hub.
 import json
 import server/scenarios {
-  HostProcess, becomes_true, main_host, read_file, read_file_bytes, remove_file, run_command,
-  start_command, wait, write_file,
+  CommandResult, HostProcess, becomes_true, main_host, read_file, read_file_bytes, remove_file,
+  run_command, start_command, wait, write_file,
 }
 import ./controller
 import ./history { History }
@@ -120,12 +120,27 @@ pub fn trust_versions(count: Size) {
   expect saved().trusted?.number == count
 }
 
+pub fn withdraw(number: Int) {
+  expect run_command("hub withdraw {number}")
+    == CommandResult { stdout: "version {number} is withdrawn\n" }
+}
+
 // What the history command prints.
 pub fn listing() -> Text {
   result = run_command("hub history")
   expect result.exit_code == 0 and result.stderr == ""
   result.stdout
 }
+
+pub fn listing_without_times() -> Text {
+  listing()
+    .lines()
+    .map(line => if line.cut_text("Z  ").1 is some(event) { "  TIME  {event}" } else { copy line })
+    .join("\n")
+}
+
+pub const current = "trusted, and the one to fall back on"
+pub const reserve = "trusted, and kept in reserve"
 
 // Each version's standing, oldest first, as the history command words it.
 pub fn standings() -> List<Text> {

@@ -8,7 +8,7 @@ import serving
 import sockets
 import system
 import ./health
-import ./history { Settings }
+import ./history { Number, Settings }
 import ./inbox
 import ./report
 import ./service { Program }
@@ -22,6 +22,10 @@ claim never uses store.Store.record except [supervisor.run]
 claim never uses history.History.record except [store.Store.record]
 claim never uses store.Store.demote except [supervisor.run]
 claim never uses history.History.demote except [store.Store.demote]
+
+// Only the command withdraws a version.
+claim never uses store.Store.withdraw except [withdraw]
+claim never uses history.History.withdraw except [store.Store.withdraw]
 
 // The service's claims cover all that a monitor is told.
 claim never uses health.Monitor.new except [service.Service.start]
@@ -64,7 +68,8 @@ type Subcommand =
   | submit(file: cli.File, Submit)  // add a settings file as the newest version
   // keep the service running, and try new versions
   | run(program: cli.Setting, arguments: cli.Rest, Run)
-  | history  // explain which versions are trusted, rejected, demoted or unproven
+  | withdraw(n: Number)  // take a trusted or unproven version out of use for good
+  | history  // explain which versions are trusted, rejected, demoted, withdrawn or unproven
 
 data Submit {
   trials: history.AllowedTrials = 3,  // how many trials the version may have
@@ -116,6 +121,17 @@ fn submit(folder: Path, file: cli.File, options: Submit) {
   )
 }
 
+fn withdraw(folder: Path, number: Number) {
+  claim before Console.print(_) { Store.withdraw(_, number) returned none }
+
+  var store = Store.open(folder)
+  if store.withdraw(number) is some(refusal) {
+    fail error.other("version {number} can't be withdrawn: {refusal.reason}")
+  }
+
+  Console.print("version {number} is withdrawn")
+}
+
 fn run(folder: Path, take program: Program, retry_after: Duration) {
   program.check_exists() catch e {
     fail error.other("can't run {program.name.text()}: {system.unquoted_line(e.reason)}")
@@ -151,6 +167,7 @@ fn execute(probation: Probation) {
       limits = health.Limits { startup, watchdog, probation: period }
       run(folder, Program { name, arguments: arguments.texts(), limits, grace }, retry_after)
     }
+    :withdraw(number) => withdraw(folder, number)
     :history => for line in report.lines(Store.open(folder).history) { Console.print(line) }
   }
 }

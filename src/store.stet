@@ -4,7 +4,7 @@ import io
 import runtime
 import system
 import tasks
-import ./history { Demotion, History, Number, Outcome, TrialId }
+import ./history { Demotion, History, Number, Outcome, Refusal, TrialId }
 import ./patrol
 import ./records { Record, Records, encode, read_back }
 import ./working_copy
@@ -302,6 +302,31 @@ pub fn Store.demote(edit self, number: Number, demotion: Demotion) {
 
 fn demoted(take found: History, number: Number, demotion: Demotion) -> History {
   found.demote(number, demotion)
+  found
+}
+
+// Returns none once the withdrawal is on the disk, or else why it's refused.
+pub fn Store.withdraw(edit self, number: Number) -> Refusal? {
+  claim if succeeds and result is none { has_saved(@history) and @history.is_withdrawn(number) }
+
+  // It's refused just when the history calls for that, and nothing else changes.
+  claim if succeeds and (old @history).refusal_to_withdraw(number) is some(refusal) {
+    result == refusal and Store.save never called
+  } else if succeeds {
+    last read_back returned found
+      and last Clock.now returned time
+      and result == found.refusal_to_withdraw(number)
+      and @history == withdrawn(found, number, time)
+  }
+
+  // Even to take a turn would write to the folder, which may not exist.
+  if @history.refusal_to_withdraw(number) is some(refusal) { return refusal }
+  now = Clock.now()
+  @change((edit saved) => saved.withdraw(number, now))
+}
+
+fn withdrawn(take found: History, number: Number, now: Moment) -> History {
+  _ = found.withdraw(number, now)
   found
 }
 

@@ -1,0 +1,102 @@
+// These tests run the real main on a hub whose owner withdraws versions.
+import io
+import server/scenarios {
+  CommandResult, check_all_or_nothing, check_concurrent, remove_file, run_command, set_disk_fault,
+  wait, write_file,
+}
+import ./hub {
+  all_files, boot_briskly, break_settings, current, launched_numbers, launches, listing,
+  listing_without_times, records, shut_down, standings, submit_conf, trust_versions, with_hub,
+  withdraw,
+}
+
+with scenarios
+
+test "no older version is tried in place of a withdrawn one" {
+  with_hub(() => {
+    trust_versions(1)
+    for settings in ["b", "c"] { _ = submit_conf(settings) }
+    withdraw(3)
+    wrapper = boot_briskly()
+    wait(1m)
+    expect launches(wrapper) == ["1: a"]
+    expect standings() == [current, "unproven, and since replaced", "withdrawn"]
+    expect listing_without_times().lines().last_items(3)
+      == ["version 3 (hub.conf): withdrawn", "  TIME  submitted", "  TIME  withdrawn"]
+  })
+}
+
+test "a withdrawal that can't be made prints nothing, changes nothing and interrupts nothing" {
+  (operand, exit_code) = each(("3", 1), ("9", 1), ("2", 1), ("two", 2), ("0", 2), ("", 2))
+  with_hub(() => {
+    trust_versions(2)
+    _ = submit_conf("c")
+    break_settings("c")
+    wrapper = boot_briskly()
+    wait(10s)
+    expect standings()[2] == "rejected"
+    before = all_files()
+    if operand == "2" { set_disk_fault(each(scenarios.DiskFault.full, :error)) }
+    result = run_command("hub withdraw {operand}")
+    expect result.exit_code == exit_code and result.stdout == "" and result.stderr != ""
+    wait(1m)
+    expect all_files() == before and launched_numbers(wrapper) == [3, 2]
+  })
+}
+
+test "a refusal says why, and doesn't even repair a record" {
+  (number, reason) = each(
+    (1, "it's the only trusted version left to start, so another has to pass first"),
+    (2, "it has been demoted"),
+    (3, "there's no such version"),
+  )
+
+  with_hub(() => {
+    trust_versions(2)
+    break_settings("b")
+    wrapper = boot_briskly()
+    wait(20s)
+    shut_down(wrapper)
+    remove_file(records[0])
+    before = all_files()
+    stderr = "probation: version {number} can't be withdrawn: {reason}\n"
+    expect run_command("hub withdraw {number}") == CommandResult { exit_code: 1, stderr }
+    expect all_files() == before
+  })
+}
+
+test "a withdrawal doesn't make a folder that's missing" {
+  with_hub(() => {
+    expect run_command("hub withdraw 1").exit_code == 1 and not io.exists("hub")
+  })
+}
+
+test "withdrawing a version again needs no room on the disk" {
+  with_hub(() => {
+    trust_versions(2)
+    withdraw(2)
+    before = listing()
+    wait(5s)
+    set_disk_fault(:full, optional: true)  // It's never met, as nothing is written.
+    withdraw(2)
+    expect listing() == before
+  })
+}
+
+test "whatever fails, a withdrawal is all there or not at all" {
+  set_time_limit(120s)
+  with_hub(() => {
+    trust_versions(2)
+    check_all_or_nothing("hub withdraw 2", reads: ["hub history"])
+  })
+}
+
+test "a withdrawal and another command act as if one ran after the other" {
+  set_time_limit(120s)
+  other = each("hub withdraw 1", "hub withdraw 2", "hub submit c.conf", "hub history")
+  with_hub(() => {
+    trust_versions(2)
+    write_file("c.conf", "c")
+    check_concurrent("hub withdraw 2", other, reads: ["hub history"], busy: ["busy"])
+  })
+}
