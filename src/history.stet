@@ -34,6 +34,9 @@ pub data Trial {
   began: Moment,
   fallback: Number?,  // The newest trusted version at that time.
   outcome: Outcome = :unfinished,
+  // The version that ran in its check. That's the fallback, unless it was withdrawn in the
+  // meantime. Older releases didn't save this.
+  judge: Number? = none,
 }
 
 // Names one trial of one version. A version's first trial has the ordinal 1.
@@ -282,8 +285,8 @@ fn Entry.can_come_from(self, earlier: Entry) -> Bool {
   latest = earlier.trials.last() else return true
   at = earlier.trials.size - 1
   @trials[..at] == earlier.trials[..at]
-    and (Trial { ..@trials[at], outcome: latest.outcome }) == latest
-    and (@trials[at].outcome == latest.outcome or can_follow(latest.outcome, @trials[at].outcome))
+    and (Trial { ..@trials[at], outcome: latest.outcome, judge: latest.judge }) == latest
+    and (@trials[at] == latest or can_follow(latest.outcome, @trials[at].outcome))
 }
 
 // Returns the newest version's number if its settings have exactly these bytes, under any name.
@@ -350,7 +353,7 @@ fn can_follow(earlier: Outcome, later: Outcome) -> Bool {
 // Records the outcome of this version's latest trial. It changes nothing if the outcome comes too
 // late: the trial has one already, the version is withdrawn, or it passed after a newer one had
 // replaced it.
-pub fn History.record(edit self, number: Number, take outcome: Outcome) {
+pub fn History.record(edit self, number: Number, take outcome: Outcome, judge: Number? = none) {
   claim @candidate == if @trusted == old @trusted { old @candidate } else { none }
 
   // A version is promoted just when it's the candidate, and passes a trial that hasn't failed.
@@ -369,7 +372,7 @@ pub fn History.record(edit self, number: Number, take outcome: Outcome) {
 
   // The latest trial gets the very outcome that was given, unless that's too late.
   claim if (old self).entry(number) is some(entry) and entry.trials.last() is some(latest) {
-    recorded = Trial { ..latest, outcome: old outcome }
+    recorded = Trial { ..latest, outcome: old outcome, judge }
     is_replaced = old outcome is :passed and old @candidate?.number != number
     if advances(latest, recorded) and not is_replaced and entry.withdrawn is none {
       @entries[number - 1].trials == entry.trials.with_item_at(entry.trials.size - 1, recorded)
@@ -395,6 +398,7 @@ pub fn History.record(edit self, number: Number, take outcome: Outcome) {
   }
 
   trial.outcome = outcome
+  trial.judge = judge
 }
 
 // Stops trusting this version. It changes nothing if the version isn't trusted, or if it's the last

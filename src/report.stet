@@ -23,7 +23,12 @@ pub fn failure_text(failure: Failure) -> Text {
 }
 
 fn trial_text(trial: Trial) -> Text {
-  fallback = if trial.fallback is some(number) { "version {number}" } else { "the fallback" }
+  fallback = if (trial.judge else trial.fallback) is some(number) {
+    "version {number}"
+  } else {
+    "the fallback"
+  }
+
   match trial.outcome {
     :unfinished => "no result (still running, or cut short)"
     :passed => "passed its probation"

@@ -268,25 +268,25 @@ pub fn Store.count_trial(edit self, number: Number) -> TrialId? {
 }
 
 // An outcome is only ever saved for the trial that it's about.
-pub fn Store.record(edit self, trial: TrialId, outcome: Outcome) {
+pub fn Store.record(edit self, trial: TrialId, outcome: Outcome, judge: Number?) {
   claim if succeeds { has_saved(@history) }
   claim if succeeds {
     last read_back returned found
       and @history
         == if found.entry(trial.number)?.trials.size == trial.ordinal {
-          recorded(found, trial.number, outcome)
+          recorded(found, trial.number, outcome, judge)
         } else {
           found
         }
   }
 
   @change((edit saved) => if saved.latest_trial(trial.number) == trial {
-    saved.record(trial.number, outcome)
+    saved.record(trial.number, outcome, judge)
   })
 }
 
-fn recorded(take found: History, number: Number, outcome: Outcome) -> History {
-  found.record(number, outcome)
+fn recorded(take found: History, number: Number, outcome: Outcome, judge: Number?) -> History {
+  found.record(number, outcome, judge)
   found
 }
 

@@ -48,6 +48,9 @@ fn Launch.log_doubts(edit self) {
   log(@service.number, "is starting its probation over, as a heartbeat's timing is in doubt")
 }
 
+// What came of a trial, and the version that ran in its check, if one has finished.
+data Finding { trial: TrialId, outcome: Outcome, judge: Number? = none }
+
 type Supervisor {
   store: Store,
   copies: WorkingCopies,
@@ -57,7 +60,7 @@ type Supervisor {
   next: Purpose = :routine,  // Of the next launch that isn't a trial.
   tally: Tally = Tally.new(),
   demotions: List<(Number, Demotion)> = [],  // Oldest first, until the disk takes them.
-  unsaved: (TrialId, Outcome)? = none,       // The latest trial's outcome, until the disk takes it.
+  unsaved: Finding? = none,                  // The latest trial's outcome, until the disk takes it.
   disk_retry_at: MonotonicTime = MonotonicTime.distant_past(),
   mend_copies_at: MonotonicTime = MonotonicTime.distant_past(),
   retry_at: MonotonicTime,  // When a failed candidate stops waiting for the trusted version.
@@ -71,10 +74,13 @@ spec fn has_passed(purpose: Purpose) -> Bool {
 }
 
 // Whether the launches so far bear out this verdict.
-spec fn is_earned(trial: TrialId, outcome: Outcome) -> Bool {
-  match outcome {
-    :passed => has_passed(:trial(trial))
-    :rejected(failure) => has_passed(:check(Suspect { trial, failure }))
+spec fn is_earned(finding: Finding) -> Bool {
+  match finding.outcome {
+    :passed => has_passed(:trial(finding.trial))
+    :rejected(failure) => any Service.watch(launched, _) returned :proven {
+      launched.purpose == :check(Suspect { trial: finding.trial, failure })
+        and launched.number == finding.judge
+    }
     :unfinished | :failed(_) | :postponed(_, _) => true
   }
 }
@@ -113,8 +119,8 @@ spec fn is_called_for(purpose: Purpose) -> Bool {
 }
 
 // Whether what's waiting to be saved is neither `passed` nor `rejected`.
-spec fn has_no_verdict(unsaved: (TrialId, Outcome)?) -> Bool {
-  unsaved is not some((_, :passed | :rejected(_)))
+spec fn has_no_verdict(unsaved: Finding?) -> Bool {
+  unsaved?.outcome is not some(:passed | :rejected(_))
 }
 
 // Keeps the service running until the task is canceled.
@@ -127,7 +133,9 @@ pub fn run(take store: Store, program: Program, retry_after: Duration) {
   claim before Service.start(launched, _, _, _) { launched.limits == program.limits }
 
   // A version passes only by the launch for that trial, and is rejected only by that trial's check.
-  claim before Store.record(_, trial, outcome) { is_earned(trial, outcome) }
+  claim before Store.record(_, trial, outcome, judge) {
+    is_earned(Finding { trial, outcome, judge })
+  }
 
   // A version is demoted only by the last launch of its comparison.
   claim before Store.demote(_, number, demotion) { is_deserved(number, demotion) }
@@ -154,7 +162,7 @@ pub fn run(take store: Store, program: Program, retry_after: Duration) {
   }
 
   while not is_stopping() {
-    invariant if supervisor.unsaved is some((trial, outcome)) { is_earned(trial, outcome) }
+    invariant if supervisor.unsaved is some(finding) { is_earned(finding) }
     invariant every (number, demotion) in supervisor.demotions { is_deserved(number, demotion) }
     invariant supervisor.next is :routine
       or (supervisor.launch is none and is_called_for(supervisor.next))
@@ -223,10 +231,12 @@ fn Supervisor.mend_copies_if_due(edit self) {
 fn Supervisor.save_outcome(edit self) {
   // An outcome is kept until the store has taken it.
   claim if fails { @unsaved == old @unsaved }
-  claim if succeeds and old @unsaved is some((id, given)) { Store.record(_, id, given) returned _ }
+  claim if succeeds and old @unsaved is some(given) {
+    Store.record(_, given.trial, given.outcome, given.judge) returned _
+  }
 
-  (trial, outcome) = @unsaved else return
-  @store.record(trial, outcome)
+  Finding { trial, outcome, judge } = @unsaved else return
+  @store.record(trial, outcome, judge)
   @unsaved = none
   number = trial.number
   if @store.history.entry(number) is some(entry) {
@@ -431,9 +441,7 @@ fn Supervisor.watch(edit self) {
       and (was.is_proven or purpose == was.service.purpose)
   }
 
-  claim if @unsaved != old @unsaved and @unsaved is some((trial, outcome)) {
-    is_earned(trial, outcome)
-  }
+  claim if @unsaved != old @unsaved and @unsaved is some(finding) { is_earned(finding) }
 
   claim if old @launch is none {
     Service.watch never called and @launch is none and @next == old @next
@@ -470,15 +478,19 @@ fn Supervisor.handle_success(edit self, number: Number, purpose: Purpose) {
     @demotions == old @demotions
   }
 
-  claim if purpose is :trial(trial) { @unsaved == (trial, Outcome.passed) }
+  claim if purpose is :trial(trial) { @unsaved == Finding { trial, outcome: :passed } }
   claim if purpose is :check(suspect) {
-    @unsaved == (suspect.trial, Outcome.rejected(suspect.failure))
+    @unsaved == Finding { trial: suspect.trial, outcome: :rejected(suspect.failure), judge: number }
   }
 
   log(number, "has been healthy for a whole probation")
   match purpose {
-    :trial(trial) => @unsaved = (trial, :passed)
-    :check(suspect) => @unsaved = (suspect.trial, :rejected(suspect.failure))
+    :trial(trial) => @unsaved = Finding { trial, outcome: :passed }
+    :check(Suspect { trial, failure }) => @unsaved = Finding {
+      trial,
+      outcome: :rejected(failure),
+      judge: number,
+    }
     :compare(step) => match step.stage {
       :before => {
         @stop()
@@ -501,16 +513,20 @@ fn Supervisor.handle_success(edit self, number: Number, purpose: Purpose) {
 
 fn Supervisor.handle_failure(edit self, number: Number, purpose: Purpose, failure: Failure) {
   // A failure by itself gives no verdict, for or against.
-  claim @unsaved == old @unsaved or @unsaved is some((_, :failed(_) | :postponed(_, _)))
+  claim @unsaved == old @unsaved or @unsaved?.outcome is some(:failed(_) | :postponed(_, _))
 
   // A failed trial gives way to the trusted version with no pause. If that fails too, the judgment
   // is postponed.
   claim is_stopping returned true
     or (@launch is none and match purpose {
-      :trial(trial) => @unsaved == (trial, Outcome.failed(failure))
+      :trial(trial) => @unsaved == Finding { trial, outcome: :failed(failure) }
         and last Clock.monotonic returned now
         and @restart_at == now
-      :check(suspect) => @unsaved == (suspect.trial, Outcome.postponed(suspect.failure, failure))
+      :check(suspect) => @unsaved == Finding {
+        trial: suspect.trial,
+        outcome: :postponed(suspect.failure, failure),
+        judge: number,
+      }
       :compare(_) | :routine => @unsaved == old @unsaved
     })
 
@@ -531,7 +547,7 @@ fn Supervisor.handle_failure(edit self, number: Number, purpose: Purpose, failur
         @next = :check(Suspect { trial, failure })
       }
 
-      @unsaved = (trial, :failed(failure))
+      @unsaved = Finding { trial, outcome: :failed(failure) }
     }
     :compare(step) => {
       following = step.after_failure(failure, @lineup())
@@ -545,7 +561,8 @@ fn Supervisor.handle_failure(edit self, number: Number, purpose: Purpose, failur
     }
     :check(_) | :routine => {
       if purpose is :check(suspect) {
-        @unsaved = (suspect.trial, :postponed(suspect.failure, failure))
+        outcome = Outcome.postponed(suspect.failure, failure)
+        @unsaved = Finding { trial: suspect.trial, outcome, judge: number }
       }
 
       @compare_or_pause(

@@ -2,7 +2,7 @@
 import io
 import server/scenarios {
   CommandResult, check_all_or_nothing, check_concurrent, remove_file, run_command, set_disk_fault,
-  wait, write_file,
+  start_command, wait, write_file,
 }
 import ./hub {
   all_files, boot_briskly, break_settings, current, launched_numbers, launches, listing,
@@ -98,5 +98,43 @@ test "a withdrawal and another command act as if one ran after the other" {
     trust_versions(2)
     write_file("c.conf", "c")
     check_concurrent("hub withdraw 2", other, reads: ["hub history"], busy: ["busy"])
+  })
+}
+
+test "a trial outlasts the current version's withdrawal, and the history names its real judge" {
+  (victims, judgment) = each(
+    ("c", "rejected, as version 1 then ran well"),
+    ("a c", "judgment postponed, as version 1 then exited with code 3"),
+  )
+
+  with_hub(() => {
+    trust_versions(2)
+    _ = submit_conf("c")
+    wrapper = boot_briskly()
+    wait(1s)
+    withdraw(2)
+    wait(3s)
+    expect launched_numbers(wrapper) == [3]
+    break_settings(victims)
+    wait(10s)
+    expect launched_numbers(wrapper)[..2] == [3, 1]
+    expect listing().ends_with("trial 1: exited with code 3; {judgment}\n")
+  })
+}
+
+test "a verdict that's saved after its judge was withdrawn still names that judge" {
+  with_hub(() => {
+    trust_versions(2)
+    _ = submit_conf("late crash")
+    _ = start_command("hub run --watchdog 2s --probation 10s lights")
+    wait(5s)
+    set_disk_fault(:full)
+    wait(20s)
+    set_disk_fault(:ok)
+    withdraw(2)
+    expect standings()[2] == "unproven, with 2 trials left"
+    wait(20s)
+    expect listing()
+      .ends_with("trial 1: exited with code 1; rejected, as version 2 then ran well\n")
   })
 }
