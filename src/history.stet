@@ -230,6 +230,16 @@ pub fn History.entry(self, number: Number) -> read Entry? { @entries.get(number 
 
 pub fn History.is_withdrawn(self, number: Number) -> Bool { @entry(number)?.withdrawn is not none }
 
+// Whether a withdrawal has left this version no reason to run. An unproven one can't be promoted
+// once there's a newer one, and if that's withdrawn, no trial is coming to cut it short.
+pub fn History.rules_out(self, number: Number) -> Bool {
+  claim if @is_withdrawn(number) { result }
+  claim if @entry(number)?.standing() is some(:trusted) { not result }
+
+  @is_withdrawn(number)
+    or (@entry(number)?.standing() is some(:unproven) and @entries.last()?.withdrawn is not none)
+}
+
 // The numbers of the trusted versions whose settings are kept, newest first.
 pub fn History.kept_numbers(self) -> List<Number> {
   claim result.first() == @trusted?.number

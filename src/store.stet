@@ -19,7 +19,7 @@ const turn_wait = 10s
 pub type Store {
   pub readonly folder: Path,
   pub readonly history: History = History.new(),  // As it was last read or saved.
-  stamps: (io.Stat, io.Stat)? = none,             // Of the files that were last read.
+  stamps: (io.Stat?, io.Stat?) = (none, none),    // Of the files, at the last reading or save.
   reread_at: MonotonicTime = MonotonicTime.distant_past(),
   needs_mending: Bool = false,
 }
@@ -70,17 +70,26 @@ fn read_record(file: Path) -> Record {
   }
 }
 
-fn Store.read_stamps(self) -> (io.Stat, io.Stat)? {
-  (try io.stat(@file(main_name)), try io.stat(@file(spare_name)))
+fn Store.read_stamps(self) -> (io.Stat?, io.Stat?) {
+  (io.stat(@file(main_name)) catch _ { none }, io.stat(@file(spare_name)) catch _ { none })
 }
 
-// Reads the history, if it may have changed. Each save makes new files, so their Stats show that.
+// Reads the history, if it may have changed or gone bad.
 pub fn Store.refresh(edit self) {
-  stamps = @read_stamps() catch _ { none }
-  if stamps is not none and stamps == @stamps and Clock.monotonic() < @reread_at { return }
+  if Clock.monotonic() < @reread_at { @catch_up() } else { @reread() }
+}
+
+// Reads the history if it has been saved again. Each save makes new files, so their Stats show
+// that. It only tries once for each change, so it's cheap even while the files can't be read.
+pub fn Store.catch_up(edit self) {
+  if @read_stamps() != @stamps { @reread() }
+}
+
+fn Store.reread(edit self) {
+  @stamps = @read_stamps()
+  @reread_at = MonotonicTime.distant_past()  // If this fails, `refresh` tries again.
   saved = @read_records()
   @history = read_back(saved, @history)
-  @stamps = stamps
   @reread_at = patrol.next_after_reading(saved.size())
   @needs_mending = needs_mending(saved, @history)
 }
@@ -117,6 +126,7 @@ fn Store.change<R: Plain>(edit self, apply: pure fn(edit History) -> R) -> R {
   @save(saved, encode(latest))
   for name in repaired { Log.line("probation: {name} has been repaired") }
   @history = latest
+  @stamps = @read_stamps()
   @needs_mending = false
   answer
 }

@@ -17,7 +17,7 @@ const tick = 1s
 const shortest_pause = 1s
 const longest_pause = 1m
 
-// After trouble with the disk, the history is left alone for this long.
+// After trouble with the disk, the history is only read for withdrawals for this long.
 const disk_pause = 30s
 
 // How long it has for the disk as it shuts down, however long ago it was asked to.
@@ -169,6 +169,7 @@ pub fn run(take store: Store, program: Program, retry_after: Duration) {
 
     supervisor.tend_history()
     supervisor.stop_if_outdated()
+    if supervisor.launch is none { supervisor.heed_withdrawals() }
     supervisor.start_trusted_if_due()
     supervisor.watch()
   }
@@ -212,6 +213,7 @@ fn Supervisor.tend_history(edit self) {
   if Clock.monotonic() < @disk_retry_at { return }
   {
     @store.refresh()
+    if @is_ruled_out() { return }  // A save may be slow, so the service is stopped first.
     @store.mend()
     @save_demotions()  // These come first, or a promotion could drop a reserve to keep one of them.
     @save_outcome()
@@ -221,6 +223,17 @@ fn Supervisor.tend_history(edit self) {
     if not is_stopping() { Log.line("probation: trials are on hold: {e}") }
     @disk_retry_at = Clock.monotonic() + disk_pause
   }
+}
+
+// Looks for withdrawals, even while trials are on hold. That's done just before each launch, since
+// stopping the last one may have been slow, and before anything is concluded from a launch.
+fn Supervisor.heed_withdrawals(edit self) {
+  @store.catch_up() catch _ {}  // `tend_history` tries again, and logs it.
+}
+
+// Whether the service is running on a version that a withdrawal has ruled out.
+fn Supervisor.is_ruled_out(self) -> Bool {
+  @launch is some(launch) and @store.history.rules_out(launch.service.number)
 }
 
 fn Supervisor.mend_copies_if_due(edit self) {
@@ -255,7 +268,12 @@ fn Supervisor.save_demotions(edit self) {
 
   while @demotions.first() is some((number, demotion)) {
     @store.demote(number, demotion)
-    log(number, "has had its demotion saved")
+    if @store.history.entry(number)?.standing() is some(:demoted) {
+      log(number, "has had its demotion saved")
+    } else {
+      log(number, "isn't demoted after all, as a withdrawal was saved first")
+    }
+
     _ = @demotions.remove(0)
   }
 }
@@ -278,8 +296,10 @@ fn Supervisor.lineup(self) -> List<Number> {
 }
 
 // A demotion, or a promotion that's saved late, may find the service on a version that's older than
-// the current one, or in a comparison that's about such a version.
+// the current one, or in a comparison that's about such a version. A withdrawal may rule out the
+// version itself.
 fn Supervisor.is_outdated(self, launch: Launch) -> Bool {
+  if @store.history.rules_out(launch.service.number) { return true }
   number = if launch.open_purpose() is :compare(step) {
     step.current
   } else {
@@ -293,6 +313,10 @@ fn Supervisor.stop_if_outdated(edit self) {
   launch = @launch else return
   if not @is_outdated(launch) { return }
   if launch.open_purpose() is :compare(step) { log_called_off(step) }
+  if @is_ruled_out() {
+    log(launch.service.number, "is being stopped, after a withdrawal")
+  }
+
   @stop()
 }
 
@@ -311,7 +335,10 @@ fn Supervisor.start_trial_if_due(edit self) {
 }
 
 fn Supervisor.activity(self, candidate: Number) -> schedule.Activity {
-  if @purpose() is :check(_) { return :checking }
+  if @purpose() is :check(suspect) and not @store.history.is_withdrawn(suspect.trial.number) {
+    return :checking
+  }
+
   if @purpose() is :compare(_) { return :comparing }
   launch = @launch else return if Clock.monotonic() < @retry_at { :down } else { :down_for_long }
   if @is_outdated(launch) {
@@ -343,8 +370,11 @@ fn Supervisor.start_trial(edit self, candidate: Version) {
   if @purpose() is :compare(step) { log_called_off(step) }
   if trial.ordinal == 1 { @tally = Tally.new() }
   @next = :routine
+  @restart_at = Clock.monotonic()  // If it's withdrawn, the current version follows with no pause.
   @stop()
   @remove_old_copies(candidate.number)
+  @heed_withdrawals()
+  if @store.history.rules_out(candidate.number) { return }
 
   entry = @store.history.entries[candidate.number - 1]
   log(candidate.number, "is starting trial {trial.ordinal} of {entry.allowed_trials}")
@@ -412,6 +442,7 @@ fn Supervisor.start_trusted_if_due(edit self) {
 
 fn Supervisor.start(edit self, number: Number, settings_file: Str, purpose: Purpose) {
   proved require @launch is none  // An earlier launch may hold a device or a port.
+  proved require not @store.history.is_withdrawn(number)
   claim Service.start.calls.size <= 1
   claim before Service.start(_, launched, file, given) {
     launched == number and file == settings_file and given == purpose
@@ -433,8 +464,21 @@ fn Supervisor.stop(edit self) {
 fn Supervisor.watch(edit self) {
   claim before Supervisor.handle_success(_, _, _) { last Service.watch returned :proven }
 
-  // Each failure is handled, and counts against the trial or the check that's still open.
-  claim not Service.watch returned :failed(_) or Supervisor.handle_failure called
+  // Each failure is handled, and counts against the trial or the check that's still open, unless
+  // the launch was due to be stopped.
+  claim not Service.watch returned :failed(_)
+    or Supervisor.handle_failure called
+    or (@launch is some(kept) and @is_outdated(kept))
+
+  // A withdrawn version neither passes, fails nor judges.
+  claim before Supervisor.handle_success(it, number, _) {
+    not it.store.history.is_withdrawn(number)
+  }
+
+  claim before Supervisor.handle_failure(it, number, _, _) {
+    not it.store.history.is_withdrawn(number)
+  }
+
   claim before Supervisor.handle_failure(_, _, purpose, failure) {
     last Service.watch returned :failed(failure)
       and old @launch is some(was)
@@ -454,14 +498,17 @@ fn Supervisor.watch(edit self) {
       and @demotions == old @demotions + [(number, demotion)]
       and is_deserved(number, demotion))
 
-  edit launch = @launch else {
+  edit watched = @launch else {
     _ = tasks.sleep(tick)
     return
   }
 
+  condition = watched.service.watch(tick)
+  watched.log_doubts()
+  @heed_withdrawals()
+  if @launch is some(launch) and @is_outdated(launch) { return }
+  edit launch = @launch else return
   (number, purpose) = (launch.service.number, launch.open_purpose())
-  condition = launch.service.watch(tick)
-  launch.log_doubts()
   match condition {
     :settling => {}
     :proven => if not replace(edit launch.is_proven, true) { @handle_success(number, purpose) }

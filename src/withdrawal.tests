@@ -2,15 +2,178 @@
 import io
 import server/scenarios {
   CommandResult, check_all_or_nothing, check_concurrent, remove_file, run_command, set_disk_fault,
-  start_command, wait, write_file,
+  power_loss, start_command, wait, write_file,
 }
 import ./hub {
-  all_files, boot_briskly, break_settings, current, launched_numbers, launches, listing,
-  listing_without_times, records, shut_down, standings, submit_conf, trust_versions, with_hub,
-  withdraw,
+  all_files, boot_briskly, break_settings, current, first_launches, launched_numbers, launches,
+  listing, listing_without_times, records, reserve, shut_down, standings, submit_conf,
+  trust_versions, with_hub, withdraw,
 }
 
 with scenarios
+
+test "a withdrawn version gives way to its reserve for good, and its bytes are still a repeat" {
+  with_hub(() => {
+    trust_versions(2)
+    first = boot_briskly()
+    wait(10s)
+    withdraw(2)
+    wait(1.1s)
+    expect launches(first) == ["2: b", "1: a"]
+    power_loss()
+    second = boot_briskly()
+    wait(10s)
+    expect listing_without_times() == """
+      version 1 (hub.conf): trusted, and the one to fall back on
+        TIME  submitted
+        TIME  trial 1: passed its probation
+      version 2 (hub.conf): withdrawn
+        TIME  submitted
+        TIME  trial 1: passed its probation
+        TIME  withdrawn
+      """
+
+    before = all_files()
+    withdraw(2)
+    expect all_files() == before
+    expect submit_conf("b") == "version 2 already has these settings; --again adds them anyway\n"
+    expect submit_conf("b", "--again") == "version 3 is submitted\n"
+    wait(10s)
+    expect standings() == [reserve, "withdrawn", current] and launches(second) == ["1: a", "3: b"]
+  })
+}
+
+test "a trial that's withdrawn has no result, even in its last moments" {
+  (settings, time) = each(("b", 1s), ("b", 6.9s), ("complain", 4.9s))
+  with_hub(() => {
+    trust_versions(1)
+    _ = submit_conf(settings)
+    first = boot_briskly()
+    wait(time)
+    withdraw(2)
+    wait(1m)
+    power_loss()
+    expect launched_numbers(first) == [2, 1] and first_launches(boot_briskly(), 1) == [1]
+    expect listing_without_times().lines()[3..] == [
+      "version 2 (hub.conf): withdrawn",
+      "  TIME  submitted",
+      "  TIME  trial 1: no result (still running, or cut short)",
+      "  TIME  withdrawn",
+    ]
+  })
+}
+
+test "a trial whose judge is withdrawn is left unjudged, even in the check's last moments" {
+  (time, retry_after) = (each(1s, 6.9s), each(15m, 1s))
+  with_hub(() => {
+    trust_versions(2)
+    _ = submit_conf("c")
+    break_settings("c")
+    wrapper =
+      start_command("hub run --watchdog 2s --probation 6s --retry-after {retry_after} lights")
+    wait(time)
+    withdraw(2)
+    wait(1m)
+    expect launched_numbers(wrapper) == [3, 2, 1, 3, 1]
+    expect listing_without_times().lines().last_items(2) == [
+      "  TIME  trial 1: exited with code 3; not judged",
+      "  TIME  trial 2: exited with code 3; rejected, as version 1 then ran well",
+    ]
+  })
+}
+
+test "a version that's withdrawn in its check gets no verdict, and holds up no newer one" {
+  with_hub(() => {
+    trust_versions(1)
+    _ = submit_conf("crash")
+    wrapper = boot_briskly()
+    wait(1s)
+    withdraw(2)
+    if each(true, false) {
+      wait(1m)
+      expect launched_numbers(wrapper) == [2, 1]
+    } else {
+      _ = submit_conf("c")
+      wait(1.5s)
+      expect launched_numbers(wrapper) == [2, 1, 3]
+    }
+
+    expect listing().contains("trial 1: exited with code 1; not judged")
+  })
+}
+
+test "an older trial doesn't run on if a newer version is withdrawn before its own" {
+  with_hub(() => {
+    trust_versions(1)
+    _ = submit_conf("b")
+    wrapper = boot_briskly()
+    wait(1.5s)
+    _ = submit_conf("c")
+    withdraw(3)
+    wait(1m)
+    expect launched_numbers(wrapper) == [2, 1]
+    expect standings() == [current, "unproven, and since replaced", "withdrawn"]
+  })
+}
+
+test "with nothing trusted, a withdrawn trial is stopped, and nothing runs until the next version" {
+  with_hub(() => {
+    _ = submit_conf("a")
+    wrapper = boot_briskly()
+    wait(1s)
+    withdraw(1)
+    wait(3s)
+    expect wrapper.stderr().ends_with("version 1 is being stopped, after a withdrawal\n")
+    wait(20m)
+    _ = submit_conf("b")
+    wait(10s)
+    expect launched_numbers(wrapper) == [1, 2] and standings() == ["withdrawn", current]
+  })
+}
+
+test "a withdrawn version is stopped while trials are on hold, or another process has its turn" {
+  with_hub(() => {
+    trust_versions(2)
+    _ = submit_conf("c")
+    set_disk_fault(:full)
+    wrapper = boot_briskly()
+    wait(each(2.5s, 29.5s))  // The wrapper tries the disk again after 30 s.
+    set_disk_fault(:ok)
+    withdraw(2)
+    _turn = io.lock("hub/history.lock/", 0s)
+    wait(1.5s)
+    expect launched_numbers(wrapper) == [2, 1]
+  })
+}
+
+test "a version that's withdrawn while the last launch is being stopped isn't launched" {
+  with_hub(() => {
+    trust_versions(2)
+    _ = submit_conf("stubborn")
+    wrapper = start_command("hub run --grace 4s lights")
+    wait(0.5s)
+    if each(true, false) { _ = submit_conf("d") } else { withdraw(3) }
+    wait(2s)
+    if standings().size == 4 { withdraw(4) }
+    withdraw(2)
+    wait(3s)
+    expect launched_numbers(wrapper) == [3, 1]
+  })
+}
+
+test "the current version follows a withdrawn trial at once, though it was in a long pause" {
+  with_hub(() => {
+    trust_versions(1)
+    break_settings("a")
+    wrapper = boot_briskly()
+    wait(70s)
+    _ = submit_conf("b")
+    wait(2s)
+    withdraw(2)
+    wait(1.1s)
+    expect launched_numbers(wrapper).last_items(2) == [2, 1]
+  })
+}
 
 test "no older version is tried in place of a withdrawn one" {
   with_hub(() => {
