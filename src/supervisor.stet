@@ -30,13 +30,15 @@ const doubt_log_pause = 1m
 type Launch {
   service: Service,
   is_proven: Bool = false,
+  is_called_off: Bool = false,
   seen_restarts: Int = 0,  // Of its probation.
   quiet_until: MonotonicTime = MonotonicTime.distant_past(),
 }
+  claim not @is_called_off or @service.purpose is :compare(_)
 
-// Once its probation is over, a launch has nothing more to decide.
+// Once its probation is over, or its comparison is off, a launch has nothing more to decide.
 fn Launch.open_purpose(self) -> Purpose {
-  if @is_proven { :routine } else { @service.purpose }
+  if @is_proven or @is_called_off { :routine } else { @service.purpose }
 }
 
 fn Launch.log_doubts(edit self) {
@@ -59,6 +61,7 @@ type Supervisor {
   launch: Launch? = none,
   next: Purpose = :routine,  // Of the next launch that isn't a trial.
   tally: Tally = Tally.new(),
+  last_lineup: List<Number> = [],            // As of the last look for withdrawals.
   demotions: List<(Number, Demotion)> = [],  // Oldest first, until the disk takes them.
   unsaved: Finding? = none,                  // The latest trial's outcome, until the disk takes it.
   disk_retry_at: MonotonicTime = MonotonicTime.distant_past(),
@@ -229,6 +232,22 @@ fn Supervisor.tend_history(edit self) {
 // stopping the last one may have been slow, and before anything is concluded from a launch.
 fn Supervisor.heed_withdrawals(edit self) {
   @store.catch_up() catch _ {}  // `tend_history` tries again, and logs it.
+  earlier = replace(edit @last_lineup, @lineup())
+  if not earlier.any(number => @store.history.is_withdrawn(number)) { return }
+
+  @tally = Tally.new()
+  if @purpose() is :compare(step) {
+    log_called_off(step)
+    @next = :routine
+
+    // The service keeps running if it's on the version that's now current.
+    if edit @launch is some(launch) { launch.is_called_off = true }
+  }
+
+  if @store.history.is_withdrawn(earlier[0]) {
+    @pause = shortest_pause
+    @restart_at = Clock.monotonic()
+  }
 }
 
 // Whether the service is running on a version that a withdrawal has ruled out.
@@ -482,7 +501,9 @@ fn Supervisor.watch(edit self) {
   claim before Supervisor.handle_failure(_, _, purpose, failure) {
     last Service.watch returned :failed(failure)
       and old @launch is some(was)
-      and (was.is_proven or purpose == was.service.purpose)
+      and (was.is_proven
+        or purpose == was.service.purpose
+        or (was.service.purpose is :compare(_) and purpose is :routine))
   }
 
   claim if @unsaved != old @unsaved and @unsaved is some(finding) { is_earned(finding) }

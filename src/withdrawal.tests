@@ -6,7 +6,7 @@ import server/scenarios {
 }
 import ./hub {
   all_files, boot_briskly, break_settings, current, first_launches, launched_numbers, launches,
-  listing, listing_without_times, records, reserve, shut_down, standings, submit_conf,
+  listing, listing_without_times, records, reserve, set_outage, shut_down, standings, submit_conf,
   trust_versions, with_hub, withdraw,
 }
 
@@ -299,5 +299,95 @@ test "a verdict that's saved after its judge was withdrawn still names that judg
     wait(20s)
     expect listing()
       .ends_with("trial 1: exited with code 1; rejected, as version 2 then ran well\n")
+  })
+}
+
+test "a reserve's withdrawal causes no launch, and it's left out of comparisons" {
+  with_hub(() => {
+    trust_versions(3)
+    first = boot_briskly()
+    wait(10s)
+    withdraw(2)
+    wait(1m)
+    power_loss()
+    break_settings("c")
+    second = boot_briskly()
+    wait(1m)
+    expect launched_numbers(first) == [3] and launched_numbers(second) == [3, 3, 3, 1, 3, 1]
+    expect standings() == [current, "withdrawn", "demoted"]
+  })
+}
+
+test "a reserve that's withdrawn in its second probation demotes nothing, even at its very end" {
+  with_hub(() => {
+    trust_versions(3)
+    break_settings("c")
+    wrapper = boot_briskly()
+    expect first_launches(wrapper, 6) == [3, 3, 3, 2, 3, 2]
+    wait(each(1s, 6.7s))
+    withdraw(2)
+    expect first_launches(wrapper, 12)[6..] == [3, 3, 3, 1, 3, 1]
+    expect standings() == [reserve, "withdrawn", current]
+    wait(1m)
+    expect launches(wrapper).size == 12
+    expect listing().ends_with("while version 1 ran well before and after\n")
+  })
+}
+
+fn digits(numbers: [Int]) -> Text { numbers.map(number => "{number}").join("") }
+
+test "a withdrawal calls a comparison off, but doesn't interrupt the version that's then current" {
+  (victims, launched, number, following) = each(
+    ("c", 4, 3, ""),
+    ("c", 6, 3, ""),
+    ("b c", 5, 3, "222121"),
+    ("c", 4, 1, "333232"),
+    ("c", 6, 1, "333232"),
+  )
+
+  with_hub(() => {
+    trust_versions(3)
+    break_settings(victims)
+    wrapper = boot_briskly()
+    _ = first_launches(wrapper, launched)
+    wait(1s)
+    withdraw(number)
+    wait(1m)
+    expect digits(launched_numbers(wrapper)[launched..]) == following
+    expect wrapper.stderr().count("version 3 is no longer being compared") == 1
+  })
+}
+
+test "only the withdrawal of a kept version starts the count afresh, and cuts only its own pause" {
+  (number, at_once, following) = each((1, 0, "4343"), (2, 0, "444343"), (4, 1, "3"))
+
+  with_hub(() => {
+    trust_versions(4)
+    break_settings("d")
+    wrapper = boot_briskly()
+    wait(1.5s)  // Version 4 has failed twice, and is due again at 3 s.
+    withdraw(number)
+    wait(1s)
+    expect launches(wrapper).size == 2 + at_once
+    wait(1m)
+    expect digits(launched_numbers(wrapper)[2..]) == following
+  })
+}
+
+test "an unsaved demotion is dropped if that version, or its only reserve, is withdrawn first" {
+  number = each(1, 2)
+  with_hub(() => {
+    trust_versions(2)
+    break_settings("b")
+    set_disk_fault(:full)
+    wrapper = boot_briskly()
+    wait(20s)
+    set_disk_fault(:ok)
+    set_outage(false)
+    withdraw(number)
+    wait(1m)
+    expect launched_numbers(wrapper)[5..] == if number == 1 { [1, 2] } else { [1] }
+    expect standings()[number - 1] == "withdrawn" and standings().has(current)
+    expect wrapper.stderr().contains("version 2 isn't demoted after all")
   })
 }
