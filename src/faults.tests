@@ -5,8 +5,9 @@ import server/scenarios {
   HostProcess, main_host, power_loss, run_command, set_disk_fault, wait, write_file,
 }
 import ./hub {
-  boot, boot_briskly, break_settings, launches, outcomes, records_hold, saved, set_outage,
-  shut_down, standings, submit, trust_first_version, trust_versions, with_hub, write_records,
+  boot, boot_briskly, break_settings, current, launched_numbers, launches, outcomes, records_hold,
+  saved, set_outage, shut_down, standings, submit, trust_first_version, trust_versions, with_hub,
+  withdraw, write_records,
 }
 
 with scenarios
@@ -224,6 +225,44 @@ test "whatever fails as a comparison changes sides, the hub ends up on the reser
 test "whatever fails during a demotion, the hub ends up on the reserve" {
   set_time_limit(120s)
   demote_bad_version(16.5s, 18.5s)
+}
+
+// The command has succeeded, so the faults fall on the wrapper as it acts on that.
+test "whatever fails as a withdrawn version is stopped, it's never launched again" {
+  set_time_limit(120s)
+  with_hub(() => {
+    trust_versions(2)
+    first = boot_briskly()
+    wait(1.5s)
+    withdraw(2)
+    simulate(() => wait(1s))
+    power_loss()
+
+    wrapper = boot_briskly()
+    wait(10s)
+    expect launches(first)[1..].all(launch => launch == "1: a") and launches(wrapper) == ["1: a"]
+    expect standings() == [current, "withdrawn"]
+  })
+}
+
+test "withdrawals that race with each other and a promotion leave one trusted version running" {
+  set_time_limit(120s)
+  with_hub(() => {
+    trust_versions(2)
+    submit("c")
+    wrapper = boot_briskly()
+    wait(each(6.9s, 7.01s, 7.02s, 7.1s))  // Version 3 passes just after 7 s.
+    results =
+      simulate(only: [], () => tasks.map([1, 2, 3], number => run_command("hub withdraw {number}")))
+    wait(20s)
+    left = results.find_where(result => result.exit_code == 1) else panic("one has to be refused")
+    for at, standing in standings() {
+      expect (standing, results[at].exit_code)
+        == if at == left { (current, 1) } else { ("withdrawn", 0) }
+    }
+
+    expect launched_numbers(wrapper).last() == left + 1
+  })
 }
 
 test "submissions that race with a demotion's save lose nothing, and don't undo it" {

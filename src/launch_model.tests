@@ -1,7 +1,7 @@
 // Gives each launch by the real main a generated fate, and compares the versions that it launches
 // and demotes with a plain model of the rules.
 import server/scenarios { HostProcess, power_loss, start_command, wait, write_file }
-import ./hub { first_launches, launched_numbers, saved, submit, trust, with_hub }
+import ./hub { first_launches, launched_numbers, saved, submit, trust, with_hub, withdraw }
 
 with scenarios
 
@@ -85,8 +85,32 @@ fn Model.pass_launch(edit self) {
   }
 }
 
+// Chooses among the versions that can be withdrawn, and that may still be launched.
+fn Model.pick(self, choice: Size) -> Int? {
+  var numbers: List<Int> = if @kept.size > 1 { @kept } else { [] }
+  if @trials_left > 0 or @reason is :trial | :check { numbers.push(@newest) }
+  if numbers.is_empty() { none } else { numbers[choice % numbers.size] }
+}
+
+// Returns whether that ends the launch.
+fn Model.withdraw(edit self, number: Int) -> Bool {
+  running = @launched()
+  var is_stopped = running == number
+  if number == @newest { @trials_left = 0 }
+  if @kept.has(number) {
+    @kept.retain(other => other != number)
+    @failures = 0
+    if @reason is :first(_) | :once_more(_) | :second(_) {
+      @reason = :routine
+      is_stopped = running != @kept[0]
+    }
+  }
+
+  if is_stopped { @reason = :routine }
+  is_stopped
+}
+
 fn Model.meet(edit self, fate: Fate) {
-  if @reason is :trial { @trials_left -= 1 }
   match fate {
     :exits | :goes_silent => @fail_launch()
     :passes => @pass_launch()
@@ -107,7 +131,8 @@ fn boot() -> HostProcess {
   start_command("hub run --watchdog 2s --probation 6s --retry-after 24h lights")
 }
 
-fn compare_with_model(fates: [Fate]) {
+// `choices` says which version to withdraw early in each launch, unless it exits at once.
+fn compare_with_model(fates: [Fate], choices: Map<Int, Size> = Map()) {
   with_hub(() => {
     write_file("plan", "")
     for _ in 0..3 {
@@ -117,9 +142,18 @@ fn compare_with_model(fates: [Fate]) {
 
     write_file("plan", fates.map(fate => "{fate.behavior}\n").join(""))
     var model = Model { kept: [3, 2, 1], newest: 3 }, wrapper = boot(), seen = 0
-    for fate in fates {
+    for at, fate in fates {
       expect first_launches(wrapper, seen + 1)[seen] == model.launched()
       seen += 1
+      if model.reason is :trial { model.trials_left -= 1 }
+      if fate is not :exits
+          and choices.get(at) is some(choice)
+          and model.pick(choice) is some(number) {
+        withdraw(number)
+        if model.withdraw(number) { continue }
+        wait(1.5s)
+      }
+
       model.meet(fate)
       if fate is :submission { submit("planned", "--again") }
       if fate is :power_cut {
@@ -148,4 +182,21 @@ test "they're the model's for every way that a comparison can go" {
   opening: List<Fate> = [:exits, :goes_silent, :exits]
   steps = List.filled_by(4, _ => each(Fate.exits, :passes, :power_cut, :submission))
   compare_with_model(opening + steps + opening)
+}
+
+// Each has a launch, and a choice of what to withdraw in it.
+type Withdrawals = List<(Roll, Roll)> where 2 <= it.size <= 8
+
+test "they're the model's with withdrawals" (rolls: Rolls, withdrawals: Withdrawals) {
+  set_time_limit(120s)
+  choices: Map<Int, Size> = Map.of(withdrawals, ((at, choice)) => (Int(at), Size(choice)))
+  compare_with_model(rolls.map(roll => fate_of(roll)), choices)
+}
+
+test "they're the model's whichever version is withdrawn, in any launch of a check or a comparison" {
+  set_time_limit(120s)
+  failures = List.filled(4, Fate.goes_silent)
+  comparison: List<Fate> = [:passes, :goes_silent, :passes]
+  fates = [Fate.submission] + failures + comparison + failures + comparison
+  compare_with_model(fates, Map.of_pairs([(each(0..9), Size(each(0..4)))]))
 }

@@ -1,6 +1,6 @@
 // Runs the real main through generated events, and checks the rules from outside: by what the
 // controller printed, and by what the history says.
-import server/scenarios { power_loss, set_disk_fault, wait }
+import server/scenarios { power_loss, run_command, set_disk_fault, wait }
 import ./hub { boot, launches, saved, set_outage, shut_down, submit, trust_first_version, with_hub }
 
 with scenarios
@@ -12,11 +12,13 @@ table Behavior | settings: Str | is_healthy: Bool {
   hang         | "hang"        | false
 }
 
-type Event = submit(Behavior) | outage | full_disk | pause | power_cut | restart
+type Age = Int where 0 <= it <= 3  // How many versions before the newest.
+type Event = submit(Behavior) | withdraw(Age) | outage | full_disk | pause | power_cut | restart
 type Seconds = Int where 1 <= it <= 14
 type Life = List<(Event, Seconds)> where it.size <= 8
 
-fn check_rules(versions: [Behavior], launched: [Text], had_outage: Bool) {
+// `withdrawn` has the number of launches that there had been when each version was withdrawn.
+fn check_rules(versions: [Behavior], launched: [Text], had_outage: Bool, withdrawn: Map<Int, Int>) {
   history = saved()
   expect history.entries.size == versions.size and history.trusted is not none
   var recognized = 0
@@ -25,12 +27,15 @@ fn check_rules(versions: [Behavior], launched: [Text], had_outage: Bool) {
     count = launched.count(launch => launch == "{index + 1}: {behavior.settings}")
     recognized += count
     expect entry.trials.size <= 2
+    expect (entry.standing() is :withdrawn) == withdrawn.has(index + 1)
     match entry.standing() {
       :trusted => expect behavior.is_healthy
       :demoted => expect behavior.is_healthy and had_outage
       :rejected => expect (had_outage or not behavior.is_healthy) and count <= entry.trials.size
       :unproven => expect count <= entry.trials.size
-      :withdrawn => panic("nothing was withdrawn")
+      :withdrawn => expect not launched[
+        (withdrawn.get(index + 1) else panic("it was withdrawn"))..
+      ].has("{index + 1}: {behavior.settings}")
     }
   }
 
@@ -42,12 +47,19 @@ test "whatever happens, the rules hold and the hub ends up on a good version" (l
   with_hub(() => {
     trust_first_version()
     var wrapper = boot(), earlier_launches = List<Text>()
-    var versions: List<Behavior> = [:good], had_outage = false
+    var versions: List<Behavior> = [:good], had_outage = false, withdrawn = Map<Int, Int>()
     for (event, seconds) in life {
       match event {
         :submit(behavior) => {
           submit(behavior.settings, "--again --trials 2")
           versions.push(behavior)
+        }
+        :withdraw(age) => {
+          number = max(versions.size - age, 1)
+          if run_command("hub withdraw {number}").exit_code == 0 {
+            wait(0.1s)  // A launch that had already begun may not have printed its line yet.
+            _ = withdrawn.get_or_insert(number, earlier_launches.size + launches(wrapper).size)
+          }
         }
         :outage => set_outage(true)
         :full_disk => set_disk_fault(:full, optional: true)
@@ -64,15 +76,15 @@ test "whatever happens, the rules hold and the hub ends up on a good version" (l
         :outage => set_outage(false)
         :full_disk => set_disk_fault(:ok, optional: true)
         :pause => wrapper.signal(:cont)
-        :submit(_) | :power_cut | :restart => {}
+        :submit(_) | :withdraw(_) | :power_cut | :restart => {}
       }
 
       had_outage = had_outage or event is :outage
-      check_rules(versions, earlier_launches + launches(wrapper), had_outage)
+      check_rules(versions, earlier_launches + launches(wrapper), had_outage, withdrawn)
     }
 
     wait(3m)
-    check_rules(versions, earlier_launches + launches(wrapper), had_outage)
+    check_rules(versions, earlier_launches + launches(wrapper), had_outage, withdrawn)
     expect launches(wrapper).last() == "{saved().trusted?.number else 0}: good"
   })
 }
