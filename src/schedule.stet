@@ -21,7 +21,9 @@ pub fn is_trial_due(candidate: Entry, activity: Activity, has_fallback: Bool) ->
   claim if activity is :healthy { result == candidate.can_be_tried() }
 
   // Only a first trial calls a comparison off.
-  claim if activity is :comparing { result == candidate.trials.is_empty() }
+  claim if activity is :comparing {
+    result == (candidate.trials.is_empty() and candidate.withdrawn is none)
+  }
 
   // An outage that the trusted version shares can't use up a failed candidate's last trial.
   claim if has_fallback and has_failed(candidate) and activity is not :healthy and result {

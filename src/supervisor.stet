@@ -140,6 +140,9 @@ pub fn run(take store: Store, program: Program, retry_after: Duration) {
     is_earned(Finding { trial, outcome, judge })
   }
 
+  // No version is launched once the wrapper has read its withdrawal.
+  claim before Supervisor.start(it, number, _, _) { not it.store.history.is_withdrawn(number) }
+
   // A version is demoted only by the last launch of its comparison.
   claim before Store.demote(_, number, demotion) { is_deserved(number, demotion) }
 
@@ -461,7 +464,6 @@ fn Supervisor.start_trusted_if_due(edit self) {
 
 fn Supervisor.start(edit self, number: Number, settings_file: Str, purpose: Purpose) {
   proved require @launch is none  // An earlier launch may hold a device or a port.
-  proved require not @store.history.is_withdrawn(number)
   claim Service.start.calls.size <= 1
   claim before Service.start(_, launched, file, given) {
     launched == number and file == settings_file and given == purpose
