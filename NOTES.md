@@ -122,8 +122,7 @@
   which logs that as a repair. The first release can't read it afterward.
 - A folder from before there were reserves opens with none. A release from before then drops the
   reserves and demotions when it saves, and refuses a history whose last version to pass is demoted.
-- A release from before there were withdrawals drops them when it saves, and refuses a history whose
-  last version to pass is withdrawn.
+- A release from before there were withdrawals refuses a history that has one.
 - If nobody reads the wrapper's log, lines are dropped. The service shares that log, so its own
   writes may block, which counts as trouble in the surroundings.
 - Only one `run` can use a folder at a time. It refuses a missing program before it counts a trial.

@@ -34,8 +34,8 @@ pub data Trial {
   began: Moment,
   fallback: Number?,  // The newest trusted version at that time.
   outcome: Outcome = :unfinished,
-  // The version that ran in its check. That's the fallback, unless it was withdrawn in the
-  // meantime. Older releases didn't save this.
+  // The version that ran in its check, if that wasn't the fallback, which had been withdrawn. Older
+  // releases refuse a history that has this, so it's left out otherwise.
   judge: Number? = none,
 }
 
@@ -382,7 +382,8 @@ pub fn History.record(edit self, number: Number, take outcome: Outcome, judge: N
 
   // The latest trial gets the very outcome that was given, unless that's too late.
   claim if (old self).entry(number) is some(entry) and entry.trials.last() is some(latest) {
-    recorded = Trial { ..latest, outcome: old outcome, judge }
+    stand_in = if judge == latest.fallback { none } else { judge }
+    recorded = Trial { ..latest, outcome: old outcome, judge: stand_in }
     is_replaced = old outcome is :passed and old @candidate?.number != number
     if advances(latest, recorded) and not is_replaced and entry.withdrawn is none {
       @entries[number - 1].trials == entry.trials.with_item_at(entry.trials.size - 1, recorded)
@@ -408,7 +409,7 @@ pub fn History.record(edit self, number: Number, take outcome: Outcome, judge: N
   }
 
   trial.outcome = outcome
-  trial.judge = judge
+  trial.judge = if judge == trial.fallback { none } else { judge }
 }
 
 // Stops trusting this version. It changes nothing if the version isn't trusted, or if it's the last

@@ -107,6 +107,13 @@ test "a history with no reserves is written as it was before there were any" {
   expect not text.contains("reserves")
 }
 
+test "a history with no withdrawals is written as it was before there were any" {
+  var history = on_trial()
+  history.record(2, :rejected(:went_silent), judge: 1)
+  text = json.encode(history)
+  expect text.contains("rejected") and not text.contains("judge") and not text.contains("withdrawn")
+}
+
 const demotion = Demotion { time: now, failure: :exited(3), reserve: 1 }
 
 // Versions 1 to 3 are trusted.

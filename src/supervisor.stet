@@ -17,7 +17,8 @@ const tick = 1s
 const shortest_pause = 1s
 const longest_pause = 1m
 
-// After trouble with the disk, the history is only read for withdrawals for this long.
+// After trouble with the disk, the history is left alone for this long, but to look for
+// withdrawals.
 const disk_pause = 30s
 
 // How long it has for the disk as it shuts down, however long ago it was asked to.
