@@ -60,7 +60,8 @@
   older version is tried in its place.
 - The wrapper begins to stop a withdrawn version within 3 s, even while trials are on hold, and
   starts the current one with no pause. That isn't a failure. If the current version is withdrawn
-  during its restart pause, the next one starts at once.
+  during its restart pause, the next one starts at once. It has to read the history first, so
+  hundreds of MB of settings, or a slow disk, can make that later.
 - Withdrawing the current version or a reserve calls a comparison off, and starts the count of three
   afresh. If the service is on the version that's then current, it keeps running.
 - A trial whose judge is withdrawn is left unjudged. If the current version is withdrawn before it
@@ -69,7 +70,7 @@
 - A verdict or a demotion that was reached before its judge or reserve was withdrawn is still saved.
   But if the withdrawal leaves no other trusted version, the demotion is dropped.
 - `withdraw` takes a number from 1 up, so 0 is malformed. It repairs a bad record, unless it's
-  refused.
+  refused. A repeat needs no room on the disk, but fails if the records can't be synced.
 - A version whose trials run out with no verdict stays unproven, and isn't tried again unless
   someone submits it with `--again`. If nothing was ever trusted, nothing then runs.
 - A postponed version is retried once the trusted one is healthy again. It may be the cure for what
@@ -120,9 +121,9 @@
   sound one that has.
 - A folder from an earlier release gets its spare, and any checksum, at the next `run` or `submit`,
   which logs that as a repair. The first release can't read it afterward.
-- A folder from before there were reserves opens with none. A release from before then drops the
-  reserves and demotions when it saves, and refuses a history whose last version to pass is demoted.
-- A release from before there were withdrawals refuses a history that has one.
+- A folder from before there were reserves opens with none.
+- A release from before there were reserves, demotions or withdrawals refuses a history that has
+  them.
 - If nobody reads the wrapper's log, lines are dropped. The service shares that log, so its own
   writes may block, which counts as trouble in the surroundings.
 - Only one `run` can use a folder at a time. It refuses a missing program before it counts a trial.

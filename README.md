@@ -29,7 +29,8 @@ The history then reads:
 |-|-|
 | `probation FOLDER submit FILE` | Adds FILE as the newest version, which may have 3 trials, or `--trials N`. A repeat of the newest version's bytes, under any name, is ignored, unless you pass `--again`. A file of over a 64th of the machine's memory is refused, which is 8 MB on a hub with 512 MB. |
 | `probation FOLDER run [options] PROGRAM [ARGUMENTS...]` | Keeps the service running until SIGTERM, SIGINT or SIGHUP, and tries versions as they arrive. Start it at boot. |
-| `probation FOLDER history` | Explains which versions are trusted, rejected, demoted or unproven. |
+| `probation FOLDER withdraw N` | Takes version N, which is trusted or unproven, out of use for good. The wrapper needn't be running. |
+| `probation FOLDER history` | Explains which versions are trusted, rejected, demoted, withdrawn or unproven. |
 
 | Option of `run` | Default | How long |
 |-|-|-|
@@ -81,12 +82,28 @@ current version fail before completing a probation, it's compared with them:
 
 If every reserve fails in step 1, or the reserve fails in step 3, the surroundings are suspected,
 and the current version restarts after its usual pause. A stop, a power cut, a new version's first
-trial or the wrapper's own trouble calls a comparison off. The log says why each launch is made.
+trial, the withdrawal of the current version or a reserve, or the wrapper's own trouble calls a
+comparison off. The log says why each launch is made.
 
 After a demotion, the newest version that's still kept becomes current, even if the disk takes no
 writes. Once the demotion is saved it's final, and the history has a line for it:
 
     2027-01-07T09:30:00Z  demoted: exited with code 3, while version 1 ran well before and after
+
+## When a version is healthy but wrong
+
+The wrapper can't see that a version keeps the hall lights on all night, so withdraw it:
+
+    $ probation hub withdraw 2
+    version 2 is withdrawn
+
+By then it's saved, and final. The version gets no more trials or verdicts, and is no longer current
+or a reserve. If it's running, the wrapper begins to stop it within 3 s, and the newest trusted
+version that's still kept follows with no pause. A trial that it was judging is left unjudged. If
+it's the newest version, its bytes are still a repeat, and no older one is tried in its place.
+
+Withdrawing it again changes nothing. An unknown, rejected or demoted version is refused. **So is
+the only trusted version left to start.** Submit a correction first, and wait until it has passed.
 
 ## When a file goes bad
 
@@ -115,6 +132,12 @@ Many of these proofs assume that memory doesn't run out, and that the wrapper is
   The wrapper's own trouble doesn't count as that failure, which is the one that's saved. A version
   that the wrapper's history has as demoted is never launched. When a comparison begins, and which
   reserves it tries, are only tested.
+- **Withdrawals.** "version N is withdrawn" is printed only after a save that has the withdrawal has
+  succeeded. Trouble with the files aside, it's refused just for an unknown, rejected or demoted
+  version, or the only trusted one that's kept. It changes no other version's record, and the
+  withdrawn one's never changes again. A version that the wrapper's history has as withdrawn is
+  never launched, and if it's running, its launch gives no result. When the wrapper reads a
+  withdrawal, and what it then stops or calls off, are only tested.
 - **Trials.** The service is launched only on a trusted version, or once for each trial that has
   been counted. A reserve is launched only for a comparison, or while a demotion is waiting to be
   saved. A trial is counted only if the history in the files had one left, and a save that used it
@@ -122,15 +145,15 @@ Many of these proofs assume that memory doesn't run out, and that the wrapper is
   `--again`, a submission adds a version just when its bytes differ from the newest version's.
 - **Trusted settings.** Once a version has been trusted, the history always holds the settings of
   the newest trusted one, and no version's settings ever change. A promotion keeps the version that
-  it replaces, and the newest reserve. A demotion drops no other kept version, and never takes the
-  last. The wrapper always has one of them to start, whatever is unsaved. A launch gets a file that
-  was found to hold its version's settings, or was given them. However large that file has grown,
-  the read is limited to their size. Filling in `{settings}` is only tested.
-- **The history.** No change drops or rewrites a version, a trial, a verdict or a demotion. Only a
-  version's latest trial can get further, and it gets the very outcome that was given. A process
-  never takes up a history from the files that contradicts the one it already knows. That stops at
-  the end of the process: older copies of both records, put back while no wrapper runs, are
-  believed.
+  it replaces, and the newest reserve. A demotion or a withdrawal drops no other kept version, and
+  never takes the last. The wrapper always has one of them to start, whatever is unsaved. A launch
+  gets a file that was found to hold its version's settings, or was given them. However large that
+  file has grown, the read is limited to their size. Filling in `{settings}` is only tested.
+- **The history.** No change drops or rewrites a version, a trial, a verdict, a demotion or a
+  withdrawal. Only a version's latest trial can get further, and it gets the very outcome that was
+  given. A process never takes up a history from the files that contradicts the one it already
+  knows. That stops at the end of the process: older copies of both records, put back while no
+  wrapper runs, are believed.
 - **Damage.** What's saved reads back as it was, and a change to any one byte of a record is
   noticed. If either record is missing, can't be read, fails its checksum, has none or is an older
   copy, and the other is up to date, the same history is read back. Two sound ones that contradict
@@ -140,9 +163,10 @@ Many of these proofs assume that memory doesn't run out, and that the wrapper is
 - **A lost history.** A folder is only taken for a new one if it has no working-copies folder. That
   every launch leaves one there is only tested.
 - **Falling back.** A failed trial is stopped, and the trusted version is due at once, unless the
-  wrapper is stopping. The step that starts it never saves the history, and only the want of a
-  working copy keeps it from trying. That the loop gets to that step is only tested. It first tries
-  to save the failure, so a slow disk delays it, and a `submit` that's stuck does so by up to 10 s.
+  wrapper is stopping, or was about to stop that launch anyway. The step that starts it never saves
+  the history, and only the want of a working copy keeps it from trying. That the loop gets to that
+  step is only tested. It first tries to save the failure, so a slow disk delays it, and a `submit`
+  that's stuck does so by up to 10 s.
 - **Outages.** While a trusted version exists but isn't seen to be healthy, the schedule won't spend
   the last trial of a version whose previous trial failed. During a comparison, it allows just a
   first trial. Telling it what's running is only tested.
@@ -164,6 +188,8 @@ from the other. A history that fails the last is refused, and isn't repaired.
   and repairs a bad record or working copy.
 - That comparisons begin, go on and are called off as described, and that a demotion takes effect at
   once and is saved when it can be. The order of the launches is compared with a plain model.
+- That a withdrawn version is stopped in time, that the current one follows, and that nothing else
+  is interrupted. That's in the plain model too.
 - That a busy service is promoted on time, that other messages don't stand in for its heartbeats,
   and that a probation which starts over is logged.
 - What a health message means, noticing exits, stopping processes, and reading the options.
@@ -172,9 +198,9 @@ from the other. A history that fails the last is refused, and isn't repaired.
   running, with both reserves and a candidate.
 
 These run the whole program on a simulated machine, with kills, pauses, power cuts, failing disks,
-damaged files and simultaneous submissions, and through generated runs of such events. The scripts
-in test/ use real processes and signals, including SIGSTOP, blocked logs, a flooded socket, 18,000
-versions and 20 MB of settings. No real power cut has been tried.
+damaged files and simultaneous submissions and withdrawals, and through generated runs of such
+events. The scripts in test/ use real processes and signals, including SIGSTOP, blocked logs, a
+flooded socket, 18,000 versions and 20 MB of settings. No real power cut has been tried.
 
 ## Where things are
 
