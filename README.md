@@ -115,64 +115,67 @@ each other, commands refuse and change nothing.
 
 ## What's proved
 
-Many of these proofs assume that memory doesn't run out, and that the wrapper isn't being stopped.
+Three limits apply throughout:
 
-- **Probation.** A launch counts as proven only if it hasn't failed, and its run of heartbeats spans
-  the whole probation with no gap as long as the watchdog period. That holds whenever each heartbeat
-  was sent, between the wrapper's last bookmark ahead of it and the time that it was read. A
-  bookmark is a message that the wrapper sends to its own socket. A complaint that's read fails the
-  launch for good, and only the wrapper's user or root is heard. Every launch is held to the same
-  limits, which the loop was given. The proof takes the system's word that messages arrive in order,
-  and that nobody can guess a bookmark.
-- **Verdicts.** `passed` is saved only for a trial whose own launch was proven. `rejected` is saved
-  only if that trial's launch failed, and the trusted version was then launched in its place and
-  proven. If that launch fails too, the outcome that's set aside for saving is `postponed`.
-- **Demotions.** A version is demoted only after three launches that directly followed each other:
-  an older trusted version was proven, this one failed, and that same older one was proven again.
-  The wrapper's own trouble doesn't count as that failure, which is the one that's saved. A version
-  that the wrapper's history has as demoted is never launched. When a comparison begins, and which
-  reserves it tries, are only tested.
-- **Withdrawals.** "version N is withdrawn" is printed only after a save that has the withdrawal has
-  succeeded. Trouble with the files aside, it's refused just for an unknown, rejected or demoted
-  version, or the only trusted one that's kept. It changes no other version's record, and the
-  withdrawn one's never changes again. A version that the wrapper's history has as withdrawn is
-  never launched, and if it's running, its launch gives no result. When the wrapper reads a
-  withdrawal, and what it then stops or calls off, are only tested.
-- **Trials.** The service is launched only on a trusted version, or once for each trial that has
-  been counted. A reserve is launched only for a comparison, or while a demotion is waiting to be
-  saved. A trial is counted only if the history in the files had one left, and a save that used it
-  up has succeeded. No history holds more trials of a version than it was allowed. Without
-  `--again`, a submission adds a version just when its bytes differ from the newest version's.
-- **Trusted settings.** Once a version has been trusted, the history always holds the settings of
-  the newest trusted one, and no version's settings ever change. A promotion keeps the version that
-  it replaces, and the newest reserve. A demotion or a withdrawal drops no other kept version, and
-  never takes the last. The wrapper always has one of them to start, whatever is unsaved. A launch
-  gets a file that was found to hold its version's settings, or was given them. However large that
-  file has grown, the read is limited to their size. Filling in `{settings}` is only tested.
+- The proofs mostly say what can't happen. That the wrapper does get on with its work, and how soon,
+  is only tested.
+- A wrapper goes by the history that it has read. If it can't read a later one, or refuses it, it
+  misses any withdrawal there, and keeps running that version. And if older copies of both records
+  are put back while no wrapper runs, they're believed, which undoes all that was saved since.
+- Many of the proofs assume that memory doesn't run out, and that the wrapper isn't being stopped.
+
+The rules:
+
+- **Probation.** A launch passes only if it hasn't failed, and its heartbeats span the whole
+  probation with no gap as long as the watchdog period. That goes by when they were sent, however
+  late they're read. Once a complaint is read, the launch has failed for good. Only the wrapper's
+  user or root is heard, and every launch has the same time limits. The wrapper times heartbeats by
+  sending random markers to its own socket, so this assumes that messages arrive in order, and that
+  nobody can guess a marker.
+- **Verdicts.** A version is trusted only if its own trial passed. It's rejected only if its trial
+  failed, and the current version was then launched in its place and passed. If that fails too, the
+  judgment is postponed.
+- **Demotions.** A version is demoted only after three launches in a row: an older trusted version
+  passed, this one failed, and the same older one passed again. That failure is the one that's
+  saved, and is never the wrapper's own trouble. Once the demotion is saved, that version is never
+  launched again.
+- **Withdrawals.** "version N is withdrawn" is printed only after the withdrawal is saved. Trouble
+  with the files aside, it's refused just for an unknown, rejected or demoted version, or the only
+  trusted one that's kept. It changes no other version's lines in the history, and that version's
+  never change again. Once the wrapper has read it, the version is never launched, and a launch
+  that's still running can't pass, fail or judge another. Stopping that launch is only tested.
+- **Trials.** Every launch is of a trusted version, or is a trial that was first counted and saved.
+  No version gets more trials than it was allowed. A reserve is launched only for a comparison, or
+  while a demotion is waiting to be saved. Without `--again`, a submission adds a version just when
+  its bytes differ from the newest version's.
+- **Trusted settings.** Once a version has been trusted, there's always a trusted one to start, and
+  the history holds the settings of the newest. No version's settings ever change. A promotion keeps
+  the version that it replaces, and the newest reserve. A demotion or a withdrawal drops no other
+  kept version. Before each launch, the file in `$PROBATION_SETTINGS` is found to hold that
+  version's settings, or is rewritten with them. That check never reads more than their size.
+  Filling in `{settings}` is only tested.
 - **The history.** No change drops or rewrites a version, a trial, a verdict, a demotion or a
-  withdrawal. Only a version's latest trial can get further, and it gets the very outcome that was
-  given. A process never takes up a history from the files that contradicts the one it already
-  knows. That stops at the end of the process: older copies of both records, put back while no
-  wrapper runs, are believed.
+  withdrawal. An outcome is saved unaltered, and only on the trial that it's about. A running
+  wrapper or command never accepts a history that contradicts the one that it already knows.
 - **Damage.** What's saved reads back as it was, and a change to any one byte of a record is
-  noticed. If either record is missing, can't be read, fails its checksum, has none or is an older
-  copy, and the other is up to date, the same history is read back. Two sound ones that contradict
-  each other are refused. After a save succeeds, each record was found to hold its bytes or was
-  given them. A history from the first release has no checksum until it's saved again. When to
-  repair is only tested.
-- **A lost history.** A folder is only taken for a new one if it has no working-copies folder. That
+  noticed. If one record is up to date, it makes no difference that the other is missing,
+  unreadable or older, or has a wrong checksum or none. Two sound records that contradict each other
+  are refused. After a save succeeds, both records hold it. There are two exceptions: a record of
+  over a quarter of the reader's memory isn't read, and one from the first release has no checksum
+  until it's saved again. That a bad record gets repaired is only tested.
+- **A lost history.** A folder that has a working-copies folder is never taken for a new one. That
   every launch leaves one there is only tested.
-- **Falling back.** A failed trial is stopped, and the trusted version is due at once, unless the
-  wrapper is stopping, or was about to stop that launch anyway. The step that starts it never saves
-  the history, and only the want of a working copy keeps it from trying. That the loop gets to that
-  step is only tested. It first tries to save the failure, so a slow disk delays it, and a `submit`
-  that's stuck does so by up to 10 s.
-- **Outages.** While a trusted version exists but isn't seen to be healthy, the schedule won't spend
-  the last trial of a version whose previous trial failed. During a comparison, it allows just a
-  first trial. Telling it what's running is only tested.
-- **The network.** The wrapper only sends to an address that it has bound its own health socket to,
-  and makes no connection. That leaves out its log, the private channel by which Stet starts and
-  stops the service, and what the service itself does.
+- **Falling back.** A failed trial is stopped, and the current version is due with no pause, unless
+  the wrapper was about to stop that trial anyway. Starting the current version needs a copy of its
+  settings, but no save of the history. That it then starts is only tested. It can be delayed by
+  `--grace`, and since the wrapper first tries to save the failure, by a slow disk, or for up to
+  10 s by another command that's stuck.
+- **Outages.** If there's a trusted version, a version whose previous trial failed only gets its
+  last trial once the service is healthy. During a comparison, only a version's first trial can
+  start. Working out whether the service is healthy, or in a comparison, is only tested.
+- **The network.** The wrapper makes no connection, and only sends to its own health socket. That
+  leaves out its log, the private channel by which Stet starts and stops the service, and what the
+  service itself does.
 
 ## What's checked as it runs
 
