@@ -60,3 +60,80 @@ README.md or NOTES.md allows each of these. I tried them, and they could hurt.
 - **A correction can wait without limit behind a judge.** With `--watchdog 2s --probation 20s`, and
   a current version that beats every 1.9995 s, a version submitted during the judgment of a failed
   one hadn't been tried a minute later.
+
+## 2027-01-07, a second look, of 5ce6c40
+
+The code is as it was in the review above, so I looked elsewhere, again with the built program on
+real services. I tried what the service inherits; services that signal their own group, leave
+orphans or call `submit`; kills during the grace period; failures at the edge of a probation; a
+program, a working folder or a link to FOLDER that's replaced meanwhile; hard links; upgrades from
+three earlier releases; an updater that keeps resubmitting; and leaks, over 7,000 launches and a
+minute's flood of heartbeats. With `strace`, I ran the wrapper on slow and failing syncs, writes and
+renames, and gave `withdraw` and `submit` a kill, EIO or ENOSPC at each file call in turn. In those
+999 runs, the history could always be read, each reported success was in both records, and a second
+try always worked. I tried no real power cut or full disk, and ran nothing as a second user.
+
+### Bugs
+
+**1. If the wrapper is killed by its program's path, the service survives, and no later wrapper
+stops it.**
+
+- Input: PROGRAM is a shell script that runs the controller without `exec`, and the controller holds
+  a device. Versions 1 and 2 are trusted. Run `kill -9 $(pidof PATH)`, where PATH is the full path
+  of `probation`, which lists two processes. Start the wrapper again, and then `withdraw 2`.
+- Right answer: the controller dies, and in the end version 1 runs. NOTES.md says that when "the
+  wrapper is killed, everything that the service started is killed". Killing just the process that
+  was started as `run` does that.
+- What it did: the controller kept running on version 2, unwatched. The new wrapper waited 10 s,
+  logged "an earlier launch may still be running", and then every launch failed for want of the
+  device. `withdraw 2` printed "version 2 is withdrawn", and version 2 was still running 20 s later,
+  when I killed it by hand.
+
+**2. A failure in the second after a completed probation can count against the version, and get it
+demoted or rejected.**
+
+- Input: versions 1 and 2 are trusted. Restart with `--watchdog 2s --probation 6s`. Now version 2
+  sends `READY=1`, then `WATCHDOG=1` every 0.1 s, and exits with code 3 after 6.7 s.
+- Right answer: version 2 is only restarted. Its heartbeats span the whole probation, and the ticket
+  and NOTES.md say that a failure after a completed probation doesn't count.
+- What it did: the launches were 2, 2, 2, 1, 2, 1, and version 2 was demoted, which is final. A new
+  version that does the same in its trial is rejected, though README.md calls one that stays healthy
+  for the probation trusted. With an exit after 7.5 s, the first stays, and the second is trusted.
+
+**3. The service's reason for failing is often left out of the history, if it then exits.**
+
+- Input: a service in C sends `READY=1`. After 0.3 s it sends `STATUS=bad lamp id`, then
+  `STOPPING=1`, and returns 1. Run it on one core, as on a small hub, by `taskset -c 0`.
+- Right answer: "said it was unhealthy (bad lamp id)". README.md says that after `STOPPING=1`, "its
+  latest `STATUS=` goes in the history", and a service that sends that is about to exit.
+- What it did: 30 of 40 trials read only "exited with code 1", and the others had the reason. With
+  four cores it's rarer: none of 40, and 1 of 20 when both lines were the first and only message.
+
+**4. A `--grace` of over a minute is cut to a minute, if a script starts the controller.**
+
+- Input: `run --grace 100s sh -c 'controller $0; echo done' {settings}`, with a controller that
+  takes 70 s to save its state after SIGTERM. Submit a new version, or stop the wrapper.
+- Right answer: it finishes, as it does when it's PROGRAM itself. README.md says that the service
+  has `--grace` between SIGTERM and SIGKILL.
+- What it did: it was killed 60 s after SIGTERM, before it had saved.
+
+### For the owner to decide
+
+README.md or NOTES.md allows each of these, or says nothing. I tried them, and they could hurt.
+
+- **A withdrawal that's interrupted can show as made, and then be undone.** Kill `withdraw 2`
+  between its two renames, or fail the second, which exits with 1 though the ticket says that a
+  failure changes nothing. `history` says "withdrawn". If history.json is damaged before the next
+  repair, version 2 is "the one to fall back on" again.
+- **One wrong file can keep the lights off.** With another hub's history.json copied over this one's,
+  `run` exits with 1, "it contradicts its spare", though the spare is sound.
+- **Two wrappers can run at once.** Replace FOLDER with a copy of itself under a running wrapper,
+  and start another. Both ran the service, and a new version was given two trials at the same time.
+- **A script that can't be started uses up every trial.** With a missing interpreter, or no `#!`
+  line, `run` isn't refused as it is for a missing program. The first version ended "with 0 trials
+  left", without ever having run.
+- **PROGRAM can't be inside FOLDER.** `probation . run ./lights.sh` exits with 1, "access is
+  denied", and with advice about `may run` that a user can't follow. Nothing documents that.
+  `submit` likewise refuses a FILE in FOLDER that's a link to somewhere else.
+- **A script that works under systemd can fail every trial.** Without `--no-block`,
+  `systemd-notify --ready` exits with 1, which ends a script that has `set -e`.
