@@ -23,6 +23,10 @@ class Hub:
         command = [PROGRAM, self.name, "submit", f"{self.name}.conf", "--again"]
         return subprocess.run(command, check=check, capture_output=True, text=True)
 
+    def withdraw(self, number):
+        command = [PROGRAM, self.name, "withdraw", str(number)]
+        return subprocess.run(command, capture_output=True, text=True)
+
     def history(self):
         return subprocess.check_output([PROGRAM, self.name, "history"], text=True)
 

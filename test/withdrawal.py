@@ -3,20 +3,14 @@
 # accepts in the current version, both reserves and a candidate.
 import os
 import shutil
-import subprocess
 import time
 
-from hub import PROGRAM, Hub
+from hub import Hub
 
 MEMORY = 64 << 20
 SIZE = MEMORY // 64
 os.environ["STET_MEMORY"] = str(MEMORY)
 hub = Hub("hub")
-
-
-def withdraw(number):
-    return subprocess.run([PROGRAM, "hub", "withdraw", str(number)], capture_output=True, text=True)
-
 
 with hub.running():
     for number, key in enumerate("abc", 1):
@@ -29,13 +23,13 @@ with hub.running("--probation 1h"):
     hub.wait_until(lambda: len(hub.launches()) == 4)
     for number in [4, 3, 2]:
         service, earlier = hub.service_pid(), len(hub.launches())
-        assert withdraw(number).stdout == f"version {number} is withdrawn\n"
+        assert hub.withdraw(number).stdout == f"version {number} is withdrawn\n"
         saved = time.monotonic()
         hub.wait_until(lambda: not os.path.exists(f"/proc/{service}"))
         assert time.monotonic() - saved < 3, time.monotonic() - saved
         hub.wait_until(lambda: len(hub.launches()) > earlier)
 
-    refusal = withdraw(1)
+    refusal = hub.withdraw(1)
     assert refusal.returncode == 1 and refusal.stdout == "", refusal
     assert hub.peak_memory() < MEMORY, hub.peak_memory()
 assert "".join(hub.launches()) == "abc" + "dcba", hub.launches()
