@@ -1,13 +1,7 @@
 # Notes
 
 ## Open questions about the spec
-- **May the last trusted version that's kept be withdrawn?** The ticket makes no exception for it,
-  but rule 3 says that one is always left to start. So that's refused, with exit code 1, until
-  another version has passed.
-- **Does an older version's trial go on if a newer one is submitted, and withdrawn before its own
-  trial begins?** The ticket says that nothing else is interrupted, but also that no older version
-  is tried in its place. The older one can no longer be promoted, so it's stopped, and the current
-  version runs.
+None.
 
 ## Rules that must always hold
 1. A version is trusted only after one unbroken healthy probation, however many messages arrive.
@@ -58,6 +52,8 @@
 - A withdrawn version gets no more trials or verdicts, not even one that was waiting to be saved,
   and is neither current nor a reserve. If it's the newest, its bytes are still a repeat, and no
   older version is tried in its place.
+- The last trusted version that's kept can't be withdrawn. An older version's trial stops if a newer
+  one is submitted and withdrawn.
 - The wrapper begins to stop a withdrawn version within 3 s, even while trials are on hold, and
   starts the current one with no pause. That isn't a failure. If the current version is withdrawn
   during its restart pause, the next one starts at once. It has to read the history first, so
@@ -106,6 +102,11 @@
 - The history has two records, history.json and history.spare.json. If one is damaged, unreadable,
   missing or older, the other is believed. `run`, `submit` and a running wrapper repair it, and say
   so on standard error. `history` writes nothing.
+- A link, or the wrong kind of file or folder, in place of one of the wrapper's own is one bad file.
+  It's never followed, and its repair removes it, with all that it holds. FOLDER itself may be a
+  link. A hard link counts if it joins the two records, or is to a working copy or service.lock.
+- If history.lock is removed or replaced while a command holds it, the next doesn't wait for that
+  one.
 - A save needs room for two new records beside the old ones, and changes nothing without it.
 - A running wrapper notices a record that was written or removed within a second. It also reads the
   records and working copies again every 2 s, plus 10 s for each MB that they hold.

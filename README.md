@@ -109,9 +109,10 @@ the only trusted version left to start.** Submit a correction first, and wait un
 
 The history is saved twice in FOLDER, as history.json and history.spare.json. If any one file is
 altered, cut short, removed or replaced by an older copy, every command answers as if it hadn't
-been. `run` and `submit` repair it, and say so on standard error. If the disk won't take the repair,
-the trusted versions still start, and trials wait. If neither record is sound, or they contradict
-each other, commands refuse and change nothing.
+been. So it does if a link, a stray file or a folder takes the place of anything in FOLDER. `run`
+and `submit` repair it, and say so on standard error. A repair follows no link, and changes nothing
+outside FOLDER. If the disk won't take the repair, the trusted versions still start, and trials
+wait. If neither record is sound, or they contradict each other, commands refuse and change nothing.
 
 ## What's proved
 
@@ -189,6 +190,7 @@ from the other. A history that fails the last is refused, and isn't repaired.
   that processes take turns.
 - That the loop makes progress: it tries new versions, falls back and saves each outcome, and finds
   and repairs a bad record or working copy.
+- That a link or a stray anywhere in FOLDER is survived and repaired, with no change outside it.
 - That comparisons begin, go on and are called off as described, and that a demotion takes effect at
   once and is saved when it can be. The order of the launches is compared with a plain model.
 - That a withdrawn version is stopped in time, that the current one follows, and that nothing else
@@ -212,5 +214,6 @@ flooded socket, 18,000 versions and 20 MB of settings. No real power cut has bee
 | history, health, schedule, comparison, notice, report | The rules and the wording, with no input or output |
 | store, records, checksum | The history's two records in FOLDER |
 | working_copy, patrol | The files that the service reads, and how often files are read again |
+| strays | Links and other things in place of the wrapper's own files |
 | service, inbox | The service's processes, and its socket |
 | supervisor, main | The loop, and the command line |

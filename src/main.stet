@@ -13,6 +13,7 @@ import ./inbox
 import ./report
 import ./service { Program }
 import ./store { Store }
+import ./strays
 import ./supervisor
 import ./working_copy
 
@@ -44,14 +45,16 @@ claim never uses network except [
 // So the inbox's claims cover every address that's bound, and every message that's sent.
 claim never uses Datagrams.bind except [inbox.Inbox.open]
 
-// The store's claims cover every save. Besides that, it only writes folders and working copies,
-// and starts the service.
+// The store's claims cover every save. Besides that, it only writes folders, locks and working
+// copies, and starts the service.
 claim never uses files except [
   files.read,
   store.Store.change,
   io.make_folders,
   io.make_private_folders,
   io.lock,
+  strays.restore_folder,
+  service.mend_lock,
   working_copy.prepare_in,
   working_copy.WorkingCopies.keep_only,
   working_copy.WorkingCopies.free_memory,
@@ -110,6 +113,8 @@ fn submit(folder: Path, file: cli.File, options: Submit) {
   _ = working_copy.WorkingCopies.new(folder).mend(store.history) catch e {
     Log.line("probation: a working copy can't be repaired: {e}")
   }
+
+  service.mend_lock(folder) catch e { Log.line("probation: a lock can't be repaired: {e}") }
 
   submission = store.submit(settings, options.trials, options.again)
   Console.print(

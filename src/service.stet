@@ -10,6 +10,7 @@ import ./health { Monitor }
 import ./history { Failure, Number, TrialId }
 import ./inbox { Inbox }
 import ./notice { Notice }
+import ./strays
 
 pub data Program {
   name: cli.Setting,
@@ -53,13 +54,26 @@ pub data CannotRun { reason: Text }
 // keep the lights off.
 const leftover_wait = 10s
 
+const lock_name = "service.lock"
+
 // Waits until nothing is left of an earlier wrapper's service, which may hold a device or a port.
 // Each launch inherits this lock, so it outlasts a wrapper that's killed.
 pub fn take_over(folder: Path) -> io.Lock? {
-  some(io.lock("{folder}/service.lock", leftover_wait)) catch e {
+  {
+    mend_lock(folder)
+    some(io.lock("{folder}/{lock_name}", leftover_wait))
+  } catch e {
     Log.line("probation: an earlier launch may still be running: {e}")
     none
   }
+}
+
+pub fn mend_lock(folder: Path) {
+  file: Path = "{folder}/{lock_name}"
+  if not strays.displaces_file(file) { return }
+  io.remove_tree(file, durable: false)
+  _ = io.open_to_write(file)
+  strays.log_repair(lock_name)
 }
 
 fn Program.command(self, settings_file: Str) -> Command {

@@ -7,6 +7,7 @@ import tasks
 import ./history { Demotion, History, Number, Outcome, Refusal, TrialId }
 import ./patrol
 import ./records { Record, Records, encode, read_back }
+import ./strays
 import ./working_copy
 
 const main_name = "history.json"
@@ -55,10 +56,22 @@ fn Store.file(self, name: Str) -> Path { "{@folder}/{name}" }
 fn Store.draft_of(self, name: Str) -> Path { @file("{name}.draft") }
 
 fn Store.read_records(self) -> Records {
-  Records { main: read_record(@file(main_name)), spare: read_record(@file(spare_name)) }
+  (main, spare) = (@file(main_name), @file(spare_name))
+
+  // Two names for one file are only one record.
+  is_one_file =
+    stamp(main) is some(first) and stamp(spare) is some(second) and first.is_same_file(second)
+  Records {
+    main: read_record(main),
+    spare: if is_one_file { :unreadable(io.error(spare, :link)) } else { read_record(spare) },
+  }
 }
 
 fn read_record(file: Path) -> Record {
+  if stamp(file) is some(found) and found.kind is not :file {
+    return :unreadable(io.error(file, :not_file))
+  }
+
   // There's no room to work with a larger history, so a file that has swollen is left unread.
   max_bytes = runtime.read(:memory_limit).map(memory => memory / 4) else system.no_limit
   Record.bytes(io.read(file, max_bytes)) catch e {
@@ -71,7 +84,11 @@ fn read_record(file: Path) -> Record {
 }
 
 fn Store.read_stamps(self) -> (io.Stat?, io.Stat?) {
-  (io.stat(@file(main_name)) catch _ { none }, io.stat(@file(spare_name)) catch _ { none })
+  (stamp(@file(main_name)), stamp(@file(spare_name)))
+}
+
+fn stamp(file: Path) -> io.Stat? {
+  io.stat_no_follow(file) catch _ { none }
 }
 
 // Reads the history, if it may have changed or gone bad.
@@ -124,7 +141,7 @@ fn Store.change<R: Plain>(edit self, apply: pure fn(edit History) -> R) -> R {
   repaired = if needs_mending(saved, latest) { names_without(saved, encode(latest)) } else { [] }
   answer = apply(edit latest)
   @save(saved, encode(latest))
-  for name in repaired { Log.line("probation: {name} has been repaired") }
+  for name in repaired { strays.log_repair(name) }
   @history = latest
   @stamps = @read_stamps()
   @needs_mending = false
@@ -141,10 +158,15 @@ fn names_without(saved: Records, contents: [u8]) -> List<Text> {
 
 // The lock is on an empty folder, since a file that went missing would let a second process in.
 fn Store.take_turn(self) -> io.Lock {
+  @mend_lock()
   lock_folder(@file(lock_name)) catch io.Error { reason: :denied, .. } {
     io.remove(@file(lock_name))  // A command that was run by root may have made it.
     lock_folder(@file(lock_name))
   }
+}
+
+pub fn Store.mend_lock(self) {
+  if strays.restore_folder(@folder, lock_name) { strays.log_repair(lock_name) }
 }
 
 // It doesn't make the folders above, which may have been removed on purpose.
@@ -196,7 +218,7 @@ fn Store.clear_drafts(self) {
 fn Store.write_draft(self, name: Str, record: Record, contents: [u8]) {
   if record.holds(contents) { return }
 
-  // It may be a folder, or another user's file, which a draft can't replace.
+  // It may be a folder, a link or another user's file, which a draft can't replace.
   if record is :unreadable(_) { io.remove_tree(@file(name), durable: false) }
   io.stage(@file(name), contents, at: @draft_of(name))
 }

@@ -66,7 +66,7 @@ type Supervisor {
   demotions: List<(Number, Demotion)> = [],  // Oldest first, until the disk takes them.
   unsaved: Finding? = none,                  // The latest trial's outcome, until the disk takes it.
   disk_retry_at: MonotonicTime = MonotonicTime.distant_past(),
-  mend_copies_at: MonotonicTime = MonotonicTime.distant_past(),
+  mend_files_at: MonotonicTime = MonotonicTime.distant_past(),
   retry_at: MonotonicTime,  // When a failed candidate stops waiting for the trusted version.
   restart_at: MonotonicTime,
   pause: Duration = shortest_pause,
@@ -224,7 +224,7 @@ fn Supervisor.tend_history(edit self) {
     @store.mend()
     @save_demotions()  // These come first, or a promotion could drop a reserve to keep one of them.
     @save_outcome()
-    @mend_copies_if_due()
+    @mend_files_if_due()
     @start_trial_if_due()
   } catch e {
     if not is_stopping() { Log.line("probation: trials are on hold: {e}") }
@@ -259,9 +259,11 @@ fn Supervisor.is_ruled_out(self) -> Bool {
   @launch is some(launch) and @store.history.rules_out(launch.service.number)
 }
 
-fn Supervisor.mend_copies_if_due(edit self) {
-  if Clock.monotonic() < @mend_copies_at { return }
-  @mend_copies_at = patrol.next_after_reading(@copies.mend(@store.history))
+fn Supervisor.mend_files_if_due(edit self) {
+  if Clock.monotonic() < @mend_files_at { return }
+  @store.mend_lock()
+  service.mend_lock(@store.folder)
+  @mend_files_at = patrol.next_after_reading(@copies.mend(@store.history))
 }
 
 fn Supervisor.save_outcome(edit self) {

@@ -3,13 +3,17 @@
 import codec
 import io
 import ./history { History, Number, Version }
+import ./strays
+
+const top_name = "working-copies"
 
 pub type WorkingCopies {
+  folder: Path,
   on_disk: Path,
   in_memory: Path,  // It's only made if it's needed.
 }
 
-fn place_in(folder: Path) -> Path { "{folder}/working-copies" }
+fn place_in(folder: Path) -> Path { "{folder}/{top_name}" }
 
 // Whether a copy has ever been made in this folder.
 pub fn any_in(folder: Path) -> Bool {
@@ -26,7 +30,7 @@ pub fn WorkingCopies.new(folder: Path) -> WorkingCopies {
 
   // Everyone can write in /dev/shm, so the name is one that nobody can guess and take first.
   name = "probation-{codec.hex(Random.bytes(16))}"
-  WorkingCopies { on_disk: place_in(folder), in_memory: "/dev/shm/{name}" }
+  WorkingCopies { folder, on_disk: place_in(folder), in_memory: "/dev/shm/{name}" }
 }
 
 // Makes sure that the copy is exact, and returns its absolute path. One that's already right isn't
@@ -34,7 +38,15 @@ pub fn WorkingCopies.new(folder: Path) -> WorkingCopies {
 pub fn WorkingCopies.prepare(self, version: Version) -> Text {
   claim if succeeds { last prepare_in(_, version) returned result }
 
+  _ = @mend_top()
   prepare_in(@on_disk, version)
+}
+
+// Returns whether a stray had taken the place of all the copies.
+fn WorkingCopies.mend_top(self) -> Bool {
+  was_displaced = strays.restore_folder(@folder, top_name)
+  if was_displaced { strays.log_repair(top_name) }
+  was_displaced
 }
 
 // Like `prepare`, but if the copy needs mending and the disk won't take it, makes one in memory.
@@ -51,15 +63,16 @@ pub fn WorkingCopies.prepare_anywhere(self, version: Version) -> Text {
 // Repairs the copies that have been made of the versions whose settings are still kept. Returns how
 // many bytes of settings that covered.
 pub fn WorkingCopies.mend(self, saved: History) -> Int {
+  are_all_lost = @mend_top()
   var bytes = 0
-  if saved.trusted is some(current) { bytes += @mend_one(current) }
-  for reserve in saved.reserves { bytes += @mend_one(reserve) }
-  if saved.candidate is some(newest) { bytes += @mend_one(newest) }
+  if saved.trusted is some(current) { bytes += @mend_one(current, are_all_lost) }
+  for reserve in saved.reserves { bytes += @mend_one(reserve, are_all_lost) }
+  if saved.candidate is some(newest) { bytes += @mend_one(newest, are_all_lost) }
   bytes
 }
 
-fn WorkingCopies.mend_one(self, version: Version) -> Size {
-  if not io.exists(home_in(@on_disk, version)) { return 0 }
+fn WorkingCopies.mend_one(self, version: Version, is_lost: Bool) -> Size {
+  if not is_lost and not io.exists(home_in(@on_disk, version)) { return 0 }
   _ = @prepare(version)
   version.settings.contents.size
 }
@@ -86,15 +99,15 @@ fn prepare_in(top: Path, version: Version) -> Text {
   home = home_in(top, version)
   file: Path = "{home}/{version.settings.name}"
 
-  // Whatever keeps the copy from being read, a new one may mend it.
+  _ = strays.restore_folder(top, "{version.number}")
+
   contents = version.settings.contents
-  is_exact = (io.read(file, max_bytes: contents.size) == contents) catch _ { false }
-  if not is_exact {
+  if not is_exact(file, contents) {
     was_made = io.exists(home)
     io.make_folders(home)
+    if io.stat_no_follow(file)?.kind == :link { io.remove(file, durable: false) }
 
-    // A save leaves no moment without a file, but it needs room, and can't replace a folder or a
-    // link.
+    // A save leaves no moment without a file, but it needs room, and can't replace a folder.
     io.save_private(file, contents) catch _ {
       io.remove_tree(file, durable: false)
       io.save_private(file, contents)
@@ -106,6 +119,11 @@ fn prepare_in(top: Path, version: Version) -> Text {
   }
 
   io.real_path(file)
+}
+
+fn is_exact(file: Path, contents: [u8]) -> Bool {
+  // Whatever keeps the copy from being read, a new one may mend it.
+  (not strays.displaces_file(file) and io.read(file, contents.size) == contents) catch _ { false }
 }
 
 // Removes the copies of all other versions.
