@@ -1,6 +1,8 @@
 #!/usr/bin/env python3
 # Gives the built program's wrapper less memory than the shell that submits to it.
 import os
+import pathlib
+import shutil
 from unittest import mock
 
 from hub import Hub
@@ -50,5 +52,57 @@ def raised_memory():
     hub.submit("large", 8 * MB)
 
 
+def flip_bit(path, _older):
+    contents = bytearray(path.read_bytes() or b"\0")
+    contents[-3 % len(contents)] ^= 1
+    path.write_bytes(contents)
+
+
+def remove(path, _older):
+    path.unlink()
+
+
+def put_back(path, older):
+    shutil.copy(older, path)
+
+
+def link_to_older(path, older):
+    path.unlink()
+    path.symlink_to(older.absolute())
+
+
+# Whichever file goes bad, and however, the largest file that's accepted is a 64th of the smaller
+# of the last wrapper's memory and the submitter's.
+def exact_limit(earlier, last, own):
+    hub = Hub(f"{earlier}-{last}-{own}")
+    with memory(earlier * MB):
+        hub.trust_first_version()
+    older = shutil.copytree(hub.name, pathlib.Path(f"{hub.name}-older"))
+    boot(hub, last * MB)
+    sound = shutil.copytree(hub.name, pathlib.Path(f"{hub.name}-sound"))
+    limit = min(last, own) * MB // 64
+    for name in [path.relative_to(sound) for path in sound.rglob("*") if path.is_file()]:
+        for spoil in [flip_bit, remove, put_back, link_to_older]:
+            shutil.rmtree(hub.name)
+            shutil.copytree(sound, hub.name)
+            spoil(hub.name / name, older / name)
+            with memory(own * MB):
+                assert_refused(hub, limit + 1)
+                hub.submit("large", limit)
+
+
+# A wrapper that's still waiting for its first version counts too.
+def empty_folder():
+    hub = Hub("empty")
+    with open("log", "w") as log, memory(64 * MB), hub.running(log=log):
+        hub.wait_until(lambda: "waiting for a version" in pathlib.Path("log").read_text())
+        hub.wrapper.terminate()
+        hub.wrapper.wait()
+    assert_refused(hub, MB + 1)
+
+
+for sizes in [(128, 64, 256), (64, 128, 256), (64, 128, 96)]:
+    exact_limit(*sizes)
+empty_folder()
 small_wrapper()
 raised_memory()
