@@ -22,12 +22,19 @@ None.
 9. The wrapper only ever sends to its own health socket.
 10. A saved withdrawal is final, in spite of power cuts or one bad file, and a wrapper that has read
     it never launches that version.
+11. Once the wrapper's memory is recorded, no file that's too large for it is accepted, in spite of
+    one bad file.
 
 ## Other rules
 - A version is one file. A repeat has the same bytes as the newest version, under any name.
   `--again` adds it under the new name.
 - `submit` refuses a file of over a 64th of the memory, since the wrapper holds it many times over.
-  That's the machine's memory, or the limit that a cgroup or `STET_MEMORY` puts on `submit` itself.
+  That's the smaller of its own and the last wrapper's. Each is the machine's memory, or the limit
+  that a cgroup or `STET_MEMORY` puts on that process.
+- A wrapper records its memory before its first launch, in memory.json and memory.spare.json, which
+  are repaired like the history's records. If the disk refuses, trials wait, and any earlier figure
+  stands meanwhile. With both removed, `submit` goes by its own memory, and with neither sound it
+  refuses, until a wrapper records it again. Earlier releases ignore those files.
 - Only the newest version is ever tried. It cuts short the trial of an older one, but waits for the
   probation by which the trusted version judges a failed one.
 - Only the settings of the newest version and of up to three trusted ones are kept: the current one,

@@ -27,7 +27,7 @@ The history then reads:
 
 | Command | What it does |
 |-|-|
-| `probation FOLDER submit FILE` | Adds FILE as the newest version, which may have 3 trials, or `--trials N`. A repeat of the newest version's bytes, under any name, is ignored, unless you pass `--again`. A file of over a 64th of the machine's memory is refused, which is 8 MB on a hub with 512 MB. |
+| `probation FOLDER submit FILE` | Adds FILE as the newest version, which may have 3 trials, or `--trials N`. A repeat of the newest version's bytes, under any name, is ignored, unless you pass `--again`. A file of over a 64th of the memory is refused, which is 8 MB on a hub with 512 MB. That's its own memory or that of the last `run` on FOLDER, whichever is smaller. |
 | `probation FOLDER run [options] PROGRAM [ARGUMENTS...]` | Keeps the service running until SIGTERM, SIGINT or SIGHUP, and tries versions as they arrive. Start it at boot. |
 | `probation FOLDER withdraw N` | Takes version N, which is trusted or unproven, out of use for good. The wrapper needn't be running. |
 | `probation FOLDER history` | Explains which versions are trusted, rejected, demoted, withdrawn or unproven. |
@@ -41,6 +41,12 @@ The history then reads:
 | `--grace` | 10s | the service has between SIGTERM and SIGKILL |
 
 The exit code is 1 for a failure, 2 for a mistake in the command line, and 101 if output was lost.
+
+**Settings that are already accepted can still be too large.** The wrapper's memory is only recorded
+by `run`, once the disk takes it. A file that's submitted before that, or before you lower that
+memory, was held to a higher limit. If the wrapper has no room for it, nothing starts, not even the
+trusted version, and withdrawing it doesn't help. So start the wrapper before you submit anything
+large. To recover, give it more memory until smaller versions have replaced that one.
 
 ## What the service has to do
 
@@ -164,6 +170,10 @@ The rules:
   are refused. After a save succeeds, both records hold it. There are two exceptions: a record of
   over a quarter of the reader's memory isn't read, and one from the first release has no checksum
   until it's saved again. That a bad record gets repaired is only tested.
+- **Memory.** No version is added that's over a 64th of the wrapper's recorded memory, which `submit`
+  reads in the same turn as it saves. If one record of that memory is up to date, it makes no
+  difference that the other is missing, unreadable or older, or has a wrong checksum. That a wrapper
+  records its memory, and that a file within the limit is accepted, is only tested.
 - **A lost history.** A folder that has a working-copies folder is never taken for a new one. That
   every launch leaves one there is only tested.
 - **Falling back.** A failed trial is stopped, and the current version is due with no pause, unless
@@ -212,7 +222,7 @@ flooded socket, 18,000 versions and 20 MB of settings. No real power cut has bee
 | In src/ | What it has |
 |-|-|
 | history, health, schedule, comparison, notice, report | The rules and the wording, with no input or output |
-| store, records, checksum | The history's two records in FOLDER |
+| store, records, checksum, memory | The two records in FOLDER of the history, and of the wrapper's memory |
 | working_copy, patrol | The files that the service reads, and how often files are read again |
 | strays | Links and other things in place of the wrapper's own files |
 | service, inbox | The service's processes, and its socket |

@@ -171,6 +171,8 @@ test "a bad file is repaired by a submission, a boot or a running wrapper, which
   (path, name) = each(
     ("hub/history.json", "history.json"),
     ("hub/history.spare.json", "history.spare.json"),
+    ("hub/memory.json", "memory.json"),
+    ("hub/memory.spare.json", "memory.spare.json"),
     ("hub/working-copies/1/hub.toml", "version 1's working copy"),
     ("hub/working-copies/2/hub.toml", "version 2's working copy"),
   )

@@ -3,13 +3,13 @@
 import cli
 import error
 import io
-import runtime
 import serving
 import sockets
 import system
 import ./health
 import ./history { Number, Settings }
 import ./inbox
+import ./memory
 import ./report
 import ./service { Program }
 import ./store { Store }
@@ -49,7 +49,9 @@ claim never uses Datagrams.bind except [inbox.Inbox.open]
 // copies, and starts the service.
 claim never uses files except [
   files.read,
-  store.Store.change,
+  store.Store.change_in,
+  store.Store.record_memory,
+  store.Store.take_turn,
   io.make_folders,
   io.make_private_folders,
   io.lock,
@@ -91,29 +93,31 @@ type Period = Duration where it > 0s, "has to be more than 0s"
 
 Probation is cli.Cli { folder as "FOLDER", command as "COMMAND" }
 
-// With the current version, both reserves and a candidate, the wrapper needs about 32 times a
-// version's size in memory. If it ran out before it had counted a trial, it would do so again at
-// every boot.
-const memory_per_byte = 64
-
-fn read_settings(file: cli.File) -> List<u8> {
-  max_bytes =
-    runtime.read(:memory_limit).map(memory => memory / memory_per_byte) else system.no_limit
-  io.read(file.path(), max_bytes) catch io.Error { reason: :too_large, .. } {
-    fail error.other(
-      "{file.text()} is too large: this machine has memory for {max_bytes} bytes of settings"
-    )
+fn submit(folder: Path, file: cli.File, options: Submit) {
+  add_version(folder, file, options) catch memory.TooLarge(e) {
+    fail error.other("{file.text()} is {e}")
   }
 }
 
-fn submit(folder: Path, file: cli.File, options: Submit) {
-  (before_slash, after_slash) = file.text().cut_last('/')
-  settings = Settings { name: after_slash else before_slash, contents: read_settings(file) }
+// The store has the last word on the wrapper's limit, which may change while this reads.
+fn read_settings(file: cli.File, wrapper_room: Int?) -> List<u8> {
+  own_room = memory.room_in(memory.own())
+  max_bytes = min(own_room, wrapper_room else own_room)
+  io.read(file.path(), max_bytes) catch io.Error { reason: :too_large, .. } {
+    fail memory.TooLarge { max_bytes }
+  }
+}
+
+fn add_version(folder: Path, file: cli.File, options: Submit) {
   var store = Store.open(folder)
+  (before_slash, after_slash) = file.text().cut_last('/')
+  contents = read_settings(file, store.wrapper_room())
+  settings = Settings { name: after_slash else before_slash, contents }
   _ = working_copy.WorkingCopies.new(folder).mend(store.history) catch e {
     Log.line("probation: a working copy can't be repaired: {e}")
   }
 
+  store.record_memory(none) catch e { Log.line("probation: memory.json can't be repaired: {e}") }
   service.mend_lock(folder) catch e { Log.line("probation: a lock can't be repaired: {e}") }
 
   submission = store.submit(settings, options.trials, options.again)

@@ -49,6 +49,8 @@ fn Record.size(self) -> Size {
 
 pub fn Records.size(self) -> Int { @main.size() + @spare.size() }
 
+pub fn Records.are_missing(self) -> Bool { @main is :missing and @spare is :missing }
+
 // Whether they're as a save leaves them, given that they can be read back.
 pub fn Records.are_intact(self) -> Bool {
   @main is :bytes(_) and @main == @spare and not @main.lacks_checksum()
@@ -71,7 +73,7 @@ fn Records.newest(self) -> History {
 pub fn read_back(saved: Records, known: History) -> History {
   claim if succeeds { history.continues(known, result) }
 
-  if saved.main is :missing and saved.spare is :missing { return known }
+  if saved.are_missing() { return known }
   found = saved.newest()
   if not found.can_come_from(known) {
     fail Damaged { reason: "it contradicts what it said earlier" }
@@ -81,7 +83,7 @@ pub fn read_back(saved: Records, known: History) -> History {
 }
 
 // The ways in which a record of `latest` goes bad. `earlier` is any history that led up to it.
-spec fn has_gone_bad(record: Record, earlier: List<u8>) -> Bool {
+pub spec fn has_gone_bad(record: Record, earlier: List<u8>) -> Bool {
   match record {
     :missing | :unreadable(_) => true
     :bytes(saved) =>

@@ -1,17 +1,20 @@
 // The folder that holds a service's history.
 import file_details
 import io
-import runtime
-import system
 import tasks
 import ./history { Demotion, History, Number, Outcome, Refusal, TrialId }
+import ./memory
 import ./patrol
 import ./records { Record, Records, encode, read_back }
 import ./strays
 import ./working_copy
 
-const main_name = "history.json"
-const spare_name = "history.spare.json"
+// What's saved, and the names of its two records.
+table Subject | main: Str      | spare: Str {
+  history     | "history.json" | "history.spare.json"
+  memory      | "memory.json"  | "memory.spare.json"
+}
+
 const lock_name = "history.lock"
 
 // How long a change waits for another process's. A save takes far less, even on slow flash.
@@ -55,8 +58,8 @@ fn Store.file(self, name: Str) -> Path { "{@folder}/{name}" }
 
 fn Store.draft_of(self, name: Str) -> Path { @file("{name}.draft") }
 
-fn Store.read_records(self) -> Records {
-  (main, spare) = (@file(main_name), @file(spare_name))
+fn Store.read_records(self, subject: Subject) -> Records {
+  (main, spare) = (@file(subject.main), @file(subject.spare))
 
   // Two names for one file are only one record.
   is_one_file =
@@ -73,8 +76,7 @@ fn read_record(file: Path) -> Record {
   }
 
   // There's no room to work with a larger history, so a file that has swollen is left unread.
-  max_bytes = runtime.read(:memory_limit).map(memory => memory / 4) else system.no_limit
-  Record.bytes(io.read(file, max_bytes)) catch e {
+  Record.bytes(io.read(file, memory.own() / 4)) catch e {
     match e.reason {
       :missing => :missing
       :canceled | :busy => fail e  // That says nothing about the file.
@@ -84,7 +86,7 @@ fn read_record(file: Path) -> Record {
 }
 
 fn Store.read_stamps(self) -> (io.Stat?, io.Stat?) {
-  (stamp(@file(main_name)), stamp(@file(spare_name)))
+  (stamp(@file(Subject.history.main)), stamp(@file(Subject.history.spare)))
 }
 
 fn stamp(file: Path) -> io.Stat? {
@@ -105,7 +107,7 @@ pub fn Store.catch_up(edit self) {
 fn Store.reread(edit self) {
   @stamps = @read_stamps()
   @reread_at = MonotonicTime.distant_past()  // If this fails, `refresh` tries again.
-  saved = @read_records()
+  saved = @read_records(:history)
   @history = read_back(saved, @history)
   @reread_at = patrol.next_after_reading(saved.size())
   @needs_mending = needs_mending(saved, @history)
@@ -125,22 +127,30 @@ pub fn Store.mend(edit self) {
 // Applies a change to the saved history, taking turns with other processes, and repairs a bad
 // record. Once it returns, the change survives a power cut, and the loss of either file.
 fn Store.change<R: Plain>(edit self, apply: pure fn(edit History) -> R) -> R {
-  claim before Store.read_records(_) { Store.take_turn returned _ }
+  @change_in(@take_turn(), apply)
+}
+
+fn Store.change_in<R: Plain>(edit self, _turn: Turn, apply: pure fn(edit History) -> R) -> R {
   claim Store.save.calls.size <= 1 and Store.read_records.calls.size <= 1
 
   // It starts from the files' bytes, and saves what it has encoded.
-  claim before Store.save(_, found, contents) {
-    last Store.read_records returned found
+  claim before Store.save(_, subject, found, contents) {
+    subject is :history
+      and last Store.read_records(_, subject) returned found
       and read_back(found) returned _
       and last encode returned contents
   }
 
-  _turn = @take_turn()
-  saved = @read_records()
+  saved = @read_records(:history)
   var latest = read_back(saved, @history)
-  repaired = if needs_mending(saved, latest) { names_without(saved, encode(latest)) } else { [] }
+  repaired = if needs_mending(saved, latest) {
+    names_without(:history, saved, encode(latest))
+  } else {
+    []
+  }
+
   answer = apply(edit latest)
-  @save(saved, encode(latest))
+  @save(:history, saved, encode(latest))
   for name in repaired { strays.log_repair(name) }
   @history = latest
   @stamps = @read_stamps()
@@ -149,20 +159,25 @@ fn Store.change<R: Plain>(edit self, apply: pure fn(edit History) -> R) -> R {
 }
 
 // The files that don't hold these bytes.
-fn names_without(saved: Records, contents: [u8]) -> List<Text> {
+fn names_without(subject: Subject, saved: Records, contents: [u8]) -> List<Text> {
   var names = List<Text>()
-  if not saved.main.holds(contents) { names.push(main_name) }
-  if not saved.spare.holds(contents) { names.push(spare_name) }
+  if not saved.main.holds(contents) { names.push(subject.main) }
+  if not saved.spare.holds(contents) { names.push(subject.spare) }
   names
 }
 
+// While a process has this, no other saves anything.
+type Turn { lock: io.Lock }
+
 // The lock is on an empty folder, since a file that went missing would let a second process in.
-fn Store.take_turn(self) -> io.Lock {
+fn Store.take_turn(self) -> Turn {
   @mend_lock()
-  lock_folder(@file(lock_name)) catch io.Error { reason: :denied, .. } {
+  lock = lock_folder(@file(lock_name)) catch io.Error { reason: :denied, .. } {
     io.remove(@file(lock_name))  // A command that was run by root may have made it.
     lock_folder(@file(lock_name))
   }
+
+  Turn { lock }
 }
 
 pub fn Store.mend_lock(self) {
@@ -177,28 +192,28 @@ fn lock_folder(folder: Path) -> io.Lock {
 
 // Makes both records hold these bytes. Neither is replaced until both drafts are written, so a full
 // disk changes nothing. A power cut leaves each of them whole, though one may be behind.
-fn Store.save(self, saved: Records, contents: [u8]) {
+fn Store.save(self, subject: Subject, saved: Records, contents: [u8]) {
   claim if succeeds {
-    (saved.main.holds(contents) or has_replaced(@file(main_name), contents))
-      and (saved.spare.holds(contents) or has_replaced(@file(spare_name), contents))
+    (saved.main.holds(contents) or has_replaced(@file(subject.main), contents))
+      and (saved.spare.holds(contents) or has_replaced(@file(subject.spare), contents))
   }
 
   claim before io.rename(_, to, _) {
-    Store.write_draft.calls.size == 2 and (to == @file(main_name) or to == @file(spare_name))
+    Store.write_draft.calls.size == 2 and (to == @file(subject.main) or to == @file(subject.spare))
   }
 
-  @clear_drafts()
+  @clear_drafts(subject)
   {
-    @write_draft(main_name, saved.main, contents)
-    @write_draft(spare_name, saved.spare, contents)
+    @write_draft(subject.main, saved.main, contents)
+    @write_draft(subject.spare, saved.spare, contents)
   } catch e {
-    @clear_drafts() catch _ {}  // The next save tries again.
+    @clear_drafts(subject) catch _ {}  // The next save tries again.
     fail e
   }
 
   tasks.uncanceled(forever, () => {
-    @publish(main_name, saved.main, contents)
-    @publish(spare_name, saved.spare, contents)
+    @publish(subject.main, saved.main, contents)
+    @publish(subject.spare, saved.spare, contents)
   })
 }
 
@@ -211,8 +226,8 @@ spec fn has_replaced(file: Path, contents: [u8]) -> Bool {
   }
 }
 
-fn Store.clear_drafts(self) {
-  for name in [main_name, spare_name] { io.remove_tree(@draft_of(name), durable: false) }
+fn Store.clear_drafts(self, subject: Subject) {
+  for name in [subject.main, subject.spare] { io.remove_tree(@draft_of(name), durable: false) }
 }
 
 fn Store.write_draft(self, name: Str, record: Record, contents: [u8]) {
@@ -230,6 +245,28 @@ fn Store.publish(self, name: Str, record: Record, contents: [u8]) {
     io.sync(@folder)
   } else {
     io.rename(@draft_of(name), @file(name))
+  }
+}
+
+// The size of the largest settings that the last wrapper has room for, if one has said.
+pub fn Store.wrapper_room(self) -> Int? { memory.wrapper_room(@read_records(:memory)) }
+
+// Saves a wrapper's memory if it has changed, and repairs a bad record. With none, it only repairs.
+pub fn Store.record_memory(self, bytes: Int?) {
+  claim before Store.save(_, subject, _, _) { subject is :memory and Store.take_turn returned _ }
+
+  // It's nearly always up to date, and then there's no need to wait for a turn.
+  seen = @read_records(:memory)
+  wanted = memory.note_for(seen, bytes) else return
+  if names_without(:memory, seen, memory.encode(wanted)).is_empty() { return }
+
+  _turn = @take_turn()
+  saved = @read_records(:memory)
+  note = memory.note_for(saved, bytes) else return
+  @save(:memory, saved, memory.encode(note))
+  if saved.are_missing() { return }
+  for name in names_without(:memory, saved, memory.encode(memory.newest(saved) else note)) {
+    strays.log_repair(name)
   }
 }
 
@@ -261,9 +298,24 @@ pub fn Store.submit(
       and if result.is_repeat { @history == found } else { result.number == found.entries.size + 1 }
   }
 
+  // Nothing is saved that's over a 64th of the wrapper's memory, as that's recorded in the same
+  // turn.
+  claim Store.take_turn.calls.size <= 1
+  claim before Store.wrapper_room(_) { Store.take_turn returned _ }
+  claim before Store.save(_, _, _, _) {
+    last memory.wrapper_room(noted) returned _
+      and (noted.are_missing()
+        or (memory.newest(noted) is some(note) and settings.contents.size <= note.bytes / 64))
+  }
+
   io.make_folders(@folder)
   now = Clock.now()
-  @change((edit saved) => {
+  turn = @take_turn()
+  if @wrapper_room() is some(max_bytes) and settings.contents.size > max_bytes {
+    fail memory.TooLarge { max_bytes }
+  }
+
+  @change_in(turn, (edit saved) => {
     if not again and saved.newest_with(settings.contents) is some(number) {
       Submission { number, is_repeat: true }
     } else {
@@ -364,5 +416,5 @@ fn withdrawn(take found: History, number: Number, now: Moment) -> History {
 
 // A save succeeded, and this is the history that was last encoded for it.
 spec fn has_saved(contents: History) -> Bool {
-  Store.save returned _ and last encode(saved) returned _ and saved == contents
+  Store.save(_, :history) returned _ and last encode(saved) returned _ and saved == contents
 }

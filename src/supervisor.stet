@@ -3,6 +3,7 @@ import system
 import tasks
 import ./comparison { Step, Tally }
 import ./history { Demotion, Failure, Number, Outcome, TrialId, Version }
+import ./memory
 import ./patrol
 import ./report
 import ./schedule
@@ -261,6 +262,7 @@ fn Supervisor.is_ruled_out(self) -> Bool {
 
 fn Supervisor.mend_files_if_due(edit self) {
   if Clock.monotonic() < @mend_files_at { return }
+  @store.record_memory(memory.own())
   @store.mend_lock()
   service.mend_lock(@store.folder)
   @mend_files_at = patrol.next_after_reading(@copies.mend(@store.history))
@@ -434,7 +436,7 @@ fn Supervisor.start_trusted_if_due(edit self) {
 
   // Once it's time, only the want of a working copy stops it, and not a history that can't be
   // saved.
-  claim never uses Store.change
+  claim never uses Store.save
   claim if old @launch is none and old @store.history.trusted is not none {
     Supervisor.start called
       or WorkingCopies.prepare_anywhere failed _

@@ -31,7 +31,7 @@ hub.trust_first_version()
 listing = hub.history()
 paths = [os.path.join(folder, name) for folder, _, names in os.walk("hub") for name in names]
 sound = {path: read(path) for path in paths if read(path)}
-assert len(sound) == 3, sound
+assert len(sound) == 5, sound
 
 for path in sound:
     for spoil in [flip_bit, cut_in_half, os.remove]:

@@ -1,6 +1,7 @@
 #!/usr/bin/env python3
 # Tells the built program that the hub has little memory, and checks that it keeps within that. On a
 # real hub, a wrapper that didn't would be killed.
+import glob
 import os
 from unittest import mock
 
@@ -42,6 +43,8 @@ def fill_reserves_and_fall_back(hub, numbers, size):
 def large_older_versions():
     hub = Hub("older")
     for number in [1, 2]:
+        for record in glob.glob("older/memory*.json"):
+            os.remove(record)  # Nor did it record the wrapper's memory.
         with mock.patch.dict(os.environ, STET_MEMORY=str(2 * MEMORY)):
             hub.submit("good", MEMORY // 32)
         with hub.running():

@@ -94,10 +94,8 @@ def exact_limit(earlier, last, own):
 # A wrapper that's still waiting for its first version counts too.
 def empty_folder():
     hub = Hub("empty")
-    with open("log", "w") as log, memory(64 * MB), hub.running(log=log):
-        hub.wait_until(lambda: "waiting for a version" in pathlib.Path("log").read_text())
-        hub.wrapper.terminate()
-        hub.wrapper.wait()
+    with memory(64 * MB), hub.running():
+        hub.wait_until(lambda: os.path.exists("empty/memory.spare.json"))
     assert_refused(hub, MB + 1)
 
 
