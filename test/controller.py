@@ -13,8 +13,8 @@ with open(sys.argv[1], "rb") as settings:
 
 # Only one controller at a time can have the radio.
 devices = []
-if behavior in ["radio", "radio-in-helper"]:
-    devices = [os.open("radio", os.O_CREAT)]
+if behavior.startswith("radio"):
+    devices = [os.open(os.environ.get("RADIO", "radio"), os.O_CREAT)]
     fcntl.flock(devices[0], fcntl.LOCK_EX | fcntl.LOCK_NB)
 
 has_expired = os.path.exists(f"{behavior}.expired")

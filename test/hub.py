@@ -40,8 +40,8 @@ class Hub:
             return int(output.readlines()[-1].split()[1])
 
     @contextlib.contextmanager
-    def running(self, options="--probation 0.2s", log=None):
-        command = [PROGRAM, self.name, "run", *options.split(), sys.executable, CONTROLLER]
+    def running(self, options="--probation 0.2s", log=None, service=(sys.executable, CONTROLLER)):
+        command = [PROGRAM, self.name, "run", *options.split(), *service]
         with open(f"{self.name}.out", "a") as output:
             self.wrapper = subprocess.Popen([*command, "{settings}"], stdout=output, stderr=log)
         try:
@@ -49,6 +49,11 @@ class Hub:
         finally:
             self.wrapper.kill()
             self.wrapper.wait()
+
+    # The wrapper's second process, which kills the service's if the first dies.
+    def tracker_pid(self):
+        with open(f"/proc/{self.wrapper.pid}/task/{self.wrapper.pid}/children") as children:
+            return int(children.read())
 
     # The most memory that the wrapper has held so far, in bytes.
     def peak_memory(self):
