@@ -4,8 +4,11 @@ import atexit
 import contextlib
 import ctypes
 import os
+import shutil
 import signal
+import subprocess
 import sys
+import time
 
 from hub import CONTROLLER, Hub
 
@@ -62,4 +65,77 @@ def controller_under_script():
         assert other.launches() == ["radio"] and is_running(other.service_pid())
 
 
+HOLDERS = [sys.executable, os.path.join(os.path.dirname(CONTROLLER), "holders.py")]
+
+
+def expect_free_devices(hub, launches):
+    hub.wait_until(lambda: len(hub.launches()) == launches)
+    assert set(hub.launches()) == {"0"}, hub.launches()
+
+
+# Whatever is killed, no launch finds a device held by an earlier one.
+def hidden_helpers():
+    hub = Hub("hidden")
+    hub.submit("good")
+    with hub.running(service=HOLDERS):
+        hub.wait_for_standing(1, "trusted")
+        os.kill(hub.tracker_pid(), signal.SIGKILL)
+        expect_free_devices(hub, 2)
+        kill_both(hub)
+
+    with hub.running(service=HOLDERS):
+        expect_free_devices(hub, 3)
+        kill_both(hub)
+
+    for ending in ["", ".out"]:
+        os.rename(f"hidden{ending}", f"moved{ending}")
+    hub.name = "moved"
+    with hub.running(service=HOLDERS):
+        expect_free_devices(hub, 4)
+
+
+def removed_lock():
+    hub = Hub("unlocked")
+    hub.submit("radio")
+    with hub.running():
+        hub.wait_for_standing(1, "trusted")
+        kill_both(hub)
+    os.remove("unlocked/service.lock")
+    with open("log", "w") as log, hub.running(log=log):
+        hub.wait_until(lambda: len(hub.launches()) == 2)
+    assert "exited" not in read("log"), read("log")
+
+
+# Each of these has something in common with a launch, but no launch from this folder started it.
+def bystanders():
+    hub, twin = Hub("watched"), Hub("twin")
+    hub.submit("good")
+    with hub.running():
+        hub.wait_for_standing(1, "trusted")
+        shutil.copytree(hub.name, twin.name)
+        variables = read(f"/proc/{hub.service_pid()}/environ").split("\0")
+        hub.wrapper.terminate()
+        hub.wrapper.wait()
+
+    documented = ("PROBATION_SETTINGS=", "PROBATION_VERSION=", "NOTIFY_SOCKET=", "WATCHDOG_USEC=")
+    imitation = [variable for variable in variables if variable.startswith(documented)]
+    commands = [
+        ["env", *imitation, "sleep", "300"],
+        ["sh", "-c", "cd watched; exec sleep 300 3<> service.lock"],
+        ["sh", "-c", "exec 3<> watched/service.lock; flock 3; touch locked; exec sleep 300"],
+    ]
+    strangers = [subprocess.Popen(command) for command in commands]
+    with twin.running():
+        twin.wait_until(lambda: twin.launches() and os.path.exists("locked"))
+        began = time.monotonic()
+        with open("log", "w") as log, hub.running(log=log):
+            hub.wait_until(lambda: len(hub.launches()) == 2)
+        assert time.monotonic() - began > 10 and "may still be running" in read("log")
+        assert twin.launches() == ["good"] and is_running(twin.service_pid())
+    assert all(stranger.poll() is None for stranger in strangers)
+
+
+hidden_helpers()
+removed_lock()
+bystanders()
 controller_under_script()
