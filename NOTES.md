@@ -24,6 +24,7 @@ None.
     it never launches that version.
 11. Once the wrapper's memory is recorded, no file that's too large for it is accepted, in spite of
     one bad file.
+12. The wrapper never signals a process that no launch from its folder started.
 
 ## Other rules
 - A version is one file. A repeat has the same bytes as the newest version, under any name.
@@ -93,10 +94,12 @@ None.
   the next start. In a comparison, only retries wait.
 - Health messages count only from the wrapper's user or root, so run the wrapper as the service's
   user. FOLDER is private to that user. A status is cut to 200 bytes.
-- When the service ends, or the wrapper is killed, everything that the service started is killed. A
-  new wrapper waits up to 10 s for that, by FOLDER/service.lock, which the service has open as
-  descriptor 3. That file holds nothing, so if it's removed it's only made again at the next `run`,
-  which then doesn't wait.
+- When the service ends, or the wrapper is killed, everything that the service started is killed.
+  Leftovers get SIGKILL, with no grace. A new wrapper waits up to 10 s in all for those that it
+  finds, and for FOLDER/service.lock, which the service has open as descriptor 3. That file holds
+  nothing, so if it's removed it's only made again at the next `run`, which then doesn't wait for it.
+- A folder that's moved within its disk is the same folder, and a copy or a restored backup is
+  another, whose wrapper leaves the first one's processes alone.
 - The service mustn't write to its settings file. The working copies of the current version, the
   reserves and the newest version are repaired like a record, and before each launch, which undoes
   such a write. If the disk won't allow it, trials wait, and a trusted version gets a copy in

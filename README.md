@@ -62,6 +62,26 @@ fails if one of those is late, if it exits with any code, or if it sends `WATCHD
 `STOPPING=1`. In those two cases its latest `STATUS=` goes in the history. The socket takes no file
 descriptors, so the `systemd-notify` command needs `--no-block`, and `FDSTORE=1` doesn't work.
 
+## When the wrapper is killed
+
+The wrapper has two processes, and if the first is killed, the second kills all that the service
+started. If the second is killed too, as by `kill -9 $(pidof PATH)`, the next wrapper does that
+before its first launch. If only the second is, the first does. It looks in /proc for a process that
+has either of two marks from a launch in this FOLDER, or descends from one that has:
+
+- the variable `$PROBATION_FOLDER_ID`, so never copy that into another program's environment
+- descriptor 3 as the launch inherited it, on the file that's still at FOLDER/service.lock
+
+These can still escape:
+
+- A process that has lost both marks, and has no marked ancestor left.
+- One that the wrapper's user can't look into or kill, as under `sudo`, or that's stuck in the kernel.
+- One that another daemon started for the service, or that runs where /proc doesn't show it.
+- One from a release before this one, or from a FOLDER that has since been replaced by a copy.
+
+If the wrapper finds one and can't kill it, or one still holds service.lock, it waits up to 10 s,
+logs "an earlier launch may still be running", and starts the service anyway.
+
 ## How a version is judged
 
 | The trial | Then the trusted version | The new version is |
@@ -180,10 +200,13 @@ The rules:
   the wrapper was about to stop that trial anyway. Starting the current version needs a copy of its
   settings, but no save of the history. That it then starts is only tested. It can be delayed by
   `--grace`, and since the wrapper first tries to save the failure, by a slow disk, or for up to
-  10 s by another command that's stuck.
+  10 s by another command that's stuck, or by a process that can't be killed.
 - **Outages.** If there's a trusted version, a version whose previous trial failed only gets its
   last trial once the service is healthy. During a comparison, only a version's first trial can
   start. Working out whether the service is healthy, or in a comparison, is only tested.
+- **Signals.** Besides the launch that it's stopping, the wrapper only signals a process in which it
+  found a mark, or whose parent it traced to one. It names each by its start time as well as its
+  number, so a number that's reused is never hit. Reading the marks is only tested.
 - **The network.** The wrapper makes no connection, and only sends to its own health socket. That
   leaves out its log, the private channel by which Stet starts and stops the service, and what the
   service itself does.
@@ -208,7 +231,8 @@ from the other. A history that fails the last is refused, and isn't repaired.
 - That a busy service is promoted on time, that other messages don't stand in for its heartbeats,
   and that a probation which starts over is logged.
 - What a health message means, noticing exits, stopping processes, and reading the options.
-- That a waiting verdict is saved at a shutdown, and that a new wrapper waits for the old service.
+- That a waiting verdict is saved at a shutdown, and that a new wrapper kills what's left of the old
+  service, or waits for it.
 - That neither a blocked log nor the largest settings that are accepted keep the service from
   running, with both reserves and a candidate.
 
@@ -225,5 +249,5 @@ flooded socket, 18,000 versions and 20 MB of settings. No real power cut has bee
 | store, records, checksum, memory | The two records in FOLDER of the history, and of the wrapper's memory |
 | working_copy, patrol | The files that the service reads, and how often files are read again |
 | strays | Links and other things in place of the wrapper's own files |
-| service, inbox | The service's processes, and its socket |
+| service, leftovers, inbox | The service's processes, those that outlive a wrapper, and its socket |
 | supervisor, main | The loop, and the command line |

@@ -9,7 +9,15 @@ import ./history { History }
 import ./main
 
 pub fn with_hub(scene: fn()) {
-  scenarios.run(main.main, autostart: false, other_programs: _ => controller.run(), scene)
+  // A simulated machine has no /proc of its own.
+  files: [(Str, [u8])] = [("/proc/version", "Linux")]
+  scenarios.run(
+    main.main,
+    autostart: false,
+    files: files,
+    other_programs: _ => controller.run(),
+    scene,
+  )
 }
 
 // `settings` is one of the behaviors in controller.tests.

@@ -9,6 +9,7 @@ import system
 import ./health
 import ./history { Number, Settings }
 import ./inbox
+import ./leftovers
 import ./memory
 import ./report
 import ./service { Program }
@@ -32,6 +33,9 @@ claim never uses history.History.withdraw except [store.Store.withdraw]
 claim never uses health.Monitor.new except [service.Service.start]
 claim never uses health.Monitor.catch_up except [service.Service.tell_monitor]
 claim never uses health.Monitor.observe except [service.Service.poll, service.Service.observe]
+
+// Besides its own child, the wrapper only signals what that function's claims allow.
+claim never uses ProcessControl except [leftovers.Mark.kill_all, system.private_file_modes]
 
 // The limits can't list the health socket, so this keeps the program off the rest of the network.
 claim never uses network except [
@@ -155,7 +159,7 @@ fn run(folder: Path, take program: Program, retry_after: Duration) {
   }
 
   store = Store.open(folder)
-  program.lock = service.take_over(folder)
+  program.take_over(folder)
 
   // From here on, a log that nobody reads loses lines, and doesn't hold the wrapper up.
   _serving = serving.begin()

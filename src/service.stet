@@ -5,10 +5,12 @@ import io
 import net
 import sockets
 import tasks
+import unix
 import ./comparison
 import ./health { Monitor }
 import ./history { Failure, Number, TrialId }
 import ./inbox { Inbox }
+import ./leftovers { Mark }
 import ./notice { Notice }
 import ./strays
 
@@ -18,6 +20,7 @@ pub data Program {
   limits: health.Limits,
   grace: Duration,        // Between SIGTERM and SIGKILL.
   lock: io.Lock? = none,  // From `take_over`.
+  mark: Mark? = none,     // Likewise.
 }
 
 // A trial that has just failed. This isn't saved, since after a reboot the surroundings may no
@@ -39,6 +42,7 @@ pub type Service {
   child: exec.Child,
   inbox: Inbox,
   monitor: Monitor,
+  mark: Mark?,
   ending: Failure? = none,  // A failure that its messages don't show.
 }
   claim every method { @number == old @number and @purpose == old @purpose }
@@ -50,22 +54,36 @@ pub type Service {
 
 pub data CannotRun { reason: Text }
 
-// How long a new wrapper waits for the last one's service to die. One that can't be killed mustn't
-// keep the lights off.
+// How long the wrapper waits for what's left of an earlier launch to die. One that can't be killed
+// mustn't keep the lights off.
 const leftover_wait = 10s
 
 const lock_name = "service.lock"
 
-// Waits until nothing is left of an earlier wrapper's service, which may hold a device or a port.
-// Each launch inherits this lock, so it outlasts a wrapper that's killed.
-pub fn take_over(folder: Path) -> io.Lock? {
+// Kills what's left of an earlier wrapper's service, which may hold a device or a port, and waits
+// until it has gone. Each launch inherits the lock, so that also waits for some that can't be
+// found.
+pub fn Program.take_over(edit self, folder: Path) {
+  deadline = Clock.monotonic() + leftover_wait
+  lock_file: Path = "{folder}/{lock_name}"
+  {
+    mark = Mark.of(folder, lock_file)
+    @mark = mark
+    mark.kill_all(deadline)
+  } catch e {
+    log_leftover("{e}")
+  }
+
   {
     mend_lock(folder)
-    some(io.lock("{folder}/{lock_name}", leftover_wait))
+    @lock = io.lock(lock_file, max(deadline - Clock.monotonic(), 0s))
   } catch e {
-    Log.line("probation: an earlier launch may still be running: {e}")
-    none
+    log_leftover("{e}")
   }
+}
+
+fn log_leftover(reason: LogLine) {
+  Log.line("probation: an earlier launch may still be running: {reason}")
 }
 
 pub fn mend_lock(folder: Path) {
@@ -89,7 +107,7 @@ pub fn Program.check_exists(self) {
 }
 
 fn Program.share_lock(self) -> net.Conn? {
-  match Exec.from_file((try @lock).file, 0) {
+  match Exec.from_file((try @lock).file, @mark?.position() else 0) {
     :ok(shared) => shared
     :failed(e) => fail CannotRun { reason: "{e}" }
   }
@@ -128,7 +146,7 @@ pub fn Service.start(
       exec.Variable { name: "PROBATION_VERSION", value: "{number}" },
       exec.Variable { name: "NOTIFY_SOCKET", value: inbox.address },
       exec.Variable { name: "WATCHDOG_USEC", value: "{program.limits.watchdog.micros()}" },
-    ],
+    ] + if program.mark is some(mark) { [mark.variable()] } else { [] },
     // If systemd set this for the wrapper, the service would think the watchdog wasn't its own.
     settings: [exec.unset("WATCHDOG_PID")],
     // It may use sudo or file capabilities, as it could without the wrapper.
@@ -138,7 +156,7 @@ pub fn Service.start(
   match exec.start(program.command(settings_file), options) {
     :started(child) => {
       monitor = Monitor.new(program.limits, Clock.monotonic())
-      Service { number, purpose, child, inbox, monitor }
+      Service { number, purpose, child, inbox, monitor, mark: program.mark }
     }
     :not_runnable => fail CannotRun { reason: "it isn't a program" }
     :failed(e) => fail CannotRun { reason: "{e}" }
@@ -245,5 +263,14 @@ pub fn Service.stop(take self, grace: Duration) {
 
   if end is :timed_out {
     Log.line("the service has been killed, but hasn't ended yet")
+  }
+
+  // If the process that tracks them was killed, that looks like the service's own death by SIGKILL.
+  sigkill = unix.SignalKind.kill.number
+  was_killed = @ending == :killed(sigkill) or end == :killed(sigkill)
+  if was_killed and @mark is some(mark) {
+    tasks.uncanceled(forever, () => mark.kill_all(Clock.monotonic() + leftover_wait)) catch e {
+      log_leftover("{e}")
+    }
   }
 }
