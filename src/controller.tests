@@ -11,13 +11,18 @@ fn send(message: Str) {
   _ = Datagrams.send_path(socket, net.any_named_socket(address), message)
 }
 
-// Each line has a time in milliseconds since the launch, and the message to send then.
+// Each line has a time in milliseconds since the launch, and the message to send then, or `exit`
+// and a code.
 fn follow_script(script: Str) -> u8 {
   launched = Clock.monotonic()
   for line in script.lines() {
     (digits, some(message)) = line.cut(' ') else panic("a line has a time and a message")
     due = launched + Duration.from_ms(digits.to_int() else panic("a time is a number"))
-    if tasks.sleep(max(due - Clock.monotonic(), 0s)) is not :woke { return 0 }
+    if due > Clock.monotonic() and tasks.sleep(due - Clock.monotonic()) is not :woke { return 0 }
+    if message.strip_prefix("exit ") is some(code) {
+      return u8(code.to_int() else panic("a code is a number"))
+    }
+
     send(message)
   }
 
