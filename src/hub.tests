@@ -38,6 +38,13 @@ pub fn shut_down(wrapper: HostProcess) {
   expect wrapper.wait_for_exit(1m) == 143
 }
 
+pub fn pause(wrapper: HostProcess, after: Duration, length: Duration) {
+  wait(after)
+  wrapper.signal(:stop)
+  wait(length)
+  wrapper.signal(:cont)
+}
+
 // Leaves version 1, with the settings "good", trusted and not running.
 pub fn trust_first_version() {
   submit("good")

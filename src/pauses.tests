@@ -1,6 +1,6 @@
 // These tests stop and continue the real main, so that it reads messages later than they were sent.
 import server/scenarios { HostProcess, start_command, wait }
-import ./hub { boot, outcomes, saved, submit, with_hub }
+import ./hub { boot, outcomes, pause, saved, submit, with_hub }
 
 with scenarios
 
@@ -11,13 +11,6 @@ fn submit_beats(times: [Int], ending: Str = "") {
 
 fn steady_beats(from: Int, period: Int, count: Size) -> List<Int> {
   List.filled_by(count, index => from + index * period)
-}
-
-fn pause(wrapper: HostProcess, after: Duration, length: Duration) {
-  wait(after)
-  wrapper.signal(:stop)
-  wait(length)
-  wrapper.signal(:cont)
 }
 
 test "a heartbeat that's read late doesn't end the probation ahead of a complaint" {
