@@ -59,8 +59,9 @@ within seconds, so a service has to keep its state elsewhere.
 It reports its health by systemd's `sd_notify` protocol, though systemd isn't needed. It sends
 `READY=1` to `$NOTIFY_SOCKET` once, and then `WATCHDOG=1` about every half of `$WATCHDOG_USEC`. It
 fails if one of those is late, if it exits with any code, or if it sends `WATCHDOG=trigger` or
-`STOPPING=1`. In those two cases its latest `STATUS=` goes in the history. The socket takes no file
-descriptors, so the `systemd-notify` command needs `--no-block`, and `FDSTORE=1` doesn't work.
+`STOPPING=1`. In those two cases its latest `STATUS=` goes in the history, even if it then exits at
+once. The socket takes no file descriptors, so the `systemd-notify` command needs `--no-block`, and
+`FDSTORE=1` doesn't work.
 
 ## When the wrapper is killed
 
@@ -230,6 +231,7 @@ from the other. A history that fails the last is refused, and isn't repaired.
   is interrupted. That's in the plain model too.
 - That a busy service is promoted on time, that other messages don't stand in for its heartbeats,
   and that a probation which starts over is logged.
+- That a complaint which was sent before an exit is read, and that a flood doesn't hold that up.
 - What a health message means, noticing exits, stopping processes, and reading the options.
 - That a waiting verdict is saved at a shutdown, and that a new wrapper kills what's left of the old
   service, or waits for it.

@@ -74,6 +74,17 @@ pub fn Inbox.place_bookmark(edit self) {
   if Datagrams.send_path(@socket, @host, bookmark.token) is :sent { @bookmark = bookmark }
 }
 
+// Sends a bookmark that's behind every message so far. An earlier one then counts as any other
+// noise.
+pub fn Inbox.renew_bookmark(edit self) {
+  claim @caught_up == old @caught_up
+
+  @bookmark = none
+  @place_bookmark()
+}
+
+pub fn Inbox.has_bookmark(self) -> Bool { @bookmark is not none }
+
 // Waits for a message. Returns an empty Notice if none comes, if it's a bookmark, or if the sender
 // is a stranger, since any user on the machine can reach an abstract socket.
 pub fn Inbox.receive(edit self) -> Notice {

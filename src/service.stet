@@ -58,6 +58,9 @@ pub data CannotRun { reason: Text }
 // mustn't keep the lights off.
 const leftover_wait = 10s
 
+// A bookmark comes back in far less than this, unless the socket has failed.
+const bookmark_wait = 1s
+
 const lock_name = "service.lock"
 
 // Kills what's left of an earlier wrapper's service, which may hold a device or a port, and waits
@@ -173,9 +176,14 @@ pub fn Service.watch(edit self, time: Duration) -> Condition {
   claim if result is :proven { last Exec.has_ended returned false }
   claim @monitor.limits == old @monitor.limits
 
-  // Every failure that's found is reported, and no other.
+  // Every failure that's found is reported, and no other. A complaint comes before an exit.
   claim match result {
-    :failed(failure) => (@ending else @monitor.failure) == failure
+    :failed(failure) => failure
+      == if @monitor.failure is some(:unhealthy(_)) {
+        @monitor.failure
+      } else {
+        @ending else @monitor.failure
+      }
     :settling | :proven => @ending is none and @monitor.failure is none
   }
 
@@ -183,12 +191,31 @@ pub fn Service.watch(edit self, time: Duration) -> Condition {
   loop {
     @poll()
     if @ending is none and @monitor.failure is none { @observe(until) }
-    if (@ending else @monitor.failure) is some(failure) { return :failed(failure) }
+    if @ending is some(:exited(_) | :killed(_)) { @read_last_words() }
+    if @failure() is some(failure) { return :failed(failure) }
     if Clock.monotonic() >= until or tasks.is_canceled() { break }
   }
 
   // Its last heartbeat may have been read just ahead of its exit, which the next call will find.
   if @monitor.is_proven() and not Exec.has_ended(@child) { :proven } else { :settling }
+}
+
+fn Service.failure(self) -> Failure? {
+  if @monitor.failure is some(:unhealthy(_)) {
+    @monitor.failure
+  } else {
+    @ending else @monitor.failure
+  }
+}
+
+// Reads what the service sent before it ended. That's no more than the socket holds, however hard
+// another process floods it.
+fn Service.read_last_words(edit self) {
+  @inbox.renew_bookmark()
+  give_up = Clock.monotonic() + bookmark_wait
+  while @inbox.has_bookmark() and Clock.monotonic() < give_up and not tasks.is_canceled() {
+    @poll()
+  }
 }
 
 // The notice is what was just received, or empty if nothing was, and the time is from after that.
@@ -207,7 +234,7 @@ fn Service.poll(edit self) {
 
   @inbox.place_bookmark()
   notice = @inbox.poll() catch e {
-    @ending = unreadable(e)
+    @ending = @ending else unreadable(e)
     return
   }
 
