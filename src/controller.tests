@@ -30,6 +30,13 @@ fn follow_script(script: Str) -> u8 {
   0
 }
 
+// A script with a heartbeat every 0.1 s, and then this last step.
+pub fn healthy_until(ms: Int, last_step: Str) -> Text {
+  var script = "0 READY=1\n"
+  for time in 100..ms by 100 { script.add("{time} WATCHDOG=1\n") }
+  "{script}{ms} {last_step}"
+}
+
 // Each line has a period and an end in microseconds, and a message to repeat until then.
 fn keep_sending(script: Str) -> u8 {
   launched = Clock.monotonic()
@@ -64,6 +71,7 @@ fn follow_plan() -> u8 {
 fn behave(settings: Str) -> u8 {
   if settings.strip_prefix("repeat\n") is some(script) { return keep_sending(script) }
   if settings.strip_prefix("script\n") is some(script) { return follow_script(script) }
+  if settings.strip_prefix("until ") is some(time) { return follow_script(healthy_until(time.to_int() else panic("a time is a number"), "exit 3")) }
   if settings == "stubborn" {
     return sockets.ignore_signals([:term], () => behave("complain"))
   }

@@ -1,7 +1,7 @@
-// These tests run the real main on a service that ends while some of its messages are unread.
-import server/scenarios { start_command, wait }
+// These tests run the real main on a service that ends just after a message, or a probation.
+import server/scenarios { start_command, wait, write_file }
 import ./history { Failure }
-import ./hub { boot_briskly, listing, outcomes, pause, submit, with_hub }
+import ./hub { boot_briskly, first_launches, listing, outcomes, pause, submit, trust, with_hub }
 
 with scenarios
 
@@ -61,5 +61,31 @@ test "however late they're read, a service's last words decide its failure" (
     pause(boot_briskly(), 50ms + 50ms * start, 100ms * length)
     wait(2s)
     expect outcomes(1) == [:failed(failure_after(words))]
+  })
+}
+
+test "a trusted version that always exits just after its probation is only restarted" {
+  with_hub(() => {
+    write_file("plan", "")
+    trust("a")
+    trust("planned")
+    before = listing()
+    write_file("plan", "until 6700\n".repeat(5))
+    expect first_launches(boot_briskly(), 5) == [2, 2, 2, 2, 2] and listing() == before
+  })
+}
+
+test "a trial that exits just after its probation has passed, and just before it has failed" {
+  (ms, second, line) = each(
+    (6700, 2, "trial 1: passed its probation"),
+    (5800, 1, "trial 1: exited with code 3; rejected, as version 1 then ran well"),
+  )
+
+  with_hub(() => {
+    trust("a")
+    submit("until {ms}")
+    expect first_launches(boot_briskly(), 2) == [2, second]
+    wait(8s)
+    expect listing().ends_with("{line}\n")
   })
 }
