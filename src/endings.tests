@@ -1,5 +1,5 @@
 // These tests run the real main on a service that ends just after a message, or a probation.
-import server/scenarios { start_command, wait, write_file }
+import server/scenarios { HostProcess, start_command, wait, write_file }
 import ./history { Failure }
 import ./hub { boot_briskly, first_launches, listing, outcomes, pause, submit, trust, with_hub }
 
@@ -88,4 +88,66 @@ test "a trial that exits just after its probation has passed, and just before it
     wait(8s)
     expect listing().ends_with("{line}\n")
   })
+}
+
+// Times are in milliseconds. The probation is 6,000 of them, and a tenth of the watchdog period
+// is 200.
+type Delay = Int where 0 <= it <= 1000
+type BeatPeriod = Int where 100 <= it <= 1500
+type Span = Int where 5500 <= it <= 7300
+
+table Ending | step: Str {
+  exit       | "exit 3"
+  complaint  | "STOPPING=1"
+  silence    | "hello"
+}
+
+// Returns whether its trial passes, if it's ready after `delay`, and fails just as its heartbeats
+// have spanned `span`.
+fn passes(
+  delay: Delay,
+  period: BeatPeriod,
+  span: Span,
+  ending: Ending,
+  meanwhile: fn(HostProcess),
+) -> Bool {
+  var script = "script\n{delay} READY=1\n", has_passed = false
+  for time in period..span by period { script.add("{delay + time} WATCHDOG=1\n") }
+  with_hub(() => {
+    submit("{script}{delay + span} WATCHDOG=1\n{delay + span} {ending.step}")
+    meanwhile(boot_briskly())
+    wait(13s)
+    expect outcomes(1) is [:passed | :failed(_)]
+    has_passed = outcomes(1) == [:passed]
+  })
+
+  has_passed
+}
+
+test "heartbeats that span the probation and its margin pass, whatever follows" (
+  delay: Delay,
+  period: BeatPeriod,
+  span: Span,
+  ending: Ending,
+) {
+  set_time_limit(120s)
+  expect passes(delay, period, max(span, 6200), ending, _ => {})
+}
+
+test "a failure before the probation's end counts, however late it's read" (
+  delay: Delay,
+  period: BeatPeriod,
+  early: Gap,
+  ending: Ending,
+  start: Tenths,
+  length: Tenths,
+) {
+  set_time_limit(120s)
+  expect not passes(
+    delay,
+    period,
+    5990 - early,
+    ending,
+    wrapper => pause(wrapper, 4.5s + 100ms * start, 100ms * length),
+  )
 }

@@ -46,6 +46,11 @@ pub type Monitor {
     if old @failure is not none { @failure == old @failure }
   }
 
+  // One that has passed has passed for good, and one that fails first never does.
+  claim every method {
+    if (old self).is_proven() or @failure is not none { @is_proven() == (old self).is_proven() }
+  }
+
 // A probation was unbroken by the times at which its heartbeats were really sent, whatever they
 // were.
 pub proof fn probation_is_unbroken(monitor: Monitor, sent: [MonotonicTime]) {

@@ -10,6 +10,7 @@ table Fate    | behavior: Str {
   exits       | "crash"
   goes_silent | "hang"
   passes      | "late crash"
+  just_passes | "until 6300"
   power_cut   | "good"
   submission  | "good"
 }
@@ -19,11 +20,12 @@ type Roll = Int where 0 <= it <= 15
 type Rolls = List<Roll> where 16 <= it.size <= 24
 
 table fate_of(roll: Roll) -> Fate {
-  0..=7  => :exits
-  8      => :goes_silent
-  9..=13 => :passes
-  14     => :power_cut
-  15     => :submission
+  0..=7   => :exits
+  8       => :goes_silent
+  9..=11  => :passes
+  12..=13 => :just_passes
+  14      => :power_cut
+  15      => :submission
 }
 
 type Reason = routine | trial | check | first(Int) | once_more(Int) | second(Int)
@@ -113,7 +115,7 @@ fn Model.withdraw(edit self, number: Int) -> Bool {
 fn Model.meet(edit self, fate: Fate) {
   match fate {
     :exits | :goes_silent => @fail_launch()
-    :passes => @pass_launch()
+    :passes | :just_passes => @pass_launch()
     :power_cut => {
       @failures = 0
       if @reason is :trial { @try_if_possible() } else { @reason = :routine }
@@ -182,6 +184,14 @@ test "they're the model's for every way that a comparison can go" {
   opening: List<Fate> = [:exits, :goes_silent, :exits]
   steps = List.filled_by(4, _ => each(Fate.exits, :passes, :power_cut, :submission))
   compare_with_model(opening + steps + opening)
+}
+
+test "they're the model's when each judge, reserve or trial fails as soon as it has passed" {
+  failures = List.filled(3, Fate.exits)
+  trials: List<Fate> = [:submission, :just_passes, :submission, :exits, :just_passes]
+  compare_with_model(
+    trials + failures + [:just_passes, each(Fate.exits, :just_passes), :just_passes]
+  )
 }
 
 // Each has a launch, and a choice of what to withdraw in it.
