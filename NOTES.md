@@ -82,8 +82,8 @@ None.
 - A failed trial is left unjudged if the wrapper couldn't run the service, or is stopped before the
   trusted version has had its say. It's then retried like a postponed one.
 - With nothing trusted, a failed version is retried after `--retry-after`, or at the next start.
-- If the wrapper is itself held up past a heartbeat's deadline, the probation starts over, and the
-  service gets one more watchdog period. After a delay of under half a period, it only gets that if
+- If the wrapper is itself held up past a heartbeat's deadline, an unfinished probation starts over,
+  and the service gets one more watchdog period. After a delay of under half a period, it only gets that if
   a heartbeat is waiting.
 - A heartbeat is timed to within a 20th of the watchdog period, and more closely as its deadline
   nears, however busy the socket is. If that leaves a doubt whether it was on time, the probation

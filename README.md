@@ -92,6 +92,12 @@ logs "an earlier launch may still be running", and starts the service anyway.
 | fails | fails too | **unproven**, and tried again later |
 | is cut short by a power cut or a stop | | **unproven**, and tried again at the next start |
 
+A launch has passed once its heartbeats, counting `READY=1`, span the probation, however soon it then
+fails. That goes for a trial, a judge and a comparison alike. **The margin is a tenth of `--watchdog`:**
+a span that's longer than the probation by less than that may not be enough yet. If the wrapper is
+itself held up, as by SIGSTOP or a slow disk, it can't tell when the waiting heartbeats were sent.
+It takes them to be as old as they could be, so a failure in that time still counts.
+
 Every trial counts, however it ends. A version whose trials have run out stays unproven, and the
 trusted one runs. NOTES.md has the finer rules.
 
@@ -154,9 +160,11 @@ Three limits apply throughout:
 
 The rules:
 
-- **Probation.** A launch passes only if it hasn't failed, and its heartbeats span the whole
-  probation with no gap as long as the watchdog period. That goes by when they were sent, however
-  late they're read. Once a complaint is read, the launch has failed for good. Only the wrapper's
+- **Probation.** A launch passes only if its heartbeats span the whole probation before it fails,
+  with no gap as long as the watchdog period. That goes by when they were sent, however late they're
+  read. A pass is final, and is reported ahead of any later failure. The margin is only tested.
+  Once a complaint is read, the launch has failed for good, and that's the failure that's reported.
+  Only the wrapper's
   user or root is heard, and every launch has the same time limits. The wrapper times heartbeats by
   sending random markers to its own socket, so this assumes that messages arrive in order, and that
   nobody can guess a marker.

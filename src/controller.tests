@@ -71,7 +71,10 @@ fn follow_plan() -> u8 {
 fn behave(settings: Str) -> u8 {
   if settings.strip_prefix("repeat\n") is some(script) { return keep_sending(script) }
   if settings.strip_prefix("script\n") is some(script) { return follow_script(script) }
-  if settings.strip_prefix("until ") is some(time) { return follow_script(healthy_until(time.to_int() else panic("a time is a number"), "exit 3")) }
+  if settings.strip_prefix("until ") is some(time) {
+    return follow_script(healthy_until(time.to_int() else panic("a time is a number"), "exit 3"))
+  }
+
   if settings == "stubborn" {
     return sockets.ignore_signals([:term], () => behave("complain"))
   }

@@ -67,18 +67,15 @@ pub fn Monitor.new(limits: Limits, launched: MonotonicTime) -> Monitor {
   Monitor { limits, deadline: launched + limits.startup, observed: launched }
 }
 
-// Whether the service has completed a probation, and is still well. It takes a heartbeat at each
-// end of the period, so time that merely passes proves nothing. Messages are read in order, so any
-// complaint from within the period has been read too.
+// Whether the service has completed a probation, even if it has failed since. It takes a heartbeat
+// at each end of the period, so time that merely passes proves nothing. Messages are read in order,
+// so any complaint from within the period has been read too.
 pub fn Monitor.is_proven(self) -> Bool {
   claim result
-    == (@failure is none
-      and @beats.size > 0
+    == (@beats.size > 0
       and @beats[@beats.size - 1].earliest - @beats[0].latest >= @limits.probation)
 
-  @failure is none
-    and @streak is some(streak)
-    and streak.last.earliest - streak.first.latest >= @limits.probation
+  @streak is some(streak) and streak.last.earliest - streak.first.latest >= @limits.probation
 }
 
 // The longest that the caller should wait between looks at the inbox. That's also how precisely a
@@ -122,8 +119,9 @@ pub fn Monitor.observe(edit self, notice: Notice, now: MonotonicTime) {
     notice.is_unhealthy or (@failure is none and @deadline == now + @limits.watchdog)
   }
 
-  // A heartbeat that's certainly on time adds to the streak.
+  // Until the probation is over, a heartbeat that's certainly on time adds to the streak.
   claim if @failure is none
+      and not (old self).is_proven()
       and is_beat
       and now < old @deadline
       and (old @beats).last() is some(last) {
@@ -146,11 +144,13 @@ pub fn Monitor.observe(edit self, notice: Notice, now: MonotonicTime) {
 
   if @failure is not none { return }
   if now >= @deadline and @can_excuse_silence(now) {
-    // Nobody saw whether it was healthy, so its probation starts over.
     @is_excused = true
     @deadline = now + @limits.watchdog
-    if @streak.take() is not none { @restarts += 1 }
-    @beats = proof_only([])
+    if not @is_proven() {
+      // Nobody saw whether it was healthy, so its probation starts over.
+      if @streak.take() is not none { @restarts += 1 }
+      @beats = proof_only([])
+    }
   } else if now >= @deadline and @is_overdue(notice, now) {
     @failure = if @is_ready { :went_silent } else { :never_ready }
     return
@@ -164,7 +164,7 @@ pub fn Monitor.observe(edit self, notice: Notice, now: MonotonicTime) {
     @is_ready = true
     @is_excused = false
     @deadline = now + @limits.watchdog
-    @add_beat(Beat { earliest: @caught_up, latest: now })
+    if not @is_proven() { @add_beat(Beat { earliest: @caught_up, latest: now }) }
   }
 }
 

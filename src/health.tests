@@ -86,10 +86,16 @@ table Event | letter: Str {
   complaint | "!"
 }
 
+fn is_broken(timeline: Str) -> Bool {
+  gaps = timeline[1..].replace("R", ".")
+  gaps.contains("!") or gaps.contains("....") or gaps.contains("...+")
+}
+
 test "matches a plain reading of the rules" (events: List<Event>) {
   timeline = "R" + events.map(event => event.letter).join("")
-  gaps = timeline[1..].replace("R", ".")
-  is_broken = gaps.contains("!") or gaps.contains("....") or gaps.contains("...+")
-  expect (play(timeline).failure is not none) == is_broken
-  expect play(timeline).is_proven() == (not is_broken and (timeline.find_last('+') else 0) >= 10)
+  expect (play(timeline).failure is not none) == is_broken(timeline)
+
+  // What follows the first heartbeat at the probation's end makes no difference.
+  end = timeline.bytes.last_items(max(timeline.size - 10, 0)).find('+')
+  expect play(timeline).is_proven() == (end is some(at) and not is_broken(timeline[..=10 + at]))
 }

@@ -170,37 +170,40 @@ pub fn Service.probation_restarts(self) -> Int { @monitor.restarts }
 
 pub type Condition = settling | proven | failed(Failure)
 
-// Watches the service for about this long, or until it fails or the task is canceled.
+// Watches the service for about this long, or until it fails or the task is canceled. If it passes
+// and then fails, this returns the pass, and the next call returns the failure.
 pub fn Service.watch(edit self, time: Duration) -> Condition {
-  claim if result is :proven { @monitor.is_proven() and @ending is none }
-  claim if result is :proven { last Exec.has_ended returned false }
+  claim if result is :proven { @monitor.is_proven() }
+  claim if @monitor.is_proven() and not (old @monitor).is_proven() { result is :proven }
   claim @monitor.limits == old @monitor.limits
 
-  // Every failure that's found is reported, and no other. A complaint comes before an exit.
+  // Every failure that's found is reported, and no other.
   claim match result {
-    :failed(failure) => failure
-      == if @monitor.failure is some(:unhealthy(_)) {
-        @monitor.failure
-      } else {
-        @ending else @monitor.failure
-      }
-    :settling | :proven => @ending is none and @monitor.failure is none
+    :failed(failure) => @failure() == failure
+    :settling => @failure() is none
+    :proven => @failure() is none or not (old @monitor).is_proven()
   }
 
+  was_proven = @monitor.is_proven()
   until = Clock.monotonic() + time
-  loop {
+  while @failure() is none {
     @poll()
-    if @ending is none and @monitor.failure is none { @observe(until) }
+    if @failure() is none { @observe(until) }
     if @ending is some(:exited(_) | :killed(_)) { @read_last_words() }
-    if @failure() is some(failure) { return :failed(failure) }
     if Clock.monotonic() >= until or tasks.is_canceled() { break }
   }
 
-  // Its last heartbeat may have been read just ahead of its exit, which the next call will find.
-  if @monitor.is_proven() and not Exec.has_ended(@child) { :proven } else { :settling }
+  if @monitor.is_proven() and not was_proven { return :proven }
+  if @failure() is some(failure) { return :failed(failure) }
+  if was_proven { :proven } else { :settling }
 }
 
+// A complaint comes before an exit, which comes before a missed deadline.
 fn Service.failure(self) -> Failure? {
+  claim (result is none) == (@ending is none and @monitor.failure is none)
+  claim result == @ending or result == @monitor.failure
+  claim if @monitor.failure is some(:unhealthy(status)) { result == :unhealthy(status) }
+
   if @monitor.failure is some(:unhealthy(_)) {
     @monitor.failure
   } else {
@@ -242,10 +245,19 @@ fn Service.poll(edit self) {
 }
 
 fn Service.tell_monitor(edit self, notice: Notice) {
-  // A message is timed from the last bookmark that was read ahead of it.
-  claim before Monitor.observe(monitor, _, _) { monitor.caught_up == old @inbox.caught_up }
+  // A message is timed from the last bookmark that was read ahead of it, and that the service
+  // outlived. So no heartbeat, whoever sends it, vouches for a time after the service's end.
+  claim before Monitor.observe(monitor, _, _) {
+    monitor.caught_up
+      == if Exec.has_ended returned true { old @monitor.caught_up } else { old @inbox.caught_up }
+  }
 
-  @monitor.catch_up(@inbox.caught_up)
+  claim before Monitor.catch_up(_, _) { last Exec.has_ended returned false }
+
+  if @inbox.caught_up != @monitor.caught_up and not Exec.has_ended(@child) {
+    @monitor.catch_up(@inbox.caught_up)
+  }
+
   @monitor.observe(notice, Clock.monotonic())
 }
 

@@ -45,7 +45,7 @@ fn Launch.open_purpose(self) -> Purpose {
 
 fn Launch.log_doubts(edit self) {
   restarts = @service.probation_restarts()
-  if replace(edit @seen_restarts, restarts) == restarts or @is_proven { return }
+  if replace(edit @seen_restarts, restarts) == restarts { return }
   now = Clock.monotonic()
   if now < @quiet_until { return }
   @quiet_until = now + doubt_log_pause

@@ -70,3 +70,11 @@ else:
         "READY=1 0.2 WATCHDOG=1 0.03 SIGSTOP 0.03 WATCHDOG=1 3 SIGCONT 1.5" + " WATCHDOG=1 0.2" * 28,
         "exited with code 0",
     )
+
+    # With no pause, it passes, though it exits just after its last heartbeat.
+    check(
+        "brief",
+        "--watchdog 4s --probation 1s",
+        "READY=1" + " 0.1 WATCHDOG=1" * 15,
+        "passed its probation",
+    )
