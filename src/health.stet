@@ -47,7 +47,7 @@ pub type Monitor {
   }
 
   // One that has passed has passed for good, and one that fails first never does.
-  claim every method {
+  claim every pub method {
     if (old self).is_proven() or @failure is not none { @is_proven() == (old self).is_proven() }
   }
 

@@ -68,6 +68,7 @@ fn Mark.covers(self, process: Running) -> Bool {
   parent = look_up(process.parent) else return false
 
   // If it still has that parent afterward, the parent's number hadn't passed to another process.
+  // allow(may-not-terminate): every line of parents ends at init.
   @covers(parent) and look_up(process.pid) == process
 }
 

@@ -71,9 +71,14 @@ pub fn note_for(saved: Records, memory: Int?) -> Note? {
   if latest?.bytes == bytes { latest } else { Note { serial: (latest?.serial else 0) + 1, bytes } }
 }
 
+proof fn reads_back(note: Note) { claim decode(:bytes(encode(note))) == note }
+
 // Whichever record goes bad, the limit is what it was.
 pub proof fn one_bad_record_lifts_no_limit(latest: Note, earlier: Note, bad: Record) {
   require earlier.serial < latest.serial and records.has_gone_bad(bad, encode(earlier))
   claim wrapper_room(Records { main: bad, spare: :bytes(encode(latest)) }) == latest.bytes / 64
   claim wrapper_room(Records { main: :bytes(encode(latest)), spare: bad }) == latest.bytes / 64
+
+  reads_back(latest)
+  reads_back(earlier)
 }

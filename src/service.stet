@@ -52,6 +52,11 @@ pub type Service {
     if old @monitor.failure is not none { @monitor.failure == old @monitor.failure }
   }
 
+  // One that has passed has passed for good.
+  claim every method {
+    if (old @monitor).is_proven() { @monitor.is_proven() }
+  }
+
 pub data CannotRun { reason: Text }
 
 // How long the wrapper waits for what's left of an earlier launch to die. One that can't be killed
