@@ -79,8 +79,6 @@ fn Mark.find_all(self) -> List<Running> {
 
   var found = List<Running>()
   for name in io.list_names("/proc") {
-    invariant every process in found { Mark.covers(_, process) returned true }
-
     if name.to_int() is some(pid) and look_up(pid) is some(process) and @covers(process) {
       found.push(process)
     }

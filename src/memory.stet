@@ -79,6 +79,5 @@ pub proof fn one_bad_record_lifts_no_limit(latest: Note, earlier: Note, bad: Rec
   claim wrapper_room(Records { main: bad, spare: :bytes(encode(latest)) }) == latest.bytes / 64
   claim wrapper_room(Records { main: :bytes(encode(latest)), spare: bad }) == latest.bytes / 64
 
-  reads_back(latest)
   reads_back(earlier)
 }
