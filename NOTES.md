@@ -1,7 +1,10 @@
 # Notes
 
 ## Open questions about the spec
-None.
+- **Has a launch passed if it failed while the wrapper was held up past its probation's end?** The
+  ticket says that it has if its heartbeats spanned the probation, and that an earlier failure
+  counts however late it's read. A message doesn't say when it was sent, so the two look the same.
+  Rule 1 comes first, and the failure counts.
 
 ## Rules that must always hold
 1. A version is trusted only after one unbroken healthy probation, however many messages arrive.
@@ -83,8 +86,8 @@ None.
   trusted version has had its say. It's then retried like a postponed one.
 - With nothing trusted, a failed version is retried after `--retry-after`, or at the next start.
 - If the wrapper is itself held up past a heartbeat's deadline, an unfinished probation starts over,
-  and the service gets one more watchdog period. After a delay of under half a period, it only gets that if
-  a heartbeat is waiting.
+  and the service gets one more watchdog period. After a delay of under half a period, it only gets
+  that if a heartbeat is waiting.
 - A heartbeat is timed to within a 20th of the watchdog period, and more closely as its deadline
   nears, however busy the socket is. If that leaves a doubt whether it was on time, the probation
   starts over, but the service doesn't fail.
@@ -97,7 +100,8 @@ None.
 - When the service ends, or the wrapper is killed, everything that the service started is killed.
   Leftovers get SIGKILL, with no grace. A new wrapper waits up to 10 s in all for those that it
   finds, and for FOLDER/service.lock, which the service has open as descriptor 3. That file holds
-  nothing, so if it's removed it's only made again at the next `run`, which then doesn't wait for it.
+  nothing, so if it's removed it's only made again at the next `run`, which then doesn't wait for
+  it.
 - A folder that's moved within its disk is the same folder, and a copy or a restored backup is
   another, whose wrapper leaves the first one's processes alone.
 - The service mustn't write to its settings file. The working copies of the current version, the

@@ -76,7 +76,8 @@ has either of two marks from a launch in this FOLDER, or descends from one that 
 These can still escape:
 
 - A process that has lost both marks, and has no marked ancestor left.
-- One that the wrapper's user can't look into or kill, as under `sudo`, or that's stuck in the kernel.
+- One that the wrapper's user can't look into or kill, as under `sudo`, or that's stuck in the
+  kernel.
 - One that another daemon started for the service, or that runs where /proc doesn't show it.
 - One from a release before this one, or from a FOLDER that has since been replaced by a copy.
 
@@ -92,11 +93,12 @@ logs "an earlier launch may still be running", and starts the service anyway.
 | fails | fails too | **unproven**, and tried again later |
 | is cut short by a power cut or a stop | | **unproven**, and tried again at the next start |
 
-A launch has passed once its heartbeats, counting `READY=1`, span the probation, however soon it then
-fails. That goes for a trial, a judge and a comparison alike. **The margin is a tenth of `--watchdog`:**
-a span that's longer than the probation by less than that may not be enough yet. If the wrapper is
-itself held up, as by SIGSTOP or a slow disk, it can't tell when the waiting heartbeats were sent.
-It takes them to be as old as they could be, so a failure in that time still counts.
+A launch has passed once its heartbeats, counting `READY=1`, span the probation, however soon it
+then fails. That goes for a trial, a judge and a comparison alike. **The margin is a tenth of
+`--watchdog`:** a span that's longer than the probation by less than that may not be enough yet. If
+the wrapper is itself held up, as by SIGSTOP or a slow disk, it can't tell when the waiting
+heartbeats were sent. It takes them to be as old as they could be, so a failure in that time still
+counts.
 
 Every trial counts, however it ends. A version whose trials have run out stays unproven, and the
 trusted one runs. NOTES.md has the finer rules.
@@ -162,12 +164,11 @@ The rules:
 
 - **Probation.** A launch passes only if its heartbeats span the whole probation before it fails,
   with no gap as long as the watchdog period. That goes by when they were sent, however late they're
-  read. A pass is final, and is reported ahead of any later failure. The margin is only tested.
-  Once a complaint is read, the launch has failed for good, and that's the failure that's reported.
-  Only the wrapper's
-  user or root is heard, and every launch has the same time limits. The wrapper times heartbeats by
-  sending random markers to its own socket, so this assumes that messages arrive in order, and that
-  nobody can guess a marker.
+  read. A pass is final, and is reported ahead of any later failure. The margin is only tested. Once
+  a complaint is read, the launch has failed for good. If it failed by that complaint, its exit
+  isn't reported instead. Only the wrapper's user or root is heard, and every launch has the same
+  time limits. The wrapper times heartbeats by sending random markers to its own socket, so this
+  assumes that messages arrive in order, and that nobody can guess a marker.
 - **Verdicts.** A version is trusted only if its own trial passed. It's rejected only if its trial
   failed, and the current version was then launched in its place and passed. If that fails too, the
   judgment is postponed.
@@ -199,10 +200,10 @@ The rules:
   are refused. After a save succeeds, both records hold it. There are two exceptions: a record of
   over a quarter of the reader's memory isn't read, and one from the first release has no checksum
   until it's saved again. That a bad record gets repaired is only tested.
-- **Memory.** No version is added that's over a 64th of the wrapper's recorded memory, which `submit`
-  reads in the same turn as it saves. If one record of that memory is up to date, it makes no
-  difference that the other is missing, unreadable or older, or has a wrong checksum. That a wrapper
-  records its memory, and that a file within the limit is accepted, is only tested.
+- **Memory.** No version is added that's over a 64th of the wrapper's recorded memory, which
+  `submit` reads in the same turn as it saves. If one record of that memory is up to date, it makes
+  no difference that the other is missing, unreadable or older, or has a wrong checksum. That a
+  wrapper records its memory, and that a file within the limit is accepted, is only tested.
 - **A lost history.** A folder that has a working-copies folder is never taken for a new one. That
   every launch leaves one there is only tested.
 - **Falling back.** A failed trial is stopped, and the current version is due with no pause, unless
@@ -215,7 +216,7 @@ The rules:
   start. Working out whether the service is healthy, or in a comparison, is only tested.
 - **Signals.** Besides the launch that it's stopping, the wrapper only signals a process in which it
   found a mark, or whose parent it traced to one. It names each by its start time as well as its
-  number, so a number that's reused is never hit. Reading the marks is only tested.
+  number, by which Linux tells it from a later one. Reading the marks is only tested.
 - **The network.** The wrapper makes no connection, and only sends to its own health socket. That
   leaves out its log, the private channel by which Stet starts and stops the service, and what the
   service itself does.

@@ -127,6 +127,8 @@ pub fn Store.mend(edit self) {
 // Applies a change to the saved history, taking turns with other processes, and repairs a bad
 // record. Once it returns, the change survives a power cut, and the loss of either file.
 fn Store.change<R: Plain>(edit self, apply: pure fn(edit History) -> R) -> R {
+  claim before Store.read_records(_, _) { Store.take_turn returned _ }
+
   @change_in(@take_turn(), apply)
 }
 
@@ -301,9 +303,10 @@ pub fn Store.submit(
   // Nothing is saved that's over a 64th of the wrapper's memory, as that's recorded in the same
   // turn.
   claim Store.take_turn.calls.size <= 1
-  claim before Store.wrapper_room(_) { Store.take_turn returned _ }
+  claim before Store.read_records(_, _) { Store.take_turn returned _ }
   claim before Store.save(_, _, _, _) {
     last memory.wrapper_room(noted) returned _
+      and Store.read_records(_, :memory) returned noted
       and (noted.are_missing()
         or (memory.newest(noted) is some(note) and settings.contents.size <= note.bytes / 64))
   }

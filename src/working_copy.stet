@@ -98,7 +98,6 @@ fn prepare_in(top: Path, version: Version) -> Text {
 
   home = home_in(top, version)
   file: Path = "{home}/{version.settings.name}"
-
   _ = strays.restore_folder(top, "{version.number}")
 
   contents = version.settings.contents
