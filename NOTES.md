@@ -1,11 +1,5 @@
 # Notes
 
-## Open questions about the spec
-- **Has a launch passed if it failed while the wrapper was held up past its probation's end?** The
-  ticket says that it has if its heartbeats spanned the probation, and that an earlier failure
-  counts however late it's read. A message doesn't say when it was sent, so the two look the same.
-  Rule 1 comes first, and the failure counts.
-
 ## Rules that must always hold
 1. A version is trusted only after one unbroken healthy probation, however many messages arrive.
 2. Every trial is counted on disk before it's launched, and no version gets more trials than it was
@@ -88,6 +82,8 @@
 - If the wrapper is itself held up past a heartbeat's deadline, an unfinished probation starts over,
   and the service gets one more watchdog period. After a delay of under half a period, it only gets
   that if a heartbeat is waiting.
+- If the wrapper is held up across a probation's end, and the service fails meanwhile, the failure
+  counts.
 - A heartbeat is timed to within a 20th of the watchdog period, and more closely as its deadline
   nears, however busy the socket is. If that leaves a doubt whether it was on time, the probation
   starts over, but the service doesn't fail.
