@@ -1,4 +1,5 @@
 // These tests run the real main on a simulated machine.
+import io
 import server/scenarios {
   CommandResult, check_all_or_nothing, check_concurrent, read_file, run_command, write_file,
 }
@@ -41,6 +42,15 @@ test "a mistake in a submission adds nothing" {
       == CommandResult { exit_code: 1, stderr: "probation: \"c.toml\": no such file or folder\n" }
     expect run_command("hub submit b.toml --trials 0").exit_code == 2
     expect read_file("hub/history.json") is none
+  })
+}
+
+test "a period of 0s is a mistake in the command line, and makes no folder" {
+  option = each("--startup", "--watchdog", "--probation", "--retry-after", "--grace")
+  stderr = "probation: {option}: has to be more than 0s (see --help)\n"
+  with_files(() => {
+    expect run_command("hub run {option} 0s true") == CommandResult { exit_code: 2, stderr }
+    expect not io.exists("hub")
   })
 }
 

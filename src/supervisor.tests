@@ -3,7 +3,8 @@ import server/scenarios {
   power_loss, read_file, remove_file, run_command, start_command, wait, write_file,
 }
 import ./hub {
-  boot, launches, outcomes, saved, set_outage, shut_down, submit, trust_first_version, with_hub,
+  boot, boot_briskly, break_settings, launches, outcomes, saved, set_outage, shut_down, submit,
+  submit_conf, trust_first_version, with_hub, withdraw,
 }
 
 with scenarios
@@ -279,5 +280,50 @@ test "whenever the wrapper is stopped, a failure that it has logged is saved" {
     has_failed = stop_time > 5s
     expect wrapper.stderr().contains("said it was unhealthy") == has_failed
     expect outcomes(2) == [if has_failed { :failed(:unhealthy("no radio")) } else { :unfinished }]
+  })
+}
+
+test "the log tells of each trial, verdict and withdrawal" {
+  with_hub(() => {
+    break_settings("b")
+    wrapper = boot_briskly()
+    wait(1s)
+    for settings in ["a", "b", "c"] {
+      _ = submit_conf(settings)
+      wait(9s)
+    }
+
+    withdraw(3)
+    wait(3s)
+    shut_down(wrapper)
+    expect wrapper.stderr() == """
+      probation: waiting for a version to be submitted
+      probation: version 1 is starting trial 1 of 3
+      probation: version 1 has been healthy for a whole probation
+      probation: version 1 is trusted, and the one to fall back on
+      probation: version 2 is starting trial 1 of 3
+      probation: version 2 exited with code 3
+      probation: version 2 is unproven, with 2 trials left
+      probation: version 1 is starting, as the trusted version
+      probation: version 1 has been healthy for a whole probation
+      probation: version 2 is rejected
+      probation: version 3 is starting trial 1 of 3
+      probation: version 3 has been healthy for a whole probation
+      probation: version 3 is trusted, and the one to fall back on
+      probation: version 3 is being stopped, after a withdrawal
+      probation: version 1 is starting, as the trusted version
+
+      """
+  })
+}
+
+test "an empty file is a version like any other" {
+  with_hub(() => {
+    expect submit_conf("") == "version 1 is submitted\n"
+    expect submit_conf("") == "version 1 already has these settings; --again adds them anyway\n"
+    wrapper = boot_briskly()
+    wait(8s)
+    expect launches(wrapper) == ["1: "] and outcomes(1) == [:passed]
+    expect read_file("hub/working-copies/1/hub.conf") == ""
   })
 }
