@@ -32,15 +32,15 @@ const doubt_log_pause = 1m
 type Launch {
   service: Service,
   is_proven: Bool = false,
-  is_called_off: Bool = false,
   seen_restarts: Int = 0,  // Of its probation.
   quiet_until: MonotonicTime = MonotonicTime.distant_past(),
 }
-  claim not @is_called_off or @service.purpose is :compare(_)
 
-// Once its probation is over, or its comparison is off, a launch has nothing more to decide.
-fn Launch.open_purpose(self) -> Purpose {
-  if @is_proven or @is_called_off { :routine } else { @service.purpose }
+// A launch keeps the purpose that it was made for until it completes its probation. Only a
+// comparison can be called off before that.
+spec fn Launch.can_serve(self, purpose: Purpose) -> Bool {
+  if @is_proven { return purpose is :routine }
+  purpose == @service.purpose or (@service.purpose is :compare(_) and purpose is :routine)
 }
 
 fn Launch.log_doubts(edit self) {
@@ -61,7 +61,8 @@ type Supervisor {
   program: read Program,
   retry_after: Duration,
   launch: Launch? = none,
-  next: Purpose = :routine,  // Of the next launch that isn't a trial.
+  // What the launch has yet to decide, or with none running, what the next one will.
+  purpose: Purpose = :routine,
   tally: Tally = Tally.new(),
   last_lineup: List<Number> = [],            // As of the last look for withdrawals.
   demotions: List<(Number, Demotion)> = [],  // Oldest first, until the disk takes them.
@@ -71,6 +72,10 @@ type Supervisor {
   retry_at: MonotonicTime,  // When a failed candidate stops waiting for the trusted version.
   restart_at: MonotonicTime,
   pause: Duration = shortest_pause,
+}
+
+spec fn Supervisor.is_in_step(self) -> Bool {
+  @launch is not some(launch) or launch.can_serve(@purpose)
 }
 
 // A launch with this purpose was seen to complete its probation.
@@ -172,8 +177,8 @@ pub fn run(take store: Store, program: Program, retry_after: Duration) {
   while not is_stopping() {
     invariant if supervisor.unsaved is some(finding) { is_earned(finding) }
     invariant every (number, demotion) in supervisor.demotions { is_deserved(number, demotion) }
-    invariant supervisor.next is :routine
-      or (supervisor.launch is none and is_called_for(supervisor.next))
+    invariant supervisor.is_in_step()
+    invariant if supervisor.launch is none { is_called_for(supervisor.purpose) }
 
     supervisor.tend_history()
     supervisor.stop_if_outdated()
@@ -206,8 +211,12 @@ fn log(number: Number, event: Str) {
   Log.line("probation: version {number} {system.unquoted_line(event)}")
 }
 
-fn log_called_off(step: Step) {
+// Ends a comparison, if one is under way. That leaves the service running, since it may be on the
+// version that's current by now.
+fn Supervisor.call_off_comparison(edit self) {
+  :compare(step) = @purpose else return
   log(step.current, "is no longer being compared with its reserves")
+  @purpose = :routine
 }
 
 // Does all that needs the history's files. If the disk fails, no trial starts, and the service
@@ -215,8 +224,11 @@ fn log_called_off(step: Step) {
 fn Supervisor.tend_history(edit self) {
   claim @unsaved == old @unsaved or has_no_verdict(@unsaved)
   claim every waiting in @demotions { (old @demotions).has(waiting) }
-  claim @next == old @next or @next is :routine
-  claim if @next is not :routine and old @launch is none { @launch is none }
+  claim if @launch is none {
+    @purpose is :routine or (old @launch is none and @purpose == old @purpose)
+  }
+
+  claim if (old self).is_in_step() { @is_in_step() }
 
   if Clock.monotonic() < @disk_retry_at { return }
   {
@@ -236,19 +248,14 @@ fn Supervisor.tend_history(edit self) {
 // Looks for withdrawals, even while trials are on hold. That's done just before each launch, since
 // stopping the last one may have been slow, and before anything is concluded from a launch.
 fn Supervisor.heed_withdrawals(edit self) {
+  claim @purpose == old @purpose or (old @purpose is :compare(_) and @purpose is :routine)
+
   @store.catch_up() catch _ {}  // `tend_history` tries again, and logs it.
   earlier = replace(edit @last_lineup, @lineup())
   if not earlier.any(number => @store.history.is_withdrawn(number)) { return }
 
   @tally = Tally.new()
-  if @purpose() is :compare(step) {
-    log_called_off(step)
-    @next = :routine
-
-    // The service keeps running if it's on the version that's now current.
-    if edit @launch is some(launch) { launch.is_called_off = true }
-  }
-
+  @call_off_comparison()
   if @store.history.is_withdrawn(earlier[0]) {
     @pause = shortest_pause
     @restart_at = Clock.monotonic()
@@ -327,29 +334,18 @@ fn Supervisor.lineup(self) -> List<Number> {
 // version itself.
 fn Supervisor.is_outdated(self, launch: Launch) -> Bool {
   if @store.history.rules_out(launch.service.number) { return true }
-  number = if launch.open_purpose() is :compare(step) {
-    step.current
-  } else {
-    launch.service.number
-  }
-
+  number = if @purpose is :compare(step) { step.current } else { launch.service.number }
   @lineup().first() is some(current) and number < current
 }
 
 fn Supervisor.stop_if_outdated(edit self) {
   launch = @launch else return
   if not @is_outdated(launch) { return }
-  if launch.open_purpose() is :compare(step) { log_called_off(step) }
-  if @is_ruled_out() {
-    log(launch.service.number, "is being stopped, after a withdrawal")
-  }
-
+  number = launch.service.number
+  @call_off_comparison()
+  if @is_ruled_out() { log(number, "is being stopped, after a withdrawal") }
   @stop()
-}
-
-// What the service is running for, or will be started for.
-fn Supervisor.purpose(self) -> Purpose {
-  if @launch is some(launch) { launch.open_purpose() } else { @next }
+  @purpose = :routine
 }
 
 fn Supervisor.start_trial_if_due(edit self) {
@@ -362,11 +358,11 @@ fn Supervisor.start_trial_if_due(edit self) {
 }
 
 fn Supervisor.activity(self, candidate: Number) -> schedule.Activity {
-  if @purpose() is :check(suspect) and not @store.history.is_withdrawn(suspect.trial.number) {
+  if @purpose is :check(suspect) and not @store.history.is_withdrawn(suspect.trial.number) {
     return :checking
   }
 
-  if @purpose() is :compare(_) { return :comparing }
+  if @purpose is :compare(_) { return :comparing }
   launch = @launch else return if Clock.monotonic() < @retry_at { :down } else { :down_for_long }
   if @is_outdated(launch) {
     :comparing
@@ -394,11 +390,11 @@ fn Supervisor.start_trial(edit self, candidate: Version) {
 
   settings_file = @copies.prepare(candidate)
   trial = @store.count_trial(candidate.number) else return  // A newer version has just arrived.
-  if @purpose() is :compare(step) { log_called_off(step) }
+  @call_off_comparison()
   if trial.ordinal == 1 { @tally = Tally.new() }
-  @next = :routine
   @restart_at = Clock.monotonic()  // If it's withdrawn, the current version follows with no pause.
   @stop()
+  @purpose = :routine
   @remove_old_copies(candidate.number)
   @heed_withdrawals()
   if @store.history.rules_out(candidate.number) { return }
@@ -432,7 +428,11 @@ fn Supervisor.start_trusted_if_due(edit self) {
   }
 
   claim @unsaved == old @unsaved or has_no_verdict(@unsaved)
-  claim @next is :routine or (@next == old @next and (@launch is none) == (old @launch is none))
+  claim if @launch is none {
+    @purpose is :routine or (old @launch is none and @purpose == old @purpose)
+  }
+
+  claim if (old self).is_in_step() { @is_in_step() }
 
   // Once it's time, only the want of a working copy stops it, and not a history that can't be
   // saved.
@@ -446,12 +446,8 @@ fn Supervisor.start_trusted_if_due(edit self) {
   if @launch is not none or Clock.monotonic() < @restart_at { return }
   lineup = @lineup()
   current = lineup.first() else return
-  var purpose = replace(edit @next, :routine)
-  if purpose is :compare(step) and not step.fits(lineup) {
-    log_called_off(step)
-    purpose = :routine
-  }
-
+  if @purpose is :compare(step) and not step.fits(lineup) { @call_off_comparison() }
+  purpose = @purpose
   (number, reason) = match purpose {
     :compare(step) => (step.number(), report.step_text(step))
     else => (current, "as the trusted version")
@@ -480,6 +476,7 @@ fn Supervisor.start(edit self, number: Number, settings_file: Str, purpose: Purp
   }
 
   @launch = Launch { service: started }
+  @purpose = purpose
 }
 
 fn Supervisor.stop(edit self) {
@@ -488,6 +485,7 @@ fn Supervisor.stop(edit self) {
 }
 
 fn Supervisor.watch(edit self) {
+  proved require @is_in_step()
   claim before Supervisor.handle_success(_, _, _) { last Service.watch returned :proven }
 
   // Each failure is handled, and counts against the trial or the check that's still open, unless
@@ -516,10 +514,12 @@ fn Supervisor.watch(edit self) {
   claim if @unsaved != old @unsaved and @unsaved is some(finding) { is_earned(finding) }
 
   claim if old @launch is none {
-    Service.watch never called and @launch is none and @next == old @next
-  } else if old @next is :routine and @next is not :routine {
-    @launch is none and is_called_for(@next)
+    Service.watch never called and @launch is none and @purpose == old @purpose
+  } else if @launch is none {
+    is_called_for(@purpose)
   }
+
+  claim @is_in_step()
 
   claim @demotions == old @demotions
     or (@demotions.last() is some((number, demotion))
@@ -536,7 +536,7 @@ fn Supervisor.watch(edit self) {
   @heed_withdrawals()
   if @launch is some(launch) and @is_outdated(launch) { return }
   edit launch = @launch else return
-  (number, purpose) = (launch.service.number, launch.open_purpose())
+  (number, purpose) = (launch.service.number, @purpose)
   match condition {
     :settling => {}
     :proven => if not replace(edit launch.is_proven, true) { @handle_success(number, purpose) }
@@ -559,6 +559,7 @@ fn Supervisor.handle_success(edit self, number: Number, purpose: Purpose) {
   }
 
   log(number, "has been healthy for a whole probation")
+  @purpose = :routine
   match purpose {
     :trial(trial) => @unsaved = Finding { trial, outcome: :passed }
     :check(Suspect { trial, failure }) => @unsaved = Finding {
@@ -569,7 +570,7 @@ fn Supervisor.handle_success(edit self, number: Number, purpose: Purpose) {
     :compare(step) => match step.stage {
       :before => {
         @stop()
-        @next = :compare(Step { ..step, stage: :between })
+        @purpose = :compare(Step { ..step, stage: :between })
         return
       }
       :between => log(number, "has recovered, so nothing is held against it")
@@ -612,23 +613,26 @@ fn Supervisor.handle_failure(edit self, number: Number, purpose: Purpose, failur
 
   // The wrapper's own trouble says nothing about the settings.
   is_own_trouble = failure is :cannot_run(_)
-  if is_own_trouble { @tally = Tally.new() }
+  if is_own_trouble {
+    @tally = Tally.new()
+    @call_off_comparison()
+  }
+
+  @purpose = :routine
   now = Clock.monotonic()
   @restart_at = now
   match purpose {
     :trial(trial) => {
       @retry_at = now + @retry_after
       if @store.history.trusted is not none and not is_own_trouble {
-        @next = :check(Suspect { trial, failure })
+        @purpose = :check(Suspect { trial, failure })
       }
 
       @unsaved = Finding { trial, outcome: :failed(failure) }
     }
     :compare(step) => {
       following = step.after_failure(failure, @lineup())
-      if is_own_trouble {
-        log_called_off(step)
-      } else if following is none {
+      if following is none and not is_own_trouble {
         log(step.current, "stays, as its reserves fail too, so the surroundings are suspected")
       }
 
@@ -650,7 +654,7 @@ fn Supervisor.handle_failure(edit self, number: Number, purpose: Purpose, failur
 // A comparison's launches follow with no pause, and don't lengthen the current version's.
 fn Supervisor.compare_or_pause(edit self, following: Step?) {
   if following is some(step) {
-    @next = :compare(step)
+    @purpose = :compare(step)
   } else {
     @restart_at += @pause
     @pause = min(@pause * 2, longest_pause)
