@@ -5,7 +5,8 @@ import ./history { Entry }
 pub type Activity =
   | on_trial   // It's running on the candidate.
   | checking   // The candidate has just failed, and the trusted version's check isn't over.
-  | comparing  // A comparison is under way, or has yet to hand the service to the current version.
+  | comparing  // A comparison is under way.
+  | outdated   // It's running on a version that's about to be stopped.
   | settling   // It's running on another version, which hasn't yet completed a probation.
   | healthy    // It's running on another version, which has.
   | down
@@ -20,8 +21,8 @@ pub fn is_trial_due(candidate: Entry, activity: Activity, has_fallback: Bool) ->
   claim if activity is :checking { not result }
   claim if activity is :healthy { result == candidate.can_be_tried() }
 
-  // Only a first trial calls a comparison off.
-  claim if activity is :comparing {
+  // Only a first trial calls a comparison off, or goes ahead of a handover to the current version.
+  claim if activity is :comparing | :outdated {
     result == (candidate.trials.is_empty() and candidate.withdrawn is none)
   }
 
@@ -33,7 +34,7 @@ pub fn is_trial_due(candidate: Entry, activity: Activity, has_fallback: Bool) ->
   if not candidate.can_be_tried() { return false }
   if candidate.trials.is_empty() { return activity is not :checking }
   match activity {
-    :on_trial | :checking | :comparing => false
+    :on_trial | :checking | :comparing | :outdated => false
     :healthy => true
     :settling | :down => not has_failed(candidate)
 

@@ -180,7 +180,7 @@ pub fn run(take store: Store, program: Program, retry_after: Duration) {
     invariant supervisor.is_in_step()
     invariant if supervisor.launch is none { is_called_for(supervisor.purpose) }
 
-    supervisor.tend_history()
+    if supervisor.tend_files() { supervisor.start_trial_if_due() }
     supervisor.stop_if_outdated()
     if supervisor.launch is none { supervisor.heed_withdrawals() }
     supervisor.start_trusted_if_due()
@@ -219,30 +219,31 @@ fn Supervisor.call_off_comparison(edit self) {
   @purpose = :routine
 }
 
-// Does all that needs the history's files. If the disk fails, no trial starts, and the service
-// carries on with what's known already.
-fn Supervisor.tend_history(edit self) {
-  claim @unsaved == old @unsaved or has_no_verdict(@unsaved)
+// Reads the history, saves what's waiting, and makes any repairs. Returns whether all that's done,
+// which it has to be before a trial starts.
+fn Supervisor.tend_files(edit self) -> Bool {
+  claim @unsaved == old @unsaved or @unsaved is none
   claim every waiting in @demotions { (old @demotions).has(waiting) }
-  claim if @launch is none {
-    @purpose is :routine or (old @launch is none and @purpose == old @purpose)
-  }
 
-  claim if (old self).is_in_step() { @is_in_step() }
-
-  if Clock.monotonic() < @disk_retry_at { return }
+  if Clock.monotonic() < @disk_retry_at { return false }
   {
     @store.refresh()
-    if @is_ruled_out() { return }  // A save may be slow, so the service is stopped first.
+    if @is_ruled_out() { return false }  // A save may be slow, so the service is stopped first.
     @store.mend()
     @save_demotions()  // These come first, or a promotion could drop a reserve to keep one of them.
     @save_outcome()
     @mend_files_if_due()
-    @start_trial_if_due()
+    true
   } catch e {
-    if not is_stopping() { Log.line("probation: trials are on hold: {e}") }
-    @disk_retry_at = Clock.monotonic() + disk_pause
+    @hold_trials("{e}")
+    false
   }
+}
+
+// After trouble with the disk, the service carries on with what's known already.
+fn Supervisor.hold_trials(edit self, reason: LogLine) {
+  if not is_stopping() { Log.line("probation: trials are on hold: {reason}") }
+  @disk_retry_at = Clock.monotonic() + disk_pause
 }
 
 // Looks for withdrawals, even while trials are on hold. That's done just before each launch, since
@@ -250,7 +251,7 @@ fn Supervisor.tend_history(edit self) {
 fn Supervisor.heed_withdrawals(edit self) {
   claim @purpose == old @purpose or (old @purpose is :compare(_) and @purpose is :routine)
 
-  @store.catch_up() catch _ {}  // `tend_history` tries again, and logs it.
+  @store.catch_up() catch _ {}  // `tend_files` tries again, and logs it.
   earlier = replace(edit @last_lineup, @lineup())
   if not earlier.any(number => @store.history.is_withdrawn(number)) { return }
 
@@ -349,11 +350,18 @@ fn Supervisor.stop_if_outdated(edit self) {
 }
 
 fn Supervisor.start_trial_if_due(edit self) {
+  claim @unsaved == old @unsaved or has_no_verdict(@unsaved)
+  claim if @launch is none {
+    @purpose is :routine or (old @launch is none and @purpose == old @purpose)
+  }
+
+  claim if (old self).is_in_step() { @is_in_step() }
+
   candidate = @store.history.candidate else return
   entry = @store.history.entries[candidate.number - 1]
   has_fallback = @store.history.trusted is not none
   if schedule.is_trial_due(entry, @activity(candidate.number), has_fallback) {
-    @start_trial(candidate)
+    @start_trial(candidate) catch e { @hold_trials("{e}") }
   }
 }
 
@@ -365,7 +373,7 @@ fn Supervisor.activity(self, candidate: Number) -> schedule.Activity {
   if @purpose is :compare(_) { return :comparing }
   launch = @launch else return if Clock.monotonic() < @retry_at { :down } else { :down_for_long }
   if @is_outdated(launch) {
-    :comparing
+    :outdated
   } else if launch.service.number == candidate {
     :on_trial
   } else if launch.is_proven {
