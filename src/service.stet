@@ -6,12 +6,12 @@ import net
 import sockets
 import tasks
 import unix
-import ./comparison
 import ./health { Monitor }
-import ./history { Failure, Number, TrialId }
+import ./history { Failure, Number }
 import ./inbox { Inbox }
 import ./leftovers { Mark }
 import ./notice { Notice }
+import ./purpose { Purpose }
 import ./strays
 
 pub data Program {
@@ -22,18 +22,6 @@ pub data Program {
   lock: io.Lock? = none,  // From `take_over`.
   mark: Mark? = none,     // Likewise.
 }
-
-// A trial that has just failed. This isn't saved, since after a reboot the surroundings may no
-// longer be those that it met.
-pub data Suspect { trial: TrialId, failure: Failure }
-
-// What a launch's probation will decide.
-pub type Purpose =
-  | trial(TrialId)
-  // The trusted version runs in its place, to see whether the settings were at fault.
-  | check(Suspect)
-  | compare(comparison.Step)
-  | routine  // The trusted version runs, and nothing depends on it.
 
 // Dropping a Service kills it.
 pub type Service {

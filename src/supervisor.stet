@@ -1,56 +1,24 @@
 // The loop that keeps the service running, and puts each new version on trial.
-import system
 import tasks
 import ./comparison { Step, Tally }
 import ./history { Demotion, Failure, Number, Outcome, TrialId, Version }
+import ./launch { Launch }
+import ./log
 import ./memory
+import ./pacing { Pacing }
 import ./patrol
+import ./purpose { Purpose, Suspect }
 import ./report
 import ./schedule
-import ./service { Program, Purpose, Service, Suspect }
+import ./service { Program, Service }
 import ./store { Store }
 import ./working_copy { WorkingCopies }
 
 // How often it looks for something to do.
 const tick = 1s
 
-// A trusted version that fails is restarted after a pause, which doubles each time.
-const shortest_pause = 1s
-const longest_pause = 1m
-
-// After trouble with the disk, the history is left alone for this long, but to look for
-// withdrawals.
-const disk_pause = 30s
-
 // How long it has for the disk as it shuts down, however long ago it was asked to.
 const last_save_time = 5s
-
-// After it has logged that a launch's probation started over, it keeps quiet about that for this
-// long.
-const doubt_log_pause = 1m
-
-type Launch {
-  service: Service,
-  is_proven: Bool = false,
-  seen_restarts: Int = 0,  // Of its probation.
-  quiet_until: MonotonicTime = MonotonicTime.distant_past(),
-}
-
-// A launch keeps the purpose that it was made for until it completes its probation. Only a
-// comparison can be called off before that.
-spec fn Launch.can_serve(self, purpose: Purpose) -> Bool {
-  if @is_proven { return purpose is :routine }
-  purpose == @service.purpose or (@service.purpose is :compare(_) and purpose is :routine)
-}
-
-fn Launch.log_doubts(edit self) {
-  restarts = @service.probation_restarts()
-  if replace(edit @seen_restarts, restarts) == restarts { return }
-  now = Clock.monotonic()
-  if now < @quiet_until { return }
-  @quiet_until = now + doubt_log_pause
-  log(@service.number, "is starting its probation over, as a heartbeat's timing is in doubt")
-}
 
 // What came of a trial, and the version that ran in its check, if one has finished.
 data Finding { trial: TrialId, outcome: Outcome, judge: Number? = none }
@@ -59,7 +27,7 @@ type Supervisor {
   store: Store,
   copies: WorkingCopies,
   program: read Program,
-  retry_after: Duration,
+  pacing: Pacing,
   launch: Launch? = none,
   // What the launch has yet to decide, or with none running, what the next one will.
   purpose: Purpose = :routine,
@@ -67,11 +35,7 @@ type Supervisor {
   last_lineup: List<Number> = [],            // As of the last look for withdrawals.
   demotions: List<(Number, Demotion)> = [],  // Oldest first, until the disk takes them.
   unsaved: Finding? = none,                  // The latest trial's outcome, until the disk takes it.
-  disk_retry_at: MonotonicTime = MonotonicTime.distant_past(),
   mend_files_at: MonotonicTime = MonotonicTime.distant_past(),
-  retry_at: MonotonicTime,  // When a failed candidate stops waiting for the trusted version.
-  restart_at: MonotonicTime,
-  pause: Duration = shortest_pause,
 }
 
 spec fn Supervisor.is_in_step(self) -> Bool {
@@ -166,10 +130,9 @@ pub fn run(take store: Store, program: Program, retry_after: Duration) {
     }
   }
 
-  now = Clock.monotonic()
-  retry_at = if store.history.trusted is none { now } else { now + retry_after }
+  pacing = Pacing.new(Clock.monotonic(), retry_after, store.history.trusted is not none)
   copies = WorkingCopies.new(store.folder)
-  var supervisor = Supervisor { store, copies, program, retry_after, retry_at, restart_at: now }
+  var supervisor = Supervisor { store, copies, program, pacing }
   if supervisor.store.history.entries.is_empty() {
     Log.line("probation: waiting for a version to be submitted")
   }
@@ -207,15 +170,11 @@ fn Supervisor.shut_down(edit self) {
 // Whether the wrapper has been asked to stop. Claims can ask about this, but not about `tasks`.
 fn is_stopping() -> Bool { tasks.is_canceled() }
 
-fn log(number: Number, event: Str) {
-  Log.line("probation: version {number} {system.unquoted_line(event)}")
-}
-
 // Ends a comparison, if one is under way. That leaves the service running, since it may be on the
 // version that's current by now.
 fn Supervisor.call_off_comparison(edit self) {
   :compare(step) = @purpose else return
-  log(step.current, "is no longer being compared with its reserves")
+  log.version(step.current, "is no longer being compared with its reserves")
   @purpose = :routine
 }
 
@@ -225,7 +184,7 @@ fn Supervisor.tend_files(edit self) -> Bool {
   claim @unsaved == old @unsaved or @unsaved is none
   claim every waiting in @demotions { (old @demotions).has(waiting) }
 
-  if Clock.monotonic() < @disk_retry_at { return false }
+  if Clock.monotonic() < @pacing.disk_retry_at { return false }
   {
     @store.refresh()
     if @is_ruled_out() { return false }  // A save may be slow, so the service is stopped first.
@@ -243,7 +202,7 @@ fn Supervisor.tend_files(edit self) -> Bool {
 // After trouble with the disk, the service carries on with what's known already.
 fn Supervisor.hold_trials(edit self, reason: LogLine) {
   if not is_stopping() { Log.line("probation: trials are on hold: {reason}") }
-  @disk_retry_at = Clock.monotonic() + disk_pause
+  @pacing.rest_disk(Clock.monotonic())
 }
 
 // Looks for withdrawals, even while trials are on hold. That's done just before each launch, since
@@ -258,8 +217,8 @@ fn Supervisor.heed_withdrawals(edit self) {
   @tally = Tally.new()
   @call_off_comparison()
   if @store.history.is_withdrawn(earlier[0]) {
-    @pause = shortest_pause
-    @restart_at = Clock.monotonic()
+    @pacing.reset_pause()
+    @pacing.allow_restart(Clock.monotonic())
   }
 }
 
@@ -288,7 +247,7 @@ fn Supervisor.save_outcome(edit self) {
   @unsaved = none
   number = trial.number
   if @store.history.entry(number) is some(entry) {
-    log(number, "is {report.standing_text(@store.history, number, entry)}")
+    log.version(number, "is {report.standing_text(@store.history, number, entry)}")
   }
 }
 
@@ -304,9 +263,9 @@ fn Supervisor.save_demotions(edit self) {
   while @demotions.first() is some((number, demotion)) {
     @store.demote(number, demotion)
     if @store.history.entry(number)?.standing() is some(:demoted) {
-      log(number, "has had its demotion saved")
+      log.version(number, "has had its demotion saved")
     } else {
-      log(number, "isn't demoted after all, as a withdrawal was saved first")
+      log.version(number, "isn't demoted after all, as a withdrawal was saved first")
     }
 
     _ = @demotions.remove(0)
@@ -344,7 +303,7 @@ fn Supervisor.stop_if_outdated(edit self) {
   if not @is_outdated(launch) { return }
   number = launch.service.number
   @call_off_comparison()
-  if @is_ruled_out() { log(number, "is being stopped, after a withdrawal") }
+  if @is_ruled_out() { log.version(number, "is being stopped, after a withdrawal") }
   @stop()
   @purpose = :routine
 }
@@ -371,7 +330,10 @@ fn Supervisor.activity(self, candidate: Number) -> schedule.Activity {
   }
 
   if @purpose is :compare(_) { return :comparing }
-  launch = @launch else return if Clock.monotonic() < @retry_at { :down } else { :down_for_long }
+  launch = @launch else {
+    return if Clock.monotonic() < @pacing.retry_at { :down } else { :down_for_long }
+  }
+
   if @is_outdated(launch) {
     :outdated
   } else if launch.service.number == candidate {
@@ -400,7 +362,9 @@ fn Supervisor.start_trial(edit self, candidate: Version) {
   trial = @store.count_trial(candidate.number) else return  // A newer version has just arrived.
   @call_off_comparison()
   if trial.ordinal == 1 { @tally = Tally.new() }
-  @restart_at = Clock.monotonic()  // If it's withdrawn, the current version follows with no pause.
+
+  // If it's withdrawn, the current version follows with no pause.
+  @pacing.allow_restart(Clock.monotonic())
   @stop()
   @purpose = :routine
   @remove_old_copies(candidate.number)
@@ -408,7 +372,7 @@ fn Supervisor.start_trial(edit self, candidate: Version) {
   if @store.history.rules_out(candidate.number) { return }
 
   entry = @store.history.entries[candidate.number - 1]
-  log(candidate.number, "is starting trial {trial.ordinal} of {entry.allowed_trials}")
+  log.version(candidate.number, "is starting trial {trial.ordinal} of {entry.allowed_trials}")
   @start(candidate.number, settings_file, :trial(trial))
 }
 
@@ -448,10 +412,10 @@ fn Supervisor.start_trusted_if_due(edit self) {
   claim if old @launch is none and old @store.history.trusted is not none {
     Supervisor.start called
       or WorkingCopies.prepare_anywhere failed _
-      or any Clock.monotonic returned now { now < old @restart_at }
+      or any Clock.monotonic returned now { now < old @pacing.restart_at }
   }
 
-  if @launch is not none or Clock.monotonic() < @restart_at { return }
+  if @launch is not none or Clock.monotonic() < @pacing.restart_at { return }
   lineup = @lineup()
   current = lineup.first() else return
   if @purpose is :compare(step) and not step.fits(lineup) { @call_off_comparison() }
@@ -461,7 +425,7 @@ fn Supervisor.start_trusted_if_due(edit self) {
     else => (current, "as the trusted version")
   }
 
-  log(number, "is starting, {reason}")
+  log.version(number, "is starting, {reason}")
   prove @store.history.kept(number) is not none  // So the next line never panics.
   version = @store.history.kept(number) else panic("a version in the lineup has its settings")
   settings_file = @copies.prepare_anywhere(version) catch e {
@@ -483,7 +447,7 @@ fn Supervisor.start(edit self, number: Number, settings_file: Str, purpose: Purp
     return @handle_failure(number, purpose, :cannot_run(e.reason))
   }
 
-  @launch = Launch { service: started }
+  @launch = Launch.new(started)
   @purpose = purpose
 }
 
@@ -566,7 +530,7 @@ fn Supervisor.handle_success(edit self, number: Number, purpose: Purpose) {
     @unsaved == Finding { trial: suspect.trial, outcome: :rejected(suspect.failure), judge: number }
   }
 
-  log(number, "has been healthy for a whole probation")
+  log.version(number, "has been healthy for a whole probation")
   @purpose = :routine
   match purpose {
     :trial(trial) => @unsaved = Finding { trial, outcome: :passed }
@@ -581,17 +545,17 @@ fn Supervisor.handle_success(edit self, number: Number, purpose: Purpose) {
         @purpose = :compare(Step { ..step, stage: :between })
         return
       }
-      :between => log(number, "has recovered, so nothing is held against it")
+      :between => log.version(number, "has recovered, so nothing is held against it")
       :after(failure) => {
         demotion = Demotion { time: Clock.now(), failure, reserve: step.reserve }
-        log(step.current, "is {report.demotion_text(demotion)}")
+        log.version(step.current, "is {report.demotion_text(demotion)}")
         @demotions.push((step.current, demotion))
       }
     }
     :routine => {}
   }
 
-  @pause = shortest_pause
+  @pacing.reset_pause()
   @tally = Tally.new()
 }
 
@@ -605,7 +569,7 @@ fn Supervisor.handle_failure(edit self, number: Number, purpose: Purpose, failur
     or (@launch is none and match purpose {
       :trial(trial) => @unsaved == Finding { trial, outcome: :failed(failure) }
         and last Clock.monotonic returned now
-        and @restart_at == now
+        and @pacing.restart_at == now
       :check(suspect) => @unsaved == Finding {
         trial: suspect.trial,
         outcome: :postponed(suspect.failure, failure),
@@ -615,7 +579,7 @@ fn Supervisor.handle_failure(edit self, number: Number, purpose: Purpose, failur
     })
 
   if is_stopping() { return }  // The request to stop may be what caused it.
-  log(number, report.failure_text(failure))
+  log.version(number, report.failure_text(failure))
   was_proven = @launch is some(launch) and launch.is_proven
   @stop()
 
@@ -628,10 +592,10 @@ fn Supervisor.handle_failure(edit self, number: Number, purpose: Purpose, failur
 
   @purpose = :routine
   now = Clock.monotonic()
-  @restart_at = now
+  @pacing.allow_restart(now)
   match purpose {
     :trial(trial) => {
-      @retry_at = now + @retry_after
+      @pacing.delay_retry(now)
       if @store.history.trusted is not none and not is_own_trouble {
         @purpose = :check(Suspect { trial, failure })
       }
@@ -641,7 +605,10 @@ fn Supervisor.handle_failure(edit self, number: Number, purpose: Purpose, failur
     :compare(step) => {
       following = step.after_failure(failure, @lineup())
       if following is none and not is_own_trouble {
-        log(step.current, "stays, as its reserves fail too, so the surroundings are suspected")
+        log.version(
+          step.current,
+          "stays, as its reserves fail too, so the surroundings are suspected",
+        )
       }
 
       @compare_or_pause(following)
@@ -661,10 +628,5 @@ fn Supervisor.handle_failure(edit self, number: Number, purpose: Purpose, failur
 
 // A comparison's launches follow with no pause, and don't lengthen the current version's.
 fn Supervisor.compare_or_pause(edit self, following: Step?) {
-  if following is some(step) {
-    @purpose = :compare(step)
-  } else {
-    @restart_at += @pause
-    @pause = min(@pause * 2, longest_pause)
-  }
+  if following is some(step) { @purpose = :compare(step) } else { @pacing.delay_restart() }
 }
