@@ -1,5 +1,6 @@
 // The loop that keeps the service running, and puts each new version on trial.
 import tasks
+import ./backlog { Backlog, Finding }
 import ./comparison { Step, Tally }
 import ./history { Demotion, Failure, Number, Outcome, TrialId, Version }
 import ./launch { Launch }
@@ -20,9 +21,6 @@ const tick = 1s
 // How long it has for the disk as it shuts down, however long ago it was asked to.
 const last_save_time = 5s
 
-// What came of a trial, and the version that ran in its check, if one has finished.
-data Finding { trial: TrialId, outcome: Outcome, judge: Number? = none }
-
 type Supervisor {
   store: Store,
   copies: WorkingCopies,
@@ -32,9 +30,8 @@ type Supervisor {
   // What the launch has yet to decide, or with none running, what the next one will.
   purpose: Purpose = :routine,
   tally: Tally = Tally.new(),
-  last_lineup: List<Number> = [],            // As of the last look for withdrawals.
-  demotions: List<(Number, Demotion)> = [],  // Oldest first, until the disk takes them.
-  unsaved: Finding? = none,                  // The latest trial's outcome, until the disk takes it.
+  last_lineup: List<Number> = [],  // As of the last look for withdrawals.
+  backlog: Backlog = Backlog {},
   mend_files_at: MonotonicTime = MonotonicTime.distant_past(),
 }
 
@@ -93,8 +90,8 @@ spec fn is_called_for(purpose: Purpose) -> Bool {
 }
 
 // Whether what's waiting to be saved is neither `passed` nor `rejected`.
-spec fn has_no_verdict(unsaved: Finding?) -> Bool {
-  unsaved?.outcome is not some(:passed | :rejected(_))
+spec fn has_no_verdict(finding: Finding?) -> Bool {
+  finding?.outcome is not some(:passed | :rejected(_))
 }
 
 // Keeps the service running until the task is canceled.
@@ -138,8 +135,11 @@ pub fn run(take store: Store, program: Program, retry_after: Duration) {
   }
 
   while not is_stopping() {
-    invariant if supervisor.unsaved is some(finding) { is_earned(finding) }
-    invariant every (number, demotion) in supervisor.demotions { is_deserved(number, demotion) }
+    invariant if supervisor.backlog.finding is some(finding) { is_earned(finding) }
+    invariant every (number, demotion) in supervisor.backlog.demotions {
+      is_deserved(number, demotion)
+    }
+
     invariant supervisor.is_in_step()
     invariant if supervisor.launch is none { is_called_for(supervisor.purpose) }
 
@@ -156,8 +156,8 @@ pub fn run(take store: Store, program: Program, retry_after: Duration) {
 // The verdicts are saved first, in case the wrapper is killed while the service takes its time.
 fn Supervisor.shut_down(edit self) {
   tasks.uncanceled(last_save_time, () => {
-    @save_demotions() catch e { Log.line("probation: a demotion is lost: {e}") }
-    @save_outcome() catch e {
+    @backlog.save_demotions(edit @store) catch e { Log.line("probation: a demotion is lost: {e}") }
+    @backlog.save_outcome(edit @store) catch e {
       Log.line("probation: the latest trial's outcome is lost: {e}")
     }
 
@@ -181,16 +181,18 @@ fn Supervisor.call_off_comparison(edit self) {
 // Reads the history, saves what's waiting, and makes any repairs. Returns whether all that's done,
 // which it has to be before a trial starts.
 fn Supervisor.tend_files(edit self) -> Bool {
-  claim @unsaved == old @unsaved or @unsaved is none
-  claim every waiting in @demotions { (old @demotions).has(waiting) }
+  claim @backlog.finding == old @backlog.finding or @backlog.finding is none
+  claim every waiting in @backlog.demotions { (old @backlog.demotions).has(waiting) }
 
   if Clock.monotonic() < @pacing.disk_retry_at { return false }
   {
     @store.refresh()
     if @is_ruled_out() { return false }  // A save may be slow, so the service is stopped first.
     @store.mend()
-    @save_demotions()  // These come first, or a promotion could drop a reserve to keep one of them.
-    @save_outcome()
+
+    // Demotions come first, or a promotion could drop a reserve to keep a demoted version.
+    @backlog.save_demotions(edit @store)
+    @backlog.save_outcome(edit @store)
     @mend_files_if_due()
     true
   } catch e {
@@ -235,59 +237,8 @@ fn Supervisor.mend_files_if_due(edit self) {
   @mend_files_at = patrol.next_after_reading(@copies.mend(@store.history))
 }
 
-fn Supervisor.save_outcome(edit self) {
-  // An outcome is kept until the store has taken it.
-  claim if fails { @unsaved == old @unsaved }
-  claim if succeeds and old @unsaved is some(given) {
-    Store.record(_, given.trial, given.outcome, given.judge) returned _
-  }
-
-  Finding { trial, outcome, judge } = @unsaved else return
-  @store.record(trial, outcome, judge)
-  @unsaved = none
-  number = trial.number
-  if @store.history.entry(number) is some(entry) {
-    log.version(number, "is {report.standing_text(@store.history, number, entry)}")
-  }
-}
-
-fn Supervisor.save_demotions(edit self) {
-  // A demotion is kept until the store has taken it.
-  claim every (number, demotion) in old @demotions {
-    @demotions.has((number, demotion)) or Store.demote(_, number, demotion) returned _
-  }
-
-  claim every waiting in @demotions { (old @demotions).has(waiting) }
-  claim before Store.demote(_, number, demotion) { (old @demotions).has((number, demotion)) }
-
-  while @demotions.first() is some((number, demotion)) {
-    @store.demote(number, demotion)
-    if @store.history.entry(number)?.standing() is some(:demoted) {
-      log.version(number, "has had its demotion saved")
-    } else {
-      log.version(number, "isn't demoted after all, as a withdrawal was saved first")
-    }
-
-    _ = @demotions.remove(0)
-  }
-}
-
-// The trusted versions that can be launched, newest first. A demotion counts before it's saved, but
-// as in the history, it never takes the last one.
-fn Supervisor.lineup(self) -> List<Number> {
-  claim result.is_empty() == (@store.history.trusted is none)
-  claim if @demotions.is_empty() { result.first() == @store.history.trusted?.number }
-  claim every number in result {
-    @store.history.kept(number) is not none
-      and @store.history.entry(number)?.standing() is some(:trusted)
-  }
-
-  claim result.size == 1 or every (number, _) in @demotions { not result.has(number) }
-
-  kept = @store.history.kept_numbers()
-  left = kept.filter(number => not @demotions.any(((demoted, _)) => demoted == number))
-  if left.is_empty() { copy kept.last_items(1) } else { left }
-}
+// The trusted versions that can be launched, newest first.
+fn Supervisor.lineup(self) -> List<Number> { @backlog.lineup(@store.history) }
 
 // A demotion, or a promotion that's saved late, may find the service on a version that's older than
 // the current one, or in a comparison that's about such a version. A withdrawal may rule out the
@@ -309,7 +260,7 @@ fn Supervisor.stop_if_outdated(edit self) {
 }
 
 fn Supervisor.start_trial_if_due(edit self) {
-  claim @unsaved == old @unsaved or has_no_verdict(@unsaved)
+  claim @backlog.finding == old @backlog.finding or has_no_verdict(@backlog.finding)
   claim if @launch is none {
     @purpose is :routine or (old @launch is none and @purpose == old @purpose)
   }
@@ -399,7 +350,7 @@ fn Supervisor.start_trusted_if_due(edit self) {
       and file == prepared
   }
 
-  claim @unsaved == old @unsaved or has_no_verdict(@unsaved)
+  claim @backlog.finding == old @backlog.finding or has_no_verdict(@backlog.finding)
   claim if @launch is none {
     @purpose is :routine or (old @launch is none and @purpose == old @purpose)
   }
@@ -483,7 +434,9 @@ fn Supervisor.watch(edit self) {
         or (was.service.purpose is :compare(_) and purpose is :routine))
   }
 
-  claim if @unsaved != old @unsaved and @unsaved is some(finding) { is_earned(finding) }
+  claim if @backlog.finding != old @backlog.finding and @backlog.finding is some(finding) {
+    is_earned(finding)
+  }
 
   claim if old @launch is none {
     Service.watch never called and @launch is none and @purpose == old @purpose
@@ -493,9 +446,9 @@ fn Supervisor.watch(edit self) {
 
   claim @is_in_step()
 
-  claim @demotions == old @demotions
-    or (@demotions.last() is some((number, demotion))
-      and @demotions == old @demotions + [(number, demotion)]
+  claim @backlog.demotions == old @backlog.demotions
+    or (@backlog.demotions.last() is some((number, demotion))
+      and @backlog.demotions == old @backlog.demotions + [(number, demotion)]
       and is_deserved(number, demotion))
 
   edit watched = @launch else {
@@ -519,22 +472,24 @@ fn Supervisor.watch(edit self) {
 fn Supervisor.handle_success(edit self, number: Number, purpose: Purpose) {
   claim if purpose is :compare(step) and step.stage is :after(failure) {
     last Clock.now returned time
-      and @demotions
-        == old @demotions + [(step.current, Demotion { time, failure, reserve: step.reserve })]
+      and @backlog.demotions
+        == old @backlog.demotions
+          + [(step.current, Demotion { time, failure, reserve: step.reserve })]
   } else {
-    @demotions == old @demotions
+    @backlog.demotions == old @backlog.demotions
   }
 
-  claim if purpose is :trial(trial) { @unsaved == Finding { trial, outcome: :passed } }
+  claim if purpose is :trial(trial) { @backlog.finding == Finding { trial, outcome: :passed } }
   claim if purpose is :check(suspect) {
-    @unsaved == Finding { trial: suspect.trial, outcome: :rejected(suspect.failure), judge: number }
+    @backlog.finding
+      == Finding { trial: suspect.trial, outcome: :rejected(suspect.failure), judge: number }
   }
 
   log.version(number, "has been healthy for a whole probation")
   @purpose = :routine
   match purpose {
-    :trial(trial) => @unsaved = Finding { trial, outcome: :passed }
-    :check(Suspect { trial, failure }) => @unsaved = Finding {
+    :trial(trial) => @backlog.finding = Finding { trial, outcome: :passed }
+    :check(Suspect { trial, failure }) => @backlog.finding = Finding {
       trial,
       outcome: :rejected(failure),
       judge: number,
@@ -549,7 +504,7 @@ fn Supervisor.handle_success(edit self, number: Number, purpose: Purpose) {
       :after(failure) => {
         demotion = Demotion { time: Clock.now(), failure, reserve: step.reserve }
         log.version(step.current, "is {report.demotion_text(demotion)}")
-        @demotions.push((step.current, demotion))
+        @backlog.demotions.push((step.current, demotion))
       }
     }
     :routine => {}
@@ -561,21 +516,22 @@ fn Supervisor.handle_success(edit self, number: Number, purpose: Purpose) {
 
 fn Supervisor.handle_failure(edit self, number: Number, purpose: Purpose, failure: Failure) {
   // A failure by itself gives no verdict, for or against.
-  claim @unsaved == old @unsaved or @unsaved?.outcome is some(:failed(_) | :postponed(_, _))
+  claim @backlog.finding == old @backlog.finding
+    or @backlog.finding?.outcome is some(:failed(_) | :postponed(_, _))
 
   // A failed trial gives way to the trusted version with no pause. If that fails too, the judgment
   // is postponed.
   claim is_stopping returned true
     or (@launch is none and match purpose {
-      :trial(trial) => @unsaved == Finding { trial, outcome: :failed(failure) }
+      :trial(trial) => @backlog.finding == Finding { trial, outcome: :failed(failure) }
         and last Clock.monotonic returned now
         and @pacing.restart_at == now
-      :check(suspect) => @unsaved == Finding {
+      :check(suspect) => @backlog.finding == Finding {
         trial: suspect.trial,
         outcome: :postponed(suspect.failure, failure),
         judge: number,
       }
-      :compare(_) | :routine => @unsaved == old @unsaved
+      :compare(_) | :routine => @backlog.finding == old @backlog.finding
     })
 
   if is_stopping() { return }  // The request to stop may be what caused it.
@@ -600,7 +556,7 @@ fn Supervisor.handle_failure(edit self, number: Number, purpose: Purpose, failur
         @purpose = :check(Suspect { trial, failure })
       }
 
-      @unsaved = Finding { trial, outcome: :failed(failure) }
+      @backlog.finding = Finding { trial, outcome: :failed(failure) }
     }
     :compare(step) => {
       following = step.after_failure(failure, @lineup())
@@ -616,7 +572,7 @@ fn Supervisor.handle_failure(edit self, number: Number, purpose: Purpose, failur
     :check(_) | :routine => {
       if purpose is :check(suspect) {
         outcome = Outcome.postponed(suspect.failure, failure)
-        @unsaved = Finding { trial: suspect.trial, outcome, judge: number }
+        @backlog.finding = Finding { trial: suspect.trial, outcome, judge: number }
       }
 
       @compare_or_pause(
