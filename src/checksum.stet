@@ -1,5 +1,6 @@
-// Wraps the history's JSON with a checksum, as {"crc32":"0123abcd","history":…}, since a flipped
-// bit often leaves JSON that reads perfectly well.
+// Wraps a record's JSON with a checksum, as {"crc32":"0123abcd","history":…}, since a flipped bit
+// often leaves JSON that reads perfectly well. The memory's records are wrapped just as the
+// history's are, so their JSON is under the name "history" too.
 import codec
 import crc
 
@@ -27,7 +28,7 @@ pub fn wrap(body: [u8]) -> List<u8> {
 
 pub fn is_missing_from(saved: [u8]) -> Bool { saved.starts_with(bare_opening) }
 
-// Returns the history's JSON, or none if it's damaged.
+// Returns the record's JSON, or none if it's damaged.
 pub fn unwrap(saved: [u8]) -> [u8]? {
   claim if result is some(body) {
     wraps(saved, body) or (is_missing_from(saved) and body == saved)

@@ -3,9 +3,10 @@ import file_details
 import io
 import tasks
 import ./history { Demotion, History, Number, Outcome, Refusal, TrialId }
+import ./history_records { encode, read_back }
 import ./memory
 import ./patrol
-import ./records { Record, Records, encode, read_back }
+import ./records { Record, Records }
 import ./strays
 import ./working_copy
 
