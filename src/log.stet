@@ -6,3 +6,5 @@ import ./history { Number }
 pub fn version(number: Number, event: Str) {
   Log.line("probation: version {number} {system.unquoted_line(event)}")
 }
+
+pub fn repair(name: Str) { Log.line("probation: {name} has been repaired") }

@@ -16,6 +16,7 @@ import ./service { Program }
 import ./store { Store }
 import ./strays
 import ./supervisor
+import ./turn
 import ./working_copy
 
 // The supervisor's claims cover every launch, and every outcome or demotion that's recorded.
@@ -49,13 +50,13 @@ claim never uses network except [
 // So the inbox's claims cover every address that's bound, and every message that's sent.
 claim never uses Datagrams.bind except [inbox.Inbox.open]
 
-// The store's claims cover every save. Besides that, it only writes folders, locks and working
-// copies, and starts the service.
+// The store's and the memory's claims cover every save. Besides that, it only writes folders, locks
+// and working copies, and starts the service.
 claim never uses files except [
   files.read,
   store.Store.change_in,
-  store.Store.record_memory,
-  store.Store.take_turn,
+  memory.update,
+  turn.Turn.wait_for,
   io.make_folders,
   io.make_private_folders,
   io.lock,
@@ -115,13 +116,13 @@ fn read_settings(file: cli.File, wrapper_room: Int?) -> List<u8> {
 fn add_version(folder: Path, file: cli.File, options: Submit) {
   var store = Store.open(folder)
   (before_slash, after_slash) = file.text().cut_last('/')
-  contents = read_settings(file, store.wrapper_room())
+  contents = read_settings(file, memory.read_wrapper_room(folder))
   settings = Settings { name: after_slash else before_slash, contents }
   _ = working_copy.WorkingCopies.new(folder).mend(store.history) catch e {
     Log.line("probation: a working copy can't be repaired: {e}")
   }
 
-  store.record_memory(none) catch e { Log.line("probation: memory.json can't be repaired: {e}") }
+  memory.mend(folder) catch e { Log.line("probation: memory.json can't be repaired: {e}") }
   service.mend_lock(folder) catch e { Log.line("probation: a lock can't be repaired: {e}") }
 
   submission = store.submit(settings, options.trials, options.again)

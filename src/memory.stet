@@ -6,7 +6,10 @@ import json { Json }
 import runtime
 import system
 import ./checksum
+import ./log
+import ./record_files
 import ./records { Record, Records }
+import ./turn { Turn }
 
 // With the current version, both reserves and a candidate, the wrapper needs about 32 times a
 // version's size in memory. If it ran out before it had counted a trial, it would do so again at
@@ -40,7 +43,7 @@ pub Unknown is Shown {
   }
 }
 
-pub fn encode(note: Note) -> List<u8> { checksum.wrap(json.encode(note)) }
+fn encode(note: Note) -> List<u8> { checksum.wrap(json.encode(note)) }
 
 fn decode(record: Record) -> Note? {
   :bytes(saved) = record else return none
@@ -64,11 +67,39 @@ pub fn wrapper_room(saved: Records) -> Int? {
   room_in(note.bytes)
 }
 
-// What the records should hold, for a wrapper with this much memory, or with none for no change.
-pub fn note_for(saved: Records, memory: Int?) -> Note? {
-  latest = newest(saved)
-  bytes = memory else return latest
-  if latest?.bytes == bytes { latest } else { Note { serial: (latest?.serial else 0) + 1, bytes } }
+pub fn read_wrapper_room(folder: Path) -> Int? { wrapper_room(record_files.read(folder, :memory)) }
+
+// Saves a wrapper's memory if it has changed, and repairs a bad record.
+pub fn record(folder: Path, bytes: Int) { update(folder, saved => note_for(saved, bytes)) }
+
+// Repairs a bad record from the other, if that's sound.
+pub fn mend(folder: Path) { update(folder, saved => newest(saved)) }
+
+// What the records should hold for a wrapper with this much memory.
+fn note_for(saved: Records, bytes: Int) -> Note {
+  latest = newest(saved) else return Note { serial: 1, bytes }
+  if latest.bytes == bytes { latest } else { Note { serial: latest.serial + 1, bytes } }
+}
+
+// Makes both records hold the note that `choose` returns for them, if it returns one.
+fn update(folder: Path, choose: pure fn(Records) -> Note?) {
+  claim before record_files.save(_, subject, _, _) {
+    subject is :memory and Turn.wait_for returned _
+  }
+
+  // They're nearly always up to date, and then there's no need to wait for a turn.
+  seen = record_files.read(folder, :memory)
+  wanted = choose(seen) else return
+  if record_files.names_without(:memory, seen, encode(wanted)).is_empty() { return }
+
+  turn = Turn.wait_for(folder)
+  saved = record_files.read(folder, :memory)
+  note = choose(saved) else return
+  record_files.save(turn, :memory, saved, encode(note))
+  if saved.are_missing() { return }
+  for name in record_files.names_without(:memory, saved, encode(newest(saved) else note)) {
+    log.repair(name)
+  }
 }
 
 proof fn reads_back(note: Note) { claim decode(:bytes(encode(note))) == note }

@@ -15,7 +15,7 @@ const files: List<Text> = ["hub/memory.json", "hub/memory.spare.json"]
 // Leaves version 1 trusted, and room for settings of 100 bytes.
 fn trust_under_small_wrapper() {
   trust("a")
-  Store.open("hub").record_memory(6400)
+  record("hub", 6400)
 }
 
 fn submit_size(size: Size) -> CommandResult {
@@ -48,7 +48,7 @@ test "a submission that races with a smaller wrapper's start is refused, unless 
           _ = submitter.submit(settings, 3, false) catch TooLarge(_) {}
         },
         () => {
-          Store.open("hub").record_memory(6400)
+          record("hub", 6400)
           saved().entries.size
         },
       ),
@@ -71,7 +71,7 @@ test "the service starts though the disk won't take its wrapper's memory, which 
     expect launches(wrapper) == ["1: a"]
     set_disk_fault(:ok)
     wait(31s)
-    expect Store.open("hub").wrapper_room() == system.no_limit / 64
+    expect read_wrapper_room("hub") == system.no_limit / 64
     expect launches(wrapper) == ["1: a"] and not wrapper.stderr().contains("repaired")
   })
 }
@@ -86,7 +86,7 @@ test "whatever fails as a wrapper's memory is saved, the limit is the old one or
     })
 
     power_loss()
-    room = Store.open("hub").wrapper_room()
+    room = read_wrapper_room("hub")
     expect room == 100 or room == system.no_limit / 64
   })
 }

@@ -10,6 +10,7 @@ import ./health { Monitor }
 import ./history { Failure, Number }
 import ./inbox { Inbox }
 import ./leftovers { Mark }
+import ./log
 import ./notice { Notice }
 import ./purpose { Purpose }
 import ./strays
@@ -87,7 +88,7 @@ pub fn mend_lock(folder: Path) {
   if not strays.displaces_file(file) { return }
   io.remove_tree(file, durable: false)
   _ = io.open_to_write(file)
-  strays.log_repair(lock_name)
+  log.repair(lock_name)
 }
 
 fn Program.command(self, settings_file: Str) -> Command {

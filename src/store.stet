@@ -1,30 +1,19 @@
-// The folder that holds a service's history.
-import file_details
+// The history in FOLDER: reading it, and saving each change to it.
 import io
-import tasks
 import ./history { Demotion, History, Number, Outcome, Refusal, TrialId }
 import ./history_records { encode, read_back }
+import ./log
 import ./memory
 import ./patrol
-import ./records { Record, Records }
-import ./strays
+import ./record_files
+import ./records { Records }
+import ./turn { Turn }
 import ./working_copy
-
-// What's saved, and the names of its two records.
-table Subject | main: Str      | spare: Str {
-  history     | "history.json" | "history.spare.json"
-  memory      | "memory.json"  | "memory.spare.json"
-}
-
-const lock_name = "history.lock"
-
-// How long a change waits for another process's. A save takes far less, even on slow flash.
-const turn_wait = 10s
 
 pub type Store {
   pub readonly folder: Path,
   pub readonly history: History = History.new(),  // As it was last read or saved.
-  stamps: (io.Stat?, io.Stat?) = (none, none),    // Of the files, at the last reading or save.
+  stamps: record_files.Stamps = (none, none),     // At the last reading or save.
   reread_at: MonotonicTime = MonotonicTime.distant_past(),
   needs_mending: Bool = false,
 }
@@ -55,60 +44,21 @@ pub fn Store.open(folder: Path) -> Store {
   store
 }
 
-fn Store.file(self, name: Str) -> Path { "{@folder}/{name}" }
-
-fn Store.draft_of(self, name: Str) -> Path { @file("{name}.draft") }
-
-fn Store.read_records(self, subject: Subject) -> Records {
-  (main, spare) = (@file(subject.main), @file(subject.spare))
-
-  // Two names for one file are only one record.
-  is_one_file =
-    stamp(main) is some(first) and stamp(spare) is some(second) and first.is_same_file(second)
-  Records {
-    main: read_record(main),
-    spare: if is_one_file { :unreadable(io.error(spare, :link)) } else { read_record(spare) },
-  }
-}
-
-fn read_record(file: Path) -> Record {
-  if stamp(file) is some(found) and found.kind is not :file {
-    return :unreadable(io.error(file, :not_file))
-  }
-
-  // There's no room to work with a larger history, so a file that has swollen is left unread.
-  Record.bytes(io.read(file, memory.own() / 4)) catch e {
-    match e.reason {
-      :missing => :missing
-      :canceled | :busy => fail e  // That says nothing about the file.
-      else => :unreadable(e)
-    }
-  }
-}
-
-fn Store.read_stamps(self) -> (io.Stat?, io.Stat?) {
-  (stamp(@file(Subject.history.main)), stamp(@file(Subject.history.spare)))
-}
-
-fn stamp(file: Path) -> io.Stat? {
-  io.stat_no_follow(file) catch _ { none }
-}
-
 // Reads the history, if it may have changed or gone bad.
 pub fn Store.refresh(edit self) {
   if Clock.monotonic() < @reread_at { @catch_up() } else { @reread() }
 }
 
-// Reads the history if it has been saved again. Each save makes new files, so their Stats show
-// that. It only tries once for each change, so it's cheap even while the files can't be read.
+// Reads the history if it has been saved again. It only tries once for each change, so it's cheap
+// even while the files can't be read.
 pub fn Store.catch_up(edit self) {
-  if @read_stamps() != @stamps { @reread() }
+  if record_files.stamps(@folder, :history) != @stamps { @reread() }
 }
 
 fn Store.reread(edit self) {
-  @stamps = @read_stamps()
+  @stamps = record_files.stamps(@folder, :history)
   @reread_at = MonotonicTime.distant_past()  // If this fails, `refresh` tries again.
-  saved = @read_records(:history)
+  saved = record_files.read(@folder, :history)
   @history = read_back(saved, @history)
   @reread_at = patrol.next_after_reading(saved.size())
   @needs_mending = needs_mending(saved, @history)
@@ -128,149 +78,37 @@ pub fn Store.mend(edit self) {
 // Applies a change to the saved history, taking turns with other processes, and repairs a bad
 // record. Once it returns, the change survives a power cut, and the loss of either file.
 fn Store.change<R: Plain>(edit self, apply: pure fn(edit History) -> R) -> R {
-  claim before Store.read_records(_, _) { Store.take_turn returned _ }
+  claim before record_files.read(_, _) { Turn.wait_for returned _ }
 
-  @change_in(@take_turn(), apply)
+  @change_in(Turn.wait_for(@folder), apply)
 }
 
-fn Store.change_in<R: Plain>(edit self, _turn: Turn, apply: pure fn(edit History) -> R) -> R {
-  claim Store.save.calls.size <= 1 and Store.read_records.calls.size <= 1
+fn Store.change_in<R: Plain>(edit self, turn: Turn, apply: pure fn(edit History) -> R) -> R {
+  claim record_files.save.calls.size <= 1 and record_files.read.calls.size <= 1
 
   // It starts from the files' bytes, and saves what it has encoded.
-  claim before Store.save(_, subject, found, contents) {
+  claim before record_files.save(_, subject, found, contents) {
     subject is :history
-      and last Store.read_records(_, subject) returned found
+      and last record_files.read(_, subject) returned found
       and read_back(found) returned _
       and last encode returned contents
   }
 
-  saved = @read_records(:history)
+  saved = record_files.read(@folder, :history)
   var latest = read_back(saved, @history)
   repaired = if needs_mending(saved, latest) {
-    names_without(:history, saved, encode(latest))
+    record_files.names_without(:history, saved, encode(latest))
   } else {
     []
   }
 
   answer = apply(edit latest)
-  @save(:history, saved, encode(latest))
-  for name in repaired { strays.log_repair(name) }
+  record_files.save(turn, :history, saved, encode(latest))
+  for name in repaired { log.repair(name) }
   @history = latest
-  @stamps = @read_stamps()
+  @stamps = record_files.stamps(@folder, :history)
   @needs_mending = false
   answer
-}
-
-// The files that don't hold these bytes.
-fn names_without(subject: Subject, saved: Records, contents: [u8]) -> List<Text> {
-  var names = List<Text>()
-  if not saved.main.holds(contents) { names.push(subject.main) }
-  if not saved.spare.holds(contents) { names.push(subject.spare) }
-  names
-}
-
-// While a process has this, no other saves anything.
-type Turn { lock: io.Lock }
-
-// The lock is on an empty folder, since a file that went missing would let a second process in.
-fn Store.take_turn(self) -> Turn {
-  @mend_lock()
-  lock = lock_folder(@file(lock_name)) catch io.Error { reason: :denied, .. } {
-    io.remove(@file(lock_name))  // A command that was run by root may have made it.
-    lock_folder(@file(lock_name))
-  }
-
-  Turn { lock }
-}
-
-pub fn Store.mend_lock(self) {
-  if strays.restore_folder(@folder, lock_name) { strays.log_repair(lock_name) }
-}
-
-// It doesn't make the folders above, which may have been removed on purpose.
-fn lock_folder(folder: Path) -> io.Lock {
-  file_details.make_folder(folder, 0o700, durable: false) catch io.Error { reason: :exists, .. } {}
-  io.lock("{folder}/", turn_wait)
-}
-
-// Makes both records hold these bytes. Neither is replaced until both drafts are written, so a full
-// disk changes nothing. A power cut leaves each of them whole, though one may be behind.
-fn Store.save(self, subject: Subject, saved: Records, contents: [u8]) {
-  claim if succeeds {
-    (saved.main.holds(contents) or has_replaced(@file(subject.main), contents))
-      and (saved.spare.holds(contents) or has_replaced(@file(subject.spare), contents))
-  }
-
-  claim before io.rename(_, to, _) {
-    Store.write_draft.calls.size == 2 and (to == @file(subject.main) or to == @file(subject.spare))
-  }
-
-  @clear_drafts(subject)
-  {
-    @write_draft(subject.main, saved.main, contents)
-    @write_draft(subject.spare, saved.spare, contents)
-  } catch e {
-    @clear_drafts(subject) catch _ {}  // The next save tries again.
-    fail e
-  }
-
-  tasks.uncanceled(forever, () => {
-    @publish(subject.main, saved.main, contents)
-    @publish(subject.spare, saved.spare, contents)
-  })
-}
-
-// A draft of these bytes was moved into this file's place, durably.
-spec fn has_replaced(file: Path, contents: [u8]) -> Bool {
-  any io.rename(from, to, is_durable) returned _ {
-    to == file
-      and is_durable
-      and any io.stage(_, drafted, at, _) returned _ { at == from and drafted == contents }
-  }
-}
-
-fn Store.clear_drafts(self, subject: Subject) {
-  for name in [subject.main, subject.spare] { io.remove_tree(@draft_of(name), durable: false) }
-}
-
-fn Store.write_draft(self, name: Str, record: Record, contents: [u8]) {
-  if record.holds(contents) { return }
-
-  // It may be a folder, a link or another user's file, which a draft can't replace.
-  if record is :unreadable(_) { io.remove_tree(@file(name), durable: false) }
-  io.stage(@file(name), contents, at: @draft_of(name))
-}
-
-fn Store.publish(self, name: Str, record: Record, contents: [u8]) {
-  if record.holds(contents) {
-    // Whoever wrote it may have been killed before it reached the disk.
-    io.sync(@file(name))
-    io.sync(@folder)
-  } else {
-    io.rename(@draft_of(name), @file(name))
-  }
-}
-
-// The size of the largest settings that the last wrapper has room for, if one has said.
-pub fn Store.wrapper_room(self) -> Int? { memory.wrapper_room(@read_records(:memory)) }
-
-// Saves a wrapper's memory if it has changed, and repairs a bad record. With none, it only repairs.
-pub fn Store.record_memory(self, bytes: Int?) {
-  claim before Store.save(_, subject, _, _) { subject is :memory and Store.take_turn returned _ }
-
-  // It's nearly always up to date, and then there's no need to wait for a turn.
-  seen = @read_records(:memory)
-  wanted = memory.note_for(seen, bytes) else return
-  if names_without(:memory, seen, memory.encode(wanted)).is_empty() { return }
-
-  _turn = @take_turn()
-  saved = @read_records(:memory)
-  note = memory.note_for(saved, bytes) else return
-  @save(:memory, saved, memory.encode(note))
-  if saved.are_missing() { return }
-  for name in names_without(:memory, saved, memory.encode(memory.newest(saved) else note)) {
-    strays.log_repair(name)
-  }
 }
 
 pub data Submission { number: Number, is_repeat: Bool }
@@ -303,19 +141,19 @@ pub fn Store.submit(
 
   // Nothing is saved that's over a 64th of the wrapper's memory, as that's recorded in the same
   // turn.
-  claim Store.take_turn.calls.size <= 1
-  claim before Store.read_records(_, _) { Store.take_turn returned _ }
-  claim before Store.save(_, _, _, _) {
+  claim Turn.wait_for.calls.size <= 1
+  claim before record_files.read(_, _) { Turn.wait_for returned _ }
+  claim before record_files.save(_, _, _, _) {
     last memory.wrapper_room(noted) returned _
-      and Store.read_records(_, :memory) returned noted
+      and record_files.read(_, :memory) returned noted
       and (noted.are_missing()
         or (memory.newest(noted) is some(note) and settings.contents.size <= note.bytes / 64))
   }
 
   io.make_folders(@folder)
   now = Clock.now()
-  turn = @take_turn()
-  if @wrapper_room() is some(max_bytes) and settings.contents.size > max_bytes {
+  turn = Turn.wait_for(@folder)
+  if memory.read_wrapper_room(@folder) is some(max_bytes) and settings.contents.size > max_bytes {
     fail memory.TooLarge { max_bytes }
   }
 
@@ -399,7 +237,7 @@ pub fn Store.withdraw(edit self, number: Number) -> Refusal? {
 
   // It's refused just when the history calls for that, and nothing else changes.
   claim if succeeds and (old @history).refusal_to_withdraw(number) is some(refusal) {
-    result == refusal and Store.save never called
+    result == refusal and record_files.save never called
   } else if succeeds {
     last read_back returned found
       and last Clock.now returned time
@@ -420,5 +258,5 @@ fn withdrawn(take found: History, number: Number, now: Moment) -> History {
 
 // A save succeeded, and this is the history that was last encoded for it.
 spec fn has_saved(contents: History) -> Bool {
-  Store.save(_, :history) returned _ and last encode(saved) returned _ and saved == contents
+  record_files.save(_, :history) returned _ and last encode(saved) returned _ and saved == contents
 }

@@ -32,5 +32,3 @@ pub fn restore_folder(parent: Path, name: Str) -> Bool {
   io.remove(bin, durable: false)
   true
 }
-
-pub fn log_repair(name: Str) { Log.line("probation: {name} has been repaired") }

@@ -11,10 +11,12 @@ import ./memory
 import ./pacing { Pacing }
 import ./patrol
 import ./purpose { Purpose, Suspect }
+import ./record_files
 import ./report
 import ./schedule
 import ./service { Program, Service }
 import ./store { Store }
+import ./turn
 import ./working_copy { WorkingCopies }
 
 // How often it looks for something to do.
@@ -144,8 +146,8 @@ fn Supervisor.hold_trials(edit self, reason: LogLine) {
 
 fn Supervisor.mend_files_if_due(edit self) {
   if Clock.monotonic() < @mend_files_at { return }
-  @store.record_memory(memory.own())
-  @store.mend_lock()
+  memory.record(@store.folder, memory.own())
+  turn.mend_lock(@store.folder)
   service.mend_lock(@store.folder)
   @mend_files_at = patrol.next_after_reading(@copies.mend(@store.history))
 }

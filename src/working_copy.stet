@@ -3,6 +3,7 @@
 import codec
 import io
 import ./history { History, Number, Version }
+import ./log
 import ./strays
 
 const top_name = "working-copies"
@@ -45,7 +46,7 @@ pub fn WorkingCopies.prepare(self, version: Version) -> Text {
 // Returns whether a stray had taken the place of all the copies.
 fn WorkingCopies.mend_top(self) -> Bool {
   was_displaced = strays.restore_folder(@folder, top_name)
-  if was_displaced { strays.log_repair(top_name) }
+  if was_displaced { log.repair(top_name) }
   was_displaced
 }
 

@@ -101,7 +101,7 @@ fn Supervisor.start_trusted_if_due(edit self) {
 
   // Once it's time, only the want of a working copy stops it, and not a history that can't be
   // saved.
-  claim never uses Store.save
+  claim never uses record_files.save
   claim if old @launch is none and old @store.history.trusted is not none {
     Supervisor.start called
       or WorkingCopies.prepare_anywhere failed _
