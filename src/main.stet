@@ -11,6 +11,7 @@ import ./history { Number, Settings }
 import ./inbox
 import ./leftovers
 import ./memory
+import ./repairs
 import ./report
 import ./service { Program }
 import ./store { Store }
@@ -118,13 +119,7 @@ fn add_version(folder: Path, file: cli.File, options: Submit) {
   (before_slash, after_slash) = file.text().cut_last('/')
   contents = read_settings(file, memory.read_wrapper_room(folder))
   settings = Settings { name: after_slash else before_slash, contents }
-  _ = working_copy.WorkingCopies.new(folder).mend(store.history) catch e {
-    Log.line("probation: a working copy can't be repaired: {e}")
-  }
-
-  memory.mend(folder) catch e { Log.line("probation: memory.json can't be repaired: {e}") }
-  service.mend_lock(folder) catch e { Log.line("probation: a lock can't be repaired: {e}") }
-
+  repairs.make_for_submission(store)
   submission = store.submit(settings, options.trials, options.again)
   Console.print(
     if submission.is_repeat {

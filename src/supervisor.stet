@@ -12,6 +12,7 @@ import ./pacing { Pacing }
 import ./patrol
 import ./purpose { Purpose, Suspect }
 import ./record_files
+import ./repairs
 import ./report
 import ./schedule
 import ./service { Program, Service }
@@ -36,7 +37,7 @@ type Supervisor {
   tally: Tally = Tally.new(),
   last_lineup: List<Number> = [],  // As of the last look for withdrawals.
   backlog: Backlog = Backlog {},
-  mend_files_at: MonotonicTime = MonotonicTime.distant_past(),
+  repair_at: MonotonicTime = MonotonicTime.distant_past(),
 }
 
 // Keeps the service running until the task is canceled.
@@ -130,7 +131,7 @@ fn Supervisor.tend_files(edit self) -> Bool {
     // Demotions come first, or a promotion could drop a reserve to keep a demoted version.
     @backlog.save_demotions(edit @store)
     @backlog.save_outcome(edit @store)
-    @mend_files_if_due()
+    @repair_if_due()
     true
   } catch e {
     @hold_trials("{e}")
@@ -144,12 +145,9 @@ fn Supervisor.hold_trials(edit self, reason: LogLine) {
   @pacing.rest_disk(Clock.monotonic())
 }
 
-fn Supervisor.mend_files_if_due(edit self) {
-  if Clock.monotonic() < @mend_files_at { return }
-  memory.record(@store.folder, memory.own())
-  turn.mend_lock(@store.folder)
-  service.mend_lock(@store.folder)
-  @mend_files_at = patrol.next_after_reading(@copies.mend(@store.history))
+fn Supervisor.repair_if_due(edit self) {
+  if Clock.monotonic() < @repair_at { return }
+  @repair_at = patrol.next_after_reading(repairs.make_for_wrapper(@store, @copies))
 }
 
 // The trusted versions that can be launched, newest first.
