@@ -52,8 +52,8 @@ pub fn Backlog.save_demotions(edit self, edit store: Store) {
 // The trusted versions that can be launched, newest first. A demotion counts before it's saved, but
 // as in the history, it never takes the last one.
 pub fn Backlog.lineup(self, saved: History) -> List<Number> {
-  claim result.is_empty() == (saved.trusted is none)
-  claim if @demotions.is_empty() { result.first() == saved.trusted?.number }
+  claim result.is_empty() == (saved.current() is none)
+  claim if @demotions.is_empty() { result.first() == saved.current()?.number }
   claim every number in result {
     saved.kept(number) is not none and saved.entry(number)?.standing() is some(:trusted)
   }

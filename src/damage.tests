@@ -47,7 +47,7 @@ test "removing the history wins no more trials, and loses no verdict" {
     wait(2s)
     power_loss()
     expect launches(wrapper) == ["2: late crash", "1: good"]
-    expect outcomes(2) == [:rejected(:exited(1))] and saved().trusted?.number == 1
+    expect outcomes(2) == [:rejected(:exited(1))] and saved().current()?.number == 1
   })
 }
 

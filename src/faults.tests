@@ -122,7 +122,7 @@ fn boot_with_faults(
 // Every launch had the settings that were submitted, and every trial of version 2 is on the disk.
 fn check_launches(launched: [Text], settings: Str) {
   expect launched.all(launch => launch == "1: good" or launch == "2: {settings}")
-  if saved().trusted?.number == 1 {
+  if saved().current()?.number == 1 {
     expect launched.count(launch => launch != "1: good") <= outcomes(2).size
   }
 }
@@ -141,7 +141,7 @@ fn try_bad_version(from: Duration, until: Duration) {
     wait(45s)
     check_launches(before + launches(wrapper), "late crash")
     expect outcomes(2).size <= 2 and launches(wrapper).last() == "1: good"
-    expect saved().trusted?.settings.contents == "good".bytes
+    expect saved().current()?.settings.contents == "good".bytes
   })
 }
 
@@ -175,7 +175,7 @@ fn promote_good_version(from: Duration, until: Duration) {
 
     wrapper = boot()
     wait(30s)
-    trusted = saved().trusted else panic("the trusted version is gone")
+    trusted = saved().current() else panic("the trusted version is gone")
     expect launches(wrapper).last() == "{trusted.number}: {trusted.settings.contents.utf8_lossy()}"
 
     // It's only rejected if a fault made the controller itself fail.
@@ -299,7 +299,7 @@ test "submissions that race with a promotion lose nothing, and promote nothing u
     wait(20s)
     expect results.all(result => result.exit_code == 0) and saved().entries.size == 3
     expect saved().entries[1..].all(entry => entry.standing() is not :trusted)
-    if saved().trusted is some(trusted) { expect trusted.settings.contents == "good".bytes }
+    if saved().current() is some(trusted) { expect trusted.settings.contents == "good".bytes }
   })
 }
 

@@ -27,17 +27,22 @@ pub type Outcome =
   | unfinished  // It's still running, or was cut short by a stop, a power cut or a newer version.
   | passed
   | failed(Failure)  // No check has finished.
-  | postponed(failure: Failure, check_failure: Failure)
+  | postponed(failure: Failure, judge_failure: Failure)
   | rejected(Failure)
 
 pub data Trial {
   began: Moment,
-  fallback: Number?,  // The newest trusted version at that time.
+  fallback: Number?,  // The current version at that time.
   outcome: Outcome = :unfinished,
-  // The version that ran in its check, if that wasn't the fallback, which had been withdrawn. Older
+  // The version that judged it, if that wasn't the fallback, which had been withdrawn. Older
   // releases refuse a history that has this, so it's left out otherwise.
-  judge: Number? = none,
+  stand_in: Number? = none,
 }
+
+pub Trial is Json { stand_in as "judge" }
+
+// The version that judged this trial, if it has been judged.
+pub fn Trial.judge(self) -> Number? { @stand_in else @fallback }
 
 // Names one trial of one version. A version's first trial has the ordinal 1.
 pub data TrialId { number: Number, ordinal: Int }
@@ -81,11 +86,16 @@ pub fn Entry.can_be_tried(self) -> Bool {
 
 const max_reserves = 2
 
+// `trusted` and `candidate` have their names from the first release, and mean less and more than
+// those say, so other modules ask for `current()` and `newest()`. Saving them under other names
+// would cost a damaged history the error that says which fields are at fault.
 pub type History {
   pub readonly entries: List<Entry> = [],     // Version n is at index n - 1.
-  pub readonly trusted: Version? = none,      // The newest trusted version, called the current one.
+  trusted: Version? = none,                   // Only the current version.
   pub readonly reserves: List<Version> = [],  // The trusted versions before it, newest first.
-  pub readonly candidate: Version? = none,    // The newest version, unless that's trusted.
+  // The newest version, unless that's the current one. It stays here if it's rejected, demoted or
+  // withdrawn, so that a repeat of its bytes can be told.
+  candidate: Version? = none,
 }
   // No version has had more trials than it was allowed.
   claim every entry in @entries { entry.trials.size <= entry.allowed_trials }
@@ -228,6 +238,20 @@ pub fn History.new() -> History { History {} }
 
 pub fn History.entry(self, number: Number) -> read Entry? { @entries.get(number - 1) }
 
+// The newest trusted version, which starts at boot and judges trials.
+pub fn History.current(self) -> read Version? {
+  claim result == @trusted
+
+  @trusted
+}
+
+// The version that was submitted last, whatever has become of it.
+pub fn History.newest(self) -> read Version? {
+  claim result == if @candidate is none { @trusted } else { @candidate }
+
+  @candidate else @trusted
+}
+
 pub fn History.is_withdrawn(self, number: Number) -> Bool { @entry(number)?.withdrawn is not none }
 
 // Whether a withdrawal has left this version no reason to run. An unproven one can't be promoted
@@ -295,13 +319,13 @@ fn Entry.can_come_from(self, earlier: Entry) -> Bool {
   latest = earlier.trials.last() else return true
   at = earlier.trials.size - 1
   @trials[..at] == earlier.trials[..at]
-    and (Trial { ..@trials[at], outcome: latest.outcome, judge: latest.judge }) == latest
+    and (Trial { ..@trials[at], outcome: latest.outcome, stand_in: latest.stand_in }) == latest
     and (@trials[at] == latest or can_follow(latest.outcome, @trials[at].outcome))
 }
 
 // Returns the newest version's number if its settings have exactly these bytes, under any name.
 pub fn History.newest_with(self, contents: [u8]) -> Number? {
-  newest = try (@candidate else @trusted)
+  newest = try @newest()
   if newest.settings.contents == contents { newest.number } else { none }
 }
 
@@ -383,7 +407,7 @@ pub fn History.record(edit self, number: Number, take outcome: Outcome, judge: N
   // The latest trial gets the very outcome that was given, unless that's too late.
   claim if (old self).entry(number) is some(entry) and entry.trials.last() is some(latest) {
     stand_in = if judge == latest.fallback { none } else { judge }
-    recorded = Trial { ..latest, outcome: old outcome, judge: stand_in }
+    recorded = Trial { ..latest, outcome: old outcome, stand_in }
     is_replaced = old outcome is :passed and old @candidate?.number != number
     if advances(latest, recorded) and not is_replaced and entry.withdrawn is none {
       @entries[number - 1].trials == entry.trials.with_item_at(entry.trials.size - 1, recorded)
@@ -409,7 +433,7 @@ pub fn History.record(edit self, number: Number, take outcome: Outcome, judge: N
   }
 
   trial.outcome = outcome
-  trial.judge = if judge == trial.fallback { none } else { judge }
+  trial.stand_in = if judge == trial.fallback { none } else { judge }
 }
 
 // Stops trusting this version. It changes nothing if the version isn't trusted, or if it's the last
@@ -434,9 +458,7 @@ pub fn History.demote(edit self, number: Number, take demotion: Demotion) {
   claim was.trusted?.number == number or @trusted == was.trusted
 
   // So are the newest version's, to tell a repeat.
-  claim if (was.candidate else was.trusted) is some(newest) and newest.number == @entries.size {
-    (@candidate else @trusted) == newest
-  }
+  claim if was.newest() is some(newest) and newest.number == @entries.size { @newest() == newest }
 
   if @entry(number)?.standing() is not some(:trusted) { return }
   if @trusted?.number == number {
@@ -492,9 +514,7 @@ pub fn History.withdraw(edit self, number: Number, now: Moment) -> Refusal? {
   claim was.trusted?.number == number or @trusted == was.trusted
 
   // So are the newest version's, to tell a repeat.
-  claim if (was.candidate else was.trusted) is some(newest) and newest.number == @entries.size {
-    (@candidate else @trusted) == newest
-  }
+  claim if was.newest() is some(newest) and newest.number == @entries.size { @newest() == newest }
 
   if @refusal_to_withdraw(number) is some(refusal) { return refusal }
   if @is_withdrawn(number) { return none }

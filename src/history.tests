@@ -17,13 +17,13 @@ test "a version that passes becomes the trusted one" {
   var history = on_trial()
   history.record(2, :passed)
   expect history.standings() == [:trusted, :trusted] and history.candidate is none
-  expect history.trusted == Version { number: 2, settings: settings("two") }
+  expect history.current() == Version { number: 2, settings: settings("two") }
 }
 
 test "a version can't pass without a trial" {
   var history = History.new()
   history.record(history.submit(settings("one"), 1, now), :passed)
-  expect history.standings() == [:unproven] and history.trusted is none
+  expect history.standings() == [:unproven] and history.current() is none
 }
 
 test "a trial that has failed can't pass" {
@@ -46,7 +46,7 @@ test "a rejection is final" {
   history.record(2, :rejected(:exited(1)))
   history.record(2, each(Outcome.passed, :unfinished, :failed(:never_ready)))
   expect history.standings() == [:trusted, :rejected] and not history.count_trial(2, now)
-  expect history.trusted == Version { number: 1, settings: settings("one") }
+  expect history.current() == Version { number: 1, settings: settings("one") }
 }
 
 test "trials with no verdict run out, and leave the version unproven" {
@@ -63,7 +63,7 @@ test "a version that has been replaced is neither tried nor promoted" {
   var history = on_trial()
   _ = history.submit(settings("three"), 2, now)
   history.record(2, :passed)
-  expect not history.count_trial(2, now) and history.trusted?.number == 1
+  expect not history.count_trial(2, now) and history.current()?.number == 1
   expect history.standings() == [:trusted, :unproven, :unproven]
 }
 
@@ -126,11 +126,11 @@ fn with_reserves() -> History {
 test "demotions go back one version at a time, and leave the last" {
   var history = with_reserves()
   history.demote(3, demotion)
-  expect history.kept_numbers() == [2, 1] and history.trusted?.settings == settings("two")
+  expect history.kept_numbers() == [2, 1] and history.current()?.settings == settings("two")
   history.demote(2, demotion)
   history.demote(1, demotion)
   expect history.standings() == [:trusted, :demoted, :demoted]
-  expect history.trusted == Version { number: 1, settings: settings("one") }
+  expect history.current() == Version { number: 1, settings: settings("one") }
 }
 
 test "a demotion is final, and the newest version's bytes are still a repeat" {

@@ -51,7 +51,7 @@ pub fn trust_first_version() {
   wrapper = boot()
   wait(12s)
   shut_down(wrapper)
-  expect saved().trusted?.number == 1
+  expect saved().current()?.number == 1
 }
 
 // Makes the controller fail on any settings but "cure", or ends that. It works on a full disk.
@@ -115,7 +115,7 @@ pub fn trust(settings: Str) {
   wrapper = boot_briskly()
   wait(8s)
   shut_down(wrapper)
-  expect saved().trusted?.settings.contents == settings.bytes
+  expect saved().current()?.settings.contents == settings.bytes
 }
 
 pub fn submit_conf(settings: Str, options: Str = "") -> Text {
@@ -132,7 +132,7 @@ pub fn trust_versions(count: Size) {
   }
 
   shut_down(wrapper)
-  expect saved().trusted?.number == count
+  expect saved().current()?.number == count
 }
 
 pub fn withdraw(number: Int) {

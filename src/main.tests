@@ -66,6 +66,16 @@ test "a damaged history is reported, and isn't replaced" {
   })
 }
 
+test "a history that breaks its own rules is refused, by the names of its fields" {
+  with_files(() => {
+    write_file(
+      "hub/history.json",
+      `{"entries":[],"trusted":{"number":1,"settings":{"name":"a","contents":""}}}`,
+    )
+    expect run_command("hub history").stderr.contains(`breaks a rule on "entries" and "trusted"`)
+  })
+}
+
 test "the history lists what has been submitted" {
   with_files(() => {
     expect run_command("hub history") == CommandResult { stdout: "no version has been submitted\n" }

@@ -82,7 +82,7 @@ test "a probation that starts over is logged, at most once a minute for each lau
     submit("better")
     pause(wrapper, 4s, 4s)
     wait(4s)
-    expect doubts(wrapper) == 3 and saved().trusted is none
+    expect doubts(wrapper) == 3 and saved().current() is none
   })
 }
 
@@ -113,6 +113,6 @@ test "wherever a pause falls, what was sent decides" (gaps: Gaps, start: Tenths,
     wrapper = start_command("hub run --watchdog 2s --probation 3s lights")
     pause(wrapper, 100ms * start - 50ms, 100ms * length)
     wait(100ms * gaps.sum() + 1s)
-    if saved().trusted is not none { expect has_unbroken_probation(gaps) }
+    if saved().current() is not none { expect has_unbroken_probation(gaps) }
   })
 }

@@ -20,7 +20,7 @@ type Life = List<(Event, Seconds)> where it.size <= 8
 // `withdrawn` has the number of launches that there had been when each version was withdrawn.
 fn check_rules(versions: [Behavior], launched: [Text], had_outage: Bool, withdrawn: Map<Int, Int>) {
   history = saved()
-  expect history.entries.size == versions.size and history.trusted is not none
+  expect history.entries.size == versions.size and history.current() is not none
   var recognized = 0
   for index, entry in history.entries {
     behavior = versions[index]
@@ -85,6 +85,6 @@ test "whatever happens, the rules hold and the hub ends up on a good version" (l
 
     wait(3m)
     check_rules(versions, earlier_launches + launches(wrapper), had_outage, withdrawn)
-    expect launches(wrapper).last() == "{saved().trusted?.number else 0}: good"
+    expect launches(wrapper).last() == "{saved().current()?.number else 0}: good"
   })
 }

@@ -23,18 +23,14 @@ pub fn failure_text(failure: Failure) -> Text {
 }
 
 fn trial_text(trial: Trial) -> Text {
-  fallback = if (trial.judge else trial.fallback) is some(number) {
-    "version {number}"
-  } else {
-    "the fallback"
-  }
-
+  judge = if trial.judge() is some(number) { "version {number}" } else { "the fallback" }
   match trial.outcome {
     :unfinished => "no result (still running, or cut short)"
     :passed => "passed its probation"
     :failed(failure) => "{failure_text(failure)}; not judged"
-    :postponed(failure, check_failure) => "{failure_text(failure)}; judgment postponed, as {fallback} then {failure_text(check_failure)}"
-    :rejected(failure) => "{failure_text(failure)}; rejected, as {fallback} then ran well"
+    :postponed(failure, judge_failure) =>
+      "{failure_text(failure)}; judgment postponed, as {judge} then {failure_text(judge_failure)}"
+    :rejected(failure) => "{failure_text(failure)}; rejected, as {judge} then ran well"
   }
 }
 
@@ -55,13 +51,13 @@ pub fn step_text(step: Step) -> Text {
 pub fn standing_text(saved: History, number: Number, entry: Entry) -> Text {
   trials_left = entry.allowed_trials - entry.trials.size
   match entry.standing() {
-    :trusted if saved.trusted?.number == number => "trusted, and the one to fall back on"
+    :trusted if saved.current()?.number == number => "trusted, and the one to fall back on"
     :trusted if saved.kept_numbers().has(number) => "trusted, and kept in reserve"
     :trusted => "trusted, and since replaced"
     :rejected => "rejected"
     :demoted => "demoted"
     :withdrawn => "withdrawn"
-    :unproven if saved.candidate?.number != number => "unproven, and since replaced"
+    :unproven if saved.newest()?.number != number => "unproven, and since replaced"
     :unproven => "unproven, with {trials_left.with_noun("trial", "trials")} left"
   }
 }

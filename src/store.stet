@@ -124,7 +124,7 @@ pub fn Store.submit(
   // What's saved as the newest version is just what was submitted, though a repeat keeps its name.
   claim if succeeds {
     has_saved(@history)
-      and (@history.candidate else @history.trusted) is some(newest)
+      and @history.newest() is some(newest)
       and newest.number == result.number
       and newest.settings.contents == settings.contents
       and (result.is_repeat or newest.settings.name == settings.name)
@@ -133,9 +133,7 @@ pub fn Store.submit(
   // Unless it's asked for, only different bytes win more trials, and they always do.
   claim if succeeds {
     last read_back returned found
-      and result.is_repeat
-        == (not again
-          and (found.candidate else found.trusted)?.settings.contents == settings.contents)
+      and result.is_repeat == (not again and found.newest()?.settings.contents == settings.contents)
       and if result.is_repeat { @history == found } else { result.number == found.entries.size + 1 }
   }
 
@@ -174,7 +172,7 @@ pub fn Store.count_trial(edit self, number: Number) -> TrialId? {
   claim if succeeds {
     last read_back returned found
       and (result is not none)
-        == (found.candidate?.number == number and found.entries[number - 1].can_be_tried())
+        == (found.newest()?.number == number and found.entries[number - 1].can_be_tried())
       and if result is some(trial) {
         trials = @history.entries[number - 1].trials
         trial.number == number

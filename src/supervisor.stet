@@ -73,7 +73,7 @@ pub fn run(take store: Store, program: Program, retry_after: Duration) {
     }
   }
 
-  pacing = Pacing.new(Clock.monotonic(), retry_after, store.history.trusted is not none)
+  pacing = Pacing.new(Clock.monotonic(), retry_after, store.history.current() is not none)
   copies = WorkingCopies.new(store.folder)
   var supervisor = Supervisor { store, copies, program, pacing }
   if supervisor.store.history.entries.is_empty() {

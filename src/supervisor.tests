@@ -14,7 +14,7 @@ test "a version is promoted at the end of its probation, with no restart" {
     submit("good")
     wrapper = boot()
     wait(9.5s)
-    expect outcomes(1) == [:unfinished] and saved().trusted is none
+    expect outcomes(1) == [:unfinished] and saved().current() is none
     wait(1m)
     expect outcomes(1) == [:passed] and launches(wrapper) == ["1: good"]
   })
@@ -61,7 +61,7 @@ test "a trusted version that fails is restarted, less and less often" {
     expect launches(wrapper).size == 8  // At 0, 1, 3, 7, 15, 31, 63 and 123 seconds.
     set_outage(false)
     wait(3m)
-    expect launches(wrapper).size == 9 and saved().trusted?.number == 1
+    expect launches(wrapper).size == 9 and saved().current()?.number == 1
   })
 }
 

@@ -66,9 +66,12 @@ pub fn WorkingCopies.prepare_anywhere(self, version: Version) -> Text {
 pub fn WorkingCopies.mend(self, saved: History) -> Int {
   are_all_lost = @mend_top()
   var bytes = 0
-  if saved.trusted is some(current) { bytes += @mend_one(current, are_all_lost) }
+  if saved.current() is some(current) { bytes += @mend_one(current, are_all_lost) }
   for reserve in saved.reserves { bytes += @mend_one(reserve, are_all_lost) }
-  if saved.candidate is some(newest) { bytes += @mend_one(newest, are_all_lost) }
+  if saved.newest() is some(newest) and newest.number != saved.current()?.number {
+    bytes += @mend_one(newest, are_all_lost)
+  }
+
   bytes
 }
 

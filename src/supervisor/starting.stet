@@ -9,11 +9,11 @@ fn Supervisor.start_trial_if_due(edit self) {
 
   claim if (old self).is_in_step() { @is_in_step() }
 
-  candidate = @store.history.candidate else return
-  entry = @store.history.entries[candidate.number - 1]
-  has_fallback = @store.history.trusted is not none
-  if schedule.is_trial_due(entry, @activity(candidate.number), has_fallback) {
-    @start_trial(candidate) catch e { @hold_trials("{e}") }
+  newest = @store.history.newest() else return
+  entry = @store.history.entries[newest.number - 1]
+  has_fallback = @store.history.current() is not none
+  if schedule.is_trial_due(entry, @activity(newest.number), has_fallback) {
+    @start_trial(newest) catch e { @hold_trials("{e}") }
   }
 }
 
@@ -102,7 +102,7 @@ fn Supervisor.start_trusted_if_due(edit self) {
   // Once it's time, only the want of a working copy stops it, and not a history that can't be
   // saved.
   claim never uses record_files.save
-  claim if old @launch is none and old @store.history.trusted is not none {
+  claim if old @launch is none and old @store.history.current() is not none {
     Supervisor.start called
       or WorkingCopies.prepare_anywhere failed _
       or any Clock.monotonic returned now { now < old @pacing.restart_at }

@@ -146,7 +146,7 @@ fn Supervisor.handle_failure(edit self, number: Number, purpose: Purpose, failur
   match purpose {
     :trial(trial) => {
       @pacing.delay_retry(now)
-      if @store.history.trusted is not none and not is_own_trouble {
+      if @store.history.current() is not none and not is_own_trouble {
         @purpose = :check(Suspect { trial, failure })
       }
 
