@@ -240,7 +240,10 @@ pub fn History.entry(self, number: Number) -> read Entry? { @entries.get(number 
 
 // The newest trusted version, which starts at boot and judges trials.
 pub fn History.current(self) -> read Version? {
-  claim result == @trusted
+  claim if result is some(version) { @entries[version.number - 1].standing() is :trusted }
+  claim every at, entry in @entries {
+    if entry.standing() is :trusted { result is some(version) and at < version.number }
+  }
 
   @trusted
 }
@@ -436,8 +439,46 @@ pub fn History.record(edit self, number: Number, take outcome: Outcome, judge: N
   trial.stand_in = if judge == trial.fallback { none } else { judge }
 }
 
+// Every other trusted version's settings are still kept. So are the newest version's, to tell a
+// repeat.
+spec fn drops_only(number: Number, was: History, now: History) -> Bool {
+  (every version in was.reserves {
+    version.number == number or now.trusted == version or now.reserves.has(version)
+  })
+    and (was.trusted?.number == number or now.trusted == was.trusted)
+    and (was.newest() is not some(newest)
+      or newest.number != now.entries.size
+      or now.newest() == newest)
+}
+
+fn History.is_last_trusted(self, number: Number) -> Bool {
+  @trusted?.number == number and @reserves.is_empty()
+}
+
+type Retirement = demoted(Demotion) | withdrawn(Moment)
+
+// Takes a version out of use for good. If it's the current one, the newest reserve takes its place.
+fn History.retire(edit self, number: Number, take retirement: Retirement) {
+  proved require @entry(number) is some(entry)
+    and (entry.standing() is :trusted
+      or (entry.standing() is :unproven and retirement is :withdrawn(_)))
+  proved require not @is_last_trusted(number)
+
+  if @trusted?.number == number {
+    retired = replace(edit @trusted, @reserves.remove(0))
+    if number == @entries.size { @candidate = retired }  // Its bytes are still a repeat.
+  } else {
+    @reserves.retain(reserve => reserve.number != number)
+  }
+
+  match take retirement {
+    :demoted(demotion) => @entries[number - 1].demotion = demotion
+    :withdrawn(time) => @entries[number - 1].withdrawn = time
+  }
+}
+
 // Stops trusting this version. It changes nothing if the version isn't trusted, or if it's the last
-// one left to start.
+// one left to start. It may be a reserve by now, if a promotion was saved first.
 pub fn History.demote(edit self, number: Number, take demotion: Demotion) {
   spec was = old self
   claim if was.entry(number) is some(entry)
@@ -448,28 +489,11 @@ pub fn History.demote(edit self, number: Number, take demotion: Demotion) {
     self == was
   }
 
-  claim differs_only_in(number, was, self)
+  claim differs_only_in(number, was, self) and drops_only(number, was, self)
 
-  // Every other version's settings are still kept.
-  claim every version in was.reserves {
-    version.number == number or @trusted == version or @reserves.has(version)
+  if @entry(number)?.standing() is some(:trusted) and not @is_last_trusted(number) {
+    @retire(number, :demoted(demotion))
   }
-
-  claim was.trusted?.number == number or @trusted == was.trusted
-
-  // So are the newest version's, to tell a repeat.
-  claim if was.newest() is some(newest) and newest.number == @entries.size { @newest() == newest }
-
-  if @entry(number)?.standing() is not some(:trusted) { return }
-  if @trusted?.number == number {
-    if @reserves.is_empty() { return }
-    demoted = replace(edit @trusted, @reserves.remove(0))
-    if number == @entries.size { @candidate = demoted }  // Its bytes are still a repeat.
-  } else {
-    @reserves.retain(reserve => reserve.number != number)  // A promotion was saved first.
-  }
-
-  @entries[number - 1].demotion = demotion
 }
 
 // Why a version can't be withdrawn.
@@ -489,7 +513,7 @@ pub fn History.refusal_to_withdraw(self, number: Number) -> Refusal? {
   match entry.standing() {
     :rejected => :rejected
     :demoted => :demoted
-    :trusted if @trusted?.number == number and @reserves.is_empty() => :last_trusted
+    :trusted if @is_last_trusted(number) => :last_trusted
     :trusted | :unproven | :withdrawn => none
   }
 }
@@ -504,27 +528,9 @@ pub fn History.withdraw(edit self, number: Number, now: Moment) -> Refusal? {
     self == was
   }
 
-  claim differs_only_in(number, was, self)
-
-  // Every other version's settings are still kept.
-  claim every version in was.reserves {
-    version.number == number or @trusted == version or @reserves.has(version)
-  }
-
-  claim was.trusted?.number == number or @trusted == was.trusted
-
-  // So are the newest version's, to tell a repeat.
-  claim if was.newest() is some(newest) and newest.number == @entries.size { @newest() == newest }
+  claim differs_only_in(number, was, self) and drops_only(number, was, self)
 
   if @refusal_to_withdraw(number) is some(refusal) { return refusal }
-  if @is_withdrawn(number) { return none }
-  if @trusted?.number == number {
-    withdrawn = replace(edit @trusted, @reserves.remove(0))
-    if number == @entries.size { @candidate = withdrawn }  // Its bytes are still a repeat.
-  } else {
-    @reserves.retain(reserve => reserve.number != number)
-  }
-
-  @entries[number - 1].withdrawn = now
+  if not @is_withdrawn(number) { @retire(number, :withdrawn(now)) }
   none
 }
