@@ -108,7 +108,7 @@ test "a reserve's second probation that's cut short demotes nothing" {
   })
 }
 
-test "a failed check counts toward a comparison, and the retry waits for its end" {
+test "a judge's failure counts toward a comparison, and the retry waits for its end" {
   with_hub(() => {
     trust_versions(2)
     _ = submit_conf("c")

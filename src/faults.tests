@@ -155,7 +155,7 @@ test "whatever fails in a bad version's trial, the hub ends up on the good one" 
   try_bad_version(4s, 11s)
 }
 
-test "whatever fails in a bad version's check, the hub ends up on the good one" {
+test "whatever fails as a bad version is judged, the hub ends up on the good one" {
   set_time_limit(120s)
   try_bad_version(11s, 17s)
 }

@@ -21,12 +21,12 @@ pub type Failure =
   | went_silent
   | unhealthy(status: Text)
 
-// What came of a trial. After a failure, the trusted version goes through a probation of its own,
-// called the check, which decides between `rejected` and `postponed`.
+// What came of a trial. After a failure, the current version judges it by going through a probation
+// of its own, which decides between `rejected` and `postponed`.
 pub type Outcome =
   | unfinished  // It's still running, or was cut short by a stop, a power cut or a newer version.
   | passed
-  | failed(Failure)  // No check has finished.
+  | failed(Failure)  // It hasn't been judged.
   | postponed(failure: Failure, judge_failure: Failure)
   | rejected(Failure)
 
@@ -377,7 +377,7 @@ pub fn History.count_trial(edit self, number: Number, now: Moment) -> Bool {
   true
 }
 
-// A check's result may follow `unfinished` directly, if the disk refused the failure before it.
+// A judgment may follow `unfinished` directly, if the disk refused the failure before it.
 fn can_follow(earlier: Outcome, later: Outcome) -> Bool {
   match later {
     :unfinished => false

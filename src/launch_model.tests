@@ -28,7 +28,7 @@ table fate_of(roll: Roll) -> Fate {
   15      => :submission
 }
 
-type Reason = routine | trial | check | first(Int) | once_more(Int) | second(Int)
+type Reason = routine | trial | judge | first(Int) | once_more(Int) | second(Int)
 
 type Model {
   kept: List<Int>,  // Newest first.
@@ -41,7 +41,7 @@ type Model {
 
 fn Model.launched(self) -> Int {
   match @reason {
-    :routine | :check | :once_more(_) => @kept[0]
+    :routine | :judge | :once_more(_) => @kept[0]
     :trial => @newest
     :first(at) | :second(at) => @kept[at]
   }
@@ -53,8 +53,8 @@ fn Model.try_if_possible(edit self) {
 
 fn Model.fail_launch(edit self) {
   @reason = match @reason {
-    :trial => :check
-    :routine | :check => {
+    :trial => :judge
+    :routine | :judge => {
       @failures += 1
       if @failures == 3 and @kept.size > 1 { :first(1) } else { :routine }
     }
@@ -74,7 +74,7 @@ fn Model.pass_launch(edit self) {
       @trials_left = 0
       @reason = :routine
     }
-    :check => {
+    :judge => {
       @trials_left = 0
       @reason = :routine
     }
@@ -90,7 +90,7 @@ fn Model.pass_launch(edit self) {
 // Chooses among the versions that can be withdrawn, and that may still be launched.
 fn Model.pick(self, choice: Size) -> Int? {
   var numbers: List<Int> = if @kept.size > 1 { @kept } else { [] }
-  if @trials_left > 0 or @reason is :trial | :check { numbers.push(@newest) }
+  if @trials_left > 0 or @reason is :trial | :judge { numbers.push(@newest) }
   if numbers.is_empty() { none } else { numbers[choice % numbers.size] }
 }
 
@@ -203,7 +203,7 @@ test "they're the model's with withdrawals" (rolls: Rolls, withdrawals: Withdraw
   compare_with_model(rolls.map(roll => fate_of(roll)), choices)
 }
 
-test "they're the model's whichever version is withdrawn, in any launch of a check or a comparison" {
+test "they're the model's whichever version is withdrawn, in any launch that judges or compares" {
   set_time_limit(120s)
   failures = List.filled(4, Fate.goes_silent)
   comparison: List<Fate> = [:passes, :goes_silent, :passes]

@@ -9,7 +9,7 @@ pub data Suspect { trial: TrialId, failure: Failure }
 // What a launch's probation will decide.
 pub type Purpose =
   | trial(TrialId)
-  // The trusted version runs in its place, to see whether the settings were at fault.
-  | check(Suspect)
+  // The current version runs in its place, to see whether the settings were at fault.
+  | judge(Suspect)
   | compare(comparison.Step)
-  | routine  // The trusted version runs, and nothing depends on it.
+  | routine  // The current version runs, and nothing depends on it.

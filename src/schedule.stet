@@ -4,7 +4,7 @@ import ./history { Entry }
 // What the service is doing, from the candidate's side.
 pub type Activity =
   | on_trial   // It's running on the candidate.
-  | checking   // The candidate has just failed, and the trusted version's check isn't over.
+  | judging    // A trial has just failed, and the current version hasn't finished judging it.
   | comparing  // A comparison is under way.
   | outdated   // It's running on a version that's about to be stopped.
   | settling   // It's running on another version, which hasn't yet completed a probation.
@@ -17,8 +17,8 @@ pub fn is_trial_due(candidate: Entry, activity: Activity, has_fallback: Bool) ->
     candidate.standing() is :unproven and candidate.trials.size < candidate.allowed_trials
   }
 
-  // A check is never cut short, and a version with trials left gets one once all is well.
-  claim if activity is :checking { not result }
+  // A judge is never cut short, and a version with trials left gets one once all is well.
+  claim if activity is :judging { not result }
   claim if activity is :healthy { result == candidate.can_be_tried() }
 
   // Only a first trial calls a comparison off, or goes ahead of a handover to the current version.
@@ -32,9 +32,9 @@ pub fn is_trial_due(candidate: Entry, activity: Activity, has_fallback: Bool) ->
   }
 
   if not candidate.can_be_tried() { return false }
-  if candidate.trials.is_empty() { return activity is not :checking }
+  if candidate.trials.is_empty() { return activity is not :judging }
   match activity {
-    :on_trial | :checking | :comparing | :outdated => false
+    :on_trial | :judging | :comparing | :outdated => false
     :healthy => true
     :settling | :down => not has_failed(candidate)
 

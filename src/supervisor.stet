@@ -49,7 +49,7 @@ pub fn run(take store: Store, program: Program, retry_after: Duration) {
   // Every launch is held to the limits that were asked for.
   claim before Service.start(launched, _, _, _) { launched.limits == program.limits }
 
-  // A version passes only by the launch for that trial, and is rejected only by that trial's check.
+  // A version passes only by the launch for that trial, and is rejected only by that trial's judge.
   claim before Store.record(_, trial, outcome, judge) {
     is_earned(Finding { trial, outcome, judge })
   }
@@ -60,7 +60,7 @@ pub fn run(take store: Store, program: Program, retry_after: Duration) {
   // A version is demoted only by the last launch of its comparison.
   claim before Store.demote(_, number, demotion) { is_deserved(number, demotion) }
 
-  // A trial is launched on the version that it was counted for, and a check directly follows the
+  // A trial is launched on the version that it was counted for, and a judge directly follows the
   // failure that it judges. A comparison's last launch directly follows a failure of the current
   // version, whose launch directly followed a probation of that same reserve.
   claim before Service.start(_, number, _, purpose) {
@@ -69,7 +69,7 @@ pub fn run(take store: Store, program: Program, retry_after: Duration) {
         trial.number == number and last Store.count_trial(_, number) returned some(trial)
       :compare(step) => is_called_for(purpose)
         and number == if step.stage is :between { step.current } else { step.reserve }
-      :check(_) | :routine => is_called_for(purpose)
+      :judge(_) | :routine => is_called_for(purpose)
     }
   }
 

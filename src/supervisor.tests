@@ -149,7 +149,7 @@ test "a long outage leaves the candidate its last trial" {
   })
 }
 
-test "a check that a power cut interrupts rejects nothing" {
+test "a judge that a power cut interrupts rejects nothing" {
   with_hub(() => {
     trust_first_version()
     submit("late crash")
@@ -201,7 +201,7 @@ test "a running wrapper tries each version as it arrives" {
   })
 }
 
-test "a new version cuts a trial short, but waits for a check to end" {
+test "a new version cuts a trial short, but waits for a judge to finish" {
   with_hub(() => {
     trust_first_version()
     submit("better")

@@ -63,7 +63,7 @@ test "a trial that's withdrawn has no result, even in its last moments" {
   })
 }
 
-test "a trial whose judge is withdrawn is left unjudged, even in the check's last moments" {
+test "a trial whose judge is withdrawn is left unjudged, even in the judge's last moments" {
   (time, retry_after) = (each(1s, 6.9s), each(15m, 1s))
   with_hub(() => {
     trust_versions(2)
@@ -82,7 +82,7 @@ test "a trial whose judge is withdrawn is left unjudged, even in the check's las
   })
 }
 
-test "a version that's withdrawn in its check gets no verdict, and holds up no newer one" {
+test "a version that's withdrawn as it's judged gets no verdict, and holds up no newer one" {
   with_hub(() => {
     trust_versions(1)
     _ = submit_conf("crash")

@@ -16,7 +16,7 @@ spec fn is_earned(finding: Finding) -> Bool {
   match finding.outcome {
     :passed => has_passed(:trial(finding.trial))
     :rejected(failure) => any Service.watch(launched, _) returned :proven {
-      launched.purpose == :check(Suspect { trial: finding.trial, failure })
+      launched.purpose == :judge(Suspect { trial: finding.trial, failure })
         and launched.number == finding.judge
     }
     :unfinished | :failed(_) | :postponed(_, _) => true
@@ -45,7 +45,7 @@ spec fn has_just_failed(purpose: Purpose, failure: Failure) -> Bool {
 spec fn is_called_for(purpose: Purpose) -> Bool {
   match purpose {
     :trial(_) => false
-    :check(suspect) => has_just_failed(:trial(suspect.trial), suspect.failure)
+    :judge(suspect) => has_just_failed(:trial(suspect.trial), suspect.failure)
     :compare(step) => match step.stage {
       :before => true
       :between => last Service.watch(launched, _) returned :proven

@@ -18,8 +18,8 @@ fn Supervisor.start_trial_if_due(edit self) {
 }
 
 fn Supervisor.activity(self, candidate: Number) -> schedule.Activity {
-  if @purpose is :check(suspect) and not @store.history.is_withdrawn(suspect.trial.number) {
-    return :checking
+  if @purpose is :judge(suspect) and not @store.history.is_withdrawn(suspect.trial.number) {
+    return :judging
   }
 
   if @purpose is :compare(_) { return :comparing }

@@ -5,7 +5,7 @@ fn Supervisor.watch(edit self) {
   proved require @is_in_step()
   claim before Supervisor.handle_success(_, _, _) { last Service.watch returned :proven }
 
-  // Each failure is handled, and counts against the trial or the check that's still open, unless
+  // Each failure is handled, and counts against the trial or the judgment that's still open, unless
   // the launch was due to be stopped.
   claim not Service.watch returned :failed(_)
     or Supervisor.handle_failure called
@@ -74,7 +74,7 @@ fn Supervisor.handle_success(edit self, number: Number, purpose: Purpose) {
   }
 
   claim if purpose is :trial(trial) { @backlog.finding == Finding { trial, outcome: :passed } }
-  claim if purpose is :check(suspect) {
+  claim if purpose is :judge(suspect) {
     @backlog.finding
       == Finding { trial: suspect.trial, outcome: :rejected(suspect.failure), judge: number }
   }
@@ -83,7 +83,7 @@ fn Supervisor.handle_success(edit self, number: Number, purpose: Purpose) {
   @purpose = :routine
   match purpose {
     :trial(trial) => @backlog.finding = Finding { trial, outcome: :passed }
-    :check(Suspect { trial, failure }) => @backlog.finding = Finding {
+    :judge(Suspect { trial, failure }) => @backlog.finding = Finding {
       trial,
       outcome: :rejected(failure),
       judge: number,
@@ -120,7 +120,7 @@ fn Supervisor.handle_failure(edit self, number: Number, purpose: Purpose, failur
       :trial(trial) => @backlog.finding == Finding { trial, outcome: :failed(failure) }
         and last Clock.monotonic returned now
         and @pacing.restart_at == now
-      :check(suspect) => @backlog.finding == Finding {
+      :judge(suspect) => @backlog.finding == Finding {
         trial: suspect.trial,
         outcome: :postponed(suspect.failure, failure),
         judge: number,
@@ -147,7 +147,7 @@ fn Supervisor.handle_failure(edit self, number: Number, purpose: Purpose, failur
     :trial(trial) => {
       @pacing.delay_retry(now)
       if @store.history.current() is not none and not is_own_trouble {
-        @purpose = :check(Suspect { trial, failure })
+        @purpose = :judge(Suspect { trial, failure })
       }
 
       @backlog.finding = Finding { trial, outcome: :failed(failure) }
@@ -163,8 +163,8 @@ fn Supervisor.handle_failure(edit self, number: Number, purpose: Purpose, failur
 
       @compare_or_pause(following)
     }
-    :check(_) | :routine => {
-      if purpose is :check(suspect) {
+    :judge(_) | :routine => {
+      if purpose is :judge(suspect) {
         outcome = Outcome.postponed(suspect.failure, failure)
         @backlog.finding = Finding { trial: suspect.trial, outcome, judge: number }
       }
