@@ -1,5 +1,5 @@
-// Finds and kills what's left of a folder's earlier launches, after the process that tracked them
-// was killed too.
+// Takes a folder over from an earlier wrapper. That finds and kills what's left of its launches, if
+// the process that tracked them was killed too.
 //
 // Nothing is saved for this, so it works on a failing disk, and no process number can go stale.
 // Each launch inherits the folder's mark instead, in a variable and in its descriptor 3.
@@ -9,15 +9,70 @@ import file_details
 import io
 import tasks
 import unix
+import ./log
+import ./strays
 
 const variable_name = "PROBATION_FOLDER_ID"
+const lock_name = "service.lock"
+
+// How long the wrapper waits for what's left of an earlier launch to die. One that can't be killed
+// mustn't keep the lights off.
+const longest_wait = 10s
+
+// What each launch inherits, so that the next wrapper can find it and wait for it. Either is none
+// if it couldn't be had, since the service has to start anyway.
+pub data Takeover { mark: Mark? = none, lock: io.Lock? = none }
+
+// Kills what's left of an earlier wrapper's service, which may hold a device or a port, and waits
+// until it has gone. Each launch inherits the lock, so that also waits for some that can't be
+// found.
+pub fn take_over(folder: Path) -> Takeover {
+  deadline = Clock.monotonic() + longest_wait
+  lock_file: Path = "{folder}/{lock_name}"
+  var takeover = Takeover {}
+  {
+    mark = Mark.of(folder, lock_file)
+    takeover.mark = mark
+    mark.kill_all(deadline)
+  } catch e {
+    log_leftover("{e}")
+  }
+
+  {
+    mend_lock(folder)
+    takeover.lock = io.lock(lock_file, max(deadline - Clock.monotonic(), 0s))
+  } catch e {
+    log_leftover("{e}")
+  }
+
+  takeover
+}
+
+// Kills what's left of this wrapper's own launch, after the process that tracked it was killed.
+pub fn Mark.kill_untracked(self) {
+  tasks.uncanceled(forever, () => @kill_all(Clock.monotonic() + longest_wait)) catch e {
+    log_leftover("{e}")
+  }
+}
+
+fn log_leftover(reason: LogLine) {
+  Log.line("probation: an earlier launch may still be running: {reason}")
+}
+
+pub fn mend_lock(folder: Path) {
+  file: Path = "{folder}/{lock_name}"
+  if not strays.displaces_file(file) { return }
+  io.remove_tree(file, durable: false)
+  _ = io.open_to_write(file)
+  log.repair(lock_name)
+}
 
 pub type Mark {
   id: Text,  // It stays with a folder that's moved, and a copy has another.
   lock_file: Path,
 }
 
-pub fn Mark.of(folder: Path, lock_file: Path) -> Mark {
+fn Mark.of(folder: Path, lock_file: Path) -> Mark {
   opened = io.Folder.open_to_read(folder)
   found = file_details.metadata_of(opened)
 
@@ -95,7 +150,7 @@ pub Survivor is Shown {
 
 // Kills every process that the mark covers, and waits until they're gone. The caller has to hold
 // the folder's own lock, so that they can't be another wrapper's service.
-pub fn Mark.kill_all(self, deadline: MonotonicTime) {
+fn Mark.kill_all(self, deadline: MonotonicTime) {
   claim never uses ProcessControl except [ProcessControl.signal_exact, ProcessControl.wait_for_exit]
   claim before ProcessControl.signal_exact(pid, start_time, _) {
     any Mark.covers(_, process) returned true {

@@ -62,7 +62,7 @@ claim never uses files except [
   io.make_private_folders,
   io.lock,
   strays.restore_folder,
-  service.mend_lock,
+  leftovers.mend_lock,
   working_copy.prepare_in,
   working_copy.WorkingCopies.keep_only,
   working_copy.WorkingCopies.free_memory,
@@ -141,7 +141,7 @@ fn withdraw(folder: Path, number: Number) {
   Console.print("version {number} is withdrawn")
 }
 
-fn run(folder: Path, take program: Program, retry_after: Duration) {
+fn run(folder: Path, program: Program, retry_after: Duration) {
   program.check_exists() catch e {
     fail error.other("can't run {program.name.text()}: {system.unquoted_line(e.reason)}")
   }
@@ -155,14 +155,14 @@ fn run(folder: Path, take program: Program, retry_after: Duration) {
   }
 
   store = Store.open(folder)
-  program.take_over(folder)
+  takeover = leftovers.take_over(folder)
 
   // From here on, a log that nobody reads loses lines, and doesn't hold the wrapper up.
   _serving = serving.begin()
 
   // A signal cancels the loop, which then needs long enough to stop the service.
   (_, received) = sockets.until_signal([:term, :int, :hup], program.grace + 10s, () => {
-    supervisor.run(store, program, retry_after)
+    supervisor.run(store, program, takeover, retry_after)
   })
 
   if received is some(signal) { Signals.exit_with_signal(signal) }

@@ -1,7 +1,7 @@
 // Repairs what's in FOLDER. The history's own records are left to the store, which repairs them
 // whenever it saves.
+import ./leftovers
 import ./memory
-import ./service
 import ./store { Store }
 import ./turn
 import ./working_copy { WorkingCopies }
@@ -25,7 +25,7 @@ fn Target.mend(self, mender: Mender, store: Store, copies: WorkingCopies) -> Int
       :submission => memory.mend(store.folder)
     }
     :history_lock => turn.mend_lock(store.folder)
-    :service_lock => service.mend_lock(store.folder)
+    :service_lock => leftovers.mend_lock(store.folder)
     :working_copies => return copies.mend(store.history)
   }
 

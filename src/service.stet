@@ -1,7 +1,6 @@
 // One launch of the service: its processes, and what's known of its health.
 import cli
 import exec
-import io
 import net
 import sockets
 import tasks
@@ -9,19 +8,16 @@ import unix
 import ./health { Monitor }
 import ./history { Failure, Number }
 import ./inbox { Inbox }
-import ./leftovers { Mark }
+import ./leftovers { Mark, Takeover }
 import ./log
 import ./notice { Notice }
 import ./purpose { Purpose }
-import ./strays
 
 pub data Program {
   name: cli.Setting,
   arguments: List<Text>,
   limits: health.Limits,
-  grace: Duration,        // Between SIGTERM and SIGKILL.
-  lock: io.Lock? = none,  // From `take_over`.
-  mark: Mark? = none,     // Likewise.
+  grace: Duration,  // Between SIGTERM and SIGKILL.
 }
 
 // Dropping a Service kills it.
@@ -48,48 +44,8 @@ pub type Service {
 
 pub data CannotRun { reason: Text }
 
-// How long the wrapper waits for what's left of an earlier launch to die. One that can't be killed
-// mustn't keep the lights off.
-const leftover_wait = 10s
-
 // A bookmark comes back in far less than this, unless the socket has failed.
 const bookmark_wait = 1s
-
-const lock_name = "service.lock"
-
-// Kills what's left of an earlier wrapper's service, which may hold a device or a port, and waits
-// until it has gone. Each launch inherits the lock, so that also waits for some that can't be
-// found.
-pub fn Program.take_over(edit self, folder: Path) {
-  deadline = Clock.monotonic() + leftover_wait
-  lock_file: Path = "{folder}/{lock_name}"
-  {
-    mark = Mark.of(folder, lock_file)
-    @mark = mark
-    mark.kill_all(deadline)
-  } catch e {
-    log_leftover("{e}")
-  }
-
-  {
-    mend_lock(folder)
-    @lock = io.lock(lock_file, max(deadline - Clock.monotonic(), 0s))
-  } catch e {
-    log_leftover("{e}")
-  }
-}
-
-fn log_leftover(reason: LogLine) {
-  Log.line("probation: an earlier launch may still be running: {reason}")
-}
-
-pub fn mend_lock(folder: Path) {
-  file: Path = "{folder}/{lock_name}"
-  if not strays.displaces_file(file) { return }
-  io.remove_tree(file, durable: false)
-  _ = io.open_to_write(file)
-  log.repair(lock_name)
-}
 
 fn Program.command(self, settings_file: Str) -> Command {
   exec.any_program(
@@ -103,8 +59,9 @@ pub fn Program.check_exists(self) {
   exec.check_exists(@command("")) catch e { fail CannotRun { reason: "{e}" } }
 }
 
-fn Program.share_lock(self) -> net.Conn? {
-  match Exec.from_file((try @lock).file, @mark?.position() else 0) {
+// A descriptor of the lock for a launch to inherit, at the position that marks it.
+fn share_lock(takeover: Takeover) -> net.Conn? {
+  match Exec.from_file((try takeover.lock).file, takeover.mark?.position() else 0) {
     :ok(shared) => shared
     :failed(e) => fail CannotRun { reason: "{e}" }
   }
@@ -112,6 +69,7 @@ fn Program.share_lock(self) -> net.Conn? {
 
 pub fn Service.start(
   program: Program,
+  takeover: Takeover,
   number: Number,
   settings_file: Str,
   purpose: Purpose,
@@ -130,7 +88,7 @@ pub fn Service.start(
   }
 
   inbox = Inbox.open() catch e { fail CannotRun { reason: "no socket for its health: {e}" } }
-  shared_lock = program.share_lock()
+  shared_lock = share_lock(takeover)
   options = exec.Start {
     extra_fds: if shared_lock is some(lock) { [lock.id()] } else { [] },
     output: :inherit,
@@ -143,7 +101,7 @@ pub fn Service.start(
       exec.Variable { name: "PROBATION_VERSION", value: "{number}" },
       exec.Variable { name: "NOTIFY_SOCKET", value: inbox.address },
       exec.Variable { name: "WATCHDOG_USEC", value: "{program.limits.watchdog.micros()}" },
-    ] + if program.mark is some(mark) { [mark.variable()] } else { [] },
+    ] + if takeover.mark is some(mark) { [mark.variable()] } else { [] },
     // If systemd set this for the wrapper, the service would think the watchdog wasn't its own.
     settings: [exec.unset("WATCHDOG_PID")],
     // It may use sudo or file capabilities, as it could without the wrapper.
@@ -153,7 +111,7 @@ pub fn Service.start(
   match exec.start(program.command(settings_file), options) {
     :started(child) => {
       monitor = Monitor.new(program.limits, Clock.monotonic())
-      Service { number, purpose, child, inbox, monitor, mark: program.mark }
+      Service { number, purpose, child, inbox, monitor, mark: takeover.mark }
     }
     :not_runnable => fail CannotRun { reason: "it isn't a program" }
     :failed(e) => fail CannotRun { reason: "{e}" }
@@ -301,9 +259,5 @@ pub fn Service.stop(take self, grace: Duration) {
   // If the process that tracks them was killed, that looks like the service's own death by SIGKILL.
   sigkill = unix.SignalKind.kill.number
   was_killed = @ending == :killed(sigkill) or end == :killed(sigkill)
-  if was_killed and @mark is some(mark) {
-    tasks.uncanceled(forever, () => mark.kill_all(Clock.monotonic() + leftover_wait)) catch e {
-      log_leftover("{e}")
-    }
-  }
+  if was_killed and @mark is some(mark) { mark.kill_untracked() }
 }

@@ -19,7 +19,7 @@ fn watch_for(time: Duration, limits: health.Limits) -> u8 {
     grace: 1s,
   }
 
-  var service = Service.start(program, 7, "hub.toml", :routine) catch _ { return 1 }
+  var service = Service.start(program, Takeover {}, 7, "hub.toml", :routine) catch _ { return 1 }
   Console.print("{service.watch(time)}")
   service.stop(program.grace)
   0

@@ -6,6 +6,7 @@ import ./backlog { Backlog, Finding }
 import ./comparison { Step, Tally }
 import ./history { Demotion, Failure, Number, Outcome, TrialId, Version }
 import ./launch { Launch }
+import ./leftovers { Takeover }
 import ./log
 import ./memory
 import ./pacing { Pacing }
@@ -27,27 +28,30 @@ const tick = 1s
 const last_save_time = 5s
 
 type Supervisor {
-  store: Store,
-  copies: WorkingCopies,
   program: read Program,
-  pacing: Pacing,
+  takeover: read Takeover,
+
+  store: Store,
+  backlog: Backlog = Backlog {},
+  copies: WorkingCopies,
+  repair_at: MonotonicTime = MonotonicTime.distant_past(),
+
   launch: Launch? = none,
   // What the launch has yet to decide, or with none running, what the next one will.
   purpose: Purpose = :routine,
+  pacing: Pacing,
   tally: Tally = Tally.new(),
   last_lineup: List<Number> = [],  // As of the last look for withdrawals.
-  backlog: Backlog = Backlog {},
-  repair_at: MonotonicTime = MonotonicTime.distant_past(),
 }
 
 // Keeps the service running until the task is canceled.
-pub fn run(take store: Store, program: Program, retry_after: Duration) {
+pub fn run(take store: Store, program: Program, takeover: Takeover, retry_after: Duration) {
   // The service is only launched on a trusted version, or for a trial.
   claim never uses Service.start except [Supervisor.start]
   claim never uses Supervisor.start except [Supervisor.start_trial, Supervisor.start_trusted_if_due]
 
   // Every launch is held to the limits that were asked for.
-  claim before Service.start(launched, _, _, _) { launched.limits == program.limits }
+  claim before Service.start(launched, _, _, _, _) { launched.limits == program.limits }
 
   // A version passes only by the launch for that trial, and is rejected only by that trial's judge.
   claim before Store.record(_, trial, outcome, judge) {
@@ -63,7 +67,7 @@ pub fn run(take store: Store, program: Program, retry_after: Duration) {
   // A trial is launched on the version that it was counted for, and a judge directly follows the
   // failure that it judges. A comparison's last launch directly follows a failure of the current
   // version, whose launch directly followed a probation of that same reserve.
-  claim before Service.start(_, number, _, purpose) {
+  claim before Service.start(_, _, number, _, purpose) {
     match purpose {
       :trial(trial) =>
         trial.number == number and last Store.count_trial(_, number) returned some(trial)
@@ -75,7 +79,7 @@ pub fn run(take store: Store, program: Program, retry_after: Duration) {
 
   pacing = Pacing.new(Clock.monotonic(), retry_after, store.history.current() is not none)
   copies = WorkingCopies.new(store.folder)
-  var supervisor = Supervisor { store, copies, program, pacing }
+  var supervisor = Supervisor { store, copies, program, takeover, pacing }
   if supervisor.store.history.entries.is_empty() {
     Log.line("probation: waiting for a version to be submitted")
   }

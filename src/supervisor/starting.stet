@@ -131,12 +131,12 @@ fn Supervisor.start_trusted_if_due(edit self) {
 fn Supervisor.start(edit self, number: Number, settings_file: Str, purpose: Purpose) {
   proved require @launch is none  // An earlier launch may hold a device or a port.
   claim Service.start.calls.size <= 1
-  claim before Service.start(_, launched, file, given) {
+  claim before Service.start(_, _, launched, file, given) {
     launched == number and file == settings_file and given == purpose
   }
 
   if is_stopping() { return }
-  started = Service.start(@program, number, settings_file, purpose) catch e {
+  started = Service.start(@program, @takeover, number, settings_file, purpose) catch e {
     return @handle_failure(number, purpose, :cannot_run(e.reason))
   }
 
