@@ -122,7 +122,7 @@ fn Inbox.read(edit self, message: [u8]) -> Notice {
 }
 
 // Like `receive`, but doesn't wait. With a limit of 0s, it wouldn't even look.
-pub fn Inbox.poll(edit self) -> Notice { tasks.limit_waits(1us, () => @receive()) }
+pub fn Inbox.receive_waiting(edit self) -> Notice { tasks.limit_waits(1us, () => @receive()) }
 
 pub fn Inbox.discard_until_canceled(edit self) {
   while not tasks.is_canceled() {

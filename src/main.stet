@@ -33,8 +33,12 @@ claim never uses history.History.withdraw except [store.Store.withdraw]
 
 // The service's claims cover all that a monitor is told.
 claim never uses health.Monitor.new except [service.Service.start]
-claim never uses health.Monitor.catch_up except [service.Service.tell_monitor]
-claim never uses health.Monitor.observe except [service.Service.poll, service.Service.observe]
+claim never uses health.Monitor.catch_up except [service.Service.pass_to_monitor]
+
+claim never uses health.Monitor.observe except [
+  service.Service.read_waiting_message,
+  service.Service.wait_for_message_or_exit,
+]
 
 // Besides its own child, the wrapper only signals what that function's claims allow.
 claim never uses ProcessControl except [leftovers.Mark.kill_all, system.private_file_modes]

@@ -124,7 +124,7 @@ pub type Condition = settling | proven | failed(Failure)
 
 // Watches the service for about this long, or until it fails or the task is canceled. If it passes
 // and then fails, this returns the pass, and the next call returns the failure.
-pub fn Service.watch(edit self, time: Duration) -> Condition {
+pub fn Service.watch_for(edit self, time: Duration) -> Condition {
   claim if result is :proven { @monitor.is_proven() }
   claim if @monitor.is_proven() and not (old @monitor).is_proven() { result is :proven }
   claim @monitor.limits == old @monitor.limits
@@ -139,8 +139,8 @@ pub fn Service.watch(edit self, time: Duration) -> Condition {
   was_proven = @monitor.is_proven()
   until = Clock.monotonic() + time
   while @failure() is none {
-    @poll()
-    if @failure() is none { @observe(until) }
+    @read_waiting_message()
+    if @failure() is none { @wait_for_message_or_exit(until) }
     if @ending is some(:exited(_) | :killed(_)) { @read_last_words() }
     if Clock.monotonic() >= until or tasks.is_canceled() { break }
   }
@@ -169,7 +169,7 @@ fn Service.read_last_words(edit self) {
   @inbox.renew_bookmark()
   give_up = Clock.monotonic() + bookmark_wait
   while @inbox.has_bookmark() and Clock.monotonic() < give_up and not tasks.is_canceled() {
-    @poll()
+    @read_waiting_message()
   }
 }
 
@@ -181,22 +181,23 @@ spec fn is_latest_reading(notice: Notice, now: MonotonicTime) -> Bool {
     and after Inbox.receive(_) returned _ { last Clock.monotonic returned now }
 }
 
-// Places a bookmark, and reads the first message that's waiting. In a quiet inbox, that's the
-// bookmark.
-fn Service.poll(edit self) {
+// Places a bookmark, and reads the first message that's already there, without waiting for one. In
+// a quiet inbox, that's the bookmark.
+fn Service.read_waiting_message(edit self) {
   claim before Monitor.observe(_, notice, now) { is_latest_reading(notice, now) }
   claim Monitor.observe called or @ending is not none
 
   @inbox.place_bookmark()
-  notice = @inbox.poll() catch e {
+  notice = @inbox.receive_waiting() catch e {
     @ending = @ending else unreadable(e)
     return
   }
 
-  @tell_monitor(notice)
+  @pass_to_monitor(notice)
 }
 
-fn Service.tell_monitor(edit self, notice: Notice) {
+// Tells the monitor what was just read, and the range of times in which it can have been sent.
+fn Service.pass_to_monitor(edit self, notice: Notice) {
   // A message is timed from the last bookmark that was read ahead of it, and that the service
   // outlived. So no heartbeat, whoever sends it, vouches for a time after the service's end.
   claim before Monitor.observe(monitor, _, _) {
@@ -218,7 +219,7 @@ fn unreadable(reason: sockets.SocketError) -> Failure {
 }
 
 // Waits for one message, the end of the service, or the next time that the monitor needs to look.
-fn Service.observe(edit self, until: MonotonicTime) {
+fn Service.wait_for_message_or_exit(edit self, until: MonotonicTime) {
   claim before Monitor.observe(_, notice, now) { is_latest_reading(notice, now) }
   claim Monitor.observe.calls.size == 1
 
@@ -236,7 +237,7 @@ fn Service.observe(edit self, until: MonotonicTime) {
     ),
   )
 
-  @tell_monitor(notice)
+  @pass_to_monitor(notice)
   @ending = match end {
     :exited(code) => :exited(code)
     :killed(signal) => :killed(signal)

@@ -20,7 +20,7 @@ fn watch_for(time: Duration, limits: health.Limits) -> u8 {
   }
 
   var service = Service.start(program, Takeover {}, 7, "hub.toml", :routine) catch _ { return 1 }
-  Console.print("{service.watch(time)}")
+  Console.print("{service.watch_for(time)}")
   service.stop(program.grace)
   0
 }

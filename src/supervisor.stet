@@ -97,7 +97,7 @@ pub fn run(take store: Store, program: Program, takeover: Takeover, retry_after:
     supervisor.stop_if_outdated()
     if supervisor.launch is none { supervisor.heed_withdrawals() }
     supervisor.start_trusted_if_due()
-    supervisor.watch()
+    supervisor.watch_launch()
   }
 
   supervisor.shut_down()

@@ -8,14 +8,14 @@ spec fn Supervisor.is_in_step(self) -> Bool {
 
 // A launch with this purpose was seen to complete its probation.
 spec fn has_passed(purpose: Purpose) -> Bool {
-  any Service.watch(launched, _) returned :proven { launched.purpose == purpose }
+  any Service.watch_for(launched, _) returned :proven { launched.purpose == purpose }
 }
 
 // Whether the launches so far bear out this verdict.
 spec fn is_earned(finding: Finding) -> Bool {
   match finding.outcome {
     :passed => has_passed(:trial(finding.trial))
-    :rejected(failure) => any Service.watch(launched, _) returned :proven {
+    :rejected(failure) => any Service.watch_for(launched, _) returned :proven {
       launched.purpose == :judge(Suspect { trial: finding.trial, failure })
         and launched.number == finding.judge
     }
@@ -36,7 +36,7 @@ spec fn is_deserved(number: Number, demotion: Demotion) -> Bool {
 // this purpose.
 spec fn has_just_failed(purpose: Purpose, failure: Failure) -> Bool {
   failure is not :cannot_run(_)
-    and last Service.watch(launched, _) returned :failed(seen)
+    and last Service.watch_for(launched, _) returned :failed(seen)
     and seen == failure
     and launched.purpose == purpose
 }
@@ -48,7 +48,7 @@ spec fn is_called_for(purpose: Purpose) -> Bool {
     :judge(suspect) => has_just_failed(:trial(suspect.trial), suspect.failure)
     :compare(step) => match step.stage {
       :before => true
-      :between => last Service.watch(launched, _) returned :proven
+      :between => last Service.watch_for(launched, _) returned :proven
         and launched.purpose == :compare(Step { ..step, stage: :before })
       :after(failure) => has_just_failed(:compare(Step { ..step, stage: :between }), failure)
     }

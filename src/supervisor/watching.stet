@@ -1,13 +1,13 @@
 // Watches a launch, and decides what follows from its success or failure.
 part of supervisor
 
-fn Supervisor.watch(edit self) {
+fn Supervisor.watch_launch(edit self) {
   proved require @is_in_step()
-  claim before Supervisor.handle_success(_, _, _) { last Service.watch returned :proven }
+  claim before Supervisor.handle_success(_, _, _) { last Service.watch_for returned :proven }
 
   // Each failure is handled, and counts against the trial or the judgment that's still open, unless
   // the launch was due to be stopped.
-  claim not Service.watch returned :failed(_)
+  claim not Service.watch_for returned :failed(_)
     or Supervisor.handle_failure called
     or (@launch is some(kept) and @is_outdated(kept))
 
@@ -21,7 +21,7 @@ fn Supervisor.watch(edit self) {
   }
 
   claim before Supervisor.handle_failure(_, _, purpose, failure) {
-    last Service.watch returned :failed(failure)
+    last Service.watch_for returned :failed(failure)
       and old @launch is some(was)
       and (was.is_proven
         or purpose == was.service.purpose
@@ -33,7 +33,7 @@ fn Supervisor.watch(edit self) {
   }
 
   claim if old @launch is none {
-    Service.watch never called and @launch is none and @purpose == old @purpose
+    Service.watch_for never called and @launch is none and @purpose == old @purpose
   } else if @launch is none {
     is_called_for(@purpose)
   }
@@ -50,7 +50,7 @@ fn Supervisor.watch(edit self) {
     return
   }
 
-  condition = watched.service.watch(tick)
+  condition = watched.service.watch_for(tick)
   watched.log_doubts()
   @heed_withdrawals()
   if @launch is some(launch) and @is_outdated(launch) { return }
