@@ -8,8 +8,8 @@ import server/scenarios {
 }
 import ./history { History }
 import ./hub {
-  all_files, boot_briskly, break_settings, launches, listing, records, records_hold, saved,
-  shut_down, submit, trust, trust_versions, with_hub, withdraw,
+  all_files, boot, break_settings, launches, listing, listing_without_times, records, records_hold,
+  saved, shut_down, submit, trust, try_submit, with_hub, withdraw,
 }
 
 with scenarios
@@ -32,14 +32,14 @@ fn paths() -> List<Text> { all_files().map(((path, _)) => copy path) }
 
 test "the trusted version starts whichever file goes bad, and again when another does" {
   with_hub(() => {
-    trust("brightness=80")
+    trust(["brightness=80"])
     before = listing()
     files = paths()
     for path in [files[each(0..files.size)], files[each(0..files.size)]] {
       spoil(path, each(Harm.all))
       spoiled = all_files()
       expect listing() == before and all_files() == spoiled
-      wrapper = boot_briskly()
+      wrapper = boot()
       wait(1s)
       shut_down(wrapper)
       expect launches(wrapper) == ["1: brightness=80"]
@@ -49,13 +49,12 @@ test "the trusted version starts whichever file goes bad, and again when another
 
 test "an older copy of the history loses no trusted settings, and gives back no number" {
   with_hub(() => {
-    trust("a")
+    trust(["a"])
     older = read_file("hub/history.json") else panic("there's no history")
-    trust("b")
+    trust(["b"])
     write_file("hub/history.json", older)
-    write_file("hub.toml", "crash")
-    expect run_command("hub submit hub.toml").stdout == "version 3 is submitted\n"
-    wrapper = boot_briskly()
+    expect try_submit("crash").stdout == "version 3 is submitted\n"
+    wrapper = boot()
     wait(2s)
     expect launches(wrapper) == ["3: crash", "2: b"]
   })
@@ -64,10 +63,10 @@ test "an older copy of the history loses no trusted settings, and gives back no 
 test "a bad file at each power cut wins no trial, and costs none" {
   (first, harm) = (each(0..5), each(Harm.all))
   with_hub(() => {
-    trust("a")
+    trust(["a"])
     submit("b")
     for boots, expected in ["2: b", "2: b", "2: b", "1: a"] {
-      wrapper = boot_briskly()
+      wrapper = boot()
       expect becomes_true(1s, () => not launches(wrapper).is_empty())
       power_loss()
       expect launches(wrapper) == [expected]
@@ -75,17 +74,17 @@ test "a bad file at each power cut wins no trial, and costs none" {
       spoil(files[(first + boots) % files.size], harm)
     }
 
-    expect listing().contains("version 2 (hub.toml): unproven, with 0 trials left")
+    expect listing().contains("version 2 (hub.conf): unproven, with 0 trials left")
   })
 }
 
 test "the trusted version starts on a disk that won't take the repair, and trials wait for it" {
   with_hub(() => {
-    trust("a")
+    trust(["a"])
     submit("b")
     spoil("hub/history.json", :cut_in_half)
     set_disk_fault(each(scenarios.DiskFault.full, :error))
-    wrapper = boot_briskly()
+    wrapper = boot()
     wait(100s)
     expect launches(wrapper) == ["1: a"]
     set_disk_fault(:ok)
@@ -112,14 +111,14 @@ fn set_writable(is_writable: Bool, spoiled: Str, fault: scenarios.DiskFault) {
 test "a bad file and a disk that takes no writes only delay saving a demotion" {
   set_time_limit(120s)
   with_hub(() => {
-    trust_versions(2)
+    trust(["a", "b"])
     older = read_file("hub/history.json") else panic("there's no history")
     files = paths()
     (path, fault) = (files[each(0..files.size)], each(scenarios.DiskFault.full, :error))
     spoil(path, each(Harm.all))
     set_writable(false, path, fault)
     break_settings("b")
-    first = boot_briskly()
+    first = boot()
     wait(1m)
     expect launches(first) == ["2: b", "2: b", "2: b", "1: a", "2: b", "1: a"]
     set_writable(true, path, fault)
@@ -130,7 +129,7 @@ test "a bad file and a disk that takes no writes only delay saving a demotion" {
 
     write_file("hub/history.json", older)
     expect listing() == demoted
-    second = boot_briskly()
+    second = boot()
     wait(1s)
     expect launches(second) == ["1: a"]
   })
@@ -138,7 +137,7 @@ test "a bad file and a disk that takes no writes only delay saving a demotion" {
 
 test "a withdrawal outlasts an older copy of a record, or damage to any file" {
   with_hub(() => {
-    trust_versions(2)
+    trust(["a", "b"])
     older = read_file("hub/history.json") else panic("there's no history")
     withdraw(2)
     (files, before) = (paths(), listing())
@@ -149,7 +148,7 @@ test "a withdrawal outlasts an older copy of a record, or damage to any file" {
     }
 
     expect listing() == before and before.contains("version 2 (hub.conf): withdrawn")
-    wrapper = boot_briskly()
+    wrapper = boot()
     wait(10s)
     expect launches(wrapper) == ["1: a"] and listing() == before
   })
@@ -157,7 +156,7 @@ test "a withdrawal outlasts an older copy of a record, or damage to any file" {
 
 test "withdrawing a version again repairs a record that lacks the withdrawal" {
   with_hub(() => {
-    trust_versions(2)
+    trust(["a", "b"])
     older = read_file("hub/history.json") else panic("there's no history")
     withdraw(2)
     sound = all_files()
@@ -173,26 +172,26 @@ test "a bad file is repaired by a submission, a boot or a running wrapper, which
     ("hub/history.spare.json", "history.spare.json"),
     ("hub/memory.json", "memory.json"),
     ("hub/memory.spare.json", "memory.spare.json"),
-    ("hub/working-copies/1/hub.toml", "version 1's working copy"),
-    ("hub/working-copies/2/hub.toml", "version 2's working copy"),
+    ("hub/working-copies/1/hub.conf", "version 1's working copy"),
+    ("hub/working-copies/2/hub.conf", "version 2's working copy"),
   )
 
   harm = each(Harm.all)
   message = "probation: {name} has been repaired\n"
   with_hub(() => {
-    trust("a")
+    trust(["a"])
     submit("crash")
-    first = boot_briskly()
+    first = boot()
     wait(10s)
     shut_down(first)
     expect not first.stderr().contains("repaired")
     sound = all_files()
 
     spoil(path, harm)
-    expect run_command("hub submit hub.toml").stderr == message and all_files() == sound
+    expect run_command("hub submit hub.conf").stderr == message and all_files() == sound
 
     spoil(path, harm)
-    wrapper = boot_briskly()
+    wrapper = boot()
     wait(0.5s)
     expect wrapper.stderr().count(message) == 1 and all_files() == sound
 
@@ -205,10 +204,10 @@ test "a bad file is repaired by a submission, a boot or a running wrapper, which
 
 test "a working copy that can't be repaired holds up trials, but not a submission" {
   with_hub(() => {
-    trust("a")
-    main_host().edit_disk(disk => disk.denied = ["hub/working-copies/1/hub.toml"])
+    trust(["a"])
+    main_host().edit_disk(disk => disk.denied = ["hub/working-copies/1/hub.conf"])
     submit("b")
-    wrapper = boot_briskly()
+    wrapper = boot()
     wait(1m)
     expect launches(wrapper) == ["1: a"]
     main_host().edit_disk(disk => disk.denied = [])
@@ -220,9 +219,9 @@ test "a working copy that can't be repaired holds up trials, but not a submissio
 test "a running wrapper repairs a record that goes bad with no change to its size or time" {
   record = records[each(0, 1)]
   with_hub(() => {
-    trust("a")
+    trust(["a"])
     sound = read_file(record) else panic("there's no history")
-    wrapper = boot_briskly()
+    wrapper = boot()
     wait(1.5s)
     main_host().edit_disk(disk => disk.files[record] = copy sound.replace("YQ==", "YA==").bytes)
     expect not records_hold(sound)
@@ -236,7 +235,7 @@ type Obstacle = folder | no_rights | no_checksum
 test "a record is repaired whatever has taken its place" {
   (at, obstacle) = (each(0, 1), each(Obstacle.all))
   with_hub(() => {
-    trust("a")
+    trust(["a"])
     sound = read_file(records[at]) else panic("there's no history")
     path: Path = if at == 0 { "hub/history.json" } else { "hub/history.spare.json" }
     match obstacle {
@@ -248,7 +247,7 @@ test "a record is repaired whatever has taken its place" {
       :no_checksum => write_file(records[at], json.encode(saved()).replace("YQ==", "Yg=="))
     }
 
-    wrapper = boot_briskly()
+    wrapper = boot()
     wait(1s)
     expect launches(wrapper) == ["1: a"] and records_hold(sound)
   })
@@ -264,11 +263,11 @@ test "a lock that another user made keeps nobody from saving" {
 
 test "a disk with room for only one record changes neither" {
   with_hub(() => {
-    trust("a")
-    write_file("hub.toml", "b".repeat(30_000))
+    trust(["a"])
+    write_file("hub.conf", "b".repeat(30_000))
     before = all_files()
     main_host().edit_disk(disk => disk.free_bytes = 60_000)
-    expect run_command("hub submit hub.toml").exit_code == 1 and all_files() == before
+    expect run_command("hub submit hub.conf").exit_code == 1 and all_files() == before
   })
 }
 
@@ -277,25 +276,25 @@ test "whatever fails in a repair, a submission is all there or not at all" {
   with_hub(() => {
     submit("a")
     spoil(records[each(0, 1)], :cut_in_half)
-    write_file("hub.toml", "b")
-    check_all_or_nothing("hub submit hub.toml", reads: ["hub history"])
+    write_file("hub.conf", "b")
+    check_all_or_nothing("hub submit hub.conf", reads: ["hub history"])
   })
 }
 
 test "whatever fails at a boot that repairs, every launched trial is in both records" {
   set_time_limit(120s)
   with_hub(() => {
-    trust("a")
+    trust(["a"])
     submit("b")
     spoil(records[each(0, 1)], :cut_in_half)
     wrapper = simulate(() => {
-      started = boot_briskly()
+      started = boot()
       wait(0.5s)
       started
     })
 
     power_loss()
-    expect listing().contains("version 1 (hub.toml): trusted")
+    expect listing().contains("version 1 (hub.conf): trusted")
     if launches(wrapper).has("2: b") {
       for record in records {
         expect read_file(record) is some(text)
@@ -319,8 +318,8 @@ test "two commands that meet a bad record act as if one ran after the other" {
 
 test "a running wrapper doesn't remake a folder that's removed whole" {
   with_hub(() => {
-    trust("a")
-    wrapper = boot_briskly()
+    trust(["a"])
+    wrapper = boot()
     wait(1.5s)
     io.remove_tree("hub")
     wait(2m)
@@ -371,30 +370,24 @@ fn suffer(damage: Damage, copies: [(Text, List<u8>)]) {
   write_file(path, bytes)
 }
 
-// The history without its times, which a repair puts off by a moment.
-fn standings() -> Text {
-  listing().lines().map(line => copy (line.cut_text("Z  ").1 else line)).join("\n")
-}
-
 // Returns all that the commands answered and launched.
 fn live(life: Life, has_damage: Bool) -> List<Text> {
   var answers = List<Text>()
   with_hub(() => {
     submit("good")
     var copies = all_files()
-    trust("good")
+    trust(["good"])
     for (damage, step) in life {
       copies += all_files()
       if has_damage { suffer(damage, copies) }
-      answers.push(standings())
+      answers.push(listing_without_times())
       match step {
         :submit(update) => {
-          write_file("hub.toml", update.settings)
-          result = run_command("hub submit hub.toml --trials 2")
+          result = try_submit(update.settings, "--trials 2")
           answers.push("{result.exit_code} {result.stdout}")
         }
         :boot(seconds, later_damage) => {
-          wrapper = boot_briskly()
+          wrapper = boot()
           wait(1s * seconds + 0.25s)
           if has_damage { suffer(later_damage, copies) }
 
@@ -407,7 +400,7 @@ fn live(life: Life, has_damage: Bool) -> List<Text> {
       }
     }
 
-    answers.push(standings())
+    answers.push(listing_without_times())
   })
 
   answers

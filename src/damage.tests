@@ -4,8 +4,8 @@ import io
 import json
 import server/scenarios { power_loss, read_file, remove_file, run_command, wait, write_file }
 import ./hub {
-  all_files, boot, launches, listing, outcomes, records, records_hold, remove_records, saved,
-  set_outage, submit, trust, trust_first_version, with_hub, write_records,
+  all_files, boot, launches, listing, long_probation, outcomes, records, records_hold,
+  remove_records, saved, set_outage, submit, trust, with_hub, write_records,
 }
 
 with scenarios
@@ -24,9 +24,9 @@ fn crash_service() {
 
 test "a history that's removed under a running wrapper is remembered, and saved again" {
   with_hub(() => {
-    trust_first_version()
+    trust(["good"])
     before = contents()
-    wrapper = boot()
+    wrapper = boot(long_probation)
     wait(4.5s)
     remove_records()
     crash_service()
@@ -36,9 +36,9 @@ test "a history that's removed under a running wrapper is remembered, and saved 
 
 test "removing the history wins no more trials, and loses no verdict" {
   with_hub(() => {
-    trust_first_version()
+    trust(["good"])
     submit("late crash")
-    wrapper = boot()
+    wrapper = boot(long_probation)
     for _ in 0..80 {
       wait(0.3s)
       if read_file(file) is not none { remove_records() }
@@ -55,10 +55,10 @@ test "a running wrapper doesn't believe an older copy of the history, or replace
   with_hub(() => {
     submit("good")
     untrusted = contents()
-    trust_first_version()
+    trust(["good"])
     submit("crash")
     untried = contents()
-    wrapper = boot()
+    wrapper = boot(long_probation)
     wait(14.5s)
     older = each(untrusted, untried)
     write_records(older)
@@ -69,20 +69,20 @@ test "a running wrapper doesn't believe an older copy of the history, or replace
 }
 
 test "a history that has gone while nothing ran isn't taken for a new one" {
-  command = each("hub submit hub.toml", "hub run lights", "hub history")
+  command = each("hub submit hub.conf", "hub run lights", "hub history")
   with_hub(() => {
-    trust_first_version()
+    trust(["good"])
     remove_records()
     result = run_command(command)
     expect result.exit_code == 1 and result.stderr.contains("history.json has gone")
-    expect read_file(file) is none and read_file("hub/working-copies/1/hub.toml") == "good"
+    expect read_file(file) is none and read_file("hub/working-copies/1/hub.conf") == "good"
   })
 }
 
 test "a folder where the service has run isn't taken for a new one, whichever copies are left" {
-  command = each("hub submit hub.toml", "hub run lights", "hub history")
+  command = each("hub submit hub.conf", "hub run lights", "hub history")
   with_hub(() => {
-    for number in 1..=each(1..=4) { trust("brightness={number}") }
+    for number in 1..=each(1..=4) { trust(["brightness={number}"]) }
     for name in io.list_names("hub") {
       if name != "working-copies" { io.remove_tree("hub/{name}") }
     }
@@ -102,21 +102,21 @@ fn alter_settings() {
 }
 
 test "trusted settings that were altered in the history are refused, and the working copy is kept" {
-  command = each("hub submit hub.toml --again", "hub run lights", "hub history")
+  command = each("hub submit hub.conf --again", "hub run lights", "hub history")
   with_hub(() => {
-    trust_first_version()
+    trust(["good"])
     alter_settings()
     damaged = contents()
     result = run_command(command)
     expect result.exit_code == 1 and result.stdout == "" and result.stderr.contains("is damaged")
-    expect records_hold(damaged) and read_file("hub/working-copies/1/hub.toml") == "good"
+    expect records_hold(damaged) and read_file("hub/working-copies/1/hub.conf") == "good"
   })
 }
 
 test "a running wrapper keeps to the trusted settings that it knows" {
   with_hub(() => {
-    trust_first_version()
-    wrapper = boot()
+    trust(["good"])
+    wrapper = boot(long_probation)
     wait(4.5s)
     alter_settings()
     crash_service()
@@ -130,7 +130,7 @@ const bare_history = `{"entries":[{"name":"hub.toml","submitted":"2027-01-07T09:
 test "a history from before there were checksums is read, and is given one" {
   with_hub(() => {
     write_file(file, bare_history)
-    wrapper = boot()
+    wrapper = boot(long_probation)
     wait(2s)
     expect launches(wrapper) == ["1: good"]
     expect contents().starts_with(`{"crc32":`) and json.encode(saved()) == bare_history
@@ -140,23 +140,23 @@ test "a history from before there were checksums is read, and is given one" {
 
 test "a folder from before there was a spare opens, and gets one at its next run or submission" {
   with_hub(() => {
-    trust("good")
+    trust(["good"])
     before = listing()
     remove_file(records[1])
     expect listing() == before and read_file(records[1]) is none
-    if each(true, false) { submit("good") } else { _ = boot() }
+    if each(true, false) { submit("good") } else { _ = boot(long_probation) }
     wait(1s)
     expect records_hold(contents()) and listing() == before
   })
 }
 
 test "with no sound record, or two that contradict each other, commands refuse and change nothing" {
-  command = each("hub submit hub.toml --again", "hub run lights", "hub history")
+  command = each("hub submit hub.conf --again", "hub run lights", "hub history")
   with_hub(() => {
     submit("other")
     stranger = contents()
     remove_records()
-    trust("good")
+    trust(["good"])
     sound = contents()
     (one, other) = each((sound, some(stranger)), ("", some("garbage")), ("garbage", none))
     at = each(0, 1)
@@ -176,12 +176,12 @@ test "with no sound record, or two that contradict each other, commands refuse a
 
 test "a whole folder that's restored from a backup is believed" {
   with_hub(() => {
-    trust("a")
+    trust(["a"])
     (backup, before) = (all_files(), listing())
-    trust("b")
+    trust(["b"])
     for (path, _) in all_files() { remove_file(path) }
     for (path, bytes) in backup { write_file(path, bytes) }
-    wrapper = boot()
+    wrapper = boot(long_probation)
     wait(1s)
     expect listing() == before and launches(wrapper) == ["1: a"]
   })

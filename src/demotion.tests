@@ -1,17 +1,17 @@
 // These tests run the real main on a hub whose trusted versions go bad.
-import server/scenarios { power_loss, remove_file, set_disk_fault, start_command, wait }
+import server/scenarios { HostProcess, power_loss, remove_file, set_disk_fault, wait }
 import ./hub {
-  boot_briskly, break_settings, current, first_launches, launched_numbers, launches, listing,
-  listing_without_times, reserve, set_outage, saved, shut_down, standings, submit_conf,
-  trust_versions, with_hub,
+  Timing, boot, break_settings, current, first_launches, launched_numbers, launches, listing,
+  listing_without_times, reserve, saved, set_outage, shut_down, standings, submit, trust,
+  try_submit, with_hub,
 }
 
 with scenarios
 
 test "a version that fails between two probations of its reserve is demoted for good" {
   with_hub(() => {
-    trust_versions(2)
-    first = boot_briskly()
+    trust(["a", "b"])
+    first = boot()
     wait(10s)
     break_settings("b")
     wait(2m)
@@ -28,10 +28,11 @@ test "a version that fails between two probations of its reserve is demoted for 
 
     power_loss()
     break_settings("b")
-    second = boot_briskly()
+    second = boot()
     wait(1s)
-    expect submit_conf("b") == "version 2 already has these settings; --again adds them anyway\n"
-    expect submit_conf("b", "--again") == "version 3 is submitted\n"
+    expect try_submit("b").stdout
+      == "version 2 already has these settings; --again adds them anyway\n"
+    expect try_submit("b", "--again").stdout == "version 3 is submitted\n"
     wait(1m)
     expect launches(second) == ["1: a", "3: b", "1: a"]
   })
@@ -39,10 +40,10 @@ test "a version that fails between two probations of its reserve is demoted for 
 
 test "a version that recovers while its reserve runs stays, with nothing held against it" {
   with_hub(() => {
-    trust_versions(2)
+    trust(["a", "b"])
     before = listing()
     break_settings("b")
-    wrapper = boot_briskly()
+    wrapper = boot()
     expect first_launches(wrapper, 4) == [2, 2, 2, 1]
     set_outage(false)
     wait(2m)
@@ -53,10 +54,10 @@ test "a version that recovers while its reserve runs stays, with nothing held ag
 
 test "an outage that the reserves share demotes nothing, and only the comparisons skip a pause" {
   with_hub(() => {
-    trust_versions(4)
+    trust(["a", "b", "c", "d"])
     before = listing()
     set_outage(true)
-    wrapper = boot_briskly()
+    wrapper = boot()
 
     // The current version starts at 0, 1 and 3 seconds, and then at 7, 15, 31 and 63.
     for (pause, count) in [(2.5s, 2), (1s, 5), (3s, 5), (1s, 6), (23s, 7), (1s, 10), (31s, 10)] {
@@ -70,9 +71,9 @@ test "an outage that the reserves share demotes nothing, and only the comparison
 
 test "demotions go back one version at a time, and never take the last" {
   with_hub(() => {
-    trust_versions(3)
+    trust(["a", "b", "c"])
     break_settings("b c")
-    wrapper = boot_briskly()
+    wrapper = boot()
     expect first_launches(wrapper, 8) == [3, 3, 3, 2, 1, 3, 1, 2]
     expect standings() == [reserve, current, "demoted"]
     wait(2m)
@@ -86,9 +87,9 @@ test "demotions go back one version at a time, and never take the last" {
 
 test "a reserve's second probation that's cut short demotes nothing" {
   with_hub(() => {
-    trust_versions(2)
+    trust(["a", "b"])
     break_settings("b")
-    var wrapper = boot_briskly(), earlier = 0
+    var wrapper = boot(), earlier = 0
     expect first_launches(wrapper, 6) == [2, 2, 2, 1, 2, 1]
     wait(2.5s)
     if each(true, false) {
@@ -97,7 +98,7 @@ test "a reserve's second probation that's cut short demotes nothing" {
       earlier = 6
     } else {
       power_loss()
-      wrapper = boot_briskly()
+      wrapper = boot()
     }
 
     break_settings("b")
@@ -110,10 +111,10 @@ test "a reserve's second probation that's cut short demotes nothing" {
 
 test "a judge's failure counts toward a comparison, and the retry waits for its end" {
   with_hub(() => {
-    trust_versions(2)
-    _ = submit_conf("c")
+    trust(["a", "b"])
+    submit("c")
     break_settings("b c")
-    wrapper = boot_briskly()
+    wrapper = boot()
     wait(2m)
     expect launched_numbers(wrapper) == [3, 2, 2, 2, 1, 2, 1, 3, 1]
     expect standings() == [current, "demoted", "rejected"]
@@ -126,11 +127,11 @@ test "a judge's failure counts toward a comparison, and the retry waits for its 
 
 test "a new version's first trial calls a comparison off" {
   with_hub(() => {
-    trust_versions(2)
+    trust(["a", "b"])
     break_settings("b")
-    wrapper = boot_briskly()
+    wrapper = boot()
     expect first_launches(wrapper, 4) == [2, 2, 2, 1]
-    _ = submit_conf("c")
+    submit("c")
     wait(2m)
     expect launched_numbers(wrapper) == [2, 2, 2, 1, 3]
     expect standings() == [reserve, reserve, current]
@@ -140,9 +141,9 @@ test "a new version's first trial calls a comparison off" {
 test "the wrapper's own trouble calls a comparison off, and starts the count afresh" {
   before = each(2, 4)
   with_hub(() => {
-    trust_versions(2)
+    trust(["a", "b"])
     break_settings("b")
-    wrapper = boot_briskly()
+    wrapper = boot()
     _ = first_launches(wrapper, before)
     Exec.spawn.answer_next(:not_runnable)
     expect first_launches(wrapper, before + 4)[before..] == [2, 2, 2, 1]
@@ -151,9 +152,9 @@ test "the wrapper's own trouble calls a comparison off, and starts the count afr
 
 test "a reserve that can't be run calls a comparison off, and isn't passed over" {
   with_hub(() => {
-    trust_versions(3)
+    trust(["a", "b", "c"])
     break_settings("c")
-    wrapper = boot_briskly()
+    wrapper = boot()
     _ = first_launches(wrapper, 2)
     remove_file("hub/working-copies/2/hub.conf")
     set_disk_fault(:full)  // This covers /dev/shm too.
@@ -163,19 +164,19 @@ test "a reserve that can't be run calls a comparison off, and isn't passed over"
 
 test "a postponed version's time to retry doesn't cut into a comparison, or its handover" {
   with_hub(() => {
-    trust_versions(3)
-    _ = submit_conf("d")
+    trust(["a", "b", "c"])
+    submit("d")
     break_settings("b c d")
-    wrapper = start_command("hub run --watchdog 2s --probation 6s --retry-after 5s lights")
+    wrapper = boot(Timing { retry_after: 5s })
     expect first_launches(wrapper, 10) == [4, 3, 3, 3, 2, 1, 3, 1, 2, 4]
   })
 }
 
 test "the log says why each launch of a comparison is made" {
   with_hub(() => {
-    trust_versions(2)
+    trust(["a", "b"])
     break_settings("b")
-    wrapper = boot_briskly()
+    wrapper = boot()
     wait(20s)
     expect wrapper.stderr().lines()[6..].join("\n") == """
       probation: version 1 is starting, as a reserve to compare with version 2, which keeps failing
@@ -192,10 +193,10 @@ test "the log says why each launch of a comparison is made" {
 
 test "demotions take effect on a full disk, and are saved later with their own times" {
   with_hub(() => {
-    trust_versions(3)
+    trust(["a", "b", "c"])
     break_settings("b c")
     set_disk_fault(:full)
-    wrapper = boot_briskly()
+    wrapper = boot()
     wait(1m)
     expect launched_numbers(wrapper) == [3, 3, 3, 2, 1, 3, 1, 2, 2, 2, 1, 2, 1]
     expect standings() == [reserve, reserve, current]
@@ -213,10 +214,10 @@ test "demotions take effect on a full disk, and are saved later with their own t
 
 test "a demotion that can't be saved is lost at a power cut or a stop" {
   with_hub(() => {
-    trust_versions(2)
+    trust(["a", "b"])
     break_settings("b")
     set_disk_fault(:full)
-    first = boot_briskly()
+    first = boot()
     wait(20s)
     if each(true, false) {
       power_loss()
@@ -227,17 +228,17 @@ test "a demotion that can't be saved is lost at a power cut or a stop" {
 
     set_disk_fault(:ok)
     set_outage(false)
-    expect first_launches(boot_briskly(), 1) == [2] and standings() == [reserve, current]
+    expect first_launches(boot(), 1) == [2] and standings() == [reserve, current]
   })
 }
 
 test "a first trial that can't be counted doesn't call a comparison off" {
   with_hub(() => {
-    trust_versions(2)
-    _ = submit_conf("c")
+    trust(["a", "b"])
+    submit("c")
     break_settings("b")
     set_disk_fault(:full)
-    wrapper = boot_briskly()
+    wrapper = boot()
     wait(1m)
     set_disk_fault(:ok)
     wait(1m)
@@ -249,9 +250,9 @@ test "a first trial that can't be counted doesn't call a comparison off" {
 // Version 4 passes on a full disk, and then exits, so version 3 is still the current one. The
 // wrapper next tries the disk about 37 s after the boot.
 fn lose_unsaved_promotion(exit_time: Duration) -> scenarios.HostProcess {
-  trust_versions(3)
-  _ = submit_conf("d")
-  wrapper = boot_briskly()
+  trust(["a", "b", "c"])
+  submit("d")
+  wrapper = boot()
   wait(1s)
   set_disk_fault(:full)
   wait(exit_time - 1s)

@@ -1,7 +1,7 @@
 // These tests run the real main on a service that ends just after a message, or a probation.
-import server/scenarios { HostProcess, start_command, wait, write_file }
+import server/scenarios { HostProcess, wait, write_file }
 import ./history { Failure }
-import ./hub { boot_briskly, first_launches, listing, outcomes, pause, submit, trust, with_hub }
+import ./hub { Timing, boot, first_launches, listing, outcomes, pause, submit, trust, with_hub }
 
 with scenarios
 
@@ -14,7 +14,7 @@ test "a complaint that's sent just before an exit is the failure" {
 
   with_hub(() => {
     submit("script\n0 READY=1\n300 STATUS=bad lamp id\n300 {complaint}\n300 exit 1", "--trials 20")
-    _ = start_command("hub run --watchdog 2s --probation 6s --retry-after 100ms lights")
+    _ = boot(Timing { retry_after: 100ms })
     wait(1m)
     expect listing().count(": {outcome}; not judged\n") == 20
   })
@@ -58,7 +58,7 @@ test "however late they're read, a service's last words decide its failure" (
 
   with_hub(() => {
     submit("{script}{time} exit 1")
-    pause(boot_briskly(), 50ms + 50ms * start, 100ms * length)
+    pause(boot(), 50ms + 50ms * start, 100ms * length)
     wait(2s)
     expect outcomes(1) == [:failed(failure_after(words))]
   })
@@ -67,11 +67,10 @@ test "however late they're read, a service's last words decide its failure" (
 test "a trusted version that always exits just after its probation is only restarted" {
   with_hub(() => {
     write_file("plan", "")
-    trust("a")
-    trust("planned")
+    trust(["a", "planned"])
     before = listing()
     write_file("plan", "until 6700\n".repeat(5))
-    expect first_launches(boot_briskly(), 5) == [2, 2, 2, 2, 2] and listing() == before
+    expect first_launches(boot(), 5) == [2, 2, 2, 2, 2] and listing() == before
   })
 }
 
@@ -82,9 +81,9 @@ test "a trial that exits just after its probation has passed, and just before it
   )
 
   with_hub(() => {
-    trust("a")
+    trust(["a"])
     submit("until {ms}")
-    expect first_launches(boot_briskly(), 2) == [2, second]
+    expect first_launches(boot(), 2) == [2, second]
     wait(8s)
     expect listing().ends_with("{line}\n")
   })
@@ -115,7 +114,7 @@ fn passes(
   for time in period..span by period { script.add("{delay + time} WATCHDOG=1\n") }
   with_hub(() => {
     submit("{script}{delay + span} WATCHDOG=1\n{delay + span} {ending.step}")
-    meanwhile(boot_briskly())
+    meanwhile(boot())
     wait(13s)
     expect outcomes(1) is [:passed | :failed(_)]
     has_passed = outcomes(1) == [:passed]

@@ -5,19 +5,19 @@ import server/scenarios {
   HostProcess, main_host, power_loss, run_command, set_disk_fault, wait, write_file,
 }
 import ./hub {
-  boot, boot_briskly, break_settings, current, launched_numbers, launches, outcomes, records_hold,
-  saved, set_outage, shut_down, standings, submit, trust_first_version, trust_versions, with_hub,
-  withdraw, write_records,
+  Timing, boot, break_settings, current, launched_numbers, launches, long_probation, outcomes,
+  records_hold, saved, set_outage, shut_down, standings, submit, trust, with_hub, withdraw,
+  write_records,
 }
 
 with scenarios
 
 test "a trial that can't be counted isn't launched, and the trusted version runs meanwhile" {
   with_hub(() => {
-    trust_first_version()
+    trust(["good"])
     submit("better")
     set_disk_fault(:full)
-    wrapper = boot()
+    wrapper = boot(long_probation)
     wait(100s)
     expect launches(wrapper) == ["1: good"] and outcomes(2).is_empty()
     set_disk_fault(:ok)
@@ -28,9 +28,9 @@ test "a trial that can't be counted isn't launched, and the trusted version runs
 
 test "a disk that fills during a trial delays the verdict, but not the fallback" {
   with_hub(() => {
-    trust_first_version()
+    trust(["good"])
     submit("late crash")
-    wrapper = boot()
+    wrapper = boot(long_probation)
     wait(5s)
     set_disk_fault(:full)
     wait(5s)
@@ -45,9 +45,9 @@ test "a disk that fills during a trial delays the verdict, but not the fallback"
 
 test "a promotion that's saved late takes effect then" {
   with_hub(() => {
-    trust_first_version()
+    trust(["good"])
     submit("better")
-    wrapper = boot()
+    wrapper = boot(long_probation)
     wait(5s)
     set_disk_fault(:full)
     wait(10.5s)
@@ -65,7 +65,7 @@ test "a promotion that's saved late takes effect then" {
 test "a slow disk doesn't make a healthy service look silent" {
   with_hub(() => {
     submit("good")
-    wrapper = boot()
+    wrapper = boot(long_probation)
     wait(5s)
     set_disk_fault(:slow(4s))
     wait(1m)
@@ -75,9 +75,9 @@ test "a slow disk doesn't make a healthy service look silent" {
 
 test "a history that's damaged under a running wrapper doesn't stop the service" {
   with_hub(() => {
-    trust_first_version()
+    trust(["good"])
     submit("late crash")
-    wrapper = boot()
+    wrapper = boot(long_probation)
     wait(5s)
     write_records("garbage")
     wait(1m)
@@ -88,10 +88,10 @@ test "a history that's damaged under a running wrapper doesn't stop the service"
 
 test "trusted settings that can't be restored on the disk are served from memory" {
   with_hub(() => {
-    trust_first_version()
-    write_file("hub/working-copies/1/hub.toml", "crash")
-    main_host().edit_disk(disk => disk.denied = ["hub/working-copies/1/hub.toml"])
-    wrapper = boot()
+    trust(["good"])
+    write_file("hub/working-copies/1/hub.conf", "crash")
+    main_host().edit_disk(disk => disk.denied = ["hub/working-copies/1/hub.conf"])
+    wrapper = boot(long_probation)
     wait(5s)
     expect launches(wrapper) == ["1: good"] and wrapper.stderr().contains("/dev/shm/probation-")
     shut_down(wrapper)
@@ -105,12 +105,12 @@ fn boot_with_faults(
   from: Duration,
   until: Duration,
   length: Duration,
-  start: fn() -> HostProcess,
+  timing: Timing,
 ) -> HostProcess {
-  early = if from > 0s { some(start()) } else { none }
+  early = if from > 0s { some(boot(timing)) } else { none }
   wait(from)
   wrapper = simulate(() => {
-    started = early else start()
+    started = early else boot(timing)
     wait(until - from)
     started
   })
@@ -130,14 +130,14 @@ fn check_launches(launched: [Text], settings: Str) {
 // Tries a version that fails after 9 s, for long enough to reject it.
 fn try_bad_version(from: Duration, until: Duration) {
   with_hub(() => {
-    trust_first_version()
+    trust(["good"])
     submit("late crash", "--trials 2")
-    first = boot_with_faults(from, until, 22s, boot)
+    first = boot_with_faults(from, until, 22s, long_probation)
     power_loss()
     before = launches(first)
     check_launches(before, "late crash")
 
-    wrapper = boot()
+    wrapper = boot(long_probation)
     wait(45s)
     check_launches(before + launches(wrapper), "late crash")
     expect outcomes(2).size <= 2 and launches(wrapper).last() == "1: good"
@@ -167,13 +167,13 @@ test "whatever fails in a bad version's rejection, the hub ends up on the good o
 
 fn promote_good_version(from: Duration, until: Duration) {
   with_hub(() => {
-    trust_first_version()
+    trust(["good"])
     submit("better")
-    first = boot_with_faults(from, until, 13s, boot)
+    first = boot_with_faults(from, until, 13s, long_probation)
     power_loss()
     check_launches(launches(first), "better")
 
-    wrapper = boot()
+    wrapper = boot(long_probation)
     wait(30s)
     trusted = saved().current() else panic("the trusted version is gone")
     expect launches(wrapper).last() == "{trusted.number}: {trusted.settings.contents.utf8_lossy()}"
@@ -197,14 +197,14 @@ test "whatever fails during a promotion, a trusted version is left to run" {
 // Version 2 fails at 0, 1, 3 and 10 seconds, and is demoted at 17.
 fn demote_bad_version(from: Duration, until: Duration) {
   with_hub(() => {
-    trust_versions(2)
+    trust(["a", "b"])
     break_settings("b")
-    first = boot_with_faults(from, until, 19s, boot_briskly)
+    first = boot_with_faults(from, until, 19s, Timing {})
     power_loss()
     was_demoted = standings()[1] == "demoted"
     break_settings("b")
 
-    wrapper = boot_briskly()
+    wrapper = boot()
     wait(20s)
     expect (launches(first) + launches(wrapper)).all(launch => launch is "1: a" | "2: b")
     expect launches(wrapper).last() == "1: a" and launches(wrapper).has("2: b") != was_demoted
@@ -231,14 +231,14 @@ test "whatever fails during a demotion, the hub ends up on the reserve" {
 test "whatever fails as a withdrawn version is stopped, it's never launched again" {
   set_time_limit(120s)
   with_hub(() => {
-    trust_versions(2)
-    first = boot_briskly()
+    trust(["a", "b"])
+    first = boot()
     wait(1.5s)
     withdraw(2)
     simulate(() => wait(1s))
     power_loss()
 
-    wrapper = boot_briskly()
+    wrapper = boot()
     wait(10s)
     expect launches(first)[1..].all(launch => launch == "1: a") and launches(wrapper) == ["1: a"]
     expect standings() == [current, "withdrawn"]
@@ -248,9 +248,9 @@ test "whatever fails as a withdrawn version is stopped, it's never launched agai
 test "withdrawals that race with each other and a promotion leave one trusted version running" {
   set_time_limit(120s)
   with_hub(() => {
-    trust_versions(2)
+    trust(["a", "b"])
     submit("c")
-    wrapper = boot_briskly()
+    wrapper = boot()
     wait(each(6.9s, 7.01s, 7.02s, 7.1s))  // Version 3 passes just after 7 s.
     results =
       simulate(only: [], () => tasks.map([1, 2, 3], number => run_command("hub withdraw {number}")))
@@ -268,12 +268,12 @@ test "withdrawals that race with each other and a promotion leave one trusted ve
 test "submissions that race with a demotion's save lose nothing, and don't undo it" {
   set_time_limit(120s)
   with_hub(() => {
-    trust_versions(2)
+    trust(["a", "b"])
     break_settings("b")
     write_file("a.toml", "crash")
     write_file("b.toml", "hang")
     set_disk_fault(:full)
-    wrapper = boot_briskly()
+    wrapper = boot()
     wait(20s)
     set_disk_fault(:ok)
     wait(each(0s, 27s, 27.1s, 27.15s))  // The wrapper tries the disk again just after 47.1 s.
@@ -292,7 +292,7 @@ test "submissions that race with a promotion lose nothing, and promote nothing u
     submit("good")
     write_file("a.toml", "crash")
     write_file("b.toml", "hang")
-    _ = boot()
+    _ = boot(long_probation)
     wait(each(9.9s, 10s, 10.05s, 11s))
     results =
       simulate(only: [], () => tasks.map(["a", "b"], name => run_command("hub submit {name}.toml")))
@@ -305,10 +305,10 @@ test "submissions that race with a promotion lose nothing, and promote nothing u
 
 test "the trusted version starts on a disk that can't be written at all" {
   with_hub(() => {
-    trust_first_version()
+    trust(["good"])
     submit("better")
     set_disk_fault(each(scenarios.DiskFault.full, :error))
-    wrapper = boot()
+    wrapper = boot(long_probation)
     wait(20s)
     expect launches(wrapper) == ["1: good"]
   })
@@ -316,9 +316,9 @@ test "the trusted version starts on a disk that can't be written at all" {
 
 test "an earlier launch that never dies only holds up the trusted version for a while" {
   with_hub(() => {
-    trust_first_version()
+    trust(["good"])
     _lock = io.lock("hub/service.lock", 0s)
-    wrapper = boot()
+    wrapper = boot(long_probation)
     wait(9s)
     expect launches(wrapper).is_empty()
     wait(2s)
@@ -328,9 +328,9 @@ test "an earlier launch that never dies only holds up the trusted version for a 
 
 test "the trusted version starts though its lock can't be opened" {
   with_hub(() => {
-    trust_first_version()
+    trust(["good"])
     main_host().edit_disk(disk => disk.denied = ["hub/service.lock"])
-    wrapper = boot()
+    wrapper = boot(long_probation)
     wait(1s)
     expect launches(wrapper) == ["1: good"]
   })

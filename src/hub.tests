@@ -20,17 +20,47 @@ pub fn with_hub(scene: fn()) {
   )
 }
 
-// `settings` is one of the behaviors in controller.tests.
-pub fn submit(settings: Str, options: Str = "") {
-  write_file("hub.toml", settings)
-  expect run_command("hub submit hub.toml {options}").exit_code == 0
+// Submits a file named hub.conf. `settings` is one of the behaviors in controller.tests, and any
+// others are healthy.
+pub fn try_submit(settings: Str, options: Str = "") -> CommandResult {
+  write_file("hub.conf", settings)
+  run_command("hub submit hub.conf {options}")
 }
 
-// Starts the wrapper, with a probation of 10 seconds.
-pub fn boot() -> HostProcess {
-  start_command(
-    "hub run --startup 5s --watchdog 3s --probation 10s --retry-after 1m --grace 2s lights"
-  )
+pub fn submit(settings: Str, options: Str = "") {
+  expect try_submit(settings, options).exit_code == 0
+}
+
+// The options of `run`. One that's none is left out, so it has the program's own default.
+pub data Timing {
+  startup: Duration? = none,
+  watchdog: Duration? = 2s,
+  probation: Duration? = 6s,
+  retry_after: Duration? = none,
+  grace: Duration? = none,
+}
+
+// For tests in which the controller fails late, as all of its faults come within this probation.
+pub const long_probation = Timing {
+  startup: 5s,
+  watchdog: 3s,
+  probation: 10s,
+  retry_after: 1m,
+  grace: 2s,
+}
+
+fn option(name: Str, value: Duration?) -> Text {
+  if value is some(period) { " --{name} {period}" } else { "" }
+}
+
+// Starts the wrapper.
+pub fn boot(timing: Timing = Timing {}) -> HostProcess {
+  options = option("startup", timing.startup)
+    + option("watchdog", timing.watchdog)
+    + option("probation", timing.probation)
+    + option("retry-after", timing.retry_after)
+    + option("grace", timing.grace)
+  start_command("hub run{options} lights")
 }
 
 pub fn shut_down(wrapper: HostProcess) {
@@ -45,13 +75,15 @@ pub fn pause(wrapper: HostProcess, after: Duration, length: Duration) {
   wrapper.signal(:cont)
 }
 
-// Leaves version 1, with the settings "good", trusted and not running.
-pub fn trust_first_version() {
-  submit("good")
-  wrapper = boot()
-  wait(12s)
-  shut_down(wrapper)
-  expect saved().current()?.number == 1
+// Submits each of these settings in turn, and lets it pass. No wrapper is left running.
+pub fn trust(versions: [Str]) {
+  for settings in versions {
+    submit(settings)
+    wrapper = boot()
+    wait(8s)
+    shut_down(wrapper)
+    expect saved().current()?.settings.contents == settings.bytes
+  }
 }
 
 // Makes the controller fail on any settings but "cure", or ends that. It works on a full disk.
@@ -104,37 +136,6 @@ pub fn launched_numbers(wrapper: HostProcess) -> List<Int> {
   launches(wrapper).map(line => line.cut(':').0.to_int() else panic("a launch has a number"))
 }
 
-// Starts the wrapper with a watchdog period of 2 seconds, and a probation of 6.
-pub fn boot_briskly() -> HostProcess {
-  start_command("hub run --watchdog 2s --probation 6s lights")
-}
-
-// Submits a version, and leaves it trusted and not running.
-pub fn trust(settings: Str) {
-  submit(settings)
-  wrapper = boot_briskly()
-  wait(8s)
-  shut_down(wrapper)
-  expect saved().current()?.settings.contents == settings.bytes
-}
-
-pub fn submit_conf(settings: Str, options: Str = "") -> Text {
-  write_file("hub.conf", settings)
-  run_command("hub submit hub.conf {options}").stdout
-}
-
-// Leaves this many versions trusted, and none running. Their settings are "a", "b" and so on.
-pub fn trust_versions(count: Size) {
-  wrapper = boot_briskly()
-  for settings in ["a", "b", "c", "d"].first_items(count) {
-    _ = submit_conf(settings)
-    wait(9s)
-  }
-
-  shut_down(wrapper)
-  expect saved().current()?.number == count
-}
-
 pub fn withdraw(number: Int) {
   expect run_command("hub withdraw {number}")
     == CommandResult { stdout: "version {number} is withdrawn\n" }
@@ -147,6 +148,7 @@ pub fn listing() -> Text {
   result.stdout
 }
 
+// The same with TIME for each time, which a repair or a fault may put off by a moment.
 pub fn listing_without_times() -> Text {
   listing()
     .lines()

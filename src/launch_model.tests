@@ -1,7 +1,9 @@
 // Gives each launch by the real main a generated fate, and compares the versions that it launches
 // and demotes with a plain model of the rules.
-import server/scenarios { HostProcess, power_loss, start_command, wait, write_file }
-import ./hub { first_launches, launched_numbers, saved, submit, trust, with_hub, withdraw }
+import server/scenarios { power_loss, wait, write_file }
+import ./hub {
+  Timing, boot, first_launches, launched_numbers, saved, submit, trust, with_hub, withdraw,
+}
 
 with scenarios
 
@@ -129,9 +131,8 @@ fn Model.meet(edit self, fate: Fate) {
   }
 }
 
-fn boot() -> HostProcess {
-  start_command("hub run --watchdog 2s --probation 6s --retry-after 24h lights")
-}
+// A postponed version is never retried for having waited.
+const timing = Timing { retry_after: 24h }
 
 // `choices` says which version to withdraw early in each launch, unless it exits at once.
 fn compare_with_model(fates: [Fate], choices: Map<Int, Size> = Map()) {
@@ -139,11 +140,11 @@ fn compare_with_model(fates: [Fate], choices: Map<Int, Size> = Map()) {
     write_file("plan", "")
     for _ in 0..3 {
       submit("planned", "--again")
-      trust("planned")
+      trust(["planned"])
     }
 
     write_file("plan", fates.map(fate => "{fate.behavior}\n").join(""))
-    var model = Model { kept: [3, 2, 1], newest: 3 }, wrapper = boot(), seen = 0
+    var model = Model { kept: [3, 2, 1], newest: 3 }, wrapper = boot(timing), seen = 0
     for at, fate in fates {
       expect first_launches(wrapper, seen + 1)[seen] == model.launched()
       seen += 1
@@ -162,7 +163,7 @@ fn compare_with_model(fates: [Fate], choices: Map<Int, Size> = Map()) {
         wait(1s)
         power_loss()
         expect launched_numbers(wrapper).size == seen
-        (wrapper, seen) = (boot(), 0)
+        (wrapper, seen) = (boot(timing), 0)
       }
     }
 

@@ -1,11 +1,11 @@
 // A simulated process has no memory limit, so these record a small wrapper's by hand. The script
 // test/wrapper_memory.py has real ones.
-import server/scenarios {
-  CommandResult, power_loss, read_file, remove_file, run_command, set_disk_fault, wait, write_file,
-}
 import tasks
+import server/scenarios {
+  CommandResult, power_loss, read_file, remove_file, set_disk_fault, wait, write_file,
+}
 import ./history { Settings }
-import ./hub { all_files, boot_briskly, launches, saved, trust, with_hub }
+import ./hub { all_files, boot, launches, saved, trust, try_submit, with_hub }
 import ./store { Store }
 
 with scenarios
@@ -14,14 +14,11 @@ const files: List<Text> = ["hub/memory.json", "hub/memory.spare.json"]
 
 // Leaves version 1 trusted, and room for settings of 100 bytes.
 fn trust_under_small_wrapper() {
-  trust("a")
+  trust(["a"])
   record("hub", 6400)
 }
 
-fn submit_size(size: Size) -> CommandResult {
-  write_file("hub.conf", "b".repeat(size))
-  run_command("hub submit hub.conf")
-}
+fn submit_size(size: Size) -> CommandResult { try_submit("b".repeat(size)) }
 
 const refusal =
   "probation: \"hub.conf\" is too large: this machine has memory for 100 bytes of settings\n"
@@ -38,7 +35,7 @@ test "a file that's too large for the last wrapper is refused, and changes nothi
 
 test "a submission that races with a smaller wrapper's start is refused, unless it came first" {
   with_hub(() => {
-    trust("a")
+    trust(["a"])
     var submitter = Store.open("hub")
     settings = Settings { name: "hub.conf", contents: List.filled(101, u8(0)) }
     (_, versions) = simulate(
@@ -66,7 +63,7 @@ test "the service starts though the disk won't take its wrapper's memory, which 
     }
 
     set_disk_fault(each(scenarios.DiskFault.full, :error))
-    wrapper = boot_briskly()
+    wrapper = boot()
     wait(1s)
     expect launches(wrapper) == ["1: a"]
     set_disk_fault(:ok)
@@ -81,7 +78,7 @@ test "whatever fails as a wrapper's memory is saved, the limit is the old one or
   with_hub(() => {
     trust_under_small_wrapper()
     simulate(() => {
-      _ = boot_briskly()
+      _ = boot()
       wait(0.5s)
     })
 
@@ -93,11 +90,11 @@ test "whatever fails as a wrapper's memory is saved, the limit is the old one or
 
 test "with neither record of the memory sound, nothing is accepted until a wrapper has run" {
   with_hub(() => {
-    trust("a")
+    trust(["a"])
     for file in files { write_file(file, "garbage") }
     result = submit_size(1)
     expect result.exit_code == 1 and result.stderr.contains("memory.json and its spare are damaged")
-    wrapper = boot_briskly()
+    wrapper = boot()
     wait(1s)
     expect launches(wrapper) == ["1: a"] and read_file(files[0]) == read_file(files[1])
     expect submit_size(1).exit_code == 0

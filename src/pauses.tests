@@ -1,6 +1,6 @@
 // These tests stop and continue the real main, so that it reads messages later than they were sent.
-import server/scenarios { HostProcess, start_command, wait }
-import ./hub { boot, outcomes, pause, saved, submit, with_hub }
+import server/scenarios { HostProcess, wait }
+import ./hub { Timing, boot, long_probation, outcomes, pause, saved, submit, with_hub }
 
 with scenarios
 
@@ -16,7 +16,7 @@ fn steady_beats(from: Int, period: Int, count: Size) -> List<Int> {
 test "a heartbeat that's read late doesn't end the probation ahead of a complaint" {
   with_hub(() => {
     submit_beats([1600], "1600 WATCHDOG=trigger")
-    pause(start_command("hub run --watchdog 10s --probation 3s lights"), 1.5s, 2.1s)
+    pause(boot(Timing { watchdog: 10s, probation: 3s }), 1.5s, 2.1s)
     wait(5s)
     expect outcomes(1) == [:failed(:unhealthy(""))]
   })
@@ -25,7 +25,7 @@ test "a heartbeat that's read late doesn't end the probation ahead of a complain
 test "a heartbeat that's read late doesn't hide the silence after it" {
   with_hub(() => {
     submit_beats([200, 260] + steady_beats(3760, 200, 50))
-    pause(start_command("hub run --watchdog 2s --probation 6s lights"), 230ms, 1730ms)
+    pause(boot(), 230ms, 1730ms)
     wait(7.7s)  // The heartbeats have been unbroken for 5.9 s.
     expect outcomes(1) == [:unfinished]
     wait(2s)
@@ -36,7 +36,7 @@ test "a heartbeat that's read late doesn't hide the silence after it" {
 test "a heartbeat that's on time isn't blamed for being read after its deadline" {
   with_hub(() => {
     submit_beats(steady_beats(1800, 1800, 10))
-    pause(start_command("hub run --watchdog 2s --probation 6s lights"), 1.7s, 0.5s)
+    pause(boot(), 1.7s, 0.5s)
     wait(12s)
     expect outcomes(1) == [:passed]
   })
@@ -46,7 +46,7 @@ test "a service passes however often it beats, if it's clear of its deadline" {
   period = each(20, 1000, 1850)
   with_hub(() => {
     submit_beats(steady_beats(period, period, 10_000 / period))
-    _ = start_command("hub run --watchdog 2s --probation 6s lights")
+    _ = boot()
     wait(9s)
     expect outcomes(1) == [:passed]
   })
@@ -57,7 +57,7 @@ test "a service passes though each heartbeat comes just before its deadline" {
   period = watchdog - margin
   with_hub(() => {
     submit_beats(steady_beats(period, period, 10))
-    _ = start_command("hub run --watchdog {watchdog}ms --probation {3 * watchdog}ms lights")
+    _ = boot(Timing { watchdog: 1ms * watchdog, probation: 1ms * 3 * watchdog })
     wait(1ms * (6 * watchdog + 1000))
     expect outcomes(1) == [:passed]
   })
@@ -68,7 +68,7 @@ fn doubts(wrapper: HostProcess) -> Int { wrapper.stderr().count("is starting its
 test "a probation that starts over is logged, at most once a minute for each launch" {
   with_hub(() => {
     submit("good")
-    wrapper = boot()
+    wrapper = boot(long_probation)
     wait(5s)
     expect doubts(wrapper) == 0
 
@@ -90,7 +90,7 @@ test "a doubt about one heartbeat is logged, unless the probation is already ove
   (paused, expected) = each((3.5s, 1), (8.9s, 0))
   with_hub(() => {
     submit_beats(steady_beats(1800, 1800, 10))
-    wrapper = start_command("hub run --watchdog 2s --probation 6s lights")
+    wrapper = boot()
     pause(wrapper, paused, 0.5s)
     wait(3s)
     expect doubts(wrapper) == expected
@@ -110,7 +110,7 @@ test "wherever a pause falls, what was sent decides" (gaps: Gaps, start: Tenths,
   times = List.filled_by(gaps.size, index => 100 * gaps[..=index].sum())
   with_hub(() => {
     submit_beats(times)
-    wrapper = start_command("hub run --watchdog 2s --probation 3s lights")
+    wrapper = boot(Timing { probation: 3s })
     pause(wrapper, 100ms * start - 50ms, 100ms * length)
     wait(100ms * gaps.sum() + 1s)
     if saved().current() is not none { expect has_unbroken_probation(gaps) }

@@ -1,7 +1,9 @@
 // Runs the real main through generated events, and checks the rules from outside: by what the
 // controller printed, and by what the history says.
 import server/scenarios { power_loss, run_command, set_disk_fault, wait }
-import ./hub { boot, launches, saved, set_outage, shut_down, submit, trust_first_version, with_hub }
+import ./hub {
+  boot, launches, long_probation, saved, set_outage, shut_down, submit, trust, with_hub, withdraw,
+}
 
 with scenarios
 
@@ -45,8 +47,8 @@ fn check_rules(versions: [Behavior], launched: [Text], had_outage: Bool, withdra
 test "whatever happens, the rules hold and the hub ends up on a good version" (life: Life) {
   set_time_limit(120s)
   with_hub(() => {
-    trust_first_version()
-    var wrapper = boot(), earlier_launches = List<Text>()
+    trust(["good"])
+    var wrapper = boot(long_probation), earlier_launches = List<Text>()
     var versions: List<Behavior> = [:good], had_outage = false, withdrawn = Map<Int, Int>()
     for (event, seconds) in life {
       match event {
@@ -67,7 +69,7 @@ test "whatever happens, the rules hold and the hub ends up on a good version" (l
         :power_cut | :restart => {
           if event is :power_cut { power_loss() } else { shut_down(wrapper) }
           earlier_launches += launches(wrapper)
-          wrapper = boot()
+          wrapper = boot(long_probation)
         }
       }
 

@@ -1,6 +1,6 @@
 import io
 import server/scenarios { remove_file, run_command, wait, write_file }
-import ./hub { boot_briskly, trust_versions, with_hub }
+import ./hub { boot, trust, with_hub }
 
 with scenarios
 
@@ -24,7 +24,7 @@ fn repaired(log: Str) -> List<Text> {
 
 test "a submission repairs one of each thing at once, and says so in order" {
   with_hub(() => {
-    trust_versions(1)
+    trust(["a"])
     spoil_one_of_each()
     expect repaired(run_command("hub submit hub.conf").stderr)
       == ["version 1's working copy", "history.lock", "memory.json", "service.lock", "history.json"]
@@ -33,8 +33,8 @@ test "a submission repairs one of each thing at once, and says so in order" {
 
 test "a running wrapper repairs one of each thing at once, and says so in order" {
   with_hub(() => {
-    trust_versions(1)
-    wrapper = boot_briskly()
+    trust(["a"])
+    wrapper = boot()
     wait(1.5s)
     spoil_one_of_each()
     wait(4s)

@@ -2,39 +2,39 @@
 import io
 import server/scenarios { read_file, remove_file, wait, write_file }
 import ./hub {
-  all_files, boot_briskly, first_launches, launched_numbers, listing, records, set_outage,
-  standings, submit, trust, with_hub, write_records,
+  all_files, boot, first_launches, launched_numbers, listing, records, set_outage, standings,
+  submit, trust, with_hub, write_records,
 }
 
 with scenarios
 
 test "a fourth trusted version drops the oldest, whose working copy goes at the next trial" {
   with_hub(() => {
-    for settings in ["a", "b", "c", "d"] { trust(settings) }
+    trust(["a", "b", "c", "d"])
     expect listing().lines().filter(line => line.starts_with("version")) == [
-      "version 1 (hub.toml): trusted, and since replaced",
-      "version 2 (hub.toml): trusted, and kept in reserve",
-      "version 3 (hub.toml): trusted, and kept in reserve",
-      "version 4 (hub.toml): trusted, and the one to fall back on",
+      "version 1 (hub.conf): trusted, and since replaced",
+      "version 2 (hub.conf): trusted, and kept in reserve",
+      "version 3 (hub.conf): trusted, and kept in reserve",
+      "version 4 (hub.conf): trusted, and the one to fall back on",
     ]
 
     submit("e")
-    _ = boot_briskly()
+    _ = boot()
     wait(1s)
     expect io.list_names("hub/working-copies") == ["2", "3", "4", "5"]
   })
 }
 
 test "a reserve's working copy is repaired by a submission or a running wrapper" {
-  path = "hub/working-copies/{each(1, 2)}/hub.toml"
+  path = "hub/working-copies/{each(1, 2)}/hub.conf"
   with_hub(() => {
-    for settings in ["a", "b", "c"] { trust(settings) }
+    trust(["a", "b", "c"])
     sound = all_files()
     remove_file(path)
     submit("c")
     expect all_files() == sound
 
-    wrapper = boot_briskly()
+    wrapper = boot()
     wait(1s)
     write_file(path, "crash")
     wait(4s)
@@ -50,7 +50,7 @@ test "a folder from before there were reserves has none, and only a bad record i
     write_records(old_record)
     expect listing().contains("version 1 (hub.conf): trusted, and since replaced")
     remove_file(records[0])
-    wrapper = boot_briskly()
+    wrapper = boot()
     wait(1s)
     expect wrapper.stderr().count("has been repaired") == 1 and read_file(records[0]) == old_record
   })
@@ -60,7 +60,7 @@ test "a folder from before there were reserves isn't compared, until a promotion
   with_hub(() => {
     write_records(old_record)
     set_outage(true)
-    wrapper = boot_briskly()
+    wrapper = boot()
     expect first_launches(wrapper, 4) == [2, 2, 2, 2]
     wait(1s)
     set_outage(false)

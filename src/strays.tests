@@ -3,26 +3,24 @@ import file_details
 import io
 import system
 import server/scenarios { check_concurrent, read_file, run_command, wait, write_file }
-import ./hub {
-  boot_briskly, first_launches, launches, listing, submit_conf, trust_versions, with_hub,
-}
+import ./hub { boot, first_launches, launches, listing, trust, try_submit, with_hub }
 
 with scenarios
 
 // Withdraws version 2 under a new wrapper, and then submits a third.
 fn expect_updates_to_work() {
-  wrapper = boot_briskly()
+  wrapper = boot()
   _ = first_launches(wrapper, 1)
   expect run_command("hub withdraw 2").exit_code == 0
   _ = first_launches(wrapper, 2)
-  expect submit_conf("c") == "version 3 is submitted\n"
+  expect try_submit("c").stdout == "version 3 is submitted\n"
   wait(3s)
   expect launches(wrapper) == ["2: b", "1: a", "3: c"]
 }
 
 test "a record that's a link to the other blocks no update" {
   with_hub(() => {
-    trust_versions(2)
+    trust(["a", "b"])
     before = listing()
     io.remove("hub/history.spare.json")
     file_details.make_symlink("history.json", "hub/history.spare.json")
@@ -35,7 +33,7 @@ test "a record that's a link to the other blocks no update" {
 test "a plain file in place of a folder blocks no update" {
   name = each("history.lock", "working-copies")
   with_hub(() => {
-    trust_versions(2)
+    trust(["a", "b"])
     io.remove_tree("hub/{name}")
     write_file("hub/{name}", "stray")
     expect_updates_to_work()
@@ -44,7 +42,7 @@ test "a plain file in place of a folder blocks no update" {
 
 test "a link in place of a version's folder blocks no update, and isn't followed" {
   with_hub(() => {
-    trust_versions(2)
+    trust(["a", "b"])
     write_file("outside/hub.conf", "other")
     io.remove_tree("hub/working-copies/2")
     file_details.make_symlink("/here/outside", "hub/working-copies/2")
@@ -109,7 +107,7 @@ type Mender = boot | running_wrapper | submission
 test "whatever takes the place of anything in the folder, it's all put back as it was" {
   set_time_limit(120s)
   with_hub(() => {
-    trust_versions(2)
+    trust(["a", "b"])
     write_file("outside/hub.conf", "other")
     write_file("outside/1/hub.conf", "other")
     (sound, outside, before) = (survey("hub"), survey("outside"), listing())
@@ -117,7 +115,7 @@ test "whatever takes the place of anything in the folder, it's all put back as i
     (entry, stray, mender) = (entries[each(0..entries.size)], any_stray(), each(Mender.all))
     if is_no_stray(stray, entry) { return }
 
-    early = if mender is :running_wrapper { some(boot_briskly()) } else { none }
+    early = if mender is :running_wrapper { some(boot()) } else { none }
     wait(0.5s)
     plant(stray, entry.path)
     expect listing() == before
@@ -126,7 +124,7 @@ test "whatever takes the place of anything in the folder, it's all put back as i
       expect result.exit_code == 0
       result.stderr
     } else {
-      wrapper = early else boot_briskly()
+      wrapper = early else boot()
       wait(4s)
       expect launches(wrapper) == ["2: b"]
       wrapper.stderr()
@@ -140,13 +138,13 @@ test "whatever takes the place of anything in the folder, it's all put back as i
 test "two commands that meet a stray in place of the lock still take turns" {
   stray = each(Stray.file, :link("/here/hub/working-copies"), :link("/here/hub/nowhere"))
   with_hub(() => {
-    trust_versions(1)
+    trust(["a"])
     plant(stray, "hub/history.lock")
     write_file("b.conf", "b")
     write_file("c.conf", "c")
     check_concurrent("hub submit b.conf", "hub submit c.conf", reads: ["hub history"], busy: [
       "busy",
     ])
-    expect submit_conf("d").contains("is submitted")
+    expect try_submit("d").stdout.contains("is submitted")
   })
 }

@@ -1,10 +1,8 @@
 // These tests run the real main and a fake controller on a simulated machine.
-import server/scenarios {
-  power_loss, read_file, remove_file, run_command, start_command, wait, write_file,
-}
+import server/scenarios { power_loss, read_file, remove_file, run_command, wait, write_file }
 import ./hub {
-  boot, boot_briskly, break_settings, launches, outcomes, saved, set_outage, shut_down, submit,
-  submit_conf, trust_first_version, with_hub, withdraw,
+  Timing, boot, break_settings, launches, long_probation, outcomes, saved, set_outage, shut_down,
+  submit, trust, try_submit, with_hub, withdraw,
 }
 
 with scenarios
@@ -12,7 +10,7 @@ with scenarios
 test "a version is promoted at the end of its probation, with no restart" {
   with_hub(() => {
     submit("good")
-    wrapper = boot()
+    wrapper = boot(long_probation)
     wait(9.5s)
     expect outcomes(1) == [:unfinished] and saved().current() is none
     wait(1m)
@@ -23,26 +21,26 @@ test "a version is promoted at the end of its probation, with no restart" {
 test "any failure brings back the newest trusted version" {
   bad = each("crash", "late crash", "never ready", "hang", "chatter", "complain")
   with_hub(() => {
-    trust_first_version()
+    trust(["good"])
     submit("better")
-    first = boot()
+    first = boot(long_probation)
     wait(12s)
     shut_down(first)
 
     submit(bad)
-    second = boot()
+    second = boot(long_probation)
     wait(10s)
     expect launches(second) == ["3: {bad}", "2: better"] and outcomes(3) is [:failed(_)]
-    expect read_file("hub/working-copies/1/hub.toml") == "good"
+    expect read_file("hub/working-copies/1/hub.conf") == "good"
   })
 }
 
 test "probations that are cut short don't add up, and power cuts use up the trials" {
   with_hub(() => {
-    trust_first_version()
+    trust(["good"])
     submit("better")
     for expected in ["2: better", "2: better", "2: better", "1: good", "1: good"] {
-      wrapper = boot()
+      wrapper = boot(long_probation)
       wait(8s)
       power_loss()
       expect launches(wrapper) == [expected]
@@ -54,9 +52,9 @@ test "probations that are cut short don't add up, and power cuts use up the tria
 
 test "a trusted version that fails is restarted, less and less often" {
   with_hub(() => {
-    trust_first_version()
+    trust(["good"])
     set_outage(true)
-    wrapper = boot()
+    wrapper = boot(long_probation)
     wait(150s)
     expect launches(wrapper).size == 8  // At 0, 1, 3, 7, 15, 31, 63 and 123 seconds.
     set_outage(false)
@@ -67,10 +65,10 @@ test "a trusted version that fails is restarted, less and less often" {
 
 test "a working copy that was changed or removed is restored" {
   with_hub(() => {
-    trust_first_version()
-    file = "hub/working-copies/1/hub.toml"
+    trust(["good"])
+    file = "hub/working-copies/1/hub.conf"
     if each(true, false) { write_file(file, "crash") } else { remove_file(file) }
-    wrapper = boot()
+    wrapper = boot(long_probation)
     wait(5s)
     expect launches(wrapper) == ["1: good"]
   })
@@ -78,14 +76,14 @@ test "a working copy that was changed or removed is restored" {
 
 test "a candidate gets its next trial though a folder has taken its working copy's place" {
   with_hub(() => {
-    trust_first_version()
+    trust(["good"])
     submit("better")
-    first = boot()
+    first = boot(long_probation)
     wait(5s)
     shut_down(first)
-    remove_file("hub/working-copies/2/hub.toml")
-    write_file("hub/working-copies/2/hub.toml/lamps", "")
-    _ = boot()
+    remove_file("hub/working-copies/2/hub.conf")
+    write_file("hub/working-copies/2/hub.conf/lamps", "")
+    _ = boot(long_probation)
     wait(12s)
     expect outcomes(2) == [:unfinished, :passed]
   })
@@ -94,9 +92,9 @@ test "a candidate gets its next trial though a folder has taken its working copy
 test "a second wrapper refuses to start, and uses no trial" {
   with_hub(() => {
     submit("good")
-    _ = boot()
+    _ = boot(long_probation)
     wait(1s)
-    second = boot()
+    second = boot(long_probation)
     expect second.wait_for_exit(1s) == 1 and second.stderr().contains("already running")
     expect outcomes(1).size == 1
   })
@@ -104,16 +102,16 @@ test "a second wrapper refuses to start, and uses no trial" {
 
 test "a version that fails where the trusted one runs well is rejected, and never tried again" {
   with_hub(() => {
-    trust_first_version()
+    trust(["good"])
     submit("crash")
-    first = boot()
+    first = boot(long_probation)
     wait(9s)
     expect outcomes(2) == [:failed(:exited(1))]
     wait(2m)
     shut_down(first)
     expect outcomes(2) == [:rejected(:exited(1))] and launches(first) == ["2: crash", "1: good"]
 
-    second = boot()
+    second = boot(long_probation)
     wait(2m)
     expect launches(second) == ["1: good"]
   })
@@ -122,10 +120,10 @@ test "a version that fails where the trusted one runs well is rejected, and neve
 test "if the trusted version fails too, the judgment waits until it has recovered" {
   (settings, verdict) = each(("better", history.Outcome.passed), ("hang", :rejected(:went_silent)))
   with_hub(() => {
-    trust_first_version()
+    trust(["good"])
     submit(settings)
     set_outage(true)
-    _ = boot()
+    _ = boot(long_probation)
     wait(5s)
     set_outage(false)
     wait(10s)
@@ -137,10 +135,10 @@ test "if the trusted version fails too, the judgment waits until it has recovere
 
 test "a long outage leaves the candidate its last trial" {
   with_hub(() => {
-    trust_first_version()
+    trust(["good"])
     submit("better")
     set_outage(true)
-    _ = boot()
+    _ = boot(long_probation)
     wait(8m)
     expect outcomes(2) is [:postponed(_, _), :postponed(_, _)]
     set_outage(false)
@@ -151,13 +149,13 @@ test "a long outage leaves the candidate its last trial" {
 
 test "a judge that a power cut interrupts rejects nothing" {
   with_hub(() => {
-    trust_first_version()
+    trust(["good"])
     submit("late crash")
-    _ = boot()
+    _ = boot(long_probation)
     wait(15s)
     power_loss()
 
-    wrapper = boot()
+    wrapper = boot(long_probation)
     wait(15s)
     expect launches(wrapper) == ["1: good", "2: late crash"]
     expect outcomes(2) == [:failed(:exited(1)), :unfinished]
@@ -166,10 +164,10 @@ test "a judge that a power cut interrupts rejects nothing" {
 
 test "a launch that the wrapper couldn't make isn't held against the settings" {
   with_hub(() => {
-    trust_first_version()
+    trust(["good"])
     submit("better")
     Exec.spawn.answer_next(:not_runnable)
-    _ = boot()
+    _ = boot(long_probation)
     wait(30s)
     expect outcomes(2) == [:failed(:cannot_run("it isn't a program")), :passed]
   })
@@ -178,7 +176,7 @@ test "a launch that the wrapper couldn't make isn't held against the settings" {
 test "with nothing to fall back on, the trials are spaced out and end without a verdict" {
   with_hub(() => {
     submit("crash")
-    wrapper = boot()
+    wrapper = boot(long_probation)
     wait(50s)
     expect launches(wrapper).size == 1
     wait(5m)
@@ -189,7 +187,7 @@ test "with nothing to fall back on, the trials are spaced out and end without a 
 
 test "a running wrapper tries each version as it arrives" {
   with_hub(() => {
-    wrapper = boot()
+    wrapper = boot(long_probation)
     for settings in ["good", "crash", "better"] {
       wait(15s)
       submit(settings)
@@ -203,9 +201,9 @@ test "a running wrapper tries each version as it arrives" {
 
 test "a new version cuts a trial short, but waits for a judge to finish" {
   with_hub(() => {
-    trust_first_version()
+    trust(["good"])
     submit("better")
-    wrapper = boot()
+    wrapper = boot(long_probation)
     wait(5s)
     submit("crash")
     wait(5s)
@@ -219,9 +217,9 @@ test "a new version cuts a trial short, but waits for a judge to finish" {
 
 test "a cure is tried while the trusted version is down, and again after bad luck" {
   with_hub(() => {
-    trust_first_version()
+    trust(["good"])
     set_outage(true)
-    _ = boot()
+    _ = boot(long_probation)
     wait(20s)
     Exec.spawn.answer_next(:failed(:busy))
     submit("cure")
@@ -232,8 +230,8 @@ test "a cure is tried while the trusted version is down, and again after bad luc
 
 test "a rejected version gets new trials only when that's asked for" {
   with_hub(() => {
-    trust_first_version()
-    wrapper = boot()
+    trust(["good"])
+    wrapper = boot(long_probation)
     for options in ["", "", "--again"] {
       submit("crash", options)
       wait(15s)
@@ -245,9 +243,9 @@ test "a rejected version gets new trials only when that's asked for" {
 
 test "the pause before a restart is short again once the trusted version has run well" {
   with_hub(() => {
-    trust_first_version()
+    trust(["good"])
     set_outage(true)
-    wrapper = boot()
+    wrapper = boot(long_probation)
     wait(20s)
     set_outage(false)
     wait(30s)
@@ -263,7 +261,7 @@ test "a service has all of its time to become ready, and no more" {
   beats = List.filled_by(15, second => "{6000 + 1000 * second} WATCHDOG=1\n").join("")
   with_hub(() => {
     submit("script\n{ready} READY=1\n{beats}")
-    _ = boot()
+    _ = boot(long_probation)
     wait(19s)
     expect outcomes(1) == [outcome]
   })
@@ -272,9 +270,9 @@ test "a service has all of its time to become ready, and no more" {
 test "whenever the wrapper is stopped, a failure that it has logged is saved" {
   (grace, stop_time) = (each(2s, 10s, 30s), 500ms + 1s * each(4..17))
   with_hub(() => {
-    trust_first_version()
+    trust(["good"])
     submit("stubborn")
-    wrapper = start_command("hub run --grace {grace} lights")
+    wrapper = boot(Timing { watchdog: none, probation: none, grace })
     wait(stop_time)
     shut_down(wrapper)
     has_failed = stop_time > 5s
@@ -286,10 +284,10 @@ test "whenever the wrapper is stopped, a failure that it has logged is saved" {
 test "the log tells of each trial, verdict and withdrawal" {
   with_hub(() => {
     break_settings("b")
-    wrapper = boot_briskly()
+    wrapper = boot()
     wait(1s)
     for settings in ["a", "b", "c"] {
-      _ = submit_conf(settings)
+      submit(settings)
       wait(9s)
     }
 
@@ -319,9 +317,10 @@ test "the log tells of each trial, verdict and withdrawal" {
 
 test "an empty file is a version like any other" {
   with_hub(() => {
-    expect submit_conf("") == "version 1 is submitted\n"
-    expect submit_conf("") == "version 1 already has these settings; --again adds them anyway\n"
-    wrapper = boot_briskly()
+    expect try_submit("").stdout == "version 1 is submitted\n"
+    expect try_submit("").stdout
+      == "version 1 already has these settings; --again adds them anyway\n"
+    wrapper = boot()
     wait(8s)
     expect launches(wrapper) == ["1: "] and outcomes(1) == [:passed]
     expect read_file("hub/working-copies/1/hub.conf") == ""

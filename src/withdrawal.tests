@@ -1,27 +1,27 @@
 // These tests run the real main on a hub whose owner withdraws versions.
 import io
 import server/scenarios {
-  CommandResult, check_all_or_nothing, check_concurrent, remove_file, run_command, set_disk_fault,
-  power_loss, start_command, wait, write_file,
+  CommandResult, check_all_or_nothing, check_concurrent, power_loss, remove_file, run_command,
+  set_disk_fault, wait, write_file,
 }
 import ./hub {
-  all_files, boot_briskly, break_settings, current, first_launches, launched_numbers, launches,
-  listing, listing_without_times, records, reserve, set_outage, shut_down, standings, submit_conf,
-  trust_versions, with_hub, withdraw,
+  Timing, all_files, boot, break_settings, current, first_launches, launched_numbers, launches,
+  listing, listing_without_times, records, reserve, set_outage, shut_down, standings, submit, trust,
+  try_submit, with_hub, withdraw,
 }
 
 with scenarios
 
 test "a withdrawn version gives way to its reserve for good, and its bytes are still a repeat" {
   with_hub(() => {
-    trust_versions(2)
-    first = boot_briskly()
+    trust(["a", "b"])
+    first = boot()
     wait(10s)
     withdraw(2)
     wait(1.1s)
     expect launches(first) == ["2: b", "1: a"]
     power_loss()
-    second = boot_briskly()
+    second = boot()
     wait(10s)
     expect listing_without_times() == """
       version 1 (hub.conf): trusted, and the one to fall back on
@@ -36,8 +36,9 @@ test "a withdrawn version gives way to its reserve for good, and its bytes are s
     before = all_files()
     withdraw(2)
     expect all_files() == before
-    expect submit_conf("b") == "version 2 already has these settings; --again adds them anyway\n"
-    expect submit_conf("b", "--again") == "version 3 is submitted\n"
+    expect try_submit("b").stdout
+      == "version 2 already has these settings; --again adds them anyway\n"
+    expect try_submit("b", "--again").stdout == "version 3 is submitted\n"
     wait(10s)
     expect standings() == [reserve, "withdrawn", current] and launches(second) == ["1: a", "3: b"]
   })
@@ -46,14 +47,14 @@ test "a withdrawn version gives way to its reserve for good, and its bytes are s
 test "a trial that's withdrawn has no result, even in its last moments" {
   (settings, time) = each(("b", 1s), ("b", 6.9s), ("complain", 4.9s))
   with_hub(() => {
-    trust_versions(1)
-    _ = submit_conf(settings)
-    first = boot_briskly()
+    trust(["a"])
+    submit(settings)
+    first = boot()
     wait(time)
     withdraw(2)
     wait(1m)
     power_loss()
-    expect launched_numbers(first) == [2, 1] and first_launches(boot_briskly(), 1) == [1]
+    expect launched_numbers(first) == [2, 1] and first_launches(boot(), 1) == [1]
     expect listing_without_times().lines()[3..] == [
       "version 2 (hub.conf): withdrawn",
       "  TIME  submitted",
@@ -66,11 +67,10 @@ test "a trial that's withdrawn has no result, even in its last moments" {
 test "a trial whose judge is withdrawn is left unjudged, even in the judge's last moments" {
   (time, retry_after) = (each(1s, 6.9s), each(15m, 1s))
   with_hub(() => {
-    trust_versions(2)
-    _ = submit_conf("c")
+    trust(["a", "b"])
+    submit("c")
     break_settings("c")
-    wrapper =
-      start_command("hub run --watchdog 2s --probation 6s --retry-after {retry_after} lights")
+    wrapper = boot(Timing { retry_after })
     wait(time)
     withdraw(2)
     wait(1m)
@@ -84,16 +84,16 @@ test "a trial whose judge is withdrawn is left unjudged, even in the judge's las
 
 test "a version that's withdrawn as it's judged gets no verdict, and holds up no newer one" {
   with_hub(() => {
-    trust_versions(1)
-    _ = submit_conf("crash")
-    wrapper = boot_briskly()
+    trust(["a"])
+    submit("crash")
+    wrapper = boot()
     wait(1s)
     withdraw(2)
     if each(true, false) {
       wait(1m)
       expect launched_numbers(wrapper) == [2, 1]
     } else {
-      _ = submit_conf("c")
+      submit("c")
       wait(1.5s)
       expect launched_numbers(wrapper) == [2, 1, 3]
     }
@@ -104,11 +104,11 @@ test "a version that's withdrawn as it's judged gets no verdict, and holds up no
 
 test "an older trial doesn't run on if a newer version is withdrawn before its own" {
   with_hub(() => {
-    trust_versions(1)
-    _ = submit_conf("b")
-    wrapper = boot_briskly()
+    trust(["a"])
+    submit("b")
+    wrapper = boot()
     wait(1.5s)
-    _ = submit_conf("c")
+    submit("c")
     withdraw(3)
     wait(1m)
     expect launched_numbers(wrapper) == [2, 1]
@@ -118,14 +118,14 @@ test "an older trial doesn't run on if a newer version is withdrawn before its o
 
 test "with nothing trusted, a withdrawn trial is stopped, and nothing runs until the next version" {
   with_hub(() => {
-    _ = submit_conf("a")
-    wrapper = boot_briskly()
+    submit("a")
+    wrapper = boot()
     wait(1s)
     withdraw(1)
     wait(3s)
     expect wrapper.stderr().ends_with("version 1 is being stopped, after a withdrawal\n")
     wait(20m)
-    _ = submit_conf("b")
+    submit("b")
     wait(10s)
     expect launched_numbers(wrapper) == [1, 2] and standings() == ["withdrawn", current]
   })
@@ -133,10 +133,10 @@ test "with nothing trusted, a withdrawn trial is stopped, and nothing runs until
 
 test "a withdrawn version is stopped while trials are on hold, or another process has its turn" {
   with_hub(() => {
-    trust_versions(2)
-    _ = submit_conf("c")
+    trust(["a", "b"])
+    submit("c")
     set_disk_fault(:full)
-    wrapper = boot_briskly()
+    wrapper = boot()
     wait(each(2.5s, 29.5s))  // The wrapper tries the disk again after 30 s.
     set_disk_fault(:ok)
     withdraw(2)
@@ -148,11 +148,11 @@ test "a withdrawn version is stopped while trials are on hold, or another proces
 
 test "a version that's withdrawn while the last launch is being stopped isn't launched" {
   with_hub(() => {
-    trust_versions(2)
-    _ = submit_conf("stubborn")
-    wrapper = start_command("hub run --grace 4s lights")
+    trust(["a", "b"])
+    submit("stubborn")
+    wrapper = boot(Timing { watchdog: none, probation: none, grace: 4s })
     wait(0.5s)
-    if each(true, false) { _ = submit_conf("d") } else { withdraw(3) }
+    if each(true, false) { submit("d") } else { withdraw(3) }
     wait(2s)
     if standings().size == 4 { withdraw(4) }
     withdraw(2)
@@ -163,11 +163,11 @@ test "a version that's withdrawn while the last launch is being stopped isn't la
 
 test "the current version follows a withdrawn trial at once, though it was in a long pause" {
   with_hub(() => {
-    trust_versions(1)
+    trust(["a"])
     break_settings("a")
-    wrapper = boot_briskly()
+    wrapper = boot()
     wait(70s)
-    _ = submit_conf("b")
+    submit("b")
     wait(2s)
     withdraw(2)
     wait(1.1s)
@@ -177,10 +177,10 @@ test "the current version follows a withdrawn trial at once, though it was in a 
 
 test "no older version is tried in place of a withdrawn one" {
   with_hub(() => {
-    trust_versions(1)
-    for settings in ["b", "c"] { _ = submit_conf(settings) }
+    trust(["a"])
+    for settings in ["b", "c"] { submit(settings) }
     withdraw(3)
-    wrapper = boot_briskly()
+    wrapper = boot()
     wait(1m)
     expect launches(wrapper) == ["1: a"]
     expect standings() == [current, "unproven, and since replaced", "withdrawn"]
@@ -192,10 +192,10 @@ test "no older version is tried in place of a withdrawn one" {
 test "a withdrawal that can't be made prints nothing, changes nothing and interrupts nothing" {
   (operand, exit_code) = each(("3", 1), ("9", 1), ("2", 1), ("two", 2), ("0", 2), ("", 2))
   with_hub(() => {
-    trust_versions(2)
-    _ = submit_conf("c")
+    trust(["a", "b"])
+    submit("c")
     break_settings("c")
-    wrapper = boot_briskly()
+    wrapper = boot()
     wait(10s)
     expect standings()[2] == "rejected"
     before = all_files()
@@ -215,9 +215,9 @@ test "a refusal says why, and doesn't even repair a record" {
   )
 
   with_hub(() => {
-    trust_versions(2)
+    trust(["a", "b"])
     break_settings("b")
-    wrapper = boot_briskly()
+    wrapper = boot()
     wait(20s)
     shut_down(wrapper)
     remove_file(records[0])
@@ -236,7 +236,7 @@ test "a withdrawal doesn't make a folder that's missing" {
 
 test "withdrawing a version again needs no room on the disk" {
   with_hub(() => {
-    trust_versions(2)
+    trust(["a", "b"])
     withdraw(2)
     before = listing()
     wait(5s)
@@ -249,7 +249,7 @@ test "withdrawing a version again needs no room on the disk" {
 test "whatever fails, a withdrawal is all there or not at all" {
   set_time_limit(120s)
   with_hub(() => {
-    trust_versions(2)
+    trust(["a", "b"])
     check_all_or_nothing("hub withdraw 2", reads: ["hub history"])
   })
 }
@@ -258,7 +258,7 @@ test "a withdrawal and another command act as if one ran after the other" {
   set_time_limit(120s)
   other = each("hub withdraw 1", "hub withdraw 2", "hub submit c.conf", "hub history")
   with_hub(() => {
-    trust_versions(2)
+    trust(["a", "b"])
     write_file("c.conf", "c")
     check_concurrent("hub withdraw 2", other, reads: ["hub history"], busy: ["busy"])
   })
@@ -271,9 +271,9 @@ test "a trial outlasts the current version's withdrawal, and the history names i
   )
 
   with_hub(() => {
-    trust_versions(2)
-    _ = submit_conf("c")
-    wrapper = boot_briskly()
+    trust(["a", "b"])
+    submit("c")
+    wrapper = boot()
     wait(1s)
     withdraw(2)
     wait(3s)
@@ -287,9 +287,9 @@ test "a trial outlasts the current version's withdrawal, and the history names i
 
 test "a verdict that's saved after its judge was withdrawn still names that judge" {
   with_hub(() => {
-    trust_versions(2)
-    _ = submit_conf("late crash")
-    _ = start_command("hub run --watchdog 2s --probation 10s lights")
+    trust(["a", "b"])
+    submit("late crash")
+    _ = boot(Timing { probation: 10s })
     wait(5s)
     set_disk_fault(:full)
     wait(20s)
@@ -304,14 +304,14 @@ test "a verdict that's saved after its judge was withdrawn still names that judg
 
 test "a reserve's withdrawal causes no launch, and it's left out of comparisons" {
   with_hub(() => {
-    trust_versions(3)
-    first = boot_briskly()
+    trust(["a", "b", "c"])
+    first = boot()
     wait(10s)
     withdraw(2)
     wait(1m)
     power_loss()
     break_settings("c")
-    second = boot_briskly()
+    second = boot()
     wait(1m)
     expect launched_numbers(first) == [3] and launched_numbers(second) == [3, 3, 3, 1, 3, 1]
     expect standings() == [current, "withdrawn", "demoted"]
@@ -320,9 +320,9 @@ test "a reserve's withdrawal causes no launch, and it's left out of comparisons"
 
 test "a reserve that's withdrawn in its second probation demotes nothing, even at its very end" {
   with_hub(() => {
-    trust_versions(3)
+    trust(["a", "b", "c"])
     break_settings("c")
-    wrapper = boot_briskly()
+    wrapper = boot()
     expect first_launches(wrapper, 6) == [3, 3, 3, 2, 3, 2]
     wait(each(1s, 6.7s))
     withdraw(2)
@@ -346,9 +346,9 @@ test "a withdrawal calls a comparison off, but doesn't interrupt the version tha
   )
 
   with_hub(() => {
-    trust_versions(3)
+    trust(["a", "b", "c"])
     break_settings(victims)
-    wrapper = boot_briskly()
+    wrapper = boot()
     _ = first_launches(wrapper, launched)
     wait(1s)
     withdraw(number)
@@ -362,9 +362,9 @@ test "only the withdrawal of a kept version starts the count afresh, and cuts on
   (number, at_once, following) = each((1, 0, "4343"), (2, 0, "444343"), (4, 1, "3"))
 
   with_hub(() => {
-    trust_versions(4)
+    trust(["a", "b", "c", "d"])
     break_settings("d")
-    wrapper = boot_briskly()
+    wrapper = boot()
     wait(1.5s)  // Version 4 has failed twice, and is due again at 3 s.
     withdraw(number)
     wait(1s)
@@ -377,10 +377,10 @@ test "only the withdrawal of a kept version starts the count afresh, and cuts on
 test "an unsaved demotion is dropped if that version, or its only reserve, is withdrawn first" {
   number = each(1, 2)
   with_hub(() => {
-    trust_versions(2)
+    trust(["a", "b"])
     break_settings("b")
     set_disk_fault(:full)
-    wrapper = boot_briskly()
+    wrapper = boot()
     wait(20s)
     set_disk_fault(:ok)
     set_outage(false)
