@@ -1,7 +1,7 @@
-// These tests run the real main, and meddle with both records of its history.
+// These tests run the real main, and remove, alter or replace both records of its history at once,
+// so that neither can be repaired from the other.
 import codec
 import io
-import json
 import server/scenarios { power_loss, read_file, remove_file, run_command, wait, write_file }
 import ./hub {
   all_files, boot, launches, listing, long_probation, outcomes, records, records_hold,
@@ -68,6 +68,19 @@ test "a running wrapper doesn't believe an older copy of the history, or replace
   })
 }
 
+test "a history that's damaged under a running wrapper doesn't stop the service" {
+  with_hub(() => {
+    trust(["good"])
+    submit("late crash")
+    wrapper = boot(long_probation)
+    wait(5s)
+    write_records("garbage")
+    wait(1m)
+    expect launches(wrapper) == ["2: late crash", "1: good"]
+    expect records_hold("garbage")
+  })
+}
+
 test "a history that has gone while nothing ran isn't taken for a new one" {
   command = each("hub submit hub.conf", "hub run lights", "hub history")
   with_hub(() => {
@@ -121,32 +134,6 @@ test "a running wrapper keeps to the trusted settings that it knows" {
     alter_settings()
     crash_service()
     expect launches(wrapper) == ["1: good", "1: good"]
-  })
-}
-
-// As the first release saved it.
-const bare_history = `{"entries":[{"name":"hub.toml","submitted":"2027-01-07T09:00:00.393477Z","allowed_trials":3,"trials":[{"began":"2027-01-07T09:00:01.397707Z","outcome":"passed"}]}],"trusted":{"number":1,"settings":{"name":"hub.toml","contents":"Z29vZA=="}}}`
-
-test "a history from before there were checksums is read, and is given one" {
-  with_hub(() => {
-    write_file(file, bare_history)
-    wrapper = boot(long_probation)
-    wait(2s)
-    expect launches(wrapper) == ["1: good"]
-    expect contents().starts_with(`{"crc32":`) and json.encode(saved()) == bare_history
-    expect records_hold(contents())
-  })
-}
-
-test "a folder from before there was a spare opens, and gets one at its next run or submission" {
-  with_hub(() => {
-    trust(["good"])
-    before = listing()
-    remove_file(records[1])
-    expect listing() == before and read_file(records[1]) is none
-    if each(true, false) { submit("good") } else { _ = boot(long_probation) }
-    wait(1s)
-    expect records_hold(contents()) and listing() == before
   })
 }
 

@@ -1,4 +1,5 @@
-// These tests run the real main, and spoil one of the files in its folder at a time.
+// These tests run the real main, and spoil one of the files in its folder at a time, which has to
+// make no difference. Links and the like are in strays.tests.
 import file_details
 import io
 import json
@@ -8,8 +9,8 @@ import server/scenarios {
 }
 import ./history { History }
 import ./hub {
-  all_files, boot, break_settings, launches, listing, listing_without_times, records, records_hold,
-  saved, shut_down, submit, trust, try_submit, with_hub, withdraw,
+  all_files, boot, break_settings, launches, listing, listing_without_times, long_probation,
+  records, records_hold, saved, shut_down, submit, trust, try_submit, with_hub, withdraw,
 }
 
 with scenarios
@@ -213,6 +214,19 @@ test "a working copy that can't be repaired holds up trials, but not a submissio
     main_host().edit_disk(disk => disk.denied = [])
     wait(31s)
     expect launches(wrapper) == ["1: a", "2: b"]
+  })
+}
+
+test "trusted settings that can't be restored on the disk are served from memory" {
+  with_hub(() => {
+    trust(["good"])
+    write_file("hub/working-copies/1/hub.conf", "crash")
+    main_host().edit_disk(disk => disk.denied = ["hub/working-copies/1/hub.conf"])
+    wrapper = boot(long_probation)
+    wait(5s)
+    expect launches(wrapper) == ["1: good"] and wrapper.stderr().contains("/dev/shm/probation-")
+    shut_down(wrapper)
+    expect not main_host().edit_disk(disk => disk.files.any((path, _) => path.contains("/shm/")))
   })
 }
 
