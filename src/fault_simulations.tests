@@ -56,22 +56,26 @@ fn try_bad_version(from: Duration, until: Duration) {
 
 test "whatever fails as a bad version starts, the hub ends up on the good one" {
   set_time_limit(120s)
-  try_bad_version(0s, 4s)
+  (from, until) = each((0s, 1s), (1s, 4s))
+  try_bad_version(from, until)
 }
 
 test "whatever fails in a bad version's trial, the hub ends up on the good one" {
   set_time_limit(120s)
-  try_bad_version(4s, 11s)
+  (from, until) = each((4s, 6s), (6s, 8.5s), (8.5s, 11s))
+  try_bad_version(from, until)
 }
 
 test "whatever fails as a bad version is judged, the hub ends up on the good one" {
   set_time_limit(120s)
-  try_bad_version(11s, 17s)
+  (from, until) = each((11s, 14s), (14s, 17s))
+  try_bad_version(from, until)
 }
 
 test "whatever fails in a bad version's rejection, the hub ends up on the good one" {
   set_time_limit(120s)
-  try_bad_version(17s, 22s)
+  (from, until) = each((17s, 19.5s), (19.5s, 22s))
+  try_bad_version(from, until)
 }
 
 fn promote_good_version(from: Duration, until: Duration) {
@@ -95,12 +99,14 @@ fn promote_good_version(from: Duration, until: Duration) {
 
 test "whatever fails as a good version starts, a trusted version is left to run" {
   set_time_limit(120s)
-  promote_good_version(0s, 5s)
+  (from, until) = each((0s, 1s), (1s, 5s))
+  promote_good_version(from, until)
 }
 
 test "whatever fails during a promotion, a trusted version is left to run" {
   set_time_limit(120s)
-  promote_good_version(5s, 13s)
+  (from, until) = each((5s, 9s), (9s, 13s))
+  promote_good_version(from, until)
 }
 
 // Version 2 fails at 0, 1, 3 and 10 seconds, and is demoted at 17.
