@@ -1,5 +1,5 @@
 // A simulated process has no memory limit, so these record a small wrapper's by hand. The script
-// test/wrapper_memory.py has real ones.
+// test/submit_limit.py has real ones.
 import tasks
 import server/scenarios {
   CommandResult, power_loss, read_file, remove_file, set_disk_fault, wait, write_file,

@@ -1,11 +1,11 @@
 #!/usr/bin/env python3
 # Tries the built program's commands with real signals, a linked folder and lost output.
 import os
-import pathlib
 import signal
 import subprocess
 import time
 
+from files import read, write
 from hub import PROGRAM, Hub
 
 OPTIONS = "--watchdog 2s --probation 6s"
@@ -18,7 +18,7 @@ def each_signal_cuts_a_trial_short():
     for earlier, sent in enumerate([signal.SIGINT, signal.SIGHUP]):
         signal.signal(sent, signal.SIG_DFL)  # The wrapper would inherit it if it were ignored.
         with hub.running(OPTIONS):
-            hub.wait_until(lambda: len(hub.launches()) > 2 * earlier)
+            hub.wait_for_launches(2 * earlier + 1)
             time.sleep(2)
             hub.wrapper.send_signal(sent)
             assert hub.wrapper.wait(30) == -sent, hub.wrapper.returncode
@@ -42,13 +42,13 @@ def folder_may_be_a_link():
             assert hub.withdraw(2).stderr == ""
             hub.wait_until(lambda: len(hub.launches()) == 4)
     assert hub.launches()[2:] == ["b", "a"], hub.launches()
-    assert "repaired" not in pathlib.Path("log").read_text() and os.path.islink("linked")
+    assert "repaired" not in read("log") and os.path.islink("linked")
 
 
 def lost_output_loses_no_submission():
     hub = Hub("unheard")
     hub.submit("a")
-    pathlib.Path("b.conf").write_text("b")
+    write("b.conf", "b")
     with open("/dev/full", "w") as full:
         for command in [["history"], ["submit", "b.conf"]]:
             assert subprocess.run([PROGRAM, hub.name, *command], stdout=full).returncode == 101

@@ -1,22 +1,15 @@
 #!/usr/bin/env python3
 # Runs the built program on one core, with a real service that exits as soon as it has complained.
 import os
-import socket
-import subprocess
 import sys
 import time
 
-from hub import PROGRAM, Hub
-
-
-def connect(address):
-    notify = socket.socket(socket.AF_UNIX, socket.SOCK_DGRAM)
-    notify.connect("\0" + address[1:])
-    return notify
+from health_socket import connect
+from hub import Hub
 
 
 def serve(last_words):
-    notify = connect(os.environ["NOTIFY_SOCKET"])
+    notify = connect()
     notify.send(b"READY=1")
     print(os.environ["NOTIFY_SOCKET"], flush=True)
     time.sleep(0.3)
@@ -27,7 +20,7 @@ def serve(last_words):
 
 def every_trial_reads(last_words, outcome, trials, meanwhile=lambda hub: None):
     hub = Hub(f"{last_words}-{trials}")
-    subprocess.run([PROGRAM, hub.name, "submit", __file__, "--trials", str(trials)], check=True)
+    hub.submit("unread", trials=trials)
     options = "--watchdog 2s --probation 6s --retry-after 100ms"
     with hub.running(options, service=[sys.executable, __file__, last_words]):
         meanwhile(hub)

@@ -3,10 +3,11 @@ import contextlib
 import fcntl
 import os
 import signal
-import socket
 import subprocess
 import sys
 import time
+
+from health_socket import connect
 
 with open(sys.argv[1], "rb") as settings:
     behavior = settings.readline().strip().decode()
@@ -22,8 +23,7 @@ os.chdir("/")
 assert os.path.exists(os.environ["PROBATION_SETTINGS"])
 assert int(os.environ["WATCHDOG_USEC"]) >= 2_000_000 and "WATCHDOG_PID" not in os.environ
 
-notify = socket.socket(socket.AF_UNIX, socket.SOCK_DGRAM)
-notify.connect("\0" + os.environ["NOTIFY_SOCKET"][1:])
+notify = connect()
 
 # It leaves a helper outside its own session, as a careless service might.
 helper = subprocess.Popen(["sleep", "300"], start_new_session=True, pass_fds=devices)

@@ -5,6 +5,7 @@ import os
 import pathlib
 import time
 
+from files import read
 from hub import Hub
 
 HISTORY = pathlib.Path(__file__).with_name("earlier_history.json").read_text()
@@ -53,7 +54,7 @@ with open("log", "w") as log, hub.running("--watchdog 2s --probation 6s", log=lo
     hub.wait_until(hub.launches)
     time.sleep(3)  # The wrapper reads its files again after 2 s.
 assert hub.launches() == ["b"], hub.launches()
-assert "repaired" not in pathlib.Path("log").read_text()
+assert "repaired" not in read("log")
 
 # A repeat saves the history again, so that also shows that it's written as it was read.
 assert hub.withdraw(4).stdout == "version 4 is withdrawn\n"

@@ -1,26 +1,16 @@
 #!/usr/bin/env python3
 # Checks that each launch of the service by the built program ends cleanly before the next begins.
-import ctypes
 import fcntl
 import os
 import re
 import signal
 import time
 
+from files import read
 from hub import Hub
+from processes import adopt_orphans
 
-# Adopts orphans, since the system would continue one that's stopped.
-PR_SET_CHILD_SUBREAPER = 36
-ctypes.CDLL(None).prctl(PR_SET_CHILD_SUBREAPER, 1, 0, 0, 0)
-
-
-def read(path):
-    with open(path) as file:
-        return file.read()
-
-
-def parent_of(pid):
-    return int(re.search(r"PPid:\s*(\d+)", read(f"/proc/{pid}/status"))[1])
+adopt_orphans()  # Otherwise the system would continue one that's stopped.
 
 
 def wait_for_radio():
@@ -36,12 +26,12 @@ def restart_after_kill(behavior, standing):
     with hub.running("--probation 0.2s" if standing == "trusted" else "--probation 1h"):
         hub.wait_until(hub.launches)
         hub.wait_for_standing(1, standing)
-        killer = parent_of(hub.service_pid())
-        os.kill(killer, signal.SIGSTOP)
+        tracker = hub.tracker_pid()
+        os.kill(tracker, signal.SIGSTOP)
 
     with open("log", "w") as log, hub.running(log=log):
         time.sleep(1)
-        os.kill(killer, signal.SIGCONT)
+        os.kill(tracker, signal.SIGCONT)
         hub.wait_until(lambda: re.search("exited|has been healthy", read("log")))
     assert "exited" not in read("log"), read("log")
     wait_for_radio()
@@ -61,7 +51,7 @@ def talkative_stop(cause):
                 hub.submit("good")
             else:
                 os.kill(hub.service_pid(), signal.SIGUSR2)
-            hub.wait_until(lambda: len(hub.launches()) > 1)
+            hub.wait_for_launches(2)
     assert hub.launches()[:2] == ["talkative", "saved"], (cause, hub.launches())
 
 

@@ -4,8 +4,9 @@ import fcntl
 import itertools
 import os
 import signal
-import socket
 import time
+
+from health_socket import connect
 
 signal.signal(signal.SIGTERM, signal.SIG_IGN)
 
@@ -50,7 +51,7 @@ for index, ways in enumerate(itertools.product([False, True], repeat=4)):
     os.close(device)
 print(still_held, os.getpid(), flush=True)
 
-notify = socket.socket(socket.AF_UNIX, socket.SOCK_DGRAM)
+notify = connect()
 for _ in range(3000):
-    notify.sendto(b"READY=1\nWATCHDOG=1", "\0" + os.environ["NOTIFY_SOCKET"][1:])
+    notify.send(b"READY=1\nWATCHDOG=1")
     time.sleep(0.1)

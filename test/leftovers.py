@@ -1,8 +1,6 @@
 #!/usr/bin/env python3
 # Kills both of the built program's processes, so that a real service outlives them.
 import atexit
-import contextlib
-import ctypes
 import os
 import shutil
 import signal
@@ -10,35 +8,24 @@ import subprocess
 import sys
 import time
 
+from files import read
 from hub import CONTROLLER, Hub
+from processes import adopt_orphans, children_of, is_running
 
-# Adopts orphans, so as to leave none running, whatever fails.
-PR_SET_CHILD_SUBREAPER = 36
-ctypes.CDLL(None).prctl(PR_SET_CHILD_SUBREAPER, 1, 0, 0, 0)
+adopt_orphans()  # So as to leave none running, whatever fails.
 
 
 @atexit.register
 def kill_children():
-    while children := read(f"/proc/self/task/{os.getpid()}/children").split():
-        os.kill(int(children[0]), signal.SIGKILL)
-        os.waitpid(int(children[0]), 0)
-
-
-def read(path):
-    with open(path) as file:
-        return file.read()
+    while children := children_of(os.getpid()):
+        os.kill(children[0], signal.SIGKILL)
+        os.waitpid(children[0], 0)
 
 
 def kill_both(hub):
     hub.wrapper.send_signal(signal.SIGSTOP)  # So that neither sees the other die.
     os.kill(hub.tracker_pid(), signal.SIGKILL)
     hub.wrapper.kill()
-
-
-def is_running(pid):
-    with contextlib.suppress(FileNotFoundError, ProcessLookupError):
-        return read(f"/proc/{pid}/stat").rpartition(")")[2].split()[0] != "Z"
-    return False
 
 
 def controller_under_script():

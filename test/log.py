@@ -48,7 +48,7 @@ def full_disk():
 
 for open_log in [unread_pipe, closed_pipe, unread_socket, stopped_terminal, full_disk]:
     hub = Hub(open_log.__name__)
-    hub.trust_first_version()
+    hub.trust(["good"])
     hub.submit("crash")
     log = open_log()
     with hub.running(log=log):

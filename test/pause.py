@@ -2,20 +2,23 @@
 # Stops and continues the built program, $PROGRAM, while a real service sends it messages. The
 # service sends those signals itself, so they fall in the right places even on a busy machine.
 import os
+import re
 import signal
-import socket
-import subprocess
 import sys
 import time
 
+from files import read, write
+from health_socket import connect
+from hub import Hub
 
-def serve(script):
-    notify = socket.socket(socket.AF_UNIX, socket.SOCK_DGRAM)
-    notify.connect("\0" + os.environ["NOTIFY_SOCKET"][1:])
-    while not os.path.exists(script + ".pid"):
+
+# The settings have the steps to follow.
+def serve(settings):
+    notify = connect()
+    while not os.path.exists("wrapper.pid"):
         time.sleep(0.01)
-    wrapper = int(open(script + ".pid").read())
-    for step in open(script).read().split():
+    wrapper = int(read("wrapper.pid"))
+    for step in read(settings).split():
         if step.startswith("SIG"):
             os.kill(wrapper, signal.Signals[step])
         elif "=" in step:
@@ -24,32 +27,15 @@ def serve(script):
             time.sleep(float(step))
 
 
-# Returns the history once the first trial has an outcome.
-def first_trial(name, options, script):
-    program = os.environ["PROGRAM"]
-    with open(name + ".conf", "w") as settings:
-        settings.write(script)
-    subprocess.run([program, name, "submit", name + ".conf"], check=True)
-    service = [sys.executable, os.path.abspath(__file__), name + ".conf"]
-    wrapper = subprocess.Popen([program, name, "run", *options.split(), *service])
-    try:
-        with open("pid", "w") as pid:
-            pid.write(str(wrapper.pid))
-        os.rename("pid", name + ".conf.pid")
-        for _ in range(600):
-            history = subprocess.check_output([program, name, "history"], text=True)
-            if "trial 1:" in history and "no result" not in history:
-                return history
-            time.sleep(0.1)
-        sys.exit(f"{name} never had an outcome")
-    finally:
-        wrapper.kill()
-        wrapper.wait()
-
-
 def check(name, options, script, outcome):
-    history = first_trial(name, options, script)
-    assert f"trial 1: {outcome}" in history, history
+    hub = Hub(name)
+    hub.submit(script)
+    with hub.running(options, service=[sys.executable, __file__]):
+        write("draft.pid", str(hub.wrapper.pid))
+        os.rename("draft.pid", "wrapper.pid")
+        hub.wait_until(lambda: re.search("trial 1: (?!no result)", hub.history()))
+    os.remove("wrapper.pid")
+    assert f"trial 1: {outcome}" in hub.history(), hub.history()
 
 
 if len(sys.argv) > 1:

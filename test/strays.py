@@ -11,10 +11,7 @@ from hub import Hub
 RECORDS = ["history.json", "history.spare.json"]
 
 original = Hub("original")
-with original.running():
-    for number, key in enumerate("ab", 1):
-        original.submit(key)
-        original.wait_for_standing(number, "trusted")
+original.trust(["a", "b"])
 listing = original.history()
 outside = pathlib.Path("outside").absolute()
 outside.mkdir()

@@ -5,20 +5,9 @@ import os
 import shutil
 import time
 
-from hub import Hub
+from hub import SMALL_MEMORY, full_hub
 
-MEMORY = 64 << 20
-SIZE = MEMORY // 64
-os.environ["STET_MEMORY"] = str(MEMORY)
-hub = Hub("hub")
-
-with hub.running():
-    for number, key in enumerate("abc", 1):
-        hub.submit(key, SIZE)
-        hub.wait_for_standing(number, "trusted")
-
-hub.submit("d", SIZE)
-shutil.copy("hub/history.json", "older.json")
+hub = full_hub()
 with hub.running("--probation 1h"):
     hub.wait_until(lambda: len(hub.launches()) == 4)
     for number in [4, 3, 2]:
@@ -27,17 +16,15 @@ with hub.running("--probation 1h"):
         saved = time.monotonic()
         hub.wait_until(lambda: not os.path.exists(f"/proc/{service}"))
         assert time.monotonic() - saved < 3, time.monotonic() - saved
-        hub.wait_until(lambda: len(hub.launches()) > earlier)
+        hub.wait_for_launches(earlier + 1)
 
     refusal = hub.withdraw(1)
     assert refusal.returncode == 1 and refusal.stdout == "", refusal
-    assert hub.peak_memory() < MEMORY, hub.peak_memory()
+    assert hub.peak_memory() < SMALL_MEMORY, hub.peak_memory()
 assert "".join(hub.launches()) == "abc" + "dcba", hub.launches()
 listing = hub.history()
 assert listing.count("): withdrawn\n") == 3, listing
 
 shutil.copy("older.json", "hub/history.json")
 assert hub.history() == listing
-with hub.running():
-    hub.wait_until(lambda: len(hub.launches()) > 7)
-assert hub.launches()[7:] == ["a"]
+assert hub.boot_once() == "a"

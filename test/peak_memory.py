@@ -5,9 +5,9 @@ import glob
 import os
 from unittest import mock
 
+from hub import SMALL_MEMORY as MEMORY
 from hub import Hub
 
-MEMORY = 64 << 20
 os.environ["STET_MEMORY"] = str(MEMORY)
 
 
@@ -15,7 +15,7 @@ os.environ["STET_MEMORY"] = str(MEMORY)
 # beside two reserves that are too.
 def update(size):
     hub = Hub(f"update-{size}")
-    hub.trust_first_version()
+    hub.trust(["good"])
     before = hub.history()
     submission = hub.submit("good", size, check=False)
     if submission.returncode != 0:
@@ -56,7 +56,7 @@ def large_older_versions():
 # The service has written a great deal to its settings file, and then the power failed.
 def swollen_working_copy():
     hub = Hub("swollen")
-    hub.trust_first_version()
+    hub.trust(["good"])
     hub.submit("good")
     with hub.running("--probation 1h"):
         hub.wait_until(lambda: len(hub.launches()) == 2)
@@ -68,7 +68,7 @@ def swollen_working_copy():
 
 def swollen_record(name):
     hub = Hub(f"swollen-{name}")
-    hub.trust_first_version()
+    hub.trust(["good"])
     record = f"{hub.name}/{name}"
     size = os.path.getsize(record)
     os.truncate(record, 2 * MEMORY)

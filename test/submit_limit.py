@@ -1,10 +1,12 @@
 #!/usr/bin/env python3
-# Gives the built program's wrapper less memory than the shell that submits to it.
+# Gives the built program's wrapper less memory than the shell that submits to it, and checks the
+# size of the largest file that's accepted.
 import os
 import pathlib
 import shutil
 from unittest import mock
 
+from files import flip_bit
 from hub import Hub
 
 MB = 1 << 20
@@ -15,10 +17,8 @@ def memory(size):
 
 
 def boot(hub, size):
-    earlier = len(hub.launches())
-    with memory(size), hub.running():
-        hub.wait_until(lambda: len(hub.launches()) > earlier)
-    return hub.launches()[earlier]
+    with memory(size):
+        return hub.boot_once()
 
 
 def assert_refused(hub, size):
@@ -31,7 +31,7 @@ def assert_refused(hub, size):
 def small_wrapper():
     hub = Hub("small")
     with memory(64 * MB):
-        hub.trust_first_version()
+        hub.trust(["good"])
     assert_refused(hub, MB + 1)
     assert_refused(hub, 14_000_000)
     assert boot(hub, 64 * MB) == "good"
@@ -46,16 +46,15 @@ def small_wrapper():
 def raised_memory():
     hub = Hub("raised")
     with memory(64 * MB):
-        hub.trust_first_version()
+        hub.trust(["good"])
     boot(hub, 512 * MB)
     assert_refused(hub, 8 * MB + 1)
     hub.submit("large", 8 * MB)
 
 
-def flip_bit(path, _older):
-    contents = bytearray(path.read_bytes() or b"\0")
-    contents[-3 % len(contents)] ^= 1
-    path.write_bytes(contents)
+# In a record of the memory, that changes the figure, and leaves the JSON well formed.
+def flip_last_digit(path, _older):
+    flip_bit(path, at=-3)
 
 
 def remove(path, _older):
@@ -76,13 +75,13 @@ def link_to_older(path, older):
 def exact_limit(earlier, last, own):
     hub = Hub(f"{earlier}-{last}-{own}")
     with memory(earlier * MB):
-        hub.trust_first_version()
+        hub.trust(["good"])
     older = shutil.copytree(hub.name, pathlib.Path(f"{hub.name}-older"))
     boot(hub, last * MB)
     sound = shutil.copytree(hub.name, pathlib.Path(f"{hub.name}-sound"))
     limit = min(last, own) * MB // 64
     for name in [path.relative_to(sound) for path in sound.rglob("*") if path.is_file()]:
-        for spoil in [flip_bit, remove, put_back, link_to_older]:
+        for spoil in [flip_last_digit, remove, put_back, link_to_older]:
             shutil.rmtree(hub.name)
             shutil.copytree(sound, hub.name)
             spoil(hub.name / name, older / name)
