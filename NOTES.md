@@ -24,117 +24,114 @@
 12. The wrapper never signals a process that no launch from its folder started.
 
 ## Other rules
-- A version is one file. A repeat has the same bytes as the newest version, under any name.
-  `--again` adds it under the new name.
-- `submit` refuses a file of over a 64th of the memory, since the wrapper holds it many times over.
-  That's the smaller of its own and the last wrapper's. Each is the machine's memory, or the limit
-  that a cgroup or `STET_MEMORY` puts on that process.
-- A wrapper records its memory before its first launch, in memory.json and memory.spare.json, which
-  are repaired like the history's records. If the disk refuses, trials wait, and any earlier figure
-  stands meanwhile. With both removed, `submit` goes by its own memory, and with neither sound it
-  refuses, until a wrapper records it again. Earlier releases ignore those files.
-- Only the newest version is ever tried. It cuts short the trial of an older one, but waits for the
-  probation by which the trusted version judges a failed one.
-- Only the settings of the newest version and of up to three trusted ones are kept: the current one,
-  and two reserves. A version that was dropped doesn't become a reserve again after a demotion or a
-  withdrawal. To go back to it, submit the old file, which goes on probation like any other.
-- If the current version fails, it's restarted after 1 s, and the pause doubles up to a minute until
-  it completes a probation, or is demoted or withdrawn. Those failures go in the log, not the
-  history.
-- Three launches in a row of the current version that fail before completing a probation begin a
-  comparison, if there's a reserve. A failure while it judges a trial counts, but one after a
-  completed probation doesn't. A postponed version's retry doesn't start the count afresh.
-- A comparison that blames the surroundings, or meets the wrapper's own trouble, is followed by the
-  pause that it skipped. So in an outage the pauses still run 1 s, 2 s, 4 s and so on.
-- A stop, a power cut, a new version's first trial or the wrapper's own trouble calls a comparison
-  off, and starts the count of three afresh. So does a promotion that's saved late. A first trial
-  that the disk won't count calls nothing off, and every later trial waits for the comparison's end.
-- A reserve that the wrapper can't give a working copy, on the disk or in /dev/shm, calls the
-  comparison off, and isn't passed over for an older one.
-- A demotion takes effect at once, and has that time in the history, however late it's saved. Until
-  then `history` doesn't show it. It's lost at a power cut, or at a stop if the disk still refuses.
-- After a demotion, the new current version is started before any postponed version is retried.
-- A withdrawn version gets no more trials or verdicts, not even one that was waiting to be saved,
-  and is neither current nor a reserve. If it's the newest, its bytes are still a repeat, and no
-  older version is tried in its place.
-- The last trusted version that's kept can't be withdrawn. An older version's trial stops if a newer
-  one is submitted and withdrawn.
-- The wrapper begins to stop a withdrawn version within 3 s, even while trials are on hold, and
-  starts the current one with no pause. That isn't a failure. If the current version is withdrawn
-  during its restart pause, the next one starts at once. It has to read the history first, so
-  hundreds of MB of settings, or a slow disk, can make that later.
-- Withdrawing the current version or a reserve calls a comparison off, and starts the count of three
-  afresh. If the service is on the version that's then current, it keeps running.
-- A trial whose judge is withdrawn is left unjudged. If the current version is withdrawn before it
-  has begun to judge, the next one judges, and the history names that one. Newer versions don't wait
-  for the judgment of a withdrawn one.
-- A verdict or a demotion that was reached before its judge or reserve was withdrawn is still saved.
-  But if the withdrawal leaves no other trusted version, the demotion is dropped.
-- `withdraw` takes a number from 1 up, so 0 is malformed. It repairs a bad record, unless it's
-  refused. A repeat needs no room on the disk, but fails if the records can't be synced.
-- A version whose trials run out with no verdict stays unproven, and isn't tried again unless
-  someone submits it with `--again`. If nothing was ever trusted, nothing then runs.
-- A postponed version is retried once the trusted one is healthy again. It may be the cure for what
+
+### Submissions
+- A version is one file. A repeat has the newest version's bytes under any name, even if that
+  version is rejected, demoted or withdrawn. `--again` adds it under the new name.
+- The limit on its size goes by the smaller of the memory of `submit` and that of the last wrapper.
+  Each is the machine's memory, or the limit that a cgroup or `STET_MEMORY` puts on that process.
+- A wrapper records its memory before its first launch, and an earlier figure stands until the disk
+  takes that. With both records of it removed, `submit` goes by its own memory. With neither sound,
+  it refuses until a wrapper has recorded it again.
+- Only the settings of the newest version, the current one and the reserves are kept. A version that
+  was dropped never becomes a reserve again. To go back to it, submit the old file.
+
+### Trials
+- Only the newest version is ever tried, and if that is withdrawn, none is. It cuts short an older
+  trial, but waits for a judge to finish, unless the version that is being judged is withdrawn.
+- A postponed version is retried once the current one is healthy again. It may be the cure for what
   ails that one, so it's also retried after `--retry-after`, which never spends its last trial.
-- A failed trial is left unjudged if the wrapper couldn't run the service, or is stopped before the
-  trusted version has had its say. It's then retried like a postponed one.
-- With nothing trusted, a failed version is retried after `--retry-after`, or at the next start.
-- If the wrapper is itself held up past a heartbeat's deadline, an unfinished probation starts over,
-  and the service gets one more watchdog period. After a delay of under half a period, it only gets
-  that if a heartbeat is waiting.
-- If the wrapper is held up across a probation's end, and the service fails meanwhile, the failure
-  counts.
+- A failed trial is left unjudged, and retried like a postponed one, if it met the wrapper's own
+  trouble, or if its judge is stopped or withdrawn. If the current version is withdrawn before it
+  has begun to judge, the next one judges, and the history names that one.
+- With nothing trusted, a failed version is retried after `--retry-after`, or at the next start, and
+  nothing runs once its trials have run out.
+
+### Health
+- A launch has passed once its heartbeats, counting `READY=1`, span the probation, however soon it
+  then fails. A span that's longer by less than a tenth of `--watchdog` may not be enough yet.
 - A heartbeat is timed to within a 20th of the watchdog period, and more closely as its deadline
   nears, however busy the socket is. If that leaves a doubt whether it was on time, the probation
-  starts over, but the service doesn't fail.
-- The log says when a probation starts over, at most once a minute for each launch.
-- A probation has no time limit. A service that only makes its deadlines by a few milliseconds keeps
-  running, unproven. If it's the current version, judging a failed one, newer versions wait until
-  the next start. In a comparison, only retries wait.
-- Health messages count only from the wrapper's user or root, so run the wrapper as the service's
-  user. FOLDER is private to that user. A status is cut to 200 bytes.
-- When the service ends, or the wrapper is killed, everything that the service started is killed.
-  Leftovers get SIGKILL, with no grace. A new wrapper waits up to 10 s in all for those that it
-  finds, and for FOLDER/service.lock, which the service has open as descriptor 3. That file holds
-  nothing, so if it's removed it's only made again at the next `run`, which then doesn't wait for
-  it.
-- A folder that's moved within its disk is the same folder, and a copy or a restored backup is
-  another, whose wrapper leaves the first one's processes alone.
-- The service mustn't write to its settings file. The working copies of the current version, the
-  reserves and the newest version are repaired like a record, and before each launch, which undoes
-  such a write. If the disk won't allow it, trials wait, and a trusted version gets a copy in
-  /dev/shm, which stays until a reboot if the wrapper is killed. Any other version's copy is never
-  read again, so it isn't repaired.
-- While the history can't be read, saved or repaired, no trial starts, the service keeps running,
-  and the wrapper tries again every 30 s. An outcome that's still unsaved at a power cut is lost,
-  and so is a pass once a newer version is submitted. A save that fails as its files are moved into
-  place may still use up a trial, or withdraw a version. Withdrawing it again makes sure.
-- The history has two records, history.json and history.spare.json. If one is damaged, unreadable,
-  missing or older, the other is believed. `run`, `submit` and a running wrapper repair it, and say
-  so on standard error. `history` writes nothing.
-- A link, or the wrong kind of file or folder, in place of one of the wrapper's own is one bad file.
-  It's never followed, and its repair removes it, with all that it holds. FOLDER itself may be a
-  link. A hard link counts if it joins the two records, or is to a working copy or service.lock.
-- If history.lock is removed or replaced while a command holds it, the next doesn't wait for that
-  one.
-- A save needs room for two new records beside the old ones, and changes nothing without it.
-- A running wrapper notices a record that was written or removed within a second. It also reads the
-  records and working copies again every 2 s, plus 10 s for each MB that they hold.
-- If neither record is sound, or they contradict each other, every command refuses to start, and
-  changes nothing. A running wrapper also refuses two that contradict what it has read.
-- A whole FOLDER that's restored from a backup is believed, from the wrapper's next start.
-- If all of FOLDER is removed, a running wrapper doesn't remake it, unless it has to launch the
-  service again. Its lock goes with the folder, so a second `run` isn't refused.
-- If both records are removed, a running wrapper saves them again. With none running, every command
-  refuses the folder for as long as it has working copies.
-- A record has a checksum, so an edit by hand counts as damage. So does a size of over a quarter of
-  the memory. One that the first release saved has no checksum, and is only believed if there's no
-  sound one that has.
-- A folder from an earlier release gets its spare, and any checksum, at the next `run` or `submit`,
-  which logs that as a repair. The first release can't read it afterward.
-- A folder from before there were reserves opens with none.
-- A release from before there were reserves, demotions or withdrawals refuses a history that has
-  them.
+  starts over, but the service doesn't fail. That's logged at most once a minute for each launch.
+- A wrapper that's held up takes the waiting heartbeats to be as old as they could be. So if it's
+  held up across a probation's end, and the service fails meanwhile, the failure counts.
+- If it's held up past a heartbeat's deadline, an unfinished probation starts over, and the service
+  gets one more watchdog period. After a delay of under half a period, it only gets that if a
+  heartbeat is waiting.
+- A complaint is the failure even if the service then exits at once. A status is cut to 200 bytes.
+
+### Restarts and comparisons
+- If the current version fails, it's restarted after 1 s, and the pause doubles up to a minute until
+  it completes a probation, or is demoted or withdrawn. Those failures go in the log, not the
+  history. A comparison skips one pause, which follows it if it blames the surroundings or meets the
+  wrapper's own trouble. The log says why each launch is made.
+- A judge's failure counts toward the three that begin a comparison, and a postponed version's retry
+  doesn't start that count afresh.
+- These call a comparison off, and start the count afresh: a stop, a power cut, a new version's
+  first trial once it's counted, a promotion that's saved late, the withdrawal of the current
+  version or a reserve, and the wrapper's own trouble. That includes a reserve that can't be given a
+  working copy, which isn't passed over for an older one. After a withdrawal, the service keeps
+  running if it's on the version that's then current.
+- Every later trial waits for a comparison's end, and after a demotion, for the new current version
+  to start.
+- A demotion takes effect at once, even if the disk takes no writes, and has that time in the
+  history. Until it's saved, `history` doesn't show it.
+
+### Withdrawals
+- A withdrawn version gets no more trials or verdicts, not even one that was waiting to be saved. A
+  verdict or a demotion that was reached before its judge or reserve was withdrawn is still saved,
+  unless that demotion would leave no trusted version.
+- The wrapper begins to stop a withdrawn version within 3 s, even while trials are on hold, and the
+  current one follows with no pause, even if a restart pause had begun. That isn't a failure. A slow
+  disk, or hundreds of MB of settings, can make it later. An older version's trial is stopped too,
+  if a newer one is submitted and withdrawn.
+- `withdraw` takes a number from 1 up, so 0 is malformed. It refuses an unknown, rejected or demoted
+  version. A repeat changes nothing and needs no room on the disk, but fails if the records can't be
+  synced.
+
+### Files
+- The history's records are history.json and history.spare.json, and the memory's are memory.json
+  and memory.spare.json. A record is bad if it's missing, unreadable, older than the other, over a
+  quarter of the memory in size, or fails its checksum, as after an edit by hand. The other is then
+  believed. If neither of the history's is sound, or they contradict each other or what a running
+  wrapper has read, they're refused and left as they are.
+- A link, or the wrong kind of file or folder, in place of one of the wrapper's own is a bad file
+  too. It's never followed, and its repair removes it, with all that it holds. FOLDER itself may be
+  a link. A hard link counts if it joins two records, or is to a working copy or service.lock.
+- The files that the service reads are the working copies. Those of the kept versions are repaired
+  like a record, and before each launch. If the disk won't allow that, a trusted version gets a copy
+  in /dev/shm, which stays until a reboot if the wrapper is killed.
+- Each repair is logged on standard error. `withdraw` also repairs the history's records, unless
+  it's refused, and `history` writes nothing. A running wrapper notices within a second that one of
+  those was written or removed, and reads its files again every 2 s, plus 10 s for each MB.
+- If both of the history's records are removed, a running wrapper saves them again. With none
+  running, every command refuses the folder for as long as it has working copies. If all of FOLDER
+  is removed, a running wrapper doesn't remake it, unless it has to launch the service again.
+- While a file can't be read, saved or repaired, no trial starts, the trusted versions still run,
+  and the wrapper tries again every 30 s. An outcome or a demotion that's still unsaved is lost at a
+  power cut, or at a stop if the disk still refuses. So is a pass, once a newer version is
+  submitted.
+- A save needs room for two new records beside the old ones, and changes nothing without it. One
+  that fails as its files are moved into place may still use up a trial, or withdraw a version.
+  Withdrawing it again makes sure.
+- A save waits up to 10 s for another process's, which can delay a fallback. If history.lock is
+  removed or replaced while a command holds it, the next doesn't wait for that one.
+- FOLDER is private to the wrapper's user, who should be the service's user too.
+- A folder from an earlier release opens, with no reserves if that release had none. It gets any
+  spare or checksum that it lacks at the next `run` or `submit`, which logs that as a repair. A
+  record with no checksum is only believed if there's no sound one that has. An earlier release
+  ignores the memory's records, but refuses a history with a checksum, reserves, demotions or
+  withdrawals if it's from before those.
+
+### Processes
+- Only one `run` can use a folder at a time. It refuses a missing program before it counts a trial,
+  and once it has stopped the service for a signal, it ends by that signal.
+- When the service ends, or the wrapper is killed, all that the service started gets SIGKILL, with
+  no grace. The wrapper has two processes, and if one is killed, the other does that.
+- A new wrapper waits up to 10 s in all for the leftovers that it finds, and for service.lock. Then
+  it logs "an earlier launch may still be running", and starts the service anyway. If that file is
+  removed, it's only made again at the next `run`, which then doesn't wait for it.
+- A folder that's moved within its disk is the same folder. A copy or a restored backup is another,
+  whose wrapper leaves the first one's processes alone.
 - If nobody reads the wrapper's log, lines are dropped. The service shares that log, so its own
   writes may block, which counts as trouble in the surroundings.
-- Only one `run` can use a folder at a time. It refuses a missing program before it counts a trial.
