@@ -2,6 +2,7 @@
 part of supervisor
 
 fn Supervisor.start_trial_if_due(edit self) {
+  // Starting a launch gives no verdict, and one that can't be made leaves no new purpose behind.
   claim @backlog.finding == old @backlog.finding or has_no_verdict(@backlog.finding)
   claim if @launch is none {
     @purpose is :routine or (old @launch is none and @purpose == old @purpose)
@@ -92,6 +93,7 @@ fn Supervisor.start_trusted_if_due(edit self) {
       and file == prepared
   }
 
+  // Starting a launch gives no verdict, and one that can't be made leaves no new purpose behind.
   claim @backlog.finding == old @backlog.finding or has_no_verdict(@backlog.finding)
   claim if @launch is none {
     @purpose is :routine or (old @launch is none and @purpose == old @purpose)
