@@ -83,8 +83,8 @@ fn note_for(saved: Records, bytes: Int) -> Note {
 
 // Makes both records hold the note that `choose` returns for them, if it returns one.
 fn update(folder: Path, choose: pure fn(Records) -> Note?) {
-  claim before record_files.save(_, subject, _, _) {
-    subject is :memory and Turn.wait_for returned _
+  claim before record_files.save(turn, subject, _, _) {
+    subject is :memory and turn.folder == folder and Turn.wait_for returned _
   }
 
   // They're nearly always up to date, and then there's no need to wait for a turn.

@@ -84,6 +84,7 @@ fn Store.change<R: Plain>(edit self, apply: pure fn(edit History) -> R) -> R {
 }
 
 fn Store.change_in<R: Plain>(edit self, turn: Turn, apply: pure fn(edit History) -> R) -> R {
+  proved require turn.folder == @folder
   claim record_files.save.calls.size <= 1 and record_files.read.calls.size <= 1
 
   // It starts from the files' bytes, and saves what it has encoded.

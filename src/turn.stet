@@ -14,6 +14,8 @@ pub type Turn { pub readonly folder: Path, lock: io.Lock }
 
 // The lock is on an empty folder, since a file that went missing would let a second process in.
 pub fn Turn.wait_for(folder: Path) -> Turn {
+  claim if succeeds { result.folder == folder }
+
   mend_lock(folder)
   place: Path = "{folder}/{lock_name}"
   lock = lock_folder(place) catch io.Error { reason: :denied, .. } {
